@@ -1,0 +1,47 @@
+// A clause is a group of conditions, and includes the machines that meet all of them.
+import ./inventory { Machine }
+import ./measure { Scale }
+
+// A bound carries its own scale, so that a locked clause keeps its meaning whatever is later said
+// about its column.
+pub type Test = equal | different | at_most(Scale) | at_least(Scale)
+
+pub data Condition { column: Text, test: Test, value: Text }
+
+pub data Clause { conditions: List<Condition> }
+
+// A blank cell could hide anything, so it only passes the test for being blank.
+pub fn Condition.accepts(self, cell: Str) -> Bool {
+  match @test {
+    :equal => cell == @value
+    :different => cell != @value and not cell.is_empty()
+    :at_most(scale) => scale.is_at_most(cell, @value)
+    :at_least(scale) => scale.is_at_most(@value, cell)
+  }
+}
+
+// No machine meets a condition on a column that its inventory doesn't have.
+pub fn Condition.is_met_by(self, machine: Machine) -> Bool {
+  @accepts(machine.cells.get(@column) else return false)
+}
+
+pub fn Clause.includes(self, machine: Machine) -> Bool {
+  claim result == every condition in @conditions { condition.is_met_by(machine) }
+
+  @conditions.all(condition => condition.is_met_by(machine))
+}
+
+pub table Test.words(self) -> Str {
+  :equal       => "is"
+  :different   => "is not"
+  :at_most(_)  => "is at most"
+  :at_least(_) => "is at least"
+}
+
+pub fn show_value(value: Str) -> Str {
+  if value.is_empty() { "blank" } else { value }
+}
+
+pub fn Condition.text(self) -> Text { "{@column} {@test.words()} {show_value(@value)}" }
+
+pub fn Clause.text(self) -> Text { @conditions.map(condition => condition.text()).join(" and ") }

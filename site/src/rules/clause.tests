@@ -1,0 +1,32 @@
+import ./helpers { graphics_is, machine }
+
+test "a clause includes only the machines that meet all of its conditions" {
+  var clause = graphics_is("Intel")
+  clause.conditions.push(Condition { column: "Memory", test: :at_most(:number), value: "4" })
+  expect clause.text() == "Graphics is Intel and Memory is at most 4"
+  expect clause.includes(machine("a", "Intel", "4", :untested))
+  expect not clause.includes(machine("b", "Intel", "16", :untested))
+  expect not clause.includes(machine("c", "AMD", "4", :untested))
+}
+
+test "each test accepts the cells that its words say" {
+  cells: List<Text> = ["2", "4", "16", ""]
+  cases: List<(Test, List<Text>)> = [
+    (:equal, ["4"]),
+    (:different, ["2", "16"]),
+    (:at_most(:number), ["2", "4"]),
+    (:at_least(:number), ["4", "16"]),
+  ]
+
+  for (kind, accepted) in cases {
+    condition = Condition { column: "Memory", test: kind, value: "4" }
+    expect cells.filter(cell => condition.accepts(cell)) == accepted
+  }
+}
+
+test "a blank cell can be asked for, but a missing column isn't blank" {
+  blank = machine("a", "", "4", :untested)
+  expect graphics_is("").includes(blank) and graphics_is("").text() == "Graphics is blank"
+  expect not Condition { column: "Cable", test: :equal, value: "" }.is_met_by(blank)
+  expect not Condition { column: "Cable", test: :different, value: "VGA" }.is_met_by(blank)
+}

@@ -1,0 +1,51 @@
+// The computers, what's known of each, and what each column of their inventory is for.
+import extra/text_order
+import ./measure { Scale }
+
+pub table Mark | title: Str {
+  untested     | "Untested"
+  needy        | "Needs the fix"
+  fine         | "Works without it"
+}
+
+// A label, such as a room, says where a machine is. Every other kind of column is hardware, which
+// a rule may ask about.
+pub table Role | title: Str              | scale: Scale? {
+  label        | "Not used in rules"     | none
+  category     | "Hardware, by name"     | none
+  number       | "Hardware, as numbers"  | :number
+  version      | "Hardware, as versions" | :version
+}
+
+pub data Column { key name: Text, role: Role }
+
+// `cells` has a value for each of the inventory's columns, which is empty if it's blank.
+pub data Machine { key name: Text, cells: Map<Text, Text>, mark: Mark = :untested }
+
+pub data Inventory { title: Text, columns: List<Column>, machines: List<Machine> }
+
+pub fn Column.is_hardware(self) -> Bool { @role != :label }
+
+pub fn Machine.cell(self, column: Str) -> Text { @cells.get(column) else "" }
+
+pub fn Inventory.hardware_columns(self) -> List<Column> {
+  @columns.filter(column => column.is_hardware())
+}
+
+// Two machines are identical when this is the same for both.
+pub fn Inventory.hardware_of(self, machine: Machine) -> List<Text> {
+  @columns.map(column => if column.is_hardware() { machine.cell(column.name) } else { "" })
+}
+
+pub fn Inventory.count(self, mark: Mark) -> Int { @machines.count(machine => machine.mark == mark) }
+
+// Returns each value that a column has, once, in the order of its scale or else of the alphabet.
+pub fn Inventory.values_of(self, column: Column) -> List<Text> {
+  var values = @machines.group_by(machine => machine.cell(column.name)).keys()
+  text_order.sort_by(edit values, value => value)
+  if column.role.scale is some(scale) {
+    values.sort_by(value => scale.measure(value)?.parts else [])
+  }
+
+  values
+}

@@ -1,0 +1,35 @@
+test "1.10 is below 1.9 as a number, and above it as a version" {
+  expect Scale.number.is_at_most("1.10", "1.9") and not Scale.number.is_at_most("1.9", "1.10")
+  expect Scale.version.is_at_most("1.9", "1.10") and not Scale.version.is_at_most("1.10", "1.9")
+}
+
+test "numbers may have a unit, a sign and a decimal comma" {
+  expect Scale.number.is_at_most("4 GB", "16gb") and not Scale.number.is_at_most("16 GB", "4 GB")
+  expect Scale.number.is_at_most("2,45 GHz", "2.5 GHz")
+  expect Scale.number.is_at_most("-5", "-4") and not Scale.number.is_at_most("-4", "-5")
+}
+
+test "versions may have a prefix, a build number and zeros at the end" {
+  expect Scale.version.is_at_most("F9", "F10") and not Scale.version.is_at_most("F10", "F9")
+  expect Scale.version.is_at_most("5.10.0-9", "5.10.0-21")
+  expect Scale.version.is_at_most("2.1.0", "2.1") and Scale.version.is_at_most("2.1", "2.1.0")
+}
+
+test "different units are never compared" {
+  expect not Scale.number.is_at_most("512 MB", "4 GB")
+  expect not Scale.number.is_at_most("4 GB", "512 MB")
+  expect not Scale.version.is_at_most("A7", "F9")
+  expect not Scale.number.orders(["4 GB", "512 MB"]) and Scale.number.orders(["4 GB", "8 GB"])
+}
+
+test "what isn't a measure is neither above nor below anything" {
+  for text in ["", "unknown", "1..2", "99999999999999999999999"] {
+    for scale in Scale.all {
+      expect not scale.is_at_most(text, "5") and not scale.is_at_most("5", text)
+    }
+  }
+}
+
+test "whole numbers compare as they do in arithmetic" (a: u16, b: u16, scale: Scale) {
+  expect scale.is_at_most("{a}", "{b}") == (a <= b)
+}
