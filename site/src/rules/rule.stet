@@ -1,0 +1,73 @@
+// A rule includes the machines that any of its clauses includes. Only `Rule.vet` can make one, so
+// the search is free to suggest anything.
+import ./clause { Clause }
+import ./inventory { Machine }
+
+// A locked clause that includes a fine machine can neither be proposed nor rewritten. So it's set
+// aside, whole, until the technician changes it or the mark.
+pub type Rule {
+  pub readonly locked: List<Clause>,
+  pub readonly grown: List<Clause>,
+  pub readonly set_aside: List<Clause>,
+}
+
+pub fn is_safe(clause: Clause, machines: [Machine]) -> Bool {
+  claim result
+    == every machine in machines { machine.mark != :fine or not clause.includes(machine) }
+
+  not machines.any(machine => machine.mark == :fine and clause.includes(machine))
+}
+
+pub fn Rule.vet(machines: [Machine], locked: [Clause], suggested: [Clause]) -> Rule {
+  claim result.spares_the_fine(machines)
+  claim result.keeps(locked, machines)
+  claim result.grown == suggested.filter(clause => is_safe(clause, machines))
+
+  Rule {
+    locked: locked.filter(clause => is_safe(clause, machines)),
+    grown: suggested.filter(clause => is_safe(clause, machines)),
+    set_aside: locked.filter(clause => not is_safe(clause, machines)),
+  }
+}
+
+pub spec fn Rule.spares_the_fine(self, machines: [Machine]) -> Bool {
+  every machine in machines { machine.mark != :fine or not @includes(machine) }
+}
+
+// Each locked clause is there as it was written, and is in force unless it includes a fine machine.
+pub spec fn Rule.keeps(self, locked: [Clause], machines: [Machine]) -> Bool {
+  every clause in locked {
+    if is_safe(clause, machines) { @locked.has(clause) } else { @set_aside.has(clause) }
+  }
+}
+
+pub fn Rule.clauses(self) -> List<Clause> { @locked + @grown }
+
+pub fn Rule.includes(self, machine: Machine) -> Bool {
+  @locked.any(clause => clause.includes(machine)) or @grown.any(clause => clause.includes(machine))
+}
+
+pub fn Rule.missed(self, machines: [Machine]) -> List<Machine> {
+  claim @lists_the_missed(machines, result)
+
+  machines.filter(machine => machine.mark == :needy and not @includes(machine))
+}
+
+pub spec fn Rule.lists_the_missed(self, machines: [Machine], listed: [Machine]) -> Bool {
+  (every each in machines { each.mark != :needy or @includes(each) or listed.has(each) })
+    and (every each in listed { each.mark == :needy and not @includes(each) })
+}
+
+pub fn Rule.affected(self, machines: [Machine]) -> List<Machine> {
+  claim @lists_the_affected(machines, result)
+
+  machines.filter(machine => machine.mark == :untested and @includes(machine))
+}
+
+pub spec fn Rule.lists_the_affected(self, machines: [Machine], listed: [Machine]) -> Bool {
+  (every each in machines {
+    each.mark != :untested or not @includes(each) or listed.has(each)
+  }) and (every each in listed { each.mark == :untested and @includes(each) })
+}
+
+pub fn Rule.text(self) -> Text { @clauses().map(clause => clause.text()).join("\nor ") }
