@@ -1,0 +1,67 @@
+// Picks the machine that's most worth walking to.
+import ./inventory { Inventory, Machine }
+import ./kinds { Kind, kinds_of }
+import ./rule { Rule }
+
+// Rivals only explain the marks so far, and may all overlook a second cause. So when they agree,
+// hardware that nobody has checked is still worth a look.
+pub type Reason = disputed | unexplored
+
+// `twins` counts the other untested machines that have the same hardware.
+pub data Suggestion { machine: Machine, reason: Reason, twins: Int }
+
+pub fn votes_for(machine: Machine, rivals: [Rule]) -> Int {
+  rivals.count(rival => rival.includes(machine))
+}
+
+// Checking a machine refutes at least this many rivals, whichever way it turns out.
+pub fn sure_to_refute(machine: Machine, rivals: [Rule]) -> Int {
+  votes = votes_for(machine, rivals)
+  min(votes, rivals.size - votes)
+}
+
+pub spec fn is_disputed(machine: Machine, rivals: [Rule]) -> Bool {
+  (any rival in rivals { rival.includes(machine) })
+    and (any rival in rivals { not rival.includes(machine) })
+}
+
+// Of machines that split the rivals equally well, this returns the first.
+fn most_disputed(machines: [Machine], rivals: [Rule]) -> Machine? {
+  claim (result is none)
+    == every each in machines { each.mark != :untested or not is_disputed(each, rivals) }
+  claim if result is some(best) {
+    best.mark == :untested and is_disputed(best, rivals) and every each in machines {
+      each.mark != :untested or sure_to_refute(each, rivals) <= sure_to_refute(best, rivals)
+    }
+  }
+
+  untested = machines.filter(machine => machine.mark == :untested)
+  best = try untested.max_by(machine => sure_to_refute(machine, rivals))
+  if sure_to_refute(best, rivals) > 0 { best } else { none }
+}
+
+// `skipped` names machines that the technician can't get to.
+pub fn suggest(inventory: Inventory, rivals: [Rule], skipped: Set<Text>) -> Suggestion? {
+  kinds = kinds_of(inventory)
+  twins = Map.of(kinds, kind => (kind.hardware, kind.untested - 1))
+
+  // An answer says more about a common kind of machine, so those win a tie.
+  var reachable = inventory.machines.filter(machine => not skipped.has(machine.name))
+  reachable.sort_by(machine => -twins[inventory.hardware_of(machine)])
+
+  disputed = most_disputed(reachable, rivals)
+  machine = disputed else try least_familiar(inventory, kinds, reachable)
+  reason: Reason = if disputed is none { :unexplored } else { :disputed }
+  Suggestion { machine, reason, twins: twins[inventory.hardware_of(machine)] }
+}
+
+// Returns a machine whose hardware is furthest from all that have been checked.
+fn least_familiar(inventory: Inventory, kinds: [Kind], machines: [Machine]) -> Machine? {
+  checked = kinds.filter(kind => kind.is_checked())
+  distances = Map.of(kinds.filter(kind => not kind.is_checked()), kind => {
+    (kind.hardware, checked.map(other => kind.distance_to(other)).min() else 0)
+  })
+
+  unexplored = machines.filter(machine => distances.has(inventory.hardware_of(machine)))
+  try unexplored.max_by(machine => distances[inventory.hardware_of(machine)])
+}

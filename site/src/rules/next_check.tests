@@ -1,0 +1,45 @@
+import ./clause { Clause, Condition }
+import ./helpers { graphics_is, inventory_of, machine }
+
+fn memory_at_most(value: Str) -> Rule {
+  condition = Condition { column: "Memory", test: :at_most(:number), value }
+  Rule.vet([], [], [Clause { conditions: [condition] }])
+}
+
+fn suggested(machines: [Machine], rivals: [Rule], skipped: [Text] = []) -> (Text, Reason, Int)? {
+  found = try suggest(inventory_of(machines), rivals, Set.of(skipped))
+  (found.machine.name, found.reason, found.twins)
+}
+
+test "the machine that splits the rivals most evenly is suggested, unless it's skipped" {
+  rivals = ["2", "4", "8", "16"].map(size => memory_at_most(size))
+  machines = ["2", "4", "8", "32"].map(size => machine("pc{size}", "Intel", size, :untested))
+  expect suggested(machines, rivals) == ("pc8", :disputed, 0)
+  expect suggested(machines, rivals, skipped: ["pc8"]) == ("pc4", :disputed, 0)
+}
+
+test "a tie goes to the commoner hardware" {
+  machines = [
+    machine("rare", "AMD", "4", :untested),
+    machine("common", "Intel", "4", :untested),
+    machine("twin", "Intel", "4", :untested),
+  ]
+
+  expect suggested(machines, [memory_at_most("2"), memory_at_most("4")]) == ("common", :disputed, 1)
+}
+
+test "when the rivals agree, the least familiar hardware is suggested" {
+  machines = [
+    machine("known", "Intel", "4", :needy),
+    machine("near", "Intel", "8", :untested),
+    machine("near twin", "Intel", "8", :untested),
+    machine("far", "AMD", "8", :untested),
+  ]
+
+  expect suggested(machines, [Rule.vet([], [], [graphics_is("Intel")])]) == ("far", :unexplored, 0)
+}
+
+test "nothing is suggested once each kind has been checked" {
+  machines = [machine("known", "Intel", "4", :fine), machine("twin", "Intel", "4", :untested)]
+  expect suggested(machines, []) is none and suggested([], []) is none
+}
