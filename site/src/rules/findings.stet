@@ -1,0 +1,35 @@
+// Everything that the page concludes from the marks. The claims here are the page's promises.
+import ../search/rivals { Limits }
+import ./clause { Clause }
+import ./contradictions { Contradiction }
+import ./inventory { Inventory, Machine }
+import ./rule { Rule, is_safe }
+
+// `rules` has the proposed rule, and then its rivals.
+pub data Findings {
+  rules: List<Rule>,
+  missed: List<Machine>,
+  affected: List<Machine>,
+  contradictions: List<Contradiction>,
+} where rules.size > 0
+
+pub fn Findings.rule(self) -> read Rule { @rules[0] }
+
+pub fn find(inventory: Inventory, locked: [Clause], limits: Limits) -> Findings {
+  claim every each in result.rules { each.spares_the_fine(inventory.machines) }
+  claim every each in result.rules { each.keeps(locked, inventory.machines) }
+  claim result.rule().lists_the_missed(inventory.machines, result.missed)
+  claim result.rule().lists_the_affected(inventory.machines, result.affected)
+  claim contradictions.are_all_reported(inventory, result.contradictions)
+  claim every each in result.contradictions { each.is_real(inventory) }
+
+  machines = inventory.machines
+  in_force = locked.filter(clause => is_safe(clause, machines))
+  rules = rivals.search(inventory, in_force, limits).map(grown => Rule.vet(machines, locked, grown))
+  Findings {
+    missed: rules[0].missed(machines),
+    affected: rules[0].affected(machines),
+    contradictions: contradictions.find(inventory),
+    rules,
+  }
+}

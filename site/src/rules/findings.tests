@@ -1,0 +1,88 @@
+import ./helpers { graphics_is, inventory_of, machine }
+import ./inventory { Column, Mark }
+
+// With so few values, generated machines are often identical or nearly so.
+type Graphics = intel | amd | blank
+type Memory = Int where 1 <= it <= 3
+data Sketch { graphics: Graphics, memory: Memory, is_4k: Bool, mark: Mark }
+
+fn drawn(sketches: [Sketch]) -> Inventory {
+  var inventory = inventory_of([])
+  inventory.columns.push(Column { name: "Panel", role: :category })
+  for at, sketch in sketches {
+    graphics = if sketch.graphics == :blank { "" } else { sketch.graphics.name }
+    var each = machine("pc{at}", graphics, "{sketch.memory}", sketch.mark)
+    each.cells["Panel"] = if sketch.is_4k { "4K" } else { "HD" }
+    inventory.machines.push(each)
+  }
+
+  inventory
+}
+
+test "given room, only a machine with a fine twin is missed" (sketches: List<Sketch>) {
+  inventory = drawn(sketches.first_items(12))
+  findings = find(inventory, [], Limits { clauses: 6, conditions: 3 })
+  for at, sketch in sketches.first_items(12) {
+    has_fine_twin = sketches.first_items(12).has(Sketch { ..sketch, mark: :fine })
+    is_missed = findings.missed.any(each => each.name == "pc{at}")
+
+    // Six clauses may not be enough for more than six machines.
+    if inventory.count(:needy) <= 6 {
+      expect is_missed == (sketch.mark == :needy and has_fine_twin)
+    }
+  }
+}
+
+test "rivals are short, explain as much, and differ" (sketches: List<Sketch>, limits: Limits) {
+  inventory = drawn(sketches.first_items(20))
+  findings = find(inventory, [], limits)
+  for at, each in findings.rules {
+    expect each.grown.size <= limits.clauses
+    expect each.grown.all(clause => 1 <= clause.conditions.size <= limits.conditions)
+    expect each.missed(inventory.machines) == findings.missed
+    for earlier in findings.rules[..at] {
+      expect earlier.affected(inventory.machines) != each.affected(inventory.machines)
+    }
+  }
+}
+
+test "the search suggests nothing that has to be thrown out" (sketches: List<Sketch>) {
+  inventory = drawn(sketches.first_items(20))
+  for grown in rivals.search(inventory, [], Limits {}) {
+    expect grown.all(clause => is_safe(clause, inventory.machines))
+  }
+}
+
+test "with room for one clause, the one that explains more machines is proposed" {
+  inventory = inventory_of([
+    machine("a", "AMD", "4", :needy),
+    machine("b", "VIA", "4", :needy),
+    machine("c", "VIA", "4", :needy),
+    machine("d", "Intel", "4", :fine),
+    machine("e", "SiS", "4", :fine),
+  ])
+
+  findings = find(inventory, [], Limits { clauses: 1, conditions: 1 })
+  expect findings.rule().text() == "Graphics is VIA"
+  expect findings.missed.map(each => each.name) == ["a"]
+  expect find(inventory, [], Limits { conditions: 1 }).rule().text()
+    == "Graphics is VIA\nor Graphics is AMD"
+}
+
+test "the rule is grown around a locked clause, and not around one that's set aside" {
+  inventory = inventory_of([
+    machine("a", "AMD", "2", :needy),
+    machine("b", "VIA", "2", :needy),
+    machine("c", "AMD", "8", :fine),
+  ])
+
+  expect find(inventory, [graphics_is("VIA")], Limits {}).rule().text()
+    == "Graphics is VIA\nor Memory is at most 2"
+  expect find(inventory, [graphics_is("AMD")], Limits {}).rule().text() == "Memory is at most 2"
+}
+
+test "an inventory with no machines or no hardware gets an empty rule" {
+  expect find(inventory_of([]), [], Limits {}).rule().clauses().is_empty()
+  bare = Inventory { ..inventory_of([machine("a", "AMD", "2", :needy)]), columns: [] }
+  expect find(bare, [], Limits {}).missed.size == 1
+}
