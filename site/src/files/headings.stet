@@ -1,0 +1,74 @@
+// Guesses what a column is for, from its English or Turkish heading and from its values.
+import text_search
+import unicode
+import ../rules/inventory { Mark, Role }
+import ../rules/measure { Scale }
+
+// The headings that an exported file adds.
+pub const name_heading = "Machine"
+pub const mark_heading = "Mark"
+pub const verdict_heading = "Rule says"
+
+const name_headings: List<Text> = [
+  "machine", "computer", "name", "hostname", "id", "asset", "asset tag",
+  "bilgisayar", "bilgisayar adi", "cihaz", "cihaz adi", "makine", "ad", "demirbas", "demirbas no",
+]
+
+const mark_headings: List<Text> = ["mark", "needs fix", "needs the fix", "isaret", "ayar gerekli"]
+
+const label_words: List<Text> = [
+  "school", "room", "classroom", "district", "city", "building", "floor", "location", "note",
+  "notes", "comment", "serial", "mac", "ip", "okul", "okulu", "kurum", "sinif", "sinifi", "derslik",
+  "il", "ilce", "bina", "kat", "not", "notlar", "aciklama", "seri", "demirbas",
+]
+
+const version_words: List<Text> = [
+  "bios", "uefi", "kernel", "firmware", "driver", "version", "surum", "surumu", "surucu",
+]
+
+// With this many rows, a column in which no value repeats names machines and doesn't describe them.
+const rows_to_trust_uniqueness = 8
+
+// Returns the words in lower case, without accents or punctuation.
+fn plain(text: Str) -> Text {
+  folded = text_search.fold(text).replace("ı", "i")
+  words = unicode.split_where(folded, c => not unicode.is_letter(c) and not c.is_digit())
+  words.filter(word => not word.is_empty()).map(word => "{word}").join(" ")
+}
+
+fn mentions(heading: Str, words: [Text]) -> Bool {
+  plain(heading).words().list().any(word => words.has(word))
+}
+
+pub fn is_name(heading: Str) -> Bool { name_headings.has(plain(heading)) }
+
+pub fn is_mark(heading: Str) -> Bool { mark_headings.has(plain(heading)) }
+
+pub fn are_names(cells: [Text]) -> Bool {
+  cells.size >= rows_to_trust_uniqueness and Set.of(cells).size == cells.size
+}
+
+// Returns none for a word that could mean either.
+pub fn mark_for(cell: Str) -> Mark? {
+  match plain(cell) {
+    "needs the fix" | "needs fix" | "needy" | "yes" | "true" | "1" | "evet" | "gerekli" => :needy
+    "works without it" | "fine" | "no" | "false" | "0" | "hayir" | "sorunsuz" => :fine
+    "" | "untested" => :untested
+    else => none
+  }
+}
+
+pub fn role_for(heading: Str, cells: [Text]) -> Role {
+  values = Set.of(cells).keys().filter(cell => not cell.is_empty())
+  looks_like_versions =
+    mentions(heading, version_words) or values.any(it => it.bytes.count(b => b == '.') > 1)
+  if mentions(heading, label_words) or are_names(cells) or values.is_empty() {
+    :label
+  } else if looks_like_versions and Scale.version.orders(values) {
+    :version
+  } else if Scale.number.orders(values) {
+    :number
+  } else {
+    :category
+  }
+}

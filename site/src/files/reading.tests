@@ -1,0 +1,60 @@
+import ../rules/inventory { Role }
+
+fn names(reading: Reading) -> List<Text> { reading.inventory.machines.map(each => each.name) }
+
+fn roles(reading: Reading) -> List<(Text, Role)> {
+  reading.inventory.columns.map(column => (column.name, column.role))
+}
+
+test "a Turkish spreadsheet is understood" {
+  text = """
+    \u{feff}Sınıf;Cihaz Adı;Ekran Kartı;Bellek;BIOS Sürümü;İşaret
+    5-A;pc1;Intel;2,5 GB;1.10;Evet
+    5-B;pc2;AMD;4 GB;1.9;HAYIR
+    5-C;pc3;AMD;;1.9;
+    5-D;pc4;AMD;4 GB;1.9;belki
+    """
+
+  reading = read_inventory("okul", text)
+  expect names(reading) == ["pc1", "pc2", "pc3", "pc4"] and reading.named_by == "Cihaz Adı"
+  expect roles(reading) == [
+    ("Sınıf", :label), ("Ekran Kartı", :category), ("Bellek", :number), ("BIOS Sürümü", :version),
+  ]
+  expect reading.inventory.machines.map(each => each.mark) == [:needy, :fine, :untested, :untested]
+  expect reading.unread_marks == 1
+}
+
+test "values that differ only in case and spaces are spelled alike" {
+  reading = read_inventory("", "Name,Maker\na, Arçelik  BİLİŞİM \nb,arçelik bilişim\nc,Vestel")
+  expect reading.inventory.machines.map(each => each.cell("Maker"))
+    == ["Arçelik BİLİŞİM", "Arçelik BİLİŞİM", "Vestel"]
+}
+
+test "blank and repeated names and headings are numbered" {
+  reading = read_inventory("", "Name,Disk,Disk,\npc,a,b,c\n,,,\npc,a\n,a,b\npc (2),a")
+  expect names(reading) == ["pc", "pc (2)", "Machine 3", "pc (2) (2)"]
+  expect roles(reading).map(each => each.0) == ["Disk", "Disk (2)", "Column 4"]
+}
+
+test "a first column is taken for names only if it has many values and none repeats" {
+  expect names(read_inventory("", "Panel\tDisk\n65\"\tSSD\n75\"\tSSD"))
+    == ["Machine 1", "Machine 2"]
+  many = read_inventory("", "Code,Disk,Key\n" + List.filled_by(8, n => "c{n},SSD,k{n}").join("\n"))
+  expect many.named_by == "Code" and roles(many) == [("Disk", :category), ("Key", :label)]
+}
+
+test "a file that can't be trusted is refused, with its line" {
+  expect read_inventory("", "") fails Problem.no_machines
+  expect read_inventory("", "Name,Disk\n") fails Problem.no_machines
+  expect read_inventory("", "Name,Mark\na,yes") fails Problem.no_hardware
+  expect read_inventory("", "Name,Disk\na,SSD\n\nb,SSD,1 TB") fails Problem.extra_cells(4)
+  expect read_inventory("", "Name,Disk\na,\"SSD\nb,SSD") fails Problem.broken(2)
+}
+
+test "any text gives machines with distinct names and every cell, or a reason" (
+  rows: List<List<Text>>,
+) {
+  reading = read_inventory("", rows.map(row => row.join(",")).join("\n")) catch _ { return }
+  expect Set.of(names(reading)).size == names(reading).size
+  expect reading.inventory.machines.all(each => each.cells.size == roles(reading).size)
+}
