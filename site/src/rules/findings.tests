@@ -66,7 +66,7 @@ test "with room for one clause, the one that explains more machines is proposed"
   expect findings.rule().text() == "Graphics is VIA"
   expect findings.missed.map(each => each.name) == ["a"]
   expect find(inventory, [], Limits { conditions: 1 }).rule().text()
-    == "Graphics is VIA\nor Graphics is AMD"
+    == "Graphics is AMD\nor Graphics is VIA"
 }
 
 test "the rule is grown around a locked clause, and not around one that's set aside" {

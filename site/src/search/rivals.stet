@@ -36,7 +36,13 @@ pub fn search(inventory: Inventory, in_force: [Clause], limits: Limits) -> List<
   })
 
   best = ranked.first() else return [[]]
-  with_rivals(best, ranked).map(draft => draft.clauses.map(at => candidates[at].clause(puzzle)))
+  with_rivals(best, ranked).map(draft => written_out(puzzle, candidates, draft))
+}
+
+// Clauses go in the order of their columns, so that they don't swap places from check to check.
+fn written_out(puzzle: Puzzle, candidates: [Candidate], draft: Draft) -> List<Clause> {
+  in_order = draft.clauses.sorted_by(at => candidates[at].terms)
+  in_order.map(at => candidates[at].clause(puzzle))
 }
 
 // Returns the best drafts of each length.
