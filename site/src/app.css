@@ -12,6 +12,8 @@
   p { margin: 0 }
 }
 
+.tools { display: flex; flex-wrap: wrap; gap: 0.25rem }
+
 main {
   display: grid;
   grid-template: "rule next" auto "fleet next" 1fr / minmax(0, 1fr) 24rem;

@@ -1,20 +1,66 @@
 // Proposes a hardware rule from the computers that a technician has checked.
+import icons { Icon }
+import widgets/shortcuts
+import widgets/tooltips
+import ./views/check_panel { CheckPanel }
+import ./views/rivals_panel { RivalsPanel }
 import ./views/rule_panel { RulePanel }
 import ./workbench
 
+type Command = undo | redo
+
+const commands: List<shortcuts.Command<Command>> = [
+  shortcuts.Command { id: :undo, label: "Undo", keys: "mod+z" },
+  shortcuts.Command { id: :redo, label: "Redo", keys: "mod+shift+z" },
+]
+
 view Page() {
-  <div class="page">
-    <header class="top">
-      <img src="/icon.svg" alt="" width="34" height="34"/>
-      <hgroup>
-        <h1>"School Computer Rule Finder"</h1>
-        <p class="note">
-          "{workbench.inventory.title} · {workbench.machines.size.with_noun("machine", "machines")}"
-        </p>
-      </hgroup>
-    </header>
+  var listener = shortcuts.Listener()
+
+  <div
+    class="page"
+    on.keydown={match @listener.press(event, commands) else return {
+      :undo => workbench.undo_change()
+      :redo => workbench.redo_change()
+    }}
+  >
+    <TopBar/>
     <main>
       <div class="rule"><RulePanel/></div>
+      <div class="next"><CheckPanel/><RivalsPanel/></div>
     </main>
+    <tooltips.Tooltips/>
   </div>
+}
+
+view TopBar() {
+  <header class="top">
+    <img src="/icon.svg" alt="" width="34" height="34"/>
+    <hgroup>
+      <h1>"School Computer Rule Finder"</h1>
+      <p class="note">
+        "{workbench.inventory.title} · {workbench.machines.size.with_noun("machine", "machines")}"
+      </p>
+    </hgroup>
+    <div class="tools">
+      <button
+        class="ghost icon"
+        aria-label="Undo"
+        data-tip="Undo"
+        disabled={not workbench.can_undo}
+        on.click={workbench.undo_change()}
+      >
+        <Icon name={icons.undo_2}/>
+      </button>
+      <button
+        class="ghost icon"
+        aria-label="Redo"
+        data-tip="Redo"
+        disabled={not workbench.can_redo}
+        on.click={workbench.redo_change()}
+      >
+        <Icon name={icons.redo_2}/>
+      </button>
+    </div>
+  </header>
 }

@@ -1,16 +1,85 @@
 // The project, which is saved in the browser, and all that follows from it.
 import storage
+import extra/undo
 import ./files/sample
 import ./rules/findings
-import ./rules/project { Project }
+import ./rules/inventory { Machine, Mark }
+import ./rules/next_check
+import ./rules/project { Change, Project }
 
-live store = storage.slot("project", Project.of_sample(sample.district()))
+const undo_steps = 50
+
+// Undo would erase another tab's work, so that clears the history.
+live store =
+  storage.slot("project", Project.of_sample(sample.district()), on.outside_change: forget_history())
+
+var history = undo.History<Project>.new(max_steps: undo_steps)
+
+// The machines that the technician has passed over on this visit.
+pub var skipped = Set<Text>()
+
+// What the last check did to the rules, until anything else changes.
+pub var outcome = ""
 
 pub live inventory = @store.value.inventory
 pub live machines = @inventory.machines
 pub live locked = @store.value.locked
 pub live limits = @store.value.limits
 pub live is_sample = @store.value.is_sample
+pub live can_undo = @history.can_undo()
+pub live can_redo = @history.can_redo()
 
 pub live found = findings.find(@inventory, @locked, @limits)
 pub live rule = @found.rules[0]
+pub live suggestion = next_check.suggest(@inventory, @found.rules, @skipped)
+
+pub fn apply(change: Change) {
+  before = @store.change(project => {
+    earlier = copy project
+    project.apply(change)
+    if project == earlier { none } else { some(earlier) }
+  })
+
+  @history.record(before else return)
+  @outcome = ""
+}
+
+pub fn undo_change() {
+  var project = copy @store.value
+  if @history.undo(edit project) { restore(project) }
+}
+
+pub fn redo_change() {
+  var project = copy @store.value
+  if @history.redo(edit project) { restore(project) }
+}
+
+fn restore(project: Project) {
+  @store.set(project)
+  @outcome = ""
+}
+
+fn forget_history() {
+  @history.clear()
+  @outcome = ""
+}
+
+pub fn record_check(machine: Machine, mark: Mark) {
+  is_needy = mark == :needy
+  refuted = @found.rules.count(each => each.includes(machine) != is_needy)
+  verdict = if @rule.includes(machine) == is_needy { "was right" } else { "was wrong" }
+  tally = if @found.rules.size > 1 {
+    " That refuted {refuted} of {@found.rules.size} rules."
+  } else {
+    ""
+  }
+
+  finding = if is_needy { "needs the fix" } else { "works without it" }
+
+  apply(:mark([machine.name], mark))
+  @outcome = "{machine.name} {finding}, so the proposal {verdict}.{tally}"
+}
+
+pub fn skip(machine: Machine) { @skipped.add(machine.name) }
+
+pub fn forget_skips() { @skipped.clear() }

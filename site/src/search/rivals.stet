@@ -109,7 +109,7 @@ fn with_rivals(best: Draft, drafts: [Draft]) -> List<Draft> {
     chosen.push(next)
   }
 
-  chosen.sorted_by(draft => draft.cost)
+  chosen.sorted_by(draft => (draft.cost, draft.reach.untested.count()))
 }
 
 // It's zero for a draft that says the same of every untested machine as one that's been chosen.

@@ -1,0 +1,52 @@
+/* The panel is drawn as a classroom screen, on its stand. */
+.check {
+  position: relative;
+  display: grid;
+  grid-template-columns: minmax(0, 1fr);
+  gap: 0.75rem;
+  margin-bottom: 0.75rem;
+  padding: 1rem;
+  border: 6px solid #3a3849;
+  border-radius: 16px;
+  outline: none;
+  background: radial-gradient(120% 80% at 100% 0, #2f2a63, #17162a 70%);
+  color: var(--foreground);
+
+  &::after {
+    content: "";
+    position: absolute;
+    inset: calc(100% + 6px) 34% auto;
+    height: 0.75rem;
+    background: #3a3849;
+    clip-path: polygon(25% 0, 75% 0, 75% 55%, 100% 55%, 100% 100%, 0 100%, 0 55%, 25% 55%);
+  }
+}
+
+h2 { color: var(--disputed); font-size: 0.75rem; letter-spacing: 0.1em; text-transform: uppercase }
+h3 { font-size: 1.75rem; line-height: 1.15; overflow-wrap: anywhere }
+hgroup { gap: 0; margin-top: -0.5rem; overflow-wrap: anywhere }
+
+.votes {
+  display: flex;
+  gap: 3px;
+
+  p { flex: auto; margin: 0; padding: 0.375rem 0.625rem 0.5rem }
+  small { display: block; margin-bottom: 0.125rem; color: inherit }
+  .for { border-radius: 8px 0 0 8px; background: var(--needy-tint) }
+  .against { border-radius: 0 8px 8px 0; background: var(--fine-tint); text-align: end }
+}
+
+.answers {
+  display: flex;
+  flex-wrap: wrap;
+  gap: 0.5rem;
+
+  button { flex: 1 1 40%; padding-inline: 0.5rem }
+  .needy, .fine { min-height: 2.75rem; border: 0; color: #17162a; font-weight: 700 }
+  .needy { background: var(--needy) }
+  .fine { background: var(--fine) }
+  :is(.needy, .fine):hover { filter: brightness(1.12) }
+}
+
+.outcome { padding-top: 0.625rem; border-top: 1px solid #ffffff26; font-size: 0.875rem }
+.outcome:empty { position: absolute; border: 0 }

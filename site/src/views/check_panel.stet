@@ -1,0 +1,101 @@
+// The machine to check next, why it's worth the walk, and the buttons that record what was found.
+import icons { Icon }
+import ../files/sample
+import ../rules/inventory { Machine }
+import ../rules/next_check { Suggestion }
+import ../workbench
+import ./rivals_panel { Letter }
+import ./specs { Specs, whereabouts }
+
+pub view CheckPanel() {
+  <section class="check dark" aria-label="Check next" tabindex="-1">
+    <h2>"Check next"</h2>
+    if workbench.suggestion is some(suggestion) {
+      <Suggested suggestion={suggestion}/>
+    } else {
+      <NothingToCheck/>
+    }
+    if not workbench.skipped.is_empty() {
+      <button class="link note" on.click={workbench.forget_skips()}>
+        "Bring back {workbench.skipped.size.with_noun("skipped machine", "skipped machines")}"
+      </button>
+    }
+    <p class="outcome" role="status">{workbench.outcome}</p>
+  </section>
+}
+
+view Suggested(suggestion: Suggestion) {
+  live machine = suggestion.machine
+
+  <hgroup>
+    <h3>{@machine.name}</h3>
+    <p class="note">{whereabouts(workbench.inventory, @machine)}</p>
+  </hgroup>
+  <Specs machine={@machine}/>
+  if suggestion.reason == :disputed { <Votes machine={@machine}/> }
+  <p class="note why">{reason_for(suggestion)}</p>
+  <Answers machine={@machine}/>
+}
+
+fn reason_for(suggestion: Suggestion) -> Text {
+  why = match suggestion.reason {
+    :disputed => "The rules disagree here, so either answer refutes some."
+    :unexplored => "No rules disagree here, but nothing with this hardware has been checked."
+  }
+
+  if suggestion.twins == 0 { return why }
+  "{why} It has {suggestion.twins.with_noun("untested twin", "untested twins")}."
+}
+
+view Votes(machine: Machine) {
+  <div class="votes">
+    for says_needy in [true, false] {
+      <p class.for={says_needy} class.against={not says_needy}>
+        <small>
+          if says_needy { "Needs it, say" } else { "Doesn't, say" }
+        </small>
+        for at, rival in workbench.found.rules key at {
+          if rival.includes(machine) == says_needy { <Letter at={at}/> }
+        }
+      </p>
+    }
+  </div>
+}
+
+// The next machine's buttons appear in the same place, so a double click mustn't mark that one too.
+view Answers(machine: Machine) {
+  <div class="answers">
+    <button
+      class="needy"
+      on.click={if event.click_count < 2 { workbench.record_check(machine, :needy) }}
+    >
+      <Icon name={icons.wrench}/>
+      "Needs the fix"
+    </button>
+    <button
+      class="fine"
+      on.click={if event.click_count < 2 { workbench.record_check(machine, :fine) }}
+    >
+      <Icon name={icons.check}/>
+      "Works without it"
+    </button>
+    if workbench.is_sample {
+      <button on.click={workbench.record_check(machine, sample.true_mark(machine))}>
+        <Icon name={icons.flask_conical}/>
+        "Simulate check"
+      </button>
+    }
+    <button class="ghost" on.click={workbench.skip(machine)}>"Skip this one"</button>
+  </div>
+}
+
+view NothingToCheck() {
+  <h3>"Nothing left to check"</h3>
+  <p class="note why">
+    if workbench.skipped.is_empty() {
+      "At least one machine with each kind of hardware has been checked."
+    } else {
+      "Only a machine that you skipped could tell you more."
+    }
+  </p>
+}

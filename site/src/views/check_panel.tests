@@ -1,0 +1,55 @@
+import test_tabs { BrowserTab, css, open_tab }
+import ../page_helpers { clauses, figures, open_with, school }
+
+with test_tabs
+
+fn suggested(tab: BrowserTab) -> Text { tab.texts(css(".check h3")).join("") }
+
+test "the suggested machine is one that the listed rivals disagree on" {
+  tab = open_with(school)
+  expect tab.texts(css(".rivals .wording"))
+    == ["Graphics is Intel", "Memory is at most 4", "Memory is at most 8"]
+  expect tab.texts(css(".rivals small b")) == ["3", "2", "3"]
+  expect suggested(tab) == "c" and tab.texts(css(".check dd")) == ["Intel", "16"]
+  expect tab.texts(css(".votes .for .letter")) == ["A"]
+  expect tab.texts(css(".votes .against .letter")) == ["B", "C"]
+  expect tab.has_text(css(".why"), "It has 1 untested twin.")
+}
+
+test "each check narrows the rule, until nothing is left to check" {
+  tab = open_with(school)
+  tab.click("Works without it")
+  expect tab.texts(css(".outcome"))
+    == ["c works without it, so the proposal was wrong. That refuted 1 of 3 rules."]
+  expect clauses(tab) == ["Memory is at most 4"] and figures(tab) == ["1 of 1", "0 of 2", "2 of 5"]
+  while suggested(tab) != "Nothing left to check" { tab.click("Needs the fix") }
+  expect clauses(tab) == ["Memory is at most 8"]
+  expect tab.has_text(css(".panel", showing: "Rival rules"), "No other short rule")
+}
+
+test "a double click marks one machine, and not the next as well" {
+  tab = open_with(school)
+  tab.double_click("Needs the fix")
+  expect figures(tab)[0] == "2 of 2"
+}
+
+test "skipped machines are passed over until they're brought back" {
+  tab = open_with(school)
+  var seen = List<Text>()
+  while suggested(tab) != "Nothing left to check" {
+    seen.push(suggested(tab))
+    tab.click("Skip this one")
+  }
+
+  expect seen == ["c", "g", "f", "h"] and tab.has_text(css(".why"), "that you skipped")
+  tab.click("Bring back 4 skipped machines")
+  expect suggested(tab) == "c"
+}
+
+test "only the sample's checks can be simulated" {
+  expect not open_with(school).is_visible("Simulate check")
+  tab = open_tab("/", browser: "another")
+  for _ in 0..2 { tab.click("Simulate check") }
+  expect clauses(tab)
+    == ["Board is Toros T2 and BIOS is at most 1.9", "Graphics is Intel HD 4000 and Panel is 4K"]
+}
