@@ -17,6 +17,9 @@
 
 body { background: var(--desk) }
 
+/* Panels and dialogs space their contents with gaps. */
+:where(h1, h2, h3, p) { margin: 0 }
+
 .panel {
   display: grid;
   grid-template-columns: minmax(0, 1fr);

@@ -3,6 +3,8 @@ import icons { Icon }
 import widgets/shortcuts
 import widgets/tooltips
 import ./views/check_panel { CheckPanel }
+import ./views/fleet_map { FleetMap }
+import ./views/machine_dialog { MachineDialog }
 import ./views/rivals_panel { RivalsPanel }
 import ./views/rule_panel { RulePanel }
 import ./workbench
@@ -28,7 +30,9 @@ view Page() {
     <main>
       <div class="rule"><RulePanel/></div>
       <div class="next"><CheckPanel/><RivalsPanel/></div>
+      <section class="fleet panel" aria-label="Machines"><FleetMap/></section>
     </main>
+    if workbench.opened is some(opened) { <MachineDialog judged={opened}/> }
     <tooltips.Tooltips/>
   </div>
 }

@@ -31,3 +31,10 @@ pub fn open_with(text: Str) -> BrowserTab {
 pub fn clauses(tab: BrowserTab) -> List<Text> { tab.texts(css(".clauses .conditions")) }
 
 pub fn figures(tab: BrowserTab) -> List<Text> { tab.texts(css(".figures b")) }
+
+// Marks a machine as someone would from the map.
+pub fn mark(tab: BrowserTab, name: Str, label: Str) {
+  tab.click(css(".tile[aria-label^='{name}:']"))
+  tab.click(css("dialog button", text: label))
+  tab.click("Close")
+}

@@ -2,7 +2,9 @@
 import storage
 import extra/undo
 import ./files/sample
+import ./rules/clause { Clause }
 import ./rules/findings
+import ./rules/standing
 import ./rules/inventory { Machine, Mark }
 import ./rules/next_check
 import ./rules/project { Change, Project }
@@ -21,6 +23,11 @@ pub var skipped = Set<Text>()
 // What the last check did to the rules, until anything else changes.
 pub var outcome = ""
 
+// The clauses under the pointer, whose machines stand out on the map.
+pub var spotlight: List<Clause>? = none
+
+var opened_name: Text? = none
+
 pub live inventory = @store.value.inventory
 pub live machines = @inventory.machines
 pub live locked = @store.value.locked
@@ -32,6 +39,8 @@ pub live can_redo = @history.can_redo()
 pub live found = findings.find(@inventory, @locked, @limits)
 pub live rule = @found.rules[0]
 pub live suggestion = next_check.suggest(@inventory, @found.rules, @skipped)
+pub live judged = standing.judge(@machines, @found.rules)
+pub live opened = @judged.first_where(each => each.machine.name == @opened_name)
 
 pub fn apply(change: Change) {
   before = @store.change(project => {
@@ -41,7 +50,7 @@ pub fn apply(change: Change) {
   })
 
   @history.record(before else return)
-  @outcome = ""
+  clear_remarks()
 }
 
 pub fn undo_change() {
@@ -56,12 +65,18 @@ pub fn redo_change() {
 
 fn restore(project: Project) {
   @store.set(project)
-  @outcome = ""
+  clear_remarks()
 }
 
 fn forget_history() {
   @history.clear()
+  clear_remarks()
+}
+
+// A row that's removed from under the pointer never hears it leave, so this ends its spotlight.
+fn clear_remarks() {
   @outcome = ""
+  @spotlight = none
 }
 
 pub fn record_check(machine: Machine, mark: Mark) {
@@ -83,3 +98,9 @@ pub fn record_check(machine: Machine, mark: Mark) {
 pub fn skip(machine: Machine) { @skipped.add(machine.name) }
 
 pub fn forget_skips() { @skipped.clear() }
+
+pub fn shine_on(clauses: List<Clause>?) { @spotlight = clauses }
+
+pub fn open_machine(name: Str) { @opened_name = name }
+
+pub fn close_machine() { @opened_name = none }

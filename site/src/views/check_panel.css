@@ -30,10 +30,10 @@ hgroup { gap: 0; margin-top: -0.5rem; overflow-wrap: anywhere }
   display: flex;
   gap: 3px;
 
-  p { flex: auto; margin: 0; padding: 0.375rem 0.625rem 0.5rem }
-  small { display: block; margin-bottom: 0.125rem; color: inherit }
-  .for { border-radius: 8px 0 0 8px; background: var(--needy-tint) }
-  .against { border-radius: 0 8px 8px 0; background: var(--fine-tint); text-align: end }
+  p { flex: 1; padding-top: 0.25rem; border-top: 3px solid }
+  small { display: block; margin-bottom: 0.25rem; color: inherit; font-size: 0.8125rem }
+  .for { border-color: var(--needy) }
+  .against { border-color: var(--fine); text-align: end }
 }
 
 .answers {

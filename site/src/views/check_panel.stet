@@ -52,7 +52,7 @@ view Votes(machine: Machine) {
     for says_needy in [true, false] {
       <p class.for={says_needy} class.against={not says_needy}>
         <small>
-          if says_needy { "Needs it, say" } else { "Doesn't, say" }
+          if says_needy { "Rules that include it" } else { "Rules that don't" }
         </small>
         for at, rival in workbench.found.rules key at {
           if rival.includes(machine) == says_needy { <Letter at={at}/> }

@@ -5,7 +5,11 @@ import ../workbench
 pub view ClauseRow(clause: Clause) {
   live included = workbench.machines.filter(machine => clause.includes(machine))
 
-  <li class="clause">
+  <li
+    class="clause"
+    on.pointerenter={workbench.shine_on([clause])}
+    on.pointerleave={workbench.shine_on(none)}
+  >
     <div class="words">
       <p class="conditions">
         for at, condition in clause.conditions key at {

@@ -23,7 +23,10 @@ pub view RivalsPanel() {
 }
 
 view Rival(at: Int, rival: Rule) {
-  <li>
+  <li
+    on.pointerenter={workbench.shine_on(rival.clauses())}
+    on.pointerleave={workbench.shine_on(none)}
+  >
     <Letter at={at}/>
     <div class="wording">
       if not rival.locked.is_empty() { <p class="muted">"Your locked clauses"</p> }

@@ -1,0 +1,49 @@
+import test_tabs { BrowserTab, css }
+import ../page_helpers { clauses, mark, open_with, school }
+
+with test_tabs
+
+// Returns the letters of the machines whose tiles match.
+fn tiles(tab: BrowserTab, selector: Str) -> Text {
+  names: List<Text> = ["a", "b", "c", "d", "e", "f", "g", "h"]
+  names.filter(name => tab.count(css("button{selector}[aria-label^='{name}:']")) == 1).join("")
+}
+
+test "each tile and the legend show what the marks and the rules say" {
+  tab = open_with(school)
+  expect Standing.all.map(it => tiles(tab, "[data-standing={it.name}]"))
+    == ["a", "", "b", "cdg", "efh"]
+  expect tiles(tab, ".disputed") == "cfgh" and tiles(tab, ".next") == "c"
+  expect tab.texts(css(".legend b")) == ["1", "1", "3", "3", "4"]
+}
+
+test "the rows can follow any column" {
+  tab = open_with(school)
+  expect tab.texts(css(".shelf b")) == ["Hall", "Lab"]
+  expect tab.texts(css(".shelf small")) == ["2 of 5 untested affected", "1 of 1 untested affected"]
+  tab.type("Rows", "Memory")
+  expect tab.texts(css(".shelf b")) == ["4", "8", "16"]
+}
+
+test "pointing at a rival or a clause picks out its machines" {
+  tab = open_with(school)
+  tab.hover(css(".rivals li", showing: "at most 4"))
+  expect tiles(tab, ":not(.dimmed)") == "adf"
+  tab.hover(css(".clause"))
+  expect tiles(tab, ":not(.dimmed)") == "acdg"
+  tab.hover(css("h1"))
+  expect tiles(tab, ".dimmed") == ""
+}
+
+test "a tile opens its machine, which can be marked and unmarked" {
+  tab = open_with(school)
+  tab.click("g: Untested, affected, disputed")
+  expect tab.texts(css(".verdict p"))
+    == ["The rule includes it: Graphics is Intel", "A rival rule disagrees."]
+  tab.click(css("dialog button", text: "Works without it"))
+  expect tab.texts(css(".verdict p")) == ["The rule doesn't include this machine."]
+  tab.press("escape")
+  expect clauses(tab) == ["Memory is at most 4"]
+  mark(tab, "g", "Untested")
+  expect clauses(tab) == ["Graphics is Intel"]
+}
