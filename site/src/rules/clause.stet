@@ -1,5 +1,5 @@
 // A clause is a group of conditions, and includes the machines that meet all of them.
-import ./inventory { Machine }
+import ./inventory { Inventory, Machine }
 import ./measure { Scale }
 
 // A bound carries its own scale, so that a locked clause keeps its meaning whatever is later said
@@ -29,6 +29,11 @@ pub fn Clause.includes(self, machine: Machine) -> Bool {
   claim result == every condition in @conditions { condition.is_met_by(machine) }
 
   @conditions.all(condition => condition.is_met_by(machine))
+}
+
+pub fn Clause.columns_missing_from(self, inventory: Inventory) -> List<Text> {
+  asked_about = Set.of(@conditions.map(condition => condition.column)).keys()
+  asked_about.filter(name => not inventory.columns.any(column => column.name == name))
 }
 
 pub table Test.words(self) -> Str {

@@ -11,7 +11,13 @@
   background: var(--desk);
 }
 
-.clause + .clause::before {
+.clause.locked { border-color: var(--primary); box-shadow: inset 4px 0 var(--primary) }
+.clause.aside { border: 1px dashed var(--needy); background: none; box-shadow: none }
+.aside .condition { color: var(--muted-foreground) }
+.buttons { display: flex; gap: 0.25rem }
+.objection { color: var(--needy); font-size: 0.875rem }
+
+.clause + .clause:not(.aside)::before {
   content: "or";
   position: absolute;
   inset: -1.25rem auto auto 1rem;

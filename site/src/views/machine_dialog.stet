@@ -18,7 +18,7 @@ pub view MachineDialog(judged: Judged) {
       <Specs machine={@machine}/>
       <div class="verdict">
         if @reasons.is_empty() { <p>"The rule doesn't include this machine."</p> }
-        for reason in @reasons key reason.text() {
+        for reason in @reasons key reason {
           <p>"The rule includes it: " <b>{reason.text()}</b></p>
         }
         if judged.is_disputed { <p class="note">"A rival rule disagrees."</p> }

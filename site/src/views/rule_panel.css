@@ -1,4 +1,6 @@
-.clauses { display: grid; gap: 1.125rem; margin: 0; padding: 0; list-style: none }
+.panel { outline: none }
+.row { --gap: 0.25rem }
+.clauses, .set-aside { display: grid; gap: 1.125rem; margin: 0; padding: 0; list-style: none }
 
 .no-rule {
   padding: 1.5rem 1rem;

@@ -1,12 +1,18 @@
 // The proposed rule, a clause at a time, and how it fits the marks.
+import icons { Icon }
+import widgets/menus
+import ../search/rivals { Limits }
 import ../workbench
 import ./clause_row { ClauseRow }
 
 pub view RulePanel() {
   live clauses = workbench.rule.clauses()
 
-  <section class="panel" aria-label="Proposed rule">
-    <header><h2>"Apply the display fix when…"</h2></header>
+  <section class="panel" aria-label="Proposed rule" tabindex="-1">
+    <header>
+      <h2>"Apply the display fix when…"</h2>
+      <div class="row"><LengthSetting/></div>
+    </header>
     if @clauses.is_empty() {
       <p class="no-rule">
         if workbench.inventory.count(:needy) == 0 {
@@ -17,11 +23,49 @@ pub view RulePanel() {
       </p>
     } else {
       <ol class="clauses">
-        for clause in @clauses key clause.text() { <ClauseRow clause={clause}/> }
+        for clause in @clauses key clause { <ClauseRow clause={clause}/> }
       </ol>
+    }
+    if not workbench.rule.set_aside.is_empty() {
+      <ul class="set-aside">
+        for clause in workbench.rule.set_aside key clause { <ClauseRow clause={clause}/> }
+      </ul>
     }
     <Figures/>
   </section>
+}
+
+view LengthSetting() {
+  live limits = workbench.limits
+
+  <menus.Popover class="ghost small" popup_label="Length">
+    view label() { <Icon name={icons.ruler}/> "Length" }
+    <div class="stack">
+      <label>
+        "Most clauses to grow: {@limits.clauses}"
+        <input
+          type="range"
+          min="1"
+          max="6"
+          value={@limits.clauses}
+          on.input={workbench.apply(:set_limits(Limits { ..@limits, clauses: value }))}
+        />
+      </label>
+      <label>
+        "Most conditions in each: {@limits.conditions}"
+        <input
+          type="range"
+          min="1"
+          max="5"
+          value={@limits.conditions}
+          on.input={workbench.apply(:set_limits(Limits { ..@limits, conditions: value }))}
+        />
+      </label>
+      <p class="note">
+        "A shorter rule is easier to trust, but may miss some machines. Locked clauses don't count."
+      </p>
+    </div>
+  </menus.Popover>
 }
 
 view Figures() {

@@ -1,0 +1,39 @@
+import test_tabs { css }
+import ../page_helpers { clauses, figures, mark, open_with, school }
+
+with test_tabs
+
+test "the rule grows around a locked clause, and is free again once it's unlocked" {
+  tab = open_with(school)
+  tab.click("Lock Graphics is Intel")
+  mark(tab, "f", "Needs the fix")
+  expect clauses(tab) == ["Graphics is Intel", "Memory is at most 4"]
+  expect tab.texts(css(".locked .conditions")) == ["Graphics is Intel"]
+  tab.click("Unlock Graphics is Intel")
+  expect clauses(tab) == ["Memory is at most 4"]
+}
+
+test "a locked clause is set aside while it includes a fine machine, and then comes back" {
+  tab = open_with(school)
+  tab.click("Lock Graphics is Intel")
+  mark(tab, "c", "Works without it")
+  tab.reload()
+  expect clauses(tab) == ["Memory is at most 4"] and figures(tab)[1] == "0 of 2"
+  expect tab.texts(css(".set-aside .conditions")) == ["Graphics is Intel"]
+  expect tab.texts(css(".set-aside .machine-links")) == ["c"]
+  mark(tab, "c", "Untested")
+  expect clauses(tab) == ["Graphics is Intel"] and tab.count(css(".set-aside")) == 0
+}
+
+test "the length limits the rule" {
+  tab = open_with(
+    "Name,Graphics,Panel,Mark\na,Intel,4K,yes\nb,Intel,HD,no\nc,AMD,4K,no\nd,VIA,HD,yes"
+  )
+  expect clauses(tab) == ["Graphics is Intel and Panel is 4K", "Graphics is VIA"]
+  tab.click("Length")
+  tab.type("Most conditions in each: 3", "1")
+  expect clauses(tab) == ["Graphics is VIA"] and figures(tab)[0] == "1 of 2"
+  tab.type("Most conditions in each: 1", "2")
+  tab.type("Most clauses to grow: 3", "1")
+  expect clauses(tab) == ["Graphics is VIA"]
+}
