@@ -3,6 +3,7 @@ import icons { Icon }
 import widgets/shortcuts
 import widgets/tooltips
 import ./views/check_panel { CheckPanel }
+import ./views/clause_editor { ClauseEditor }
 import ./views/fleet_map { FleetMap }
 import ./views/machine_dialog { MachineDialog }
 import ./views/rivals_panel { RivalsPanel }
@@ -33,6 +34,7 @@ view Page() {
       <section class="fleet panel" aria-label="Machines"><FleetMap/></section>
     </main>
     if workbench.opened is some(opened) { <MachineDialog judged={opened}/> }
+    <ClauseEditor/>
     <tooltips.Tooltips/>
   </div>
 }

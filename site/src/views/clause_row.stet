@@ -2,6 +2,7 @@
 import icons { Icon }
 import ../rules/clause { Clause, show_value }
 import ../workbench
+import ./clause_editor
 import ./machine_links { MachineLinks }
 
 pub view ClauseRow(clause: Clause) {
@@ -36,6 +37,14 @@ pub view ClauseRow(clause: Clause) {
       }
     </div>
     <div class="buttons">
+      <button
+        class="ghost small"
+        aria-label="Edit {clause.text()}"
+        on.click={clause_editor.start_editing(clause)}
+      >
+        <Icon name={icons.pencil}/>
+        "Edit"
+      </button>
       <button
         class="small"
         class.ghost={not @is_locked}

@@ -3,6 +3,7 @@ import icons { Icon }
 import widgets/menus
 import ../search/rivals { Limits }
 import ../workbench
+import ./clause_editor
 import ./clause_row { ClauseRow }
 
 pub view RulePanel() {
@@ -11,7 +12,13 @@ pub view RulePanel() {
   <section class="panel" aria-label="Proposed rule" tabindex="-1">
     <header>
       <h2>"Apply the display fix when…"</h2>
-      <div class="row"><LengthSetting/></div>
+      <div class="row">
+        <LengthSetting/>
+        <button class="ghost small" on.click={clause_editor.start_writing()}>
+          <Icon name={icons.plus}/>
+          "Add a clause"
+        </button>
+      </div>
     </header>
     if @clauses.is_empty() {
       <p class="no-rule">

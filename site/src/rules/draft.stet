@@ -1,0 +1,80 @@
+// A condition while it's being typed, and what's wrong with it if it can't be used yet.
+import ../files/reading { spelling_key, tidy }
+import ./clause { Condition, Test }
+import ./inventory { Column, Inventory }
+import ./measure { Scale }
+
+pub table Relation | words: Str     | needs_value: Bool {
+  equal            | "is"           | true
+  different        | "is not"       | true
+  at_most          | "is at most"   | true
+  at_least         | "is at least"  | true
+  blank            | "is blank"     | false
+  filled           | "is not blank" | false
+}
+
+// `scale` is that of a bound which was already there, so that editing doesn't change its meaning.
+pub data Line {
+  key id: Int,
+  column: Text,
+  relation: Relation = :equal,
+  value: Text = "",
+  scale: Scale? = none,
+}
+
+pub type Fault = no_value | no_such_column | has_no_order | not_comparable(example: Text)
+
+pub fn Fault.text(self) -> Text {
+  match self {
+    :no_value => "Choose or type a value."
+    :no_such_column => "This inventory has no such column."
+    :has_no_order =>
+      "This column has no order. Under Columns, it can be read as numbers or versions."
+    :not_comparable(example) => "Write it like the column's own values, such as {example}."
+  }
+}
+
+pub fn Line.of(id: Int, condition: Condition) -> Line {
+  is_blank = condition.value.is_empty()
+  (relation, scale): (Relation, Scale?) = match condition.test {
+    :equal => (if is_blank { :blank } else { :equal }, none)
+    :different => (if is_blank { :filled } else { :different }, none)
+    :at_most(own) => (:at_most, own)
+    :at_least(own) => (:at_least, own)
+  }
+
+  Line { id, column: condition.column, relation, value: condition.value, scale }
+}
+
+// Returns the column's values, without the blank.
+pub fn Line.choices(self, inventory: Inventory) -> List<Text> {
+  column = inventory.columns.first_where(each => each.name == @column) else return []
+  inventory.values_of(column).filter(value => not value.is_empty())
+}
+
+pub fn Line.condition(self, inventory: Inventory) -> Condition fails Fault {
+  column =
+    inventory.columns.first_where(each => each.name == @column) else fail Fault.no_such_column
+  choices = @choices(inventory)
+  typed = if @relation.needs_value { tidy(@value) } else { "" }
+  if @relation.needs_value and typed.is_empty() { fail Fault.no_value }
+
+  value = choices.first_where(choice => spelling_key(choice) == spelling_key(typed)) else typed
+  kind: Test = match @relation {
+    :equal | :blank => :equal
+    :different | :filled => :different
+    :at_most => :at_most(@scale_for(column, value, choices))
+    :at_least => :at_least(@scale_for(column, value, choices))
+  }
+
+  Condition { column: column.name, test: kind, value }
+}
+
+// A bound in the wrong unit would quietly include nothing, so it's refused.
+fn Line.scale_for(self, column: Column, bound: Text, choices: [Text]) -> Scale fails Fault {
+  scale = @scale else column.role.scale else fail Fault.has_no_order
+  example =
+    choices.first_where(choice => scale.measure(choice) is not none) else fail Fault.has_no_order
+  if not choices.any(choice => scale.orders([choice, bound])) { fail Fault.not_comparable(example) }
+  scale
+}

@@ -1,0 +1,49 @@
+import test_tabs { css }
+import ../page_helpers { clauses, figures, open_with, school }
+
+with test_tabs
+
+test "an edited clause is previewed, and locked when it's saved" {
+  tab = open_with(school)
+  tab.click("Edit Graphics is Intel")
+  tab.click("Add a condition")
+  expect tab.value("Column 2") == "Memory" and tab.is_disabled("Save and lock")
+  tab.type("Test 2", "is at most")
+  tab.type("Value 2", "12")
+  expect tab.texts(css(".preview"))
+    == ["It includes 1 needy and 1 untested, and no machine that's marked as fine."]
+  tab.click("Save and lock")
+  expect tab.texts(css(".locked .conditions")) == ["Graphics is Intel and Memory is at most 12"]
+  expect figures(tab) == ["1 of 1", "0 of 1", "1 of 6"]
+
+  tab.click("Edit Graphics is Intel and Memory is at most 12")
+  tab.click("Remove condition 1")
+  expect tab.is_disabled("Remove condition 1")
+  tab.click("Save and lock")
+  expect clauses(tab) == ["Memory is at most 12"]
+}
+
+test "a clause that includes a fine machine gets a warning, and stays out of the rule" {
+  tab = open_with(school)
+  tab.click("Add a clause")
+  tab.type("Value 1", "am")
+  expect tab.is_visible("No machine has this value.")
+  tab.click(css("[role=option]", text: "AMD"))
+  expect tab.has_text(css(".preview"), "1 machine marked as fine, such as b.")
+  tab.click("Save and lock")
+  expect clauses(tab) == ["Graphics is Intel"]
+  expect tab.texts(css(".set-aside .conditions")) == ["Graphics is AMD"]
+}
+
+test "a mistake can't be saved, and a canceled edit leaves nothing behind" {
+  tab = open_with(school)
+  tab.click("Edit Graphics is Intel")
+  tab.type("Test 1", "is at least")
+  expect tab.has_text(css(".line"), "has no order") and tab.is_disabled("Save and lock")
+  tab.type("Column 1", "Memory")
+  expect tab.value("Value 1") == ""
+  tab.click("Cancel")
+  expect tab.is_disabled("Undo")
+  tab.click("Edit Graphics is Intel")
+  expect tab.value("Value 1") == "Intel" and tab.is_enabled("Save and lock")
+}
