@@ -27,7 +27,7 @@ const version_words: List<Text> = [
 ]
 
 // With this many rows, a column in which no value repeats names machines and doesn't describe them.
-const rows_to_trust_uniqueness = 8
+const rows_to_trust_uniqueness = 20
 
 // Returns the words in lower case, without accents or punctuation.
 fn plain(text: Str) -> Text {

@@ -39,7 +39,7 @@ test "blank and repeated names and headings are numbered" {
 test "a first column is taken for names only if it has many values and none repeats" {
   expect names(read_inventory("", "Panel\tDisk\n65\"\tSSD\n75\"\tSSD"))
     == ["Machine 1", "Machine 2"]
-  many = read_inventory("", "Code,Disk,Key\n" + List.filled_by(8, n => "c{n},SSD,k{n}").join("\n"))
+  many = read_inventory("", "Code,Disk,Key\n" + List.filled_by(20, n => "c{n},SSD,k{n}").join("\n"))
   expect many.named_by == "Code" and roles(many) == [("Disk", :category), ("Key", :label)]
 }
 

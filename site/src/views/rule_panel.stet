@@ -5,6 +5,7 @@ import ../search/rivals { Limits }
 import ../workbench
 import ./clause_editor
 import ./clause_row { ClauseRow }
+import ./problems { Contradictions, Missed }
 
 pub view RulePanel() {
   live clauses = workbench.rule.clauses()
@@ -25,7 +26,7 @@ pub view RulePanel() {
         if workbench.inventory.count(:needy) == 0 {
           "There's no rule yet. Mark a machine that needs the fix, and one will grow here."
         } else {
-          "No short rule includes a needy machine without including a fine one."
+          "No short rule was found that includes a needy machine and no fine one."
         }
       </p>
     } else {
@@ -39,6 +40,8 @@ pub view RulePanel() {
       </ul>
     }
     <Figures/>
+    <Missed/>
+    <Contradictions/>
   </section>
 }
 

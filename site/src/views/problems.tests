@@ -1,0 +1,40 @@
+import test_tabs { css }
+import ../page_helpers { figures, mark, open_with, school }
+
+with test_tabs
+
+test "opposite marks on identical machines are reported until one is corrected" {
+  tab = open_with(school)
+  mark(tab, "d", "Works without it")
+  expect tab.texts(css(".sides")) == ["Needs the fix: a. Works without it: d."]
+  expect tab.texts(css(".hardware")) == ["Graphics Intel · Memory 4"]
+  expect tab.has_text(css(".advice"), "They do differ in Room,")
+  expect tab.texts(css(".missed p")) == ["a: an identical machine is marked as fine."]
+  expect figures(tab) == ["0 of 1", "0 of 2", "0 of 5"]
+  expect tab.is_visible("a: Needs it, but missed")
+
+  tab.click(css(".sides button", text: "d"))
+  tab.click(css("dialog button", text: "Needs the fix"))
+  tab.click("Close")
+  expect tab.count(css(".problem")) == 0
+}
+
+test "every missed machine and every contradiction can be listed" {
+  rows = List.filled_by(10, n => "n{n},G{n},yes\nf{n},G{n},no")
+  tab = open_with("Name,Graphics,Mark\n{rows.join("\n")}")
+  expect tab.is_visible("The rule misses 10 needy machines")
+  tab.click("2 more")
+  expect tab.texts(css(".missed button")) == List.filled_by(10, n => "n{n}")
+  tab.click("Show the other 7")
+  expect tab.count(css(".twins")) == 10
+}
+
+test "a machine that's missed for want of room says so" {
+  rows = List.filled_by(4, n => "n{n},G{n},yes\nf{n},H{n},no")
+  tab = open_with("Name,Graphics,Mark\n{rows.join("\n")}")
+  expect tab.texts(css(".missed p"))
+    == ["n3: no rule this short was found. Allow more under Length, or add a clause."]
+  tab.click("Length")
+  tab.type("Most clauses to grow: 3", "4")
+  expect tab.count(css(".problem")) == 0
+}
