@@ -4,7 +4,7 @@ import widgets/shortcuts
 import widgets/tooltips
 import ./views/check_panel { CheckPanel }
 import ./views/clause_editor { ClauseEditor }
-import ./views/fleet_map { FleetMap }
+import ./views/fleet_panel { FleetPanel }
 import ./views/machine_dialog { MachineDialog }
 import ./views/rivals_panel { RivalsPanel }
 import ./views/rule_panel { RulePanel }
@@ -31,7 +31,7 @@ view Page() {
     <main>
       <div class="rule"><RulePanel/></div>
       <div class="next"><CheckPanel/><RivalsPanel/></div>
-      <section class="fleet panel" aria-label="Machines"><FleetMap/></section>
+      <div class="fleet"><FleetPanel/></div>
     </main>
     if workbench.opened is some(opened) { <MachineDialog judged={opened}/> }
     <ClauseEditor/>

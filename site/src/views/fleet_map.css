@@ -3,6 +3,7 @@
   flex-wrap: wrap;
   gap: 0.5rem 1rem;
   align-items: center;
+  margin-bottom: 0.75rem;
 
   label { display: flex; gap: 0.5rem; align-items: center; margin: 0; font-size: 0.875rem }
   select { width: auto; max-width: 12rem }
