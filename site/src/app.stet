@@ -1,5 +1,4 @@
 // Proposes a hardware rule from the computers that a technician has checked.
-import icons { Icon }
 import widgets/shortcuts
 import widgets/tooltips
 import ./views/check_panel { CheckPanel }
@@ -8,6 +7,7 @@ import ./views/fleet_panel { FleetPanel }
 import ./views/machine_dialog { MachineDialog }
 import ./views/rivals_panel { RivalsPanel }
 import ./views/rule_panel { RulePanel }
+import ./views/top_bar { TopBar }
 import ./workbench
 
 type Command = undo | redo
@@ -37,36 +37,4 @@ view Page() {
     <ClauseEditor/>
     <tooltips.Tooltips/>
   </div>
-}
-
-view TopBar() {
-  <header class="top">
-    <img src="/icon.svg" alt="" width="34" height="34"/>
-    <hgroup>
-      <h1>"School Computer Rule Finder"</h1>
-      <p class="note">
-        "{workbench.inventory.title} · {workbench.machines.size.with_noun("machine", "machines")}"
-      </p>
-    </hgroup>
-    <div class="tools">
-      <button
-        class="ghost icon"
-        aria-label="Undo"
-        data-tip="Undo"
-        disabled={not workbench.can_undo}
-        on.click={workbench.undo_change()}
-      >
-        <Icon name={icons.undo_2}/>
-      </button>
-      <button
-        class="ghost icon"
-        aria-label="Redo"
-        data-tip="Redo"
-        disabled={not workbench.can_redo}
-        on.click={workbench.redo_change()}
-      >
-        <Icon name={icons.redo_2}/>
-      </button>
-    </div>
-  </header>
 }

@@ -29,7 +29,7 @@ pub fn Fault.text(self) -> Text {
     :no_value => "Choose or type a value."
     :no_such_column => "This inventory has no such column."
     :has_no_order =>
-      "This column has no order. Under Columns, it can be read as numbers or versions."
+      "This column has no order. Under Hardware, it can be read as numbers or versions."
     :not_comparable(example) => "Write it like the column's own values, such as {example}."
   }
 }

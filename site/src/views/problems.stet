@@ -74,5 +74,5 @@ fn advice(clues: [Text]) -> Text {
     return "Check them again, or look for a difference that the inventory lacks."
   }
 
-  "Check them again. They do differ in {clues.join(", ")}, which rules can use if you say so under Columns."
+  "Check them again. They do differ in {clues.join(", ")}, which rules can use if you say so under Hardware."
 }

@@ -1,0 +1,58 @@
+// Says which columns are hardware, and how their values are ordered.
+import widgets/dialog
+import ../rules/inventory { Column, Inventory, Role }
+import ../workbench
+
+const most_examples = 4
+
+pub view HardwareDialog(on.close) {
+  <dialog.Dialog class="roles-dialog" aria-label="Hardware" on.close={on.close()}>
+    <div class="stack">
+      <h2>"Hardware"</h2>
+      <p class="note">
+        "Rules are grown from the hardware columns, and machines that match in all of them count as identical."
+      </p>
+      <ColumnRoles
+        inventory={workbench.inventory}
+        on.change={workbench.apply(:set_role(value.name, value.role))}
+      />
+      <footer><button on.click={on.close()}>"Done"</button></footer>
+    </div>
+  </dialog.Dialog>
+}
+
+pub view ColumnRoles(inventory: Inventory, on.change: Column) {
+  <ul class="roles">
+    for column in inventory.columns {
+      values = inventory.values_of(column).filter(value => not value.is_empty())
+      <li class.unused={not column.is_hardware()}>
+        <div><b>{column.name}</b> <small>{examples(column, values)}</small></div>
+        <select
+          aria-label="Use of {column.name}"
+          value={column.role}
+          on.change={on.change(Column { ..column, role: value })}
+        >
+          for role in Role.all {
+            if role == column.role or suits(role, values) {
+              <option value={role.name}>{role.title}</option>
+            }
+          }
+        </select>
+      </li>
+    }
+  </ul>
+}
+
+// A few odd values, such as "unknown", don't stop the rest from being put in order.
+fn suits(role: Role, values: [Text]) -> Bool {
+  scale = role.scale else return true
+  values.any(value => scale.measure(value) is not none)
+}
+
+// Ordered values are shown in their order, so that a wrong guess at the scale is easy to see.
+fn examples(column: Column, values: [Text]) -> Text {
+  scale = column.role.scale
+  is_ordered = scale is some(it) and it.orders(values)
+  shown = values.first_items(most_examples).join(if is_ordered { " < " } else { ", " })
+  if values.size > most_examples { "{shown} and {values.size - most_examples} more" } else { shown }
+}

@@ -1,0 +1,28 @@
+import test_tabs { css }
+import ../page_helpers { clauses, mark, open_with, school }
+
+with test_tabs
+
+test "a column that's taken out of the rules isn't used, except by a locked clause" {
+  tab = open_with(school)
+  tab.click("Hardware")
+  expect tab.texts(css(".roles small")) == ["Hall, Lab", "AMD, Intel", "4 < 8 < 16"]
+  tab.type("Use of Graphics", "Not used in rules")
+  tab.click("Done")
+  expect clauses(tab) == ["Memory is at most 4"]
+  tab.click("Lock Memory is at most 4")
+  tab.click("Hardware")
+  tab.type("Use of Memory", "Not used in rules")
+  tab.click("Done")
+  expect clauses(tab) == ["Memory is at most 4"]
+}
+
+test "bringing in the column that tells twins apart ends their contradiction" {
+  tab = open_with(school)
+  mark(tab, "d", "Works without it")
+  expect tab.count(css(".twins")) == 1
+  tab.click("Hardware")
+  tab.type("Use of Room", "Hardware, by name")
+  tab.click("Done")
+  expect tab.count(css(".twins")) == 0 and clauses(tab) == ["Room is Lab and Graphics is Intel"]
+}

@@ -1,0 +1,13 @@
+.top {
+  display: flex;
+  flex-wrap: wrap;
+  gap: 0.5rem 0.75rem;
+  align-items: center;
+  padding-block: 0.875rem;
+
+  hgroup { flex: 1 1 14rem; min-width: 0; gap: 0; overflow-wrap: anywhere }
+  h1 { font-size: 1.125rem; line-height: 1.25 }
+  p { margin: 0 }
+}
+
+.tools { display: flex; flex-wrap: wrap; gap: 0.25rem }
