@@ -1,4 +1,5 @@
 // Proposes a hardware rule from the computers that a technician has checked.
+import widgets/dialog
 import widgets/shortcuts
 import widgets/tooltips
 import ./views/check_panel { CheckPanel }
@@ -35,6 +36,7 @@ view Page() {
     </main>
     if workbench.opened is some(opened) { <MachineDialog judged={opened}/> }
     <ClauseEditor/>
+    <dialog.ConfirmDialog/>
     <tooltips.Tooltips/>
   </div>
 }

@@ -32,6 +32,12 @@ pub fn Inventory.hardware_columns(self) -> List<Column> {
   @columns.filter(column => column.is_hardware())
 }
 
+pub fn Inventory.set_role(edit self, name: Str, role: Role) {
+  for edit column in @columns {
+    if column.name == name { column.role = role }
+  }
+}
+
 // Two machines are identical when this is the same for both.
 pub fn Inventory.hardware_of(self, machine: Machine) -> List<Text> {
   @columns.map(column => if column.is_hardware() { machine.cell(column.name) } else { "" })

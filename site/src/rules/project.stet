@@ -42,15 +42,13 @@ pub fn Project.apply(edit self, change: Change) {
 
   match change {
     :mark(names, mark) => set_marks(edit @inventory, Set.of(names), mark)
-    :set_role(name, role) => for edit column in @inventory.columns {
-      if column.name == name { column.role = role }
-    }
+    :set_role(name, role) => @inventory.set_role(name, role)
     :set_limits(limits) => @limits = limits
     :lock(clause) => if not @locked.has(clause) { @locked.push(clause) }
     :unlock(clause) => @locked.retain(other => other != clause)
     :edit_clause(before, after) => @locked = with_edit(@locked, before, after)
     :update_inventory(next) => {
-      @inventory = with_earlier_work(next, @inventory)
+      @inventory = with_earlier_marks(next, @inventory)
       @is_sample = false
     }
     :start_over(inventory, is_sample) => self = Project { inventory, is_sample }
@@ -73,16 +71,18 @@ fn with_edit(locked: [Clause], before: Clause, after: Clause) -> List<Clause> {
   locked.map(other => if other == before { after } else { other })
 }
 
+pub fn with_earlier_roles(take next: Inventory, earlier: Inventory) -> Inventory {
+  for column in earlier.columns { next.set_role(column.name, column.role) }
+  next
+}
+
 // A mark in the new file wins. An earlier one carries over only to a machine with the same name
 // and hardware, since a check says nothing about a machine that has had a part replaced.
-pub fn with_earlier_work(take next: Inventory, earlier: Inventory) -> Inventory {
-  for edit column in next.columns {
-    if earlier.columns.first_where(it => it.name == column.name) is some(known) {
-      column.role = known.role
-    }
-  }
+pub fn with_earlier_marks(take next: Inventory, earlier: Inventory) -> Inventory {
+  shared =
+    next.hardware_columns().filter(column => earlier.columns.any(it => it.name == column.name))
+  if shared.is_empty() { return next }
 
-  shared = next.hardware_columns().filter(column => earlier.columns.has(column))
   known = Map.of(earlier.machines, machine => (machine.name, machine))
   for edit machine in next.machines {
     before = known.get(machine.name) else continue

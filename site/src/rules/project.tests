@@ -24,14 +24,13 @@ test "an edited clause keeps its place, and no clause is locked twice" {
   expect project.locked == [via]
 }
 
-test "an updated inventory keeps the roles, and the marks of machines that haven't changed" {
+test "an updated inventory keeps the marks of machines that haven't changed" {
   var project = Project.of_sample(inventory_of([
     machine("moved", "AMD", "4", :needy),
     machine("repaired", "AMD", "4", :needy),
     machine("retested", "AMD", "4", :needy),
   ]))
 
-  project.apply(:set_role("Memory", :category))
   project.apply(:update_inventory(inventory_of([
     machine("new", "AMD", "4", :untested),
     machine("moved", "AMD", "4", :untested, room: "9-Z"),
@@ -40,7 +39,7 @@ test "an updated inventory keeps the roles, and the marks of machines that haven
   ])))
 
   expect marks(project) == [:untested, :needy, :untested, :fine]
-  expect project.inventory.columns[2].role == :category and not project.is_sample
+  expect not project.is_sample
 }
 
 test "a project reads back as it was saved" (project: Project) {

@@ -38,6 +38,8 @@ fn add_line() {
   @lines_made += 1
 }
 
+fn remove_line(id: Int) { @lines.retain(line => line.id != id) }
+
 fn clause_from(typed: [Line]) -> Clause? {
   Clause { conditions: typed.map(line => line.condition(workbench.inventory)) } catch _ { none }
 }
@@ -114,7 +116,7 @@ view LineFields(number: Int, edit line: Line) {
       class="ghost icon"
       aria-label="Remove condition {number}"
       disabled={@lines.size == 1}
-      on.click={_ = @lines.remove(number - 1)}
+      on.click={remove_line(@line.id)}
     >
       <Icon name={icons.x}/>
     </button>

@@ -11,3 +11,11 @@
 }
 
 .tools { display: flex; flex-wrap: wrap; gap: 0.25rem }
+
+.welcome {
+  margin-bottom: 1rem;
+  padding: 0.5rem 1.25rem;
+  border-radius: var(--radius);
+  background: color-mix(in srgb, var(--primary) 12%, var(--card));
+  font-size: 0.9375rem;
+}

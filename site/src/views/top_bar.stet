@@ -2,9 +2,11 @@
 import icons { Icon }
 import ../workbench
 import ./column_roles { HardwareDialog }
+import ./load_dialog { LoadDialog }
 
 pub view TopBar() {
   var is_choosing_hardware = false
+  var is_loading = false
 
   <header class="top">
     <img src="/icon.svg" alt="" width="34" height="34"/>
@@ -36,7 +38,19 @@ pub view TopBar() {
       <button class="ghost" on.click={@is_choosing_hardware = true}>
         <Icon name={icons.cpu}/>"Hardware"
       </button>
+      <button class="primary" on.click={@is_loading = true}>
+        <Icon name={icons.upload}/>"Load inventory"
+      </button>
     </div>
   </header>
+  if workbench.is_sample {
+    <p class="welcome">
+      "Some of these classroom computers need a display fix, and nobody knows which. "
+      "Press "
+      <b>"Simulate check"</b>
+      " a few times to watch the rule close in, or load your own inventory."
+    </p>
+  }
+  if @is_loading { <LoadDialog on.close={@is_loading = false}/> }
   if @is_choosing_hardware { <HardwareDialog on.close={@is_choosing_hardware = false}/> }
 }

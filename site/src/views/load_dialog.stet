@@ -1,0 +1,149 @@
+// Takes an inventory from a file or the clipboard, and shows how it was read before it's loaded.
+import icons { Icon }
+import uploads
+import widgets/dialog
+import ../files/encoding
+import ../files/reading { Reading }
+import ../files/sample
+import ../rules/inventory { Inventory }
+import ../rules/project
+import ../workbench
+import ./column_roles { ColumnRoles }
+
+pub view LoadDialog(on.close) {
+  var pending: Reading? = none
+  var pasted = ""
+
+  <dialog.AlertDialog class="load" aria-label="Load an inventory" on.close={on.close()}>
+    if @pending is some(pending) {
+      <Review read={pending} on.back={@pending = none} on.done={on.close()}/>
+    } else {
+      <Choose pasted={edit @pasted} on.read={@pending = value} on.done={on.close()}/>
+    }
+  </dialog.AlertDialog>
+}
+
+view Choose(edit pasted: Text, on.read: Reading, on.done) {
+  var problem = ""
+
+  fn read_text(title: Str, text: Str) {
+    on.read(reading.read_inventory(title, text) catch refusal {
+      @problem = refusal.text()
+      return
+    })
+  }
+
+  action read_file(files: List<File>) {
+    restart if running
+
+    file = files.first() else return
+    bytes = await Files.read_bytes(file)
+    if bytes is some(content) and encoding.decode(content) is some(text) {
+      read_text(Files.name(file), text)
+    } else {
+      @problem = "That file can't be read as text. In the spreadsheet, save it as CSV first."
+    }
+  }
+
+  action restart_sample() {
+    skip if running
+
+    if not workbench.is_sample and not await confirm_replacing() { return }
+    workbench.apply(:start_over(sample.district(), true))
+    await on.done()
+  }
+
+  <div class="stack">
+    <h2>"Load an inventory"</h2>
+    <p class="note">
+      "It needs a row of headings, and then a row for each machine. A column called Mark can say "
+      "yes or evet for a machine that needs the fix, and no or hayır for one that doesn't. Nothing "
+      "leaves this browser."
+    </p>
+    <uploads.DropZone class="drop" on.files={read_file(value)}>
+      <Icon name={icons.file_spreadsheet}/>
+      <p>"Drop a CSV file here"</p>
+      <uploads.FileButton accept=".csv,.tsv,.txt" multiple={false} on.files={read_file(value)}>
+        "Choose a file"
+      </uploads.FileButton>
+    </uploads.DropZone>
+    <label>
+      "Or paste cells from a spreadsheet"
+      <textarea rows="3" wrap="off" value={edit @pasted} on.input={@problem = ""}></textarea>
+    </label>
+    if not @problem.is_empty() { <p class="alert danger" role="alert">{@problem}</p> }
+    <footer>
+      <button class="ghost aside" on.click={restart_sample()}>"Start over with the sample"</button>
+      <button on.click={on.done()}>"Cancel"</button>
+      <button
+        class="primary"
+        disabled={@pasted.is_blank()}
+        on.click={read_text("Pasted inventory", @pasted)}
+      >
+        "Continue"
+      </button>
+    </footer>
+  </div>
+}
+
+fn confirm_replacing() -> Bool {
+  detail = "Its marks and locked clauses go too. Undo can bring them back until you leave the page."
+  await dialog.confirm(
+    "Replace your inventory?",
+    detail: detail,
+    accept: "Replace",
+    is_destructive: true,
+  )
+}
+
+view Review(read: Reading, on.back, on.done) {
+  var next = if workbench.is_sample {
+    read.inventory
+  } else {
+    project.with_earlier_roles(read.inventory, workbench.inventory)
+  }
+
+  var keeps_work = not workbench.is_sample
+  live loaded = if @keeps_work {
+    project.with_earlier_marks(@next, workbench.inventory)
+  } else {
+    @next
+  }
+
+  fn load() {
+    workbench.apply(if @keeps_work { :update_inventory(@next) } else { :start_over(@next, false) })
+    on.done()
+  }
+
+  <div class="stack">
+    <h2 tabindex="-1" autofocus>{@next.title}</h2>
+    <p class="summary">{summary(@loaded, read.named_by)}</p>
+    if read.unread_marks > 0 {
+      <p class="alert warning">
+        "{read.unread_marks.with_noun("mark", "marks")} in the file couldn't be understood, and will be ignored."
+      </p>
+    }
+    <ColumnRoles inventory={@next} on.change={@next.set_role(value.name, value.role)}/>
+    if not workbench.is_sample {
+      <label>
+        <input type="checkbox" checked={edit @keeps_work}/>
+        "Keep my locked clauses, and my marks on machines that haven't changed"
+      </label>
+    }
+    <footer>
+      <button on.click={on.back()}>"Back"</button>
+      <button class="primary" on.click={load()}>"Load"</button>
+    </footer>
+  </div>
+}
+
+fn summary(loaded: Inventory, named_by: Text?) -> Text {
+  naming = if named_by is some(heading) {
+    "named by the column {heading}"
+  } else {
+    "named by number"
+  }
+
+  marks = "{loaded.count(:needy)} marked as needy and {loaded.count(:fine)} as fine"
+  "{loaded.machines.size.with_noun("machine", "machines")}, {naming}, with {marks}."
+}

@@ -1,0 +1,84 @@
+import test_tabs { BrowserTab, css, open_tab }
+import ../page_helpers { clauses, figures, mark, open_with, school }
+
+with test_tabs
+
+fn paste(tab: BrowserTab, text: Str) {
+  tab.click("Load inventory")
+  tab.type("Or paste cells from a spreadsheet", text)
+  tab.click("Continue")
+}
+
+fn drop_file(tab: BrowserTab, name: Str, bytes: [u8]) {
+  tab.add_file(name, "text/csv", bytes)
+  tab.drop_files(css(".drop"), [name])
+}
+
+test "pasted cells replace the sample, with the roles that were chosen" {
+  tab = open_tab("/")
+  tab.click("Lock BIOS is 1.7")
+  paste(tab, school.replace(",", "\t").replace("8\t", "8\tmaybe"))
+  expect tab.texts(css(".summary"))
+    == ["8 machines, named by the column Name, with 1 marked as needy and 1 as fine."]
+  expect tab.has_text(css("dialog .alert"), "1 mark in the file couldn't be understood")
+  tab.type("Use of Graphics", "Not used in rules")
+  tab.click("Load")
+  expect tab.is_visible("Pasted inventory · 8 machines") and clauses(tab) == ["Memory is at most 4"]
+  expect tab.count(css(".welcome")) == 0
+  tab.click("Undo")
+  expect tab.is_visible("Unlock BIOS is 1.7") and tab.count(css(".welcome")) == 1
+}
+
+test "a file from a Turkish Excel is read, after one that isn't text has been refused" {
+  tab = open_tab("/")
+  tab.click("Load inventory")
+  drop_file(tab, "okul.xlsx", [0x50, 0x4b, 0x03, 0x04, 0x00])
+  expect tab.has_text(css("[role=alert].danger"), "save it as CSV")
+  drop_file(tab, "okul.csv", concat([
+    "Ad;Kart;Mark\r\na;F",
+    [u8(0xfd)],
+    "rat;evet\r\nb;Ege;no\r\n",
+  ]))
+  tab.click("Load")
+  expect tab.is_visible("okul.csv · 2 machines") and clauses(tab) == ["Kart is Fırat"]
+}
+
+test "a refused or abandoned inventory changes nothing" {
+  tab = open_with(school)
+  paste(tab, "Name,Graphics\na,Intel,4")
+  expect tab.is_visible("Line 2 has more cells than there are headings.")
+  tab.type("Or paste cells from a spreadsheet", "Name,Graphics\na,Intel")
+  tab.click("Continue")
+  tab.click("Back")
+  expect tab.value("Or paste cells from a spreadsheet") == "Name,Graphics\na,Intel"
+  tab.press("escape")
+  expect tab.is_visible("Test school · 8 machines") and tab.is_disabled("Undo")
+}
+
+test "a newer inventory keeps the marks, the roles and the locked clauses" {
+  tab = open_with(school)
+  tab.click("Lock Graphics is Intel")
+  mark(tab, "f", "Needs the fix")
+  tab.click("Hardware")
+  tab.type("Use of Memory", "Hardware, by name")
+  tab.click("Done")
+  paste(tab, "Name,Memory\nb,16\nf,4\nz,4")
+  expect tab.has_text(css(".summary"), "1 marked as needy and 1 as fine")
+  tab.click("Load")
+  expect clauses(tab) == ["Graphics is Intel", "Memory is 4"]
+  expect tab.is_visible("This inventory has no column called Graphics.")
+  expect figures(tab) == ["1 of 1", "0 of 1", "1 of 1"]
+}
+
+test "earlier work can be left behind, and the sample brought back" {
+  tab = open_with(school)
+  tab.click("Lock Graphics is Intel")
+  paste(tab, "Name,Graphics\na,Intel")
+  tab.click(css("dialog input[type=checkbox]"))
+  tab.click("Load")
+  expect clauses(tab).is_empty() and figures(tab) == ["0 of 0", "0 of 0", "0 of 1"]
+  tab.click("Load inventory")
+  tab.click("Start over with the sample")
+  tab.click("Replace")
+  expect tab.is_visible("Sample district · 160 machines")
+}
