@@ -1,6 +1,7 @@
 // Proposes a hardware rule from the computers that a technician has checked.
 import widgets/dialog
 import widgets/shortcuts
+import widgets/toasts
 import widgets/tooltips
 import ./views/check_panel { CheckPanel }
 import ./views/clause_editor { ClauseEditor }
@@ -37,6 +38,7 @@ view Page() {
     if workbench.opened is some(opened) { <MachineDialog judged={opened}/> }
     <ClauseEditor/>
     <dialog.ConfirmDialog/>
+    <toasts.ToastList/>
     <tooltips.Tooltips/>
   </div>
 }

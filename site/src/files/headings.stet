@@ -5,13 +5,13 @@ import ../rules/inventory { Mark, Role }
 import ../rules/measure { Scale }
 
 // The headings that an exported file adds.
-pub const name_heading = "Machine"
 pub const mark_heading = "Mark"
 pub const verdict_heading = "Rule says"
 
 const name_headings: List<Text> = [
-  "machine", "computer", "name", "hostname", "id", "asset", "asset tag",
-  "bilgisayar", "bilgisayar adi", "cihaz", "cihaz adi", "makine", "ad", "demirbas", "demirbas no",
+  "machine", "machine name", "computer name", "computer", "name", "hostname", "id", "asset",
+  "asset tag", "bilgisayar", "bilgisayar adi", "cihaz", "cihaz adi", "makine", "ad", "demirbas",
+  "demirbas no",
 ]
 
 const mark_headings: List<Text> = ["mark", "needs fix", "needs the fix", "isaret", "ayar gerekli"]
@@ -41,6 +41,11 @@ fn mentions(heading: Str, words: [Text]) -> Bool {
 }
 
 pub fn is_name(heading: Str) -> Bool { name_headings.has(plain(heading)) }
+
+// Returns a heading for the machines' names that none of these columns has.
+pub fn name_heading_beside(columns: [Text]) -> Text {
+  if columns.has("Machine") { "Machine name" } else { "Machine" }
+}
 
 pub fn is_mark(heading: Str) -> Bool { mark_headings.has(plain(heading)) }
 

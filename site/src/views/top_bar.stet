@@ -2,6 +2,7 @@
 import icons { Icon }
 import ../workbench
 import ./column_roles { HardwareDialog }
+import ./export_menu { ExportMenu }
 import ./load_dialog { LoadDialog }
 
 pub view TopBar() {
@@ -38,6 +39,7 @@ pub view TopBar() {
       <button class="ghost" on.click={@is_choosing_hardware = true}>
         <Icon name={icons.cpu}/>"Hardware"
       </button>
+      <ExportMenu/>
       <button class="primary" on.click={@is_loading = true}>
         <Icon name={icons.upload}/>"Load inventory"
       </button>
