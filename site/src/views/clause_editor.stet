@@ -65,7 +65,7 @@ pub view ClauseEditor() {
       <form on.submit={save()}>
         <h2>{title}</h2>
         <p class="note">"A machine is included if it meets all of these conditions."</p>
-        for at, line in @lines { <LineFields number={at + 1} line={edit @lines[at]}/> }
+        for at, line in @lines { <LineFields line={edit @lines[at]}/> }
         <button type="button" class="ghost small add" on.click={add_line()}>
           <Icon name={icons.plus}/>
           "Add a condition"
@@ -82,26 +82,27 @@ pub view ClauseEditor() {
   }
 }
 
-view LineFields(number: Int, edit line: Line) {
+view LineFields(edit line: Line) {
+  live number = (@lines.find_where(each => each.id == @line.id) else 0) + 1
   live hardware = workbench.inventory.hardware_columns().map(column => column.name)
   live columns = if @hardware.has(@line.column) { @hardware } else { @hardware + [@line.column] }
   live choices = @line.choices(workbench.inventory)
 
   <div class="line">
     <select
-      aria-label="Column {number}"
+      aria-label="Column {@number}"
       value={@line.column}
       on.change={@line = Line { id: @line.id, column: value }}
     >
       for name in @columns { <option value={name}>{name}</option> }
     </select>
-    <select aria-label="Test {number}" value={edit @line.relation}>
+    <select aria-label="Test {@number}" value={edit @line.relation}>
       for relation in Relation.all { <option value={relation.name}>{relation.words}</option> }
     </select>
     <div>
       if @line.relation.needs_value {
         <combobox.Combobox
-          aria-label="Value {number}"
+          aria-label="Value {@number}"
           text={@line.value}
           options={matching(@choices, @line.value)}
           on.input={@line.value = value}
@@ -114,7 +115,7 @@ view LineFields(number: Int, edit line: Line) {
     <button
       type="button"
       class="ghost icon"
-      aria-label="Remove condition {number}"
+      aria-label="Remove condition {@number}"
       disabled={@lines.size == 1}
       on.click={remove_line(@line.id)}
     >
