@@ -19,7 +19,7 @@ pub type Change =
   | mark(names: List<Text>, mark: Mark)
   | set_role(column: Text, role: Role)
   | set_limits(Limits)
-  | lock(Clause)
+  | lock(List<Clause>)
   | unlock(Clause)
   | edit_clause(before: Clause, after: Clause)
   | update_inventory(Inventory)
@@ -38,13 +38,17 @@ spec fn Change.gives_up(self, clause: Clause) -> Bool {
 
 pub fn Project.apply(edit self, change: Change) {
   claim every clause in old @locked { @locked.has(clause) or change.gives_up(clause) }
-  claim if change is :lock(clause) | :edit_clause(_, clause) { @locked.has(clause) }
+  claim if change is :lock(clauses) {
+    every clause in clauses { @locked.has(clause) }
+  }
+
+  claim if change is :edit_clause(_, after) { @locked.has(after) }
 
   match change {
     :mark(names, mark) => set_marks(edit @inventory, Set.of(names), mark)
     :set_role(name, role) => @inventory.set_role(name, role)
     :set_limits(limits) => @limits = limits
-    :lock(clause) => if not @locked.has(clause) { @locked.push(clause) }
+    :lock(clauses) => @locked.append(clauses.filter(clause => not @locked.has(clause)))
     :unlock(clause) => @locked.retain(other => other != clause)
     :edit_clause(before, after) => @locked = with_edit(@locked, before, after)
     :update_inventory(next) => {

@@ -12,7 +12,7 @@ test "only the named machines are marked" {
 test "an edited clause keeps its place, and no clause is locked twice" {
   (amd, intel, via) = (graphics_is("AMD"), graphics_is("Intel"), graphics_is("VIA"))
   var project = Project.of_sample(inventory_of([]))
-  for clause in [amd, intel, amd] { project.apply(:lock(clause)) }
+  for clause in [amd, intel, amd] { project.apply(:lock([clause])) }
   project.apply(:edit_clause(amd, via))
   expect project.locked == [via, intel]
   project.apply(:edit_clause(via, via))

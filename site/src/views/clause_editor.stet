@@ -52,7 +52,7 @@ fn fault_in(line: Line) -> Fault? {
 fn save() {
   clause = copy (@written else return)
   workbench.apply(
-    if @editing?.original is some(before) { :edit_clause(before, clause) } else { :lock(clause) }
+    if @editing?.original is some(before) { :edit_clause(before, clause) } else { :lock([clause]) }
   )
   @editing = none
 }

@@ -10,6 +10,11 @@ pub view ClauseRow(clause: Clause) {
   live fine = @included.filter(machine => machine.mark == :fine)
   live is_locked = workbench.locked.has(clause)
 
+  // Another clause may then move under the pointer, so the button ignores a second click.
+  fn toggle_lock() {
+    workbench.apply(if @is_locked { :unlock(clause) } else { :lock([clause]) })
+  }
+
   <li
     class="clause"
     class.locked={@is_locked}
@@ -52,7 +57,7 @@ pub view ClauseRow(clause: Clause) {
         data-tip={
           if @is_locked { "Unlock, and let the marks decide" } else { "Keep this clause as it is" }
         }
-        on.click={workbench.apply(if @is_locked { :unlock(clause) } else { :lock(clause) })}
+        on.click={if event.click_count < 2 { toggle_lock() }}
       >
         <Icon name={if @is_locked { icons.lock } else { icons.lock_open }}/>
         if @is_locked { "Unlock" } else { "Lock" }

@@ -8,7 +8,7 @@
   li + li { border-top: 1px solid var(--border) }
   li:hover { background: var(--desk) }
   i { color: var(--disputed); font-style: normal; font-weight: 700 }
-  small { line-height: 1.2; text-align: end }
+  small { font-size: 0.75rem; line-height: 1.2; text-align: end }
   small b { display: block; color: var(--foreground); font-size: 0.9375rem }
 }
 

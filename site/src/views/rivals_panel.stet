@@ -1,4 +1,5 @@
 // The rules that explain the marks as well as the proposal does.
+import icons { Icon }
 import ../rules/rule { Rule }
 import ../workbench
 
@@ -13,7 +14,9 @@ pub view RivalsPanel() {
           "No other short rule was found that fits the marks and affects different machines."
         </p>
       } else {
-        <p class="note">"All of these fit the marks. A is the simplest, so it's the proposal."</p>
+        <p class="note">
+          "These fit the marks equally well. A is the simplest, so it's the proposal."
+        </p>
         <ol class="rivals">
           for at, rival in @rules key at { <Rival at={at} rival={rival}/> }
         </ol>
@@ -38,9 +41,19 @@ view Rival(at: Int, rival: Rule) {
       }
     </div>
     <small>"affects " <b>"{rival.affected(workbench.machines).size}"</b></small>
+    <button
+      class="ghost icon small"
+      aria-label="Lock rule {letter_for(at)}"
+      data-tip="Use this rule, and lock its clauses"
+      on.click={workbench.apply(:lock(rival.grown))}
+    >
+      <Icon name={icons.lock_open}/>
+    </button>
   </li>
 }
 
 pub view Letter(at: Int) {
-  <span class="letter" class.proposed={at == 0}>"{Char(u8(65 + at))}"</span>
+  <span class="letter" class.proposed={at == 0}>{letter_for(at)}</span>
 }
+
+fn letter_for(at: Int) -> Text { "{Char(u8(65 + at))}" }

@@ -37,3 +37,17 @@ test "the length limits the rule" {
   tab.type("Most clauses to grow: 3", "1")
   expect clauses(tab) == ["Graphics is VIA"]
 }
+
+test "a rival can be taken up, which locks its clauses" {
+  tab = open_with(school)
+  tab.click("Lock rule C")
+  expect clauses(tab) == ["Memory is at most 8"] and tab.is_visible("Unlock Memory is at most 8")
+}
+
+test "a double click unlocks one clause, and not the one that takes its place" {
+  tab = open_with("Name,Graphics,Mark\na,AMD,yes\nb,VIA,yes\nc,Intel,no\nd,SiS,no")
+  tab.click("Lock Graphics is AMD")
+  tab.click("Lock Graphics is VIA")
+  tab.double_click("Unlock Graphics is AMD")
+  expect tab.texts(css(".locked .conditions")) == ["Graphics is VIA"]
+}
