@@ -12,7 +12,10 @@ main {
 .next { grid-area: next }
 .fleet { grid-area: fleet }
 
+/* On a phone the technician is walking from room to room, so the next check comes first. */
 @media (width < 60rem) {
   .page { padding-inline: 0.75rem }
-  main { grid-template: "rule" "next" "fleet" / minmax(0, 1fr) }
+  main { display: flex; flex-direction: column; align-items: stretch }
+  .next { display: contents }
+  .first { order: -1 }
 }

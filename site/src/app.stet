@@ -32,7 +32,7 @@ view Page() {
     <TopBar/>
     <main>
       <div class="rule"><RulePanel/></div>
-      <div class="next"><CheckPanel/><RivalsPanel/></div>
+      <div class="next"><div class="first"><CheckPanel/></div><RivalsPanel/></div>
       <div class="fleet"><FleetPanel/></div>
     </main>
     if workbench.opened is some(opened) { <MachineDialog judged={opened}/> }

@@ -41,3 +41,23 @@ test "two tabs share the work, and neither can undo the other's" {
   expect figures(first)[..2] == ["2 of 2", "0 of 2"] and figures(second) == figures(first)
   expect first.is_disabled("Undo") and second.is_enabled("Undo")
 }
+
+test "the sample says so when its fault has been found" {
+  set_time_limit(120s)
+  tab = open_tab("/")
+  for _ in 0..8 { tab.click("Simulate check") }
+  expect tab.count(css(".solved")) == 0
+  tab.click("Simulate check")
+  expect tab.has_text(css(".solved"), "With 24 machines checked, the rule is right about all 160")
+}
+
+test "the page fits a phone, with the next check on its first screen" {
+  set_time_limit(120s)
+  tab = open_tab("/")
+  tab.resize(360, 740)
+  expect tab.bounding_box("Works without it").y < 740.0
+  for showing in ["Map", "All machines (160)"] {
+    tab.click(showing)
+    expect not tab.overflows_horizontally(css("html"))
+  }
+}

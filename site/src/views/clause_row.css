@@ -39,7 +39,7 @@
   padding: 0.25rem 0.625rem;
   border: 1px solid var(--border);
   border-radius: 7px;
-  background: var(--card);
+  background: light-dark(var(--card), var(--idle));
   font-size: 1.0625rem;
   overflow-wrap: anywhere;
 }

@@ -9,8 +9,10 @@ import ../workbench
 pub view ExportMenu() {
   live has_no_rule = workbench.rule.clauses().is_empty()
 
-  <menus.Menu class="ghost">
-    view label() { <Icon name={icons.download}/> "Export" }
+  <menus.Menu class="ghost" aria-label="Export">
+    view label() {
+      <Icon name={icons.download}/> <span class="wide-only">"Export"</span>
+    }
     <menus.MenuItem disabled={@has_no_rule} on.click={copy_rule()}>"Copy the rule"</menus.MenuItem>
     <menus.MenuItem disabled={@has_no_rule} on.click={download("rule.txt", report())}>
       "Download the rule"

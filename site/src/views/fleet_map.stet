@@ -5,6 +5,9 @@ import ../rules/inventory { Column }
 import ../rules/standing { Judged, Standing }
 import ../workbench
 
+// With more rows than this, only those near the window are drawn.
+const most_drawn_at_once = 30
+
 data Shelf { key value: Text, machines: List<Judged> }
 
 // It's kept here so that it outlasts a visit to another tab of the panel.
@@ -39,17 +42,20 @@ pub view FleetMap() {
     </label>
   </div>
   <div class="shelves">
-    for shelf in @shelves row_height 48 {
-      <div class="shelf">
-        <p>
-          <b>{show_value(shelf.value)}</b>
-          <small>{shelf.tally()}</small>
-        </p>
-        <div class="tiles">
-          for each in shelf.machines key each.machine.name { <Tile judged={each}/> }
-        </div>
-      </div>
+    if @shelves.size <= most_drawn_at_once {
+      for shelf in @shelves { <ShelfRow shelf={shelf}/> }
+    } else {
+      for shelf in @shelves row_height 70 { <ShelfRow shelf={shelf}/> }
     }
+  </div>
+}
+
+view ShelfRow(shelf: Shelf) {
+  <div class="shelf">
+    <p><b>{show_value(shelf.value)}</b> <small>{shelf.tally()}</small></p>
+    <div class="tiles">
+      for each in shelf.machines key each.machine.name { <Tile judged={each}/> }
+    </div>
   </div>
 }
 

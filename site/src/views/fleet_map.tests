@@ -47,3 +47,11 @@ test "a tile opens its machine, which can be marked and unmarked" {
   mark(tab, "g", "Untested")
   expect clauses(tab) == ["Graphics is Intel"]
 }
+
+test "a large district's rows are drawn as they come into view" {
+  set_time_limit(120s)
+  rows = List.filled_by(2000, n => "pc{n},School {n / 10},G{n % 7},")
+  tab = open_with("Name,School,Graphics,Mark\n{rows.join("\n")}")
+  expect tab.texts(css(".legend b")) == ["2000", "0"]
+  expect 0 < tab.count(css(".shelf")) < 200
+}

@@ -45,7 +45,7 @@ view Rival(at: Int, rival: Rule) {
       class="ghost icon small"
       aria-label="Lock rule {letter_for(at)}"
       data-tip="Use this rule, and lock its clauses"
-      on.click={workbench.apply(:lock(rival.grown))}
+      on.click={if event.click_count < 2 { workbench.apply(:lock(rival.grown)) }}
     >
       <Icon name={icons.lock_open}/>
     </button>

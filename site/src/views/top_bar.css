@@ -19,3 +19,11 @@
   background: color-mix(in srgb, var(--primary) 12%, var(--card));
   font-size: 0.9375rem;
 }
+
+.welcome.solved { background: var(--fine-tint) }
+
+@media (width < 40rem) {
+  .tools { flex: 1 1 100% }
+  .primary { margin-inline-start: auto }
+  .welcome { padding-inline: 0.875rem; font-size: 0.875rem }
+}

@@ -1,5 +1,6 @@
 // The page's title, and the buttons that act on the whole project.
 import icons { Icon }
+import ../files/sample
 import ../workbench
 import ./column_roles { HardwareDialog }
 import ./export_menu { ExportMenu }
@@ -36,8 +37,8 @@ pub view TopBar() {
       >
         <Icon name={icons.redo_2}/>
       </button>
-      <button class="ghost" on.click={@is_choosing_hardware = true}>
-        <Icon name={icons.cpu}/>"Hardware"
+      <button class="ghost" aria-label="Hardware" on.click={@is_choosing_hardware = true}>
+        <Icon name={icons.cpu}/><span class="wide-only">"Hardware"</span>
       </button>
       <ExportMenu/>
       <button class="primary" on.click={@is_loading = true}>
@@ -45,14 +46,25 @@ pub view TopBar() {
       </button>
     </div>
   </header>
-  if workbench.is_sample {
-    <p class="welcome">
-      "Some of these classroom computers need a display fix, and nobody knows which. "
-      "Press "
-      <b>"Simulate check"</b>
-      " a few times to watch the rule close in, or load your own inventory."
-    </p>
-  }
+  if workbench.is_sample { <Welcome/> }
   if @is_loading { <LoadDialog on.close={@is_loading = false}/> }
   if @is_choosing_hardware { <HardwareDialog on.close={@is_choosing_hardware = false}/> }
+}
+
+view Welcome() {
+  live is_solved = workbench.found.rules.size == 1 and workbench.machines.all(machine => {
+    workbench.rule.includes(machine) == (sample.true_mark(machine) == :needy)
+  })
+
+  <p class="welcome" class.solved={@is_solved}>
+    if @is_solved {
+      <b>"That's the fault. "</b>
+      "With {workbench.machines.count(machine => machine.mark != :untested)} machines checked, the "
+      "rule is right about all {workbench.machines.size} in this invented district. Now try your own inventory."
+    } else {
+      "Some computers in this invented district need a display fix, and nobody knows which. Press "
+      <b>"Simulate check"</b>
+      " a few times to watch the rule close in, or load your own inventory."
+    }
+  </p>
 }
