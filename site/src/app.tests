@@ -61,3 +61,29 @@ test "the page fits a phone, with the next check on its first screen" {
     expect not tab.overflows_horizontally(css("html"))
   }
 }
+
+test "work goes on when the browser can't save it, and the page says so" {
+  tab = open_with(school)
+  tab.set_storage_full(true)
+  tab.click("Works without it")
+  tab.click("Needs the fix")
+  expect figures(tab)[..2] == ["2 of 2", "0 of 2"]
+  expect tab.screen().contains("Your changes couldn't be saved")
+}
+
+test "a damaged save gives way to the sample, with a warning" {
+  tab = open_with(school)
+  tab.store(:local, "project", "\{")
+  tab.reload()
+  expect tab.is_visible("Sample district · 160 machines")
+  expect tab.has_text(css(".alert"), "couldn't be read")
+}
+
+test "whatever is clicked, the page never shows a fine machine as included" {
+  set_time_limit(300s)
+  tab = open_with(school)
+  for _ in 0..30 {
+    tab.run_random_steps(8)
+    expect figures(tab)[1].starts_with("0 of ")
+  }
+}

@@ -4,6 +4,7 @@ import extra/undo
 import ./files/sample
 import ./rules/clause { Clause }
 import ./rules/findings
+import ./rules/rule { Rule }
 import ./rules/standing
 import ./rules/inventory { Machine, Mark }
 import ./rules/next_check
@@ -33,6 +34,7 @@ pub live machines = @inventory.machines
 pub live locked = @store.value.locked
 pub live limits = @store.value.limits
 pub live is_sample = @store.value.is_sample
+pub live is_save_unreadable = @store.is_unreadable
 pub live can_undo = @history.can_undo()
 pub live can_redo = @history.can_redo()
 
@@ -81,19 +83,20 @@ fn clear_remarks() {
 }
 
 pub fn record_check(machine: Machine, mark: Mark) {
-  is_needy = mark == :needy
-  refuted = @found.rules.count(each => each.includes(machine) != is_needy)
-  verdict = if @rule.includes(machine) == is_needy { "was right" } else { "was wrong" }
-  tally = if @found.rules.size > 1 {
-    " That refuted {refuted} of {@found.rules.size} rules."
-  } else {
-    ""
-  }
-
-  finding = if is_needy { "needs the fix" } else { "works without it" }
-
+  remark = outcome_of(machine, mark == :needy, @found.rules)
   apply(:mark([machine.name], mark))
-  @outcome = "{machine.name} {finding}, so the proposal {verdict}.{tally}"
+  @outcome = remark
+}
+
+// The first of the rules is the proposal.
+fn outcome_of(machine: Machine, is_needy: Bool, rules: [Rule]) -> Text {
+  finding = "{machine.name} {if is_needy { "needs the fix" } else { "works without it" }}"
+  if rules[0].clauses().is_empty() { return "{finding}." }
+
+  verdict = if rules[0].includes(machine) == is_needy { "right" } else { "wrong" }
+  refuted = rules.count(each => each.includes(machine) != is_needy)
+  tally = if rules.size > 1 { " That refuted {refuted} of {rules.size} rules." } else { "" }
+  "{finding}, so the proposal was {verdict}.{tally}"
 }
 
 pub fn skip(machine: Machine) { @skipped.add(machine.name) }

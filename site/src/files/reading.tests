@@ -58,3 +58,8 @@ test "any text gives machines with distinct names and every cell, or a reason" (
   expect Set.of(names(reading)).size == names(reading).size
   expect reading.inventory.machines.all(each => each.cells.size == roles(reading).size)
 }
+
+test "numbers that may have thousands separators aren't put in order" {
+  reading = read_inventory("", "Name;Memory;Speed\na;1.024 MB;2.45\nb;512 MB;2.5")
+  expect roles(reading) == [("Memory", :category), ("Speed", :number)]
+}

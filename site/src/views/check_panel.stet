@@ -90,9 +90,11 @@ view Answers(machine: Machine) {
 }
 
 view NothingToCheck() {
+  live is_finished = next_check.suggest(workbench.inventory, workbench.found.rules, Set()) is none
+
   <h3>"Nothing left to check"</h3>
   <p class="note why">
-    if workbench.skipped.is_empty() {
+    if @is_finished {
       "At least one machine with each kind of hardware has been checked."
     } else {
       "Only a machine that you skipped could tell you more."

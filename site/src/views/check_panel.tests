@@ -1,5 +1,5 @@
 import test_tabs { BrowserTab, css, open_tab }
-import ../page_helpers { clauses, figures, open_with, school }
+import ../page_helpers { clauses, figures, mark, open_with, school }
 
 with test_tabs
 
@@ -52,4 +52,19 @@ test "only the sample's checks can be simulated" {
   for _ in 0..2 { tab.click("Simulate check") }
   expect clauses(tab)
     == ["Board is Toros T2 and BIOS is at most 1.9", "Graphics is Intel HD 4000 and Panel is 4K"]
+}
+
+test "with no marks at all, the commonest hardware is checked first, and a rule begins" {
+  tab = open_with("Name,Graphics\na,AMD\nb,Intel\nc,Intel")
+  expect suggested(tab) == "b"
+  tab.click("Needs the fix")
+  expect tab.texts(css(".outcome")) == ["b needs the fix."]
+    and clauses(tab) == ["Graphics is Intel"]
+}
+
+test "a skipped machine that has since been marked isn't said to be worth checking" {
+  tab = open_with("Name,Graphics\na,AMD")
+  tab.click("Skip this one")
+  mark(tab, "a", "Works without it")
+  expect tab.has_text(css(".why"), "each kind of hardware has been checked")
 }

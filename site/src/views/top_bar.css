@@ -20,6 +20,7 @@
   font-size: 0.9375rem;
 }
 
+.alert { margin-bottom: 1rem }
 .welcome.solved { background: var(--fine-tint) }
 
 @media (width < 40rem) {

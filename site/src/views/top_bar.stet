@@ -46,6 +46,11 @@ pub view TopBar() {
       </button>
     </div>
   </header>
+  if workbench.is_save_unreadable {
+    <p class="alert warning" role="alert">
+      "The work that was saved in this browser couldn't be read, so this is the sample."
+    </p>
+  }
   if workbench.is_sample { <Welcome/> }
   if @is_loading { <LoadDialog on.close={@is_loading = false}/> }
   if @is_choosing_hardware { <HardwareDialog on.close={@is_choosing_hardware = false}/> }
