@@ -10,13 +10,14 @@ pub type Reason = disputed | unexplored
 // `twins` counts the other untested machines that have the same hardware.
 pub data Suggestion { machine: Machine, reason: Reason, twins: Int }
 
-pub fn votes_for(machine: Machine, rivals: [Rule]) -> Int {
-  rivals.count(rival => rival.includes(machine))
-}
-
 // Checking a machine refutes at least this many rivals, whichever way it turns out.
 pub fn sure_to_refute(machine: Machine, rivals: [Rule]) -> Int {
-  votes = votes_for(machine, rivals)
+  claim result == min(
+    rivals.count(rival => rival.includes(machine)),
+    rivals.count(rival => not rival.includes(machine)),
+  )
+
+  votes = rivals.count(rival => rival.includes(machine))
   min(votes, rivals.size - votes)
 }
 
@@ -42,6 +43,18 @@ fn most_disputed(machines: [Machine], rivals: [Rule]) -> Machine? {
 
 // `skipped` names machines that the technician can't get to.
 pub fn suggest(inventory: Inventory, rivals: [Rule], skipped: Set<Text>) -> Suggestion? {
+  claim if result is some(next) and next.reason == :disputed {
+    next.machine.mark == :untested and is_disputed(next.machine, rivals)
+  }
+
+  claim every each in inventory.machines {
+    if each.mark == :untested and not skipped.has(each.name) and is_disputed(each, rivals) {
+      result is some(next)
+        and next.reason == :disputed
+        and sure_to_refute(each, rivals) <= sure_to_refute(next.machine, rivals)
+    }
+  }
+
   kinds = kinds_of(inventory)
   twins = Map.of(kinds, kind => (kind.hardware, kind.untested - 1))
 

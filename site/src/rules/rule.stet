@@ -41,7 +41,14 @@ pub spec fn Rule.keeps(self, locked: [Clause], machines: [Machine]) -> Bool {
   }
 }
 
-pub fn Rule.clauses(self) -> List<Clause> { @locked + @grown }
+// These are what the page shows and exports, so they have to say the same as `includes`.
+pub fn Rule.clauses(self) -> List<Clause> {
+  claim every machine: Machine {
+    @includes(machine) == any clause in result { clause.includes(machine) }
+  }
+
+  @locked + @grown
+}
 
 pub fn Rule.includes(self, machine: Machine) -> Bool {
   @locked.any(clause => clause.includes(machine)) or @grown.any(clause => clause.includes(machine))
