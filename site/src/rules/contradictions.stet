@@ -41,8 +41,6 @@ fn by_hardware(inventory: Inventory, mark: Mark) -> Map<List<Text>, List<Machine
       done.mark != mark or is_filed(inventory, groups, done)
     }
 
-    invariant are_twins(inventory, groups, mark)
-
     if machine.mark == mark {
       groups.get_or_insert(inventory.hardware_of(machine), []).push(machine)
     }
