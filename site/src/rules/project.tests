@@ -45,3 +45,10 @@ test "an updated inventory keeps the marks of machines that haven't changed" {
 test "a project reads back as it was saved" (project: Project) {
   expect json.try_decode<Project>(json.encode(project)) == project
 }
+
+test "a mark doesn't carry over on the strength of a name alone" {
+  earlier = inventory_of([machine("pc", "AMD", "4", :fine)])
+  var next = inventory_of([machine("pc", "AMD", "4", :untested)])
+  for name in ["Graphics", "Memory"] { next.set_role(name, :label) }
+  expect with_earlier_marks(next, earlier).machines[0].mark == :untested
+}

@@ -82,3 +82,11 @@ test "earlier work can be left behind, and the sample brought back" {
   tab.click("Replace")
   expect tab.is_visible("Sample district · 160 machines")
 }
+
+test "skips don't carry over to another inventory" {
+  tab = open_with(school)
+  tab.click("Skip this one")
+  paste(tab, "Name,Graphics\nc,VIA")
+  tab.click("Load")
+  expect tab.texts(css(".check h3")) == ["c"]
+}

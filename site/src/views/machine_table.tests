@@ -48,3 +48,10 @@ test "a last page that empties gives way to the one before it" {
   tab.click("Close")
   expect tab.count(css("tbody .link")) == 25
 }
+
+test "a second click on a heading reverses the order" {
+  tab = open_with(school)
+  tab.click("Affected (3)")
+  for _ in 0..2 { tab.click(css("th button", text: "Memory")) }
+  expect names(tab) == "gcd"
+}
