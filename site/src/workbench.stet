@@ -4,11 +4,11 @@ import extra/undo
 import ./files/sample
 import ./rules/clause { Clause }
 import ./rules/findings
-import ./rules/rule { Rule }
-import ./rules/standing
 import ./rules/inventory { Machine, Mark }
 import ./rules/next_check
 import ./rules/project { Change, Project }
+import ./rules/rule { Rule }
+import ./rules/standing
 
 const undo_steps = 50
 
