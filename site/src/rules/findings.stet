@@ -20,6 +20,8 @@ pub fn find(inventory: Inventory, locked: [Clause], limits: Limits) -> Findings 
   claim every each in result.rules { each.keeps(locked, inventory.machines) }
   claim result.rule().lists_the_missed(inventory.machines, result.missed)
   claim result.rule().lists_the_affected(inventory.machines, result.affected)
+  claim inventory.count(:needy) - result.missed.size
+    == inventory.machines.count(each => each.mark == :needy and result.rule().includes(each))
   claim contradictions.are_all_reported(inventory, result.contradictions)
   claim every each in result.contradictions { each.is_real(inventory) }
 

@@ -35,14 +35,18 @@ pub spec fn Rule.spares_the_fine(self, machines: [Machine]) -> Bool {
 }
 
 // Each locked clause is there as it was written, and is in force unless it includes a fine machine.
+// No other clause passes for locked or for set aside.
 pub spec fn Rule.keeps(self, locked: [Clause], machines: [Machine]) -> Bool {
-  every clause in locked {
-    if is_safe(clause, machines) { @locked.has(clause) } else { @set_aside.has(clause) }
-  }
+  @locked == locked.filter(clause => is_safe(clause, machines))
+    and @set_aside == locked.filter(clause => not is_safe(clause, machines))
 }
 
 // These are what the page shows and exports, so they have to say the same as `includes`.
 pub fn Rule.clauses(self) -> List<Clause> {
+  claim every clause: Clause {
+    result.has(clause) == (@locked.has(clause) or @grown.has(clause))
+  }
+
   claim every machine: Machine {
     @includes(machine) == any clause in result { clause.includes(machine) }
   }
@@ -60,9 +64,9 @@ pub fn Rule.missed(self, machines: [Machine]) -> List<Machine> {
   machines.filter(machine => machine.mark == :needy and not @includes(machine))
 }
 
+// The list has just these machines, each once and in order, so its size can be shown as a figure.
 pub spec fn Rule.lists_the_missed(self, machines: [Machine], listed: [Machine]) -> Bool {
-  (every each in machines { each.mark != :needy or @includes(each) or listed.has(each) })
-    and (every each in listed { each.mark == :needy and not @includes(each) })
+  listed == machines.filter(each => each.mark == :needy and not @includes(each))
 }
 
 pub fn Rule.affected(self, machines: [Machine]) -> List<Machine> {
@@ -72,9 +76,7 @@ pub fn Rule.affected(self, machines: [Machine]) -> List<Machine> {
 }
 
 pub spec fn Rule.lists_the_affected(self, machines: [Machine], listed: [Machine]) -> Bool {
-  (every each in machines {
-    each.mark != :untested or not @includes(each) or listed.has(each)
-  }) and (every each in listed { each.mark == :untested and @includes(each) })
+  listed == machines.filter(each => each.mark == :untested and @includes(each))
 }
 
 pub fn Rule.text(self) -> Text { @clauses().map(clause => clause.text()).join("\nor ") }
