@@ -4,20 +4,18 @@ import ./inventory { Inventory, Machine, Mark }
 pub data Contradiction { key hardware: List<Text>, needy: List<Machine>, fine: List<Machine> }
 
 pub fn find(inventory: Inventory) -> List<Contradiction> {
-  claim are_all_reported(inventory, result)
   claim every found in result { found.is_real(inventory) }
+  claim are_all_reported(inventory, result)
+  claim are_distinct(result)
 
   needy = by_hardware(inventory, :needy)
   fine = by_hardware(inventory, :fine)
   var found = List<Contradiction>()
   for hardware, needy_twins in needy {
-    invariant every each in found { each.is_real(inventory) }
-    invariant every done, twins in needy {
-      if not _rest.has(done) and fine.get(done) is some(others) {
-        any each in found {
-          identical(each.needy, twins) and identical(each.fine, others)
-        }
-      }
+    invariant every each in found { each.is_real(inventory) and not _rest.has(each.hardware) }
+    invariant are_distinct(found)
+    invariant every done, _ in needy {
+      _rest.has(done) or not fine.has(done) or any each in found { each.hardware == done }
     }
 
     if fine.get(hardware) is some(fine_twins) {
@@ -30,63 +28,31 @@ pub fn find(inventory: Inventory) -> List<Contradiction> {
 
 fn by_hardware(inventory: Inventory, mark: Mark) -> Map<List<Text>, List<Machine>> {
   claim every machine in inventory.machines {
-    machine.mark != mark or is_filed(inventory, result, machine)
+    machine.mark != mark or result.has(inventory.hardware_of(machine))
   }
 
-  claim are_twins(inventory, result, mark)
+  claim every hardware, twins in result { are_the_twins(inventory, twins, hardware, mark) }
 
-  var groups = Map<List<Text>, List<Machine>>()
-  for at, machine in inventory.machines {
-    invariant every done in inventory.machines[..at] {
-      done.mark != mark or is_filed(inventory, groups, done)
-    }
-
-    if machine.mark == mark {
-      groups.get_or_insert(inventory.hardware_of(machine), []).push(machine)
-    }
-  }
-
-  groups
+  marked = inventory.machines.filter(machine => machine.mark == mark)
+  marked.group_by(machine => inventory.hardware_of(machine))
 }
 
-spec fn is_filed(
+// These are just the inventory's machines with that hardware and that mark, each once.
+spec fn are_the_twins(
   inventory: Inventory,
-  groups: Map<List<Text>, List<Machine>>,
-  machine: Machine,
-) -> Bool {
-  any hardware, twins in groups {
-    has_hardware(inventory, machine, hardware) and twins.has(machine)
-  }
-}
-
-spec fn are_twins(
-  inventory: Inventory,
-  groups: Map<List<Text>, List<Machine>>,
+  twins: [Machine],
+  hardware: [Text],
   mark: Mark,
 ) -> Bool {
-  every hardware, twins in groups {
-    twins.size > 0 and every twin in twins {
-      twin.mark == mark and has_hardware(inventory, twin, hardware)
-    }
-  }
-}
-
-spec fn has_hardware(inventory: Inventory, machine: Machine, hardware: [Text]) -> Bool {
-  hardware.size == inventory.columns.size and every at, column in inventory.columns {
-    hardware[at] == if column.role == :label { "" } else { machine.cell(column.name) }
-  }
-}
-
-spec fn are_identical(inventory: Inventory, a: Machine, b: Machine) -> Bool {
-  every column in inventory.columns {
-    column.role == :label or a.cell(column.name) == b.cell(column.name)
-  }
+  marked = inventory.machines.filter(machine => machine.mark == mark)
+  twins.size > 0
+    and identical(twins, marked.filter(machine => inventory.hardware_of(machine) == hardware))
 }
 
 pub spec fn are_all_reported(inventory: Inventory, found: [Contradiction]) -> Bool {
   every a in inventory.machines {
     every b in inventory.machines {
-      if a.mark == :needy and b.mark == :fine and are_identical(inventory, a, b) {
+      if a.mark == :needy and b.mark == :fine and inventory.are_identical(a, b) {
         any each in found { each.needy.has(a) and each.fine.has(b) }
       }
     }
@@ -94,10 +60,18 @@ pub spec fn are_all_reported(inventory: Inventory, found: [Contradiction]) -> Bo
 }
 
 pub spec fn Contradiction.is_real(self, inventory: Inventory) -> Bool {
-  @needy.size > 0 and @fine.size > 0 and every a in @needy {
-    every b in @fine {
-      a.mark == :needy and b.mark == :fine and are_identical(inventory, a, b)
+  are_the_twins(inventory, @needy, @hardware, :needy)
+    and are_the_twins(inventory, @fine, @hardware, :fine)
+    and every a in @needy {
+      every b in @fine {
+        a.mark == :needy and b.mark == :fine and inventory.are_identical(a, b)
+      }
     }
+}
+
+pub spec fn are_distinct(found: [Contradiction]) -> Bool {
+  every later in 0..found.size {
+    every earlier in 0..later { found[earlier].hardware != found[later].hardware }
   }
 }
 

@@ -36,3 +36,15 @@ test "using the column that tells them apart ends the contradiction" {
   inventory.columns[0].role = :category
   expect find(inventory).is_empty()
 }
+
+test "each kind of hardware has its own contradiction, even if its values run together" {
+  found = find(inventory_of([
+    machine("a", "G1", "12", :needy),
+    machine("b", "G11", "2", :needy),
+    machine("c", "G11", "2", :fine),
+    machine("d", "G1", "12", :fine),
+    machine("e", "G1", "12", :fine),
+  ]))
+
+  expect found.map(each => (each.needy + each.fine).map(it => it.name).join("")) == ["ade", "bc"]
+}

@@ -24,6 +24,7 @@ pub fn find(inventory: Inventory, locked: [Clause], limits: Limits) -> Findings 
     == inventory.machines.count(each => each.mark == :needy and result.rule().includes(each))
   claim contradictions.are_all_reported(inventory, result.contradictions)
   claim every each in result.contradictions { each.is_real(inventory) }
+  claim contradictions.are_distinct(result.contradictions)
 
   machines = inventory.machines
   in_force = locked.filter(clause => is_safe(clause, machines))

@@ -38,6 +38,17 @@ pub fn Inventory.set_role(edit self, name: Str, role: Role) {
   }
 }
 
+pub spec fn Inventory.are_identical(self, a: Machine, b: Machine) -> Bool {
+  every column in @columns {
+    column.role == :label or a.cell(column.name) == b.cell(column.name)
+  }
+}
+
+pub proof fn identical_means_same_hardware(inventory: Inventory, a: Machine, b: Machine) {
+  about inventory.are_identical(a, b)
+  claim inventory.are_identical(a, b) == (inventory.hardware_of(a) == inventory.hardware_of(b))
+}
+
 // Two machines are identical when this is the same for both.
 pub fn Inventory.hardware_of(self, machine: Machine) -> List<Text> {
   @columns.map(column => if column.is_hardware() { machine.cell(column.name) } else { "" })
