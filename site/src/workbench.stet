@@ -8,7 +8,6 @@ import ./rules/inventory { Machine, Mark }
 import ./rules/next_check
 import ./rules/project { Change, Project }
 import ./rules/rule { Rule }
-import ./rules/standing
 
 const undo_steps = 50
 
@@ -41,7 +40,7 @@ pub live can_redo = @history.can_redo()
 pub live found = findings.find(@inventory, @locked, @limits)
 pub live rule = @found.rules[0]
 pub live suggestion = next_check.suggest(@inventory, @found.rules, @skipped)
-pub live judged = standing.judge(@machines, @found.rules)
+pub live judged = @found.judged
 pub live opened = @judged.first_where(each => each.machine.name == @opened_name)
 
 pub fn apply(change: Change) {

@@ -66,7 +66,7 @@ pub fn Rule.missed(self, machines: [Machine]) -> List<Machine> {
 
 // The list has just these machines, each once and in order, so its size can be shown as a figure.
 pub spec fn Rule.lists_the_missed(self, machines: [Machine], listed: [Machine]) -> Bool {
-  listed == machines.filter(each => each.mark == :needy and not @includes(each))
+  identical(listed, machines.filter(each => each.mark == :needy and not @includes(each)))
 }
 
 pub fn Rule.affected(self, machines: [Machine]) -> List<Machine> {
@@ -76,7 +76,7 @@ pub fn Rule.affected(self, machines: [Machine]) -> List<Machine> {
 }
 
 pub spec fn Rule.lists_the_affected(self, machines: [Machine], listed: [Machine]) -> Bool {
-  listed == machines.filter(each => each.mark == :untested and @includes(each))
+  identical(listed, machines.filter(each => each.mark == :untested and @includes(each)))
 }
 
 pub fn Rule.text(self) -> Text { @clauses().map(clause => clause.text()).join("\nor ") }

@@ -1,5 +1,6 @@
 // The machines, as a map or as tables.
 import widgets/tabs
+import ../rules/standing
 import ../workbench
 import ./fleet_map { FleetMap }
 import ./machine_table { MachineTable }
@@ -8,7 +9,7 @@ type Showing = map | affected | everything
 
 pub view FleetPanel() {
   var showing = Showing.map
-  live affected = workbench.judged.filter(each => each.standing == :affected)
+  live affected = standing.only(workbench.judged, :affected)
 
   <section class="panel" aria-label="Machines">
     <tabs.Tabs
