@@ -1,23 +1,4 @@
-import ./helpers { graphics_is, inventory_of, machine }
-import ./inventory { Column, Mark }
-
-// With so few values, generated machines are often identical or nearly so.
-type Graphics = intel | amd | blank
-type Memory = Int where 1 <= it <= 3
-data Sketch { graphics: Graphics, memory: Memory, is_4k: Bool, mark: Mark }
-
-fn drawn(sketches: [Sketch]) -> Inventory {
-  var inventory = inventory_of([])
-  inventory.columns.push(Column { name: "Panel", role: :category })
-  for at, sketch in sketches {
-    graphics = if sketch.graphics == :blank { "" } else { sketch.graphics.name }
-    var each = machine("pc{at}", graphics, "{sketch.memory}", sketch.mark)
-    each.cells["Panel"] = if sketch.is_4k { "4K" } else { "HD" }
-    inventory.machines.push(each)
-  }
-
-  inventory
-}
+import ./helpers { Sketch, drawn, graphics_is, inventory_of, machine }
 
 test "given room, only a machine with a fine twin is missed" (sketches: List<Sketch>) {
   inventory = drawn(sketches.first_items(12))

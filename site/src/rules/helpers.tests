@@ -23,3 +23,21 @@ pub fn inventory_of(machines: [Machine]) -> Inventory {
 pub fn graphics_is(value: Str) -> Clause {
   Clause { conditions: [Condition { column: "Graphics", test: :equal, value }] }
 }
+
+// With so few values, generated machines are often identical or nearly so.
+pub type Graphics = intel | amd | blank
+pub type Memory = Int where 1 <= it <= 3
+pub data Sketch { graphics: Graphics, memory: Memory, is_4k: Bool, mark: Mark }
+
+pub fn drawn(sketches: [Sketch]) -> Inventory {
+  var inventory = inventory_of([])
+  inventory.columns.push(Column { name: "Panel", role: :category })
+  for at, sketch in sketches {
+    graphics = if sketch.graphics == :blank { "" } else { sketch.graphics.name }
+    var each = machine("pc{at}", graphics, "{sketch.memory}", sketch.mark)
+    each.cells["Panel"] = if sketch.is_4k { "4K" } else { "HD" }
+    inventory.machines.push(each)
+  }
+
+  inventory
+}

@@ -4,7 +4,22 @@ import ./inventory { Inventory, Machine }
 // Machines with identical hardware, of which `example` is the first.
 pub data Kind { hardware: List<Text>, example: Machine, needy: Int, fine: Int, untested: Int }
 
+pub spec fn are_the_kinds(inventory: Inventory, kinds: [Kind]) -> Bool {
+  (every kind in kinds { kind.is_counted_from(inventory) }) and every each in inventory.machines {
+    any kind in kinds { kind.hardware == inventory.hardware_of(each) }
+  }
+}
+
+pub spec fn Kind.is_counted_from(self, inventory: Inventory) -> Bool {
+  twins = inventory.machines.filter(each => inventory.hardware_of(each) == @hardware)
+  @needy == twins.count(twin => twin.mark == :needy)
+    and @fine == twins.count(twin => twin.mark == :fine)
+    and @untested == twins.count(twin => twin.mark == :untested)
+}
+
 pub fn kinds_of(inventory: Inventory) -> List<Kind> {
+  claim are_the_kinds(inventory, result)
+
   inventory.machines.group_by(each => inventory.hardware_of(each)).map((hardware, twins) => Kind {
     hardware,
     example: twins[0],

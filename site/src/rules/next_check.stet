@@ -1,6 +1,6 @@
 // Picks the machine that's most worth walking to.
 import ./inventory { Inventory, Machine }
-import ./kinds { Kind, kinds_of }
+import ./kinds { Kind, are_the_kinds, kinds_of }
 import ./rule { Rule }
 
 // Rivals only explain the marks so far, and may all overlook a second cause. So when they agree,
@@ -26,14 +26,24 @@ pub spec fn is_disputed(machine: Machine, rivals: [Rule]) -> Bool {
     and (any rival in rivals { not rival.includes(machine) })
 }
 
+// Nobody has checked this machine, or any that's identical to it.
+pub spec fn is_unexplored(machine: Machine, inventory: Inventory) -> Bool {
+  every other in inventory.machines {
+    other.mark == :untested or not inventory.are_identical(machine, other)
+  }
+}
+
 // Of machines that split the rivals equally well, this returns the first.
 fn most_disputed(machines: [Machine], rivals: [Rule]) -> Machine? {
   claim (result is none)
     == every each in machines { each.mark != :untested or not is_disputed(each, rivals) }
   claim if result is some(best) {
-    best.mark == :untested and is_disputed(best, rivals) and every each in machines {
-      each.mark != :untested or sure_to_refute(each, rivals) <= sure_to_refute(best, rivals)
-    }
+    machines.has(best)
+      and best.mark == :untested
+      and is_disputed(best, rivals)
+      and every each in machines {
+        each.mark != :untested or sure_to_refute(each, rivals) <= sure_to_refute(best, rivals)
+      }
   }
 
   untested = machines.filter(machine => machine.mark == :untested)
@@ -43,8 +53,29 @@ fn most_disputed(machines: [Machine], rivals: [Rule]) -> Machine? {
 
 // `skipped` names machines that the technician can't get to.
 pub fn suggest(inventory: Inventory, rivals: [Rule], skipped: Set<Text>) -> Suggestion? {
-  claim if result is some(next) and next.reason == :disputed {
-    next.machine.mark == :untested and is_disputed(next.machine, rivals)
+  // Nobody is sent to a machine that isn't there, that's been checked, or that they've skipped.
+  claim if result is some(next) {
+    inventory.machines.has(next.machine)
+      and next.machine.mark == :untested
+      and not skipped.has(next.machine.name)
+  }
+
+  claim if result is some(next) {
+    match next.reason {
+      :disputed => is_disputed(next.machine, rivals)
+      :unexplored => is_unexplored(next.machine, inventory)
+    }
+  }
+
+  claim if result is some(next) {
+    next.twins + 1 == inventory.machines.count(each => {
+      each.mark == :untested and inventory.are_identical(next.machine, each)
+    })
+  }
+
+  // This holds whatever the rules are, so a poor search can't end the checks early.
+  claim every each in inventory.machines {
+    if is_unexplored(each, inventory) and not skipped.has(each.name) { result is not none }
   }
 
   claim every each in inventory.machines {
@@ -70,11 +101,42 @@ pub fn suggest(inventory: Inventory, rivals: [Rule], skipped: Set<Text>) -> Sugg
 
 // Returns a machine whose hardware is furthest from all that have been checked.
 fn least_familiar(inventory: Inventory, kinds: [Kind], machines: [Machine]) -> Machine? {
+  proved require are_the_kinds(inventory, kinds)
+  proved require every each in machines {
+    any kind in kinds { kind.hardware == inventory.hardware_of(each) }
+  }
+
+  claim if result is some(found) { machines.has(found) and is_unexplored(found, inventory) }
+  claim result is not none or every each in machines { not is_unexplored(each, inventory) }
+
   checked = kinds.filter(kind => kind.is_checked())
   distances = Map.of(kinds.filter(kind => not kind.is_checked()), kind => {
     (kind.hardware, checked.map(other => kind.distance_to(other)).min() else 0)
   })
 
+  prove every each in machines {
+    every kind in kinds {
+      if kind.hardware == inventory.hardware_of(each) {
+        is_unexplored(each, inventory) == not kind.is_checked()
+      }
+    }
+  } by {
+    unexplored_means_unchecked(inventory, kind, each)
+  }
+
+  prove every each in machines {
+    distances.has(inventory.hardware_of(each)) == is_unexplored(each, inventory)
+  }
+
   unexplored = machines.filter(machine => distances.has(inventory.hardware_of(machine)))
   try unexplored.max_by(machine => distances[inventory.hardware_of(machine)])
+}
+
+proof fn unexplored_means_unchecked(inventory: Inventory, kind: Kind, machine: Machine) {
+  require kind.is_counted_from(inventory) and kind.hardware == inventory.hardware_of(machine)
+  claim is_unexplored(machine, inventory) == not kind.is_checked()
+
+  prove every other in inventory.machines {
+    inventory.are_identical(machine, other) == (inventory.hardware_of(other) == kind.hardware)
+  }
 }

@@ -1,5 +1,5 @@
 import ./clause { Clause, Condition }
-import ./helpers { graphics_is, inventory_of, machine }
+import ./helpers { Sketch, drawn, graphics_is, inventory_of, machine }
 
 fn memory_at_most(value: Str) -> Rule {
   condition = Condition { column: "Memory", test: :at_most(:number), value }
@@ -42,4 +42,35 @@ test "when the rivals agree, the least familiar hardware is suggested" {
 test "nothing is suggested once each kind has been checked" {
   machines = [machine("known", "Intel", "4", :fine), machine("twin", "Intel", "4", :untested)]
   expect suggested(machines, []) is none and suggested([], []) is none
+}
+
+// Returns in how many parts it differs from the checked machine that's most like it.
+fn strangeness(sketch: Sketch, sketches: [Sketch]) -> Int? {
+  sketches
+    .filter(other => other.mark != :untested)
+    .map(other => {
+      Int(sketch.graphics != other.graphics)
+        + Int(sketch.memory != other.memory)
+        + Int(sketch.is_4k != other.is_4k)
+    })
+    .min()
+}
+
+test "with no dispute, the strangest machine is suggested, and then the commonest" (
+  rows: List<(Sketch, Bool)>,
+) {
+  sketches = rows.map(row => row.0)
+  var skipped = Set<Text>(), candidates = List<(Text, Int, Int)>()
+  for at, (sketch, is_skipped) in rows {
+    if is_skipped {
+      skipped.add("pc{at}")
+    } else if strangeness(sketch, sketches) != 0 {
+      twins = sketches.count(other => other == sketch) - 1
+      candidates.push(("pc{at}", strangeness(sketch, sketches) else 0, twins))
+    }
+  }
+
+  best = candidates.max_by(each => (each.1, each.2))
+  expect suggest(drawn(sketches), [], skipped).map(next => (next.machine.name, next.twins))
+    == best.map(each => (each.0, each.2))
 }
