@@ -24,6 +24,8 @@ pub fn Problem.text(self) -> Text {
 }
 
 pub fn read_inventory(title: Str, text: Str) -> Reading fails Problem {
+  claim if succeeds { result.inventory.has_distinct_names() }
+
   var fields = fields_in(text)
   blanks = fields[0].cells.map(_ => Text())
   fields.retain(field => field.heading != headings.verdict_heading)
@@ -103,6 +105,8 @@ fn spelled_alike(cells: [Text]) -> List<Text> {
 
 // Numbers the names that are blank or repeated, so that each can stand for one thing.
 fn distinct(names: [Text], noun: Str) -> List<Text> {
+  claim result.all_distinct(name => name)
+
   var taken = Set<Text>(), repeats = Map<Text, Int>()
   for at, given in names {
     stem = if given.is_empty() { "{noun} {at + 1}" } else { given }

@@ -28,6 +28,11 @@ pub fn Column.is_hardware(self) -> Bool { @role != :label }
 
 pub fn Machine.cell(self, column: Str) -> Text { @cells.get(column) else "" }
 
+// Marks and skips find a machine by its name.
+pub spec fn Inventory.has_distinct_names(self) -> Bool {
+  @machines.all_distinct(machine => machine.name)
+}
+
 pub fn Inventory.hardware_columns(self) -> List<Column> {
   @columns.filter(column => column.is_hardware())
 }

@@ -2,7 +2,7 @@
 import json { Json }
 import ../search/rivals { Limits }
 import ./clause { Clause }
-import ./inventory { Inventory, Mark, Role }
+import ./inventory { Column, Inventory, Machine, Mark, Role }
 
 // Other files can only change a project by `apply`, so its claims cover every button on the page.
 pub type Project {
@@ -36,13 +36,41 @@ spec fn Change.gives_up(self, clause: Clause) -> Bool {
   }
 }
 
+// Whether the technician is asking for this very clause to be locked.
+spec fn Change.asks_for(self, clause: Clause) -> Bool {
+  match self {
+    :lock(clauses) => clauses.has(clause)
+    :edit_clause(_, after) => after == clause
+    else => false
+  }
+}
+
 pub fn Project.apply(edit self, change: Change) {
-  claim every clause in old @locked { @locked.has(clause) or change.gives_up(clause) }
-  claim if change is :lock(clauses) {
-    every clause in clauses { @locked.has(clause) }
+  claim every clause: Clause {
+    @locked.has(clause)
+      == (change.asks_for(clause) or (old @locked.has(clause) and not change.gives_up(clause)))
   }
 
-  claim if change is :edit_clause(_, after) { @locked.has(after) }
+  claim match change {
+    :mark(names, mark) => lands_on(names, mark, old @inventory, @inventory)
+    :set_role(name, role) => has_new_role(name, role, old @inventory, @inventory)
+    :update_inventory(next) => carries_marks(old @inventory, next, @inventory)
+    :start_over(inventory, _) => identical(@inventory, inventory)
+    else => identical(@inventory, old @inventory)
+  }
+
+  claim @limits == match change {
+    :set_limits(limits) => limits
+    :start_over(_, _) => Limits {}
+    else => old @limits
+  }
+
+  // A real inventory never passes for the sample, whose checks can be made up.
+  claim @is_sample == match change {
+    :start_over(_, is_sample) => is_sample
+    :update_inventory(_) => false
+    else => old @is_sample
+  }
 
   match change {
     :mark(names, mark) => set_marks(edit @inventory, Set.of(names), mark)
@@ -57,6 +85,28 @@ pub fn Project.apply(edit self, change: Change) {
     }
     :start_over(inventory, is_sample) => self = Project { inventory, is_sample }
   }
+}
+
+spec fn differs_only_in_marks(before: Inventory, after: Inventory) -> Bool {
+  identical(after, Inventory { ..before, machines: after.machines })
+    and after.machines.size == before.machines.size
+    and every at, machine in before.machines {
+      identical(after.machines[at], Machine { ..machine, mark: after.machines[at].mark })
+    }
+}
+
+spec fn lands_on(names: [Text], mark: Mark, before: Inventory, after: Inventory) -> Bool {
+  differs_only_in_marks(before, after) and every at, machine in before.machines {
+    after.machines[at].mark == if names.has(machine.name) { mark } else { machine.mark }
+  }
+}
+
+spec fn has_new_role(name: Text, role: Role, before: Inventory, after: Inventory) -> Bool {
+  identical(after, Inventory { ..before, columns: after.columns })
+    and after.columns.size == before.columns.size
+    and every at, column in before.columns {
+      after.columns[at] == if column.name == name { Column { name, role } } else { column }
+    }
 }
 
 fn set_marks(edit inventory: Inventory, names: Set<Text>, mark: Mark) {
@@ -80,9 +130,51 @@ pub fn with_earlier_roles(take next: Inventory, earlier: Inventory) -> Inventory
   next
 }
 
+// The two have the same name, and match in every hardware column of `next` that `earlier` has too.
+// There has to be such a column.
+spec fn is_same_machine(
+  earlier: Inventory,
+  before: Machine,
+  next: Inventory,
+  now: Machine,
+) -> Bool {
+  before.name == now.name
+    and (any column in next.columns { is_compared(column, earlier) })
+    and every column in next.columns {
+      not is_compared(column, earlier) or before.cell(column.name) == now.cell(column.name)
+    }
+}
+
+spec fn is_compared(column: Column, earlier: Inventory) -> Bool {
+  column.role != :label and any other in earlier.columns { other.name == column.name }
+}
+
+spec fn carries_marks(earlier: Inventory, next: Inventory, loaded: Inventory) -> Bool {
+  differs_only_in_marks(next, loaded) and every at, machine in next.machines {
+    is_carried(earlier, next, machine, loaded.machines[at].mark)
+  }
+}
+
+// No mark is made up or overrules the file, and none that still applies is lost.
+spec fn is_carried(earlier: Inventory, next: Inventory, machine: Machine, mark: Mark) -> Bool {
+  if machine.mark != :untested { return mark == machine.mark }
+
+  has_a_source = any before in earlier.machines {
+    is_same_machine(earlier, before, next, machine) and before.mark == mark
+  }
+
+  loses_none = every before in earlier.machines {
+    not is_same_machine(earlier, before, next, machine) or before.mark == mark
+  }
+
+  (mark == :untested or has_a_source) and (loses_none or not earlier.has_distinct_names())
+}
+
 // A mark in the new file wins. An earlier one carries over only to a machine with the same name
 // and hardware, since a check says nothing about a machine that has had a part replaced.
 pub fn with_earlier_marks(take next: Inventory, earlier: Inventory) -> Inventory {
+  claim carries_marks(earlier, old next, result)
+
   shared =
     next.hardware_columns().filter(column => earlier.columns.any(it => it.name == column.name))
   if shared.is_empty() { return next }
