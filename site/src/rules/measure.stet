@@ -18,13 +18,8 @@ pub fn Scale.measure(self, text: Str) -> Measure? {
     :version => version_parts(digits)
   }
 
-  unit = if self == :number {
-    suffix.trim().lower_ascii()
-  } else {
-    "{prefix}#{suffix}".lower_ascii()
-  }
-
-  Measure { parts, unit }
+  unit = if self == :number { "{suffix}" } else { "{prefix}#{suffix}" }
+  Measure { parts, unit: unit.replace(" ", "").lower_ascii() }
 }
 
 // Turkish spreadsheets write a decimal comma.

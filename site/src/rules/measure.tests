@@ -15,6 +15,10 @@ test "versions may have a prefix, a build number and zeros at the end" {
   expect Scale.version.is_at_most("2.1.0", "2.1") and Scale.version.is_at_most("2.1", "2.1.0")
 }
 
+test "a unit is the same whatever its case and spaces" {
+  expect Scale.version.is_at_most("V 1.0", "v1.1") and Scale.version.is_at_most("1.0 b", "1.1B")
+}
+
 test "different units are never compared" {
   expect not Scale.number.is_at_most("512 MB", "4 GB")
   expect not Scale.number.is_at_most("4 GB", "512 MB")

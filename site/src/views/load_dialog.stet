@@ -104,14 +104,17 @@ view Review(read: Reading, on.back, on.done) {
   }
 
   var keeps_work = not workbench.is_sample
+  live respelled = reading.with_earlier_spellings(@next, workbench.inventory, workbench.locked)
   live loaded = if @keeps_work {
-    project.with_earlier_marks(@next, workbench.inventory)
+    project.with_earlier_marks(@respelled, workbench.inventory)
   } else {
     @next
   }
 
   fn load() {
-    workbench.apply(if @keeps_work { :update_inventory(@next) } else { :start_over(@next, false) })
+    workbench.apply(
+      if @keeps_work { :update_inventory(@respelled) } else { :start_over(@next, false) }
+    )
     on.done()
   }
 

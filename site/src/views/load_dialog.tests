@@ -90,3 +90,12 @@ test "skips don't carry over to another inventory" {
   tab.click("Load")
   expect tab.texts(css(".check h3")) == ["c"]
 }
+
+test "a newer inventory that spells its values another way keeps the marks and the locks' meaning" {
+  tab = open_with(school)
+  tab.click("Lock Graphics is Intel")
+  paste(tab, "Name,Graphics,Memory\na,INTEL,4\nb,amd,16\nc,intel,16")
+  expect tab.has_text(css(".summary"), "1 marked as needy and 1 as fine")
+  tab.click("Load")
+  expect clauses(tab) == ["Graphics is Intel"] and figures(tab) == ["1 of 1", "0 of 1", "1 of 1"]
+}
