@@ -55,10 +55,14 @@ pub fn are_names(cells: [Text]) -> Bool {
 
 // Returns none for a word that could mean either.
 pub fn mark_for(cell: Str) -> Mark? {
+  if cell.is_empty() { return Mark.untested }
+
+  // `plain` drops these signs, though "yes?" isn't a yes and -1 isn't 1.
+  if cell.has('?') or cell.starts_with("-") { return none }
   match plain(cell) {
     "needs the fix" | "needs fix" | "needy" | "yes" | "true" | "1" | "evet" | "gerekli" => :needy
     "works without it" | "fine" | "no" | "false" | "0" | "hayir" | "sorunsuz" => :fine
-    "" | "untested" => :untested
+    "untested" => :untested
     else => none
   }
 }

@@ -25,6 +25,14 @@ test "a Turkish spreadsheet is understood" {
   expect reading.unread_marks == 1
 }
 
+test "a mark that's only a sign, or is in doubt, is counted as unread and isn't guessed" {
+  cells: List<Text> = ["✓", "✗", "+", "-", "?", "yes?", "no?", "-1", "Evet.", " ", "0"]
+  reading = read_inventory("", "Disk,Mark\n" + cells.map(cell => "SSD,{cell}").join("\n"))
+  expect reading.unread_marks == 8
+  expect reading.inventory.machines.map(each => each.mark)
+    == List.filled(8, Mark.untested) + [Mark.needy, :untested, :fine]
+}
+
 test "values that differ only in case and spaces are spelled alike" {
   reading = read_inventory("", "Name,Maker\na, Arçelik  BİLİŞİM \nb,arçelik bilişim\nc,Vestel")
   expect reading.inventory.machines.map(each => each.cell("Maker"))
