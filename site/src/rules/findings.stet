@@ -2,6 +2,7 @@
 import ../search/rivals { Limits }
 import ./clause { Clause }
 import ./contradictions { Contradiction }
+import ./growth
 import ./inventory { Inventory, Machine }
 import ./rule { Rule, is_safe }
 import ./standing { Judged }
@@ -20,6 +21,11 @@ pub fn Findings.rule(self) -> read Rule { @rules[0] }
 pub fn find(inventory: Inventory, locked: [Clause], limits: Limits) -> Findings {
   claim every each in result.rules { each.spares_the_fine(inventory.machines) }
   claim every each in result.rules { each.keeps(locked, inventory.machines) }
+  claim every each in result.rules {
+    growth.is_well_grown(inventory, each.locked, each.grown, limits)
+  }
+
+  claim every each in result.rules[1..] { each.is_rival_of(result.rule(), inventory.machines) }
   claim result.rule().lists_the_missed(inventory.machines, result.missed)
   claim result.rule().lists_the_affected(inventory.machines, result.affected)
   claim inventory.count(:needy) - result.missed.size
@@ -35,8 +41,7 @@ pub fn find(inventory: Inventory, locked: [Clause], limits: Limits) -> Findings 
   claim contradictions.are_distinct(result.contradictions)
 
   machines = inventory.machines
-  in_force = locked.filter(clause => is_safe(clause, machines))
-  rules = rivals.search(inventory, in_force, limits).map(grown => Rule.vet(machines, locked, grown))
+  rules = rules_for(inventory, locked, limits)
   judged = standing.judge(machines, rules)
   proof standing.agrees_with_the_lists(machines, rules, judged)
   Findings {
@@ -46,4 +51,30 @@ pub fn find(inventory: Inventory, locked: [Clause], limits: Limits) -> Findings 
     contradictions: contradictions.find(inventory),
     rules,
   }
+}
+
+spec fn is_sound(rule: Rule, inventory: Inventory, locked: [Clause], limits: Limits) -> Bool {
+  rule.spares_the_fine(inventory.machines)
+    and rule.keeps(locked, inventory.machines)
+    and growth.is_well_grown(inventory, rule.locked, rule.grown, limits)
+}
+
+fn rules_for(inventory: Inventory, locked: [Clause], limits: Limits) -> List<Rule> {
+  claim result.size > 0 and every each in result { is_sound(each, inventory, locked, limits) }
+  claim every each in result[1..] { each.is_rival_of(result[0], inventory.machines) }
+
+  in_force = locked.filter(clause => is_safe(clause, inventory.machines))
+  suggested = rivals.search(inventory, in_force, limits)
+  proposal = rule_from(inventory, locked, suggested[0], limits)
+  others = suggested[1..].map(clauses => rule_from(inventory, locked, clauses, limits))
+  [proposal] + others.filter(each => each.is_rival_of(proposal, inventory.machines))
+}
+
+fn rule_from(inventory: Inventory, locked: [Clause], suggested: [Clause], limits: Limits) -> Rule {
+  claim is_sound(result, inventory, locked, limits)
+
+  in_force = locked.filter(clause => is_safe(clause, inventory.machines))
+  grown = growth.screened(inventory, in_force, suggested, limits)
+  proof filter_all(grown, clause => is_safe(clause, inventory.machines))
+  Rule.vet(inventory.machines, locked, grown)
 }

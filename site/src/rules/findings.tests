@@ -27,10 +27,17 @@ test "rivals are short, explain as much, and differ" (sketches: List<Sketch>, li
   }
 }
 
-test "the search suggests nothing that has to be thrown out" (sketches: List<Sketch>) {
+test "the search suggests nothing that has to be thrown out" (
+  sketches: List<Sketch>,
+  limits: Limits,
+) {
   inventory = drawn(sketches.first_items(20))
-  for grown in rivals.search(inventory, [], Limits {}) {
+  suggested = rivals.search(inventory, [], limits)
+  for at, grown in suggested {
     expect grown.all(clause => is_safe(clause, inventory.machines))
+    expect growth.screened(inventory, [], grown, limits) == grown
+    expect at == 0
+      or Rule.vet([], [], grown).is_rival_of(Rule.vet([], [], suggested[0]), inventory.machines)
   }
 }
 

@@ -1,7 +1,7 @@
 // A rule includes the machines that any of its clauses includes. Only `Rule.vet` can make one, so
 // the search is free to suggest anything.
 import ./clause { Clause }
-import ./inventory { Machine }
+import ./inventory { Machine, Mark }
 
 // A locked clause that includes a fine machine can neither be proposed nor rewritten. So it's set
 // aside, whole, until the technician changes it or the mark.
@@ -56,6 +56,23 @@ pub fn Rule.clauses(self) -> List<Clause> {
 
 pub fn Rule.includes(self, machine: Machine) -> Bool {
   @locked.any(clause => clause.includes(machine)) or @grown.any(clause => clause.includes(machine))
+}
+
+// A rival fits the marks just as the proposal does, and a check could tell the two apart.
+pub fn Rule.is_rival_of(self, proposal: Rule, machines: [Machine]) -> Bool {
+  claim result
+    == ((every each in machines {
+      each.mark != :needy or @includes(each) == proposal.includes(each)
+    })
+      and any each in machines {
+        each.mark == :untested and @includes(each) != proposal.includes(each)
+      })
+
+  not @disagrees_with(proposal, machines, :needy) and @disagrees_with(proposal, machines, :untested)
+}
+
+fn Rule.disagrees_with(self, other: Rule, machines: [Machine], mark: Mark) -> Bool {
+  machines.any(machine => machine.mark == mark and @includes(machine) != other.includes(machine))
 }
 
 pub fn Rule.missed(self, machines: [Machine]) -> List<Machine> {
