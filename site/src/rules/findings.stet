@@ -25,6 +25,7 @@ pub fn find(inventory: Inventory, locked: [Clause], limits: Limits) -> Findings 
     growth.is_well_grown(inventory, each.locked, each.grown, limits)
   }
 
+  claim growth.is_fully_grown(inventory, result.rule().locked, result.rule().grown, limits)
   claim every each in result.rules[1..] { each.is_rival_of(result.rule(), inventory.machines) }
   claim result.rule().lists_the_missed(inventory.machines, result.missed)
   claim result.rule().lists_the_affected(inventory.machines, result.affected)
@@ -61,20 +62,31 @@ spec fn is_sound(rule: Rule, inventory: Inventory, locked: [Clause], limits: Lim
 
 fn rules_for(inventory: Inventory, locked: [Clause], limits: Limits) -> List<Rule> {
   claim result.size > 0 and every each in result { is_sound(each, inventory, locked, limits) }
+  claim growth.is_fully_grown(inventory, result[0].locked, result[0].grown, limits)
   claim every each in result[1..] { each.is_rival_of(result[0], inventory.machines) }
 
   in_force = locked.filter(clause => is_safe(clause, inventory.machines))
   suggested = rivals.search(inventory, in_force, limits)
-  proposal = rule_from(inventory, locked, suggested[0], limits)
-  others = suggested[1..].map(clauses => rule_from(inventory, locked, clauses, limits))
+  screened = growth.screened(inventory, in_force, suggested[0], limits)
+  completed = growth.completed(inventory, in_force, screened, limits)
+  proposal = rule_from(inventory, locked, completed, limits)
+
+  // The rivals need what the search overlooked too, or they wouldn't fit the marks as well.
+  overlooked = completed[screened.size..]
+  others = suggested[1..].map(clauses => {
+    grown = growth.screened(inventory, in_force, clauses + overlooked, limits)
+    rule_from(inventory, locked, grown, limits)
+  })
+
   [proposal] + others.filter(each => each.is_rival_of(proposal, inventory.machines))
 }
 
-fn rule_from(inventory: Inventory, locked: [Clause], suggested: [Clause], limits: Limits) -> Rule {
+fn rule_from(inventory: Inventory, locked: [Clause], grown: [Clause], limits: Limits) -> Rule {
+  spec in_force = locked.filter(clause => is_safe(clause, inventory.machines))
+  proved require growth.is_well_grown(inventory, in_force, grown, limits)
   claim is_sound(result, inventory, locked, limits)
+  claim result.locked == in_force and result.grown == grown
 
-  in_force = locked.filter(clause => is_safe(clause, inventory.machines))
-  grown = growth.screened(inventory, in_force, suggested, limits)
   proof filter_all(grown, clause => is_safe(clause, inventory.machines))
   Rule.vet(inventory.machines, locked, grown)
 }

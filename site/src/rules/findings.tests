@@ -74,3 +74,25 @@ test "an inventory with no machines or no hardware gets an empty rule" {
   bare = Inventory { ..inventory_of([machine("a", "AMD", "2", :needy)]), columns: [] }
   expect find(bare, [], Limits {}).missed.size == 1
 }
+
+// The beam search gives up after thirty kinds of machine, and one condition explains none of these.
+fn thirty_hard_cases() -> List<Machine> {
+  List.filled_by(30, n => n + 1).flat_map(n => [
+    machine("needy {n}", "G{n}", "{2 * n}", :needy),
+    machine("same graphics {n}", "G{n}", "0", :fine),
+    machine("same memory {n}", "Intel", "{2 * n}", :fine),
+  ])
+}
+
+test "the rule isn't left empty when the beam search gives up" {
+  inventory = inventory_of(thirty_hard_cases() + [machine("last", "VIA", "0", :needy)])
+  expect rivals.search(inventory, [], Limits { conditions: 1 }) == [[]]
+  expect find(inventory, [], Limits { conditions: 1 }).rule().text() == "Graphics is VIA"
+}
+
+test "a clause that the beam search overlooked is added to the rivals too" {
+  first = [machine("first", "SiS", "7", :needy), machine("untested", "SiS", "0", :untested)]
+  inventory = inventory_of(first + thirty_hard_cases() + [machine("last", "VIA", "0", :needy)])
+  expect find(inventory, [], Limits { conditions: 1 }).rules.map(each => each.text())
+    == ["Graphics is SiS\nor Graphics is VIA", "Memory is 7\nor Graphics is VIA"]
+}

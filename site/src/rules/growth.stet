@@ -1,8 +1,10 @@
 // Holds the search to account. Whatever it suggests, the clauses that come out of here are short,
-// ask only about hardware, and each explain a needy machine.
+// ask only about hardware, and each explain a needy machine. If it leaves room, a plain search
+// fills it.
 import ../search/rivals { Limits }
-import ./clause { Clause }
+import ./clause { Clause, Condition }
 import ./inventory { Inventory, Machine }
+import ./plain_search
 import ./rule { is_safe }
 
 pub spec fn is_well_grown(
@@ -22,13 +24,15 @@ pub spec fn is_well_grown(
 
 fn is_allowed(clause: Clause, inventory: Inventory, limits: Limits) -> Bool {
   claim result
-    == (1 <= clause.conditions.size <= limits.conditions and every condition in clause.conditions {
-      any column in inventory.columns { column.name == condition.column and column.role != :label }
-    })
+    == (1 <= clause.conditions.size <= limits.conditions
+      and every condition in clause.conditions { inventory.is_hardware(condition.column) })
 
-  hardware = inventory.hardware_columns().map(column => column.name)
   1 <= clause.conditions.size <= limits.conditions
-    and clause.conditions.all(condition => hardware.has(condition.column))
+    and clause.conditions.all(
+      condition => inventory.columns.any(
+        column => column.is_hardware() and column.name == condition.column
+      )
+    )
 }
 
 fn is_left_over(machine: Machine, in_force: [Clause], grown: [Clause]) -> Bool {
@@ -64,4 +68,133 @@ pub fn screened(
   }
 
   grown
+}
+
+// The rule is as long as it may be, or else no needy machine that's left over could be picked out.
+pub spec fn is_fully_grown(
+  inventory: Inventory,
+  in_force: [Clause],
+  grown: [Clause],
+  limits: Limits,
+) -> Bool {
+  grown.size == limits.clauses or every machine in inventory.machines {
+    not is_left_over(machine, in_force, grown) or cannot_be_picked_out(machine, inventory, limits)
+  }
+}
+
+// Each allowed clause of "is" conditions that includes this machine includes a fine one too.
+spec fn cannot_be_picked_out(machine: Machine, inventory: Inventory, limits: Limits) -> Bool {
+  opaque
+
+  every clause: Clause {
+    if is_allowed(clause, inventory, limits)
+        and clause.includes(machine)
+        and every condition in clause.conditions { condition.test == :equal } {
+      not is_safe(clause, inventory.machines)
+    }
+  }
+}
+
+// Adds clauses for the needy machines that the search overlooked.
+pub fn completed(
+  inventory: Inventory,
+  in_force: [Clause],
+  take grown: List<Clause>,
+  limits: Limits,
+) -> List<Clause> {
+  proved require is_well_grown(inventory, in_force, grown, limits)
+  claim is_well_grown(inventory, in_force, result, limits)
+  claim is_fully_grown(inventory, in_force, result, limits)
+  claim result.size >= old grown.size
+
+  if grown.size == limits.clauses { return grown }
+  left_over = inventory.machines.filter(machine => is_left_over(machine, in_force, grown))
+  if left_over.is_empty() { return grown }
+
+  // This starts with the fine machines' hardware, so a contradiction costs no search.
+  fine = inventory.machines.filter(machine => machine.mark == :fine)
+  var hopeless = Set.of(fine.map(machine => plain_search.conditions_of(inventory, machine)))
+  prove every options in hopeless {
+    any twin in fine {
+      every each in options { plain_search.has_value(twin, each) }
+    }
+  }
+
+  for at, machine in left_over {
+    invariant is_well_grown(inventory, in_force, grown, limits) and grown.size >= old grown.size
+    invariant grown[..old grown.size] == old grown
+    invariant every options in hopeless {
+      plain_search.is_hopeless(options, fine, limits.conditions)
+    }
+
+    invariant every done in left_over[..at] {
+      cannot_be_picked_out(done, inventory, limits) or any clause in grown { clause.includes(done) }
+    }
+
+    if grown.size == limits.clauses { break }
+    if not is_left_over(machine, in_force, grown) { continue }
+    options = plain_search.conditions_of(inventory, machine)
+    if not hopeless.has(options)
+        and plain_search.clause_from(options, fine, limits.conditions) is some(clause) {
+      // The clause always passes, but a proof only knows that these calls return once they've run.
+      proof picks_out(inventory, machine, clause, limits)
+      if clause.includes(machine) and is_safe(clause, inventory.machines) { grown.push(clause) }
+    } else {
+      proof gives_up_fairly(inventory, machine, options, limits)
+      hopeless.add(options)
+    }
+  }
+
+  grown
+}
+
+proof fn picks_out(inventory: Inventory, machine: Machine, clause: Clause, limits: Limits) {
+  require 1 <= clause.conditions.size <= limits.conditions
+  require every each in clause.conditions { plain_search.is_own(inventory, machine, each) }
+  require not plain_search.includes_any(
+    clause,
+    inventory.machines.filter(each => each.mark == :fine),
+  )
+  claim is_allowed(clause, inventory, limits)
+  claim clause.includes(machine)
+  claim is_safe(clause, inventory.machines)
+
+  plain_search.means_the_same(clause, machine)
+  prove every each in inventory.machines { each.mark != :fine or not clause.includes(each) } by {
+    plain_search.means_the_same(clause, each)
+  }
+}
+
+proof fn gives_up_fairly(
+  inventory: Inventory,
+  machine: Machine,
+  options: [Condition],
+  limits: Limits,
+) {
+  spec fine = inventory.machines.filter(each => each.mark == :fine)
+
+  require every each: Condition {
+    options.has(each) == plain_search.is_own(inventory, machine, each)
+  }
+
+  require plain_search.is_hopeless(options, fine, limits.conditions)
+
+  claim cannot_be_picked_out(machine, inventory, limits)
+
+  prove every clause: Clause {
+    if is_allowed(clause, inventory, limits)
+        and (every condition in clause.conditions { condition.test == :equal })
+        and clause.includes(machine) {
+      not is_safe(clause, inventory.machines)
+    }
+  } by {
+    plain_search.means_the_same(clause, machine)
+    prove plain_search.is_made_of(clause, options)
+    prove plain_search.includes_any(clause, fine)
+    prove every each in fine {
+      clause.includes(each) == plain_search.has_values(each, clause)
+    } by {
+      plain_search.means_the_same(clause, each)
+    }
+  }
 }

@@ -33,6 +33,10 @@ pub spec fn Inventory.has_distinct_names(self) -> Bool {
   @machines.all_distinct(machine => machine.name)
 }
 
+pub spec fn Inventory.is_hardware(self, name: Text) -> Bool {
+  any column in @columns { column.name == name and column.role != :label }
+}
+
 pub fn Inventory.hardware_columns(self) -> List<Column> {
   @columns.filter(column => column.is_hardware())
 }
