@@ -40,3 +40,20 @@ test "the report owns up to what the rule misses" {
 
     """
 }
+
+test "the report names every missed machine and every contradiction" {
+  inventory = inventory_of([
+    machine("a", "AMD", "4", :needy),
+    machine("b", "AMD", "4", :needy),
+    machine("c", "AMD", "4", :fine),
+    machine("d", "VIA", "4", :needy),
+    machine("e", "VIA", "4", :fine),
+    machine("f", "VIA", "4", :fine),
+  ])
+
+  expect report(inventory, findings.find(inventory, [], Limits {})).lines().last_items(3) == [
+    "Needy machines missed: a, b, d.",
+    "Contradiction: a, b (needy) and c (fine) are identical.",
+    "Contradiction: d (needy) and e, f (fine) are identical.",
+  ]
+}

@@ -48,3 +48,13 @@ test "each kind of hardware has its own contradiction, even if its values run to
 
   expect found.map(each => (each.needy + each.fine).map(it => it.name).join("")) == ["ade", "bc"]
 }
+
+test "a column is no clue if just one of the fine twins shares its value" {
+  inventory = inventory_of([
+    machine("a", "Intel", "4", :needy, room: "1-A"),
+    machine("b", "Intel", "4", :fine, room: "1-A"),
+    machine("c", "Intel", "4", :fine, room: "2-B"),
+  ])
+
+  expect find(inventory)[0].clues(inventory).is_empty()
+}

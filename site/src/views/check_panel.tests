@@ -56,7 +56,7 @@ test "only the sample's checks can be simulated" {
 
 test "with no marks at all, the commonest hardware is checked first, and a rule begins" {
   tab = open_with("Name,Graphics\na,AMD\nb,Intel\nc,Intel")
-  expect suggested(tab) == "b"
+  expect suggested(tab) == "b" and tab.has_text(css(".why"), "No rules disagree here")
   tab.click("Needs the fix")
   expect tab.texts(css(".outcome")) == ["b needs the fix."]
     and clauses(tab) == ["Graphics is Intel"]
@@ -67,4 +67,20 @@ test "a skipped machine that has since been marked isn't said to be worth checki
   tab.click("Skip this one")
   mark(tab, "a", "Works without it")
   expect tab.has_text(css(".why"), "each kind of hardware has been checked")
+}
+
+test "a machine is disputed even if only the last rival disagrees" {
+  tab = open_with("""
+    Name,Board,Disk,Graphics,Panel,Mark
+    a,B,SSD,AMD,HD,yes
+    b,C,HDD,VIA,SD,no
+    c,C,SSD,AMD,HD,
+    d,B,HDD,AMD,HD,
+    e,B,SSD,VIA,HD,
+    f,B,SSD,AMD,SD,
+    """)
+  for name in ["c", "d", "e", "f"] {
+    expect suggested(tab) == name and tab.has_text(css(".why"), "The rules disagree here")
+    tab.click("Skip this one")
+  }
 }

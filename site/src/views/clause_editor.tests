@@ -47,3 +47,12 @@ test "a mistake can't be saved, and a canceled edit leaves nothing behind" {
   tab.click("Edit Graphics is Intel")
   expect tab.value("Value 1") == "Intel" and tab.is_enabled("Save and lock")
 }
+
+test "a long clause that's opened and saved is locked as it was" {
+  tab = open_with(
+    "Name,Board,Disk,Panel,Mark\na,B,SSD,4K,yes\nb,C,SSD,4K,no\nc,B,HDD,4K,no\nd,B,SSD,HD,no"
+  )
+  tab.click("Edit Board is B and Disk is SSD and Panel is 4K")
+  tab.click("Save and lock")
+  expect tab.texts(css(".locked .conditions")) == ["Board is B and Disk is SSD and Panel is 4K"]
+}

@@ -99,3 +99,22 @@ test "a newer inventory that spells its values another way keeps the marks and t
   tab.click("Load")
   expect clauses(tab) == ["Graphics is Intel"] and figures(tab) == ["1 of 1", "0 of 1", "1 of 1"]
 }
+
+test "a locked value that only the newer inventory has is matched in any spelling" {
+  tab = open_with(school)
+  tab.click("Add a clause")
+  tab.type("Value 1", "VIA")
+  tab.click("Save and lock")
+  paste(tab, "Name,Graphics\nz,via")
+  tab.click("Load")
+  expect clauses(tab) == ["Graphics is VIA"] and figures(tab)[2] == "1 of 1"
+}
+
+test "real work isn't replaced by the sample without a yes" {
+  tab = open_with(school)
+  tab.click("Load inventory")
+  tab.click("Start over with the sample")
+  expect tab.is_visible("Replace your inventory?")
+  tab.press("escape")
+  expect tab.is_visible("Test school · 8 machines")
+}

@@ -55,3 +55,16 @@ test "a second click on a heading reverses the order" {
   for _ in 0..2 { tab.click(css("th button", text: "Memory")) }
   expect names(tab) == "gcd"
 }
+
+test "the selected machines, and no others, get the mark that's chosen" {
+  tab = open_with(school)
+  tab.click("All machines (8)")
+  for (selected, chosen) in [("cg", Mark.fine), ("ab", Mark.untested)] {
+    for name in selected.chars { tab.click(css("input[aria-label='Select {name}']")) }
+    tab.click("Mark 2 as…")
+    tab.click(css("[role=menuitem]", text: chosen.title))
+  }
+
+  expect tab.texts(css("tbody tr:has([data-standing=fine]) .link")) == ["c", "g"]
+  expect figures(tab) == ["0 of 0", "0 of 2", "0 of 6"]
+}

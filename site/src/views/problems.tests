@@ -38,3 +38,14 @@ test "a machine that's missed for want of room says so" {
   tab.type("Most clauses to grow: 3", "4")
   expect tab.count(css(".problem")) == 0
 }
+
+test "machines that are missed for different reasons are all listed, with all their twins" {
+  rows = List.filled_by(4, n => "n{n},G{n},yes\nf{n},H{n},no")
+  twins = "a,AMD,yes\nb,AMD,yes\nc,AMD,no\nd,AMD,no"
+  tab = open_with("Name,Graphics,Mark\n{rows.join("\n")}\n{twins}")
+  expect tab.texts(css(".missed p")) == [
+    "n3: no rule this short was found. Allow more under Length, or add a clause.",
+    "a, b: an identical machine is marked as fine.",
+  ]
+  expect tab.texts(css(".sides")) == ["Needs the fix: a, b. Works without it: c, d."]
+}

@@ -51,3 +51,18 @@ test "a double click unlocks one clause, and not the one that takes its place" {
   tab.double_click("Unlock Graphics is AMD")
   expect tab.texts(css(".locked .conditions")) == ["Graphics is VIA"]
 }
+
+test "a rival with two clauses is shown, locked and set aside in full" {
+  tab = open_with(
+    "Name,Graphics,Panel,Mark\na,AMD,4K,yes\nb,VIA,HD,yes\nc,Intel,SD,no\nd,SiS,8K,no\ne,AMD,SD,"
+  )
+  expect tab.texts(css(".rivals li:nth-child(2) .wording p"))
+    == ["Graphics is AMD", "or Graphics is VIA"]
+  tab.click("Lock rule B")
+  expect tab.texts(css(".locked .conditions")) == ["Graphics is AMD", "Graphics is VIA"]
+  tab.click(css(".tile[aria-label^='e:']"))
+  expect tab.texts(css(".verdict b")) == ["Graphics is AMD"]
+  tab.click("Close")
+  for name in ["a", "b"] { mark(tab, name, "Works without it") }
+  expect tab.texts(css(".set-aside .conditions")) == ["Graphics is AMD", "Graphics is VIA"]
+}
