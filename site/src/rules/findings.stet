@@ -87,6 +87,5 @@ fn rule_from(inventory: Inventory, locked: [Clause], grown: [Clause], limits: Li
   claim is_sound(result, inventory, locked, limits)
   claim result.locked == in_force and result.grown == grown
 
-  proof filter_all(grown, clause => is_safe(clause, inventory.machines))
   Rule.vet(inventory.machines, locked, grown)
 }

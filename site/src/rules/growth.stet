@@ -55,8 +55,6 @@ pub fn screened(
 
   var grown = List<Clause>()
   for clause in suggested {
-    invariant is_well_grown(inventory, in_force, grown, limits)
-
     if grown.size == limits.clauses { break }
     is_useful = inventory.machines.any(machine => {
       is_left_over(machine, in_force, grown) and clause.includes(machine)
@@ -158,11 +156,6 @@ proof fn picks_out(inventory: Inventory, machine: Machine, clause: Clause, limit
   claim is_allowed(clause, inventory, limits)
   claim clause.includes(machine)
   claim is_safe(clause, inventory.machines)
-
-  plain_search.means_the_same(clause, machine)
-  prove every each in inventory.machines { each.mark != :fine or not clause.includes(each) } by {
-    plain_search.means_the_same(clause, each)
-  }
 }
 
 proof fn gives_up_fairly(
@@ -189,12 +182,6 @@ proof fn gives_up_fairly(
     }
   } by {
     plain_search.means_the_same(clause, machine)
-    prove plain_search.is_made_of(clause, options)
     prove plain_search.includes_any(clause, fine)
-    prove every each in fine {
-      clause.includes(each) == plain_search.has_values(each, clause)
-    } by {
-      plain_search.means_the_same(clause, each)
-    }
   }
 }

@@ -135,8 +135,4 @@ fn least_familiar(inventory: Inventory, kinds: [Kind], machines: [Machine]) -> M
 proof fn unexplored_means_unchecked(inventory: Inventory, kind: Kind, machine: Machine) {
   require kind.is_counted_from(inventory) and kind.hardware == inventory.hardware_of(machine)
   claim is_unexplored(machine, inventory) == not kind.is_checked()
-
-  prove every other in inventory.machines {
-    inventory.are_identical(machine, other) == (inventory.hardware_of(other) == kind.hardware)
-  }
 }

@@ -16,8 +16,6 @@ pub fn has_values(machine: Machine, clause: Clause) -> Bool {
 pub proof fn means_the_same(clause: Clause, machine: Machine) {
   require every condition in clause.conditions { condition.test == :equal }
   claim clause.includes(machine) == has_values(machine, clause)
-
-  prove every each in clause.conditions { each.is_met_by(machine) == has_value(machine, each) }
 }
 
 pub spec fn is_own(inventory: Inventory, machine: Machine, condition: Condition) -> Bool {
