@@ -25,42 +25,73 @@ close in on its fault.
 ## The rules that it keeps
 
 A machine is *needy* if it's marked as needing the fix, and *fine* if it's marked as working without
-it. These are proved for every inventory:
+it. These are proved for every inventory, of any call that returns:
 
-- **No proposed rule includes a fine machine,** and nor does any rival. The search isn't trusted:
-  each clause that it suggests is checked on every call, and that check is what's proved.
-- **Every needy machine that the rule misses is listed,** and no other. The same goes for the
-  untested machines that it includes.
-- **Identical machines with opposite marks are reported,** and each contradiction that's reported is
-  real. Identical means the same in every column that's set as hardware.
-- **A locked clause is never rewritten.** It stays until you unlock it, edit it or start over. It's
-  part of the rule unless it includes a fine machine, and is then set aside whole. (Undo is outside
-  the proof. It puts back an earlier state, locks and all.)
-- **If the listed rules disagree about an untested machine that you haven't skipped, such a machine
-  is suggested,** and no other splits them more evenly.
+- **No proposed rule includes a fine machine,** and nor does any rival.
+- **A grown clause is short and useful.** It keeps to Length, asks only about hardware, and includes
+  a needy machine that no clause before it does.
+- **A rival is a real one.** It includes the same needy machines as the proposal, and disagrees with
+  it about an untested machine.
+- **The rule isn't left empty, or short, while a plain clause would help.** A needy machine is only
+  missed if the rule has all the clauses that Length allows, or if every clause of "is" conditions
+  on its hardware that's short enough includes a fine machine too.
+- **The missed and affected lists are exact.** They have just the inventory's needy machines that
+  the rule leaves out, and its untested ones that it includes, each once. The map and the tables
+  draw a list that has every machine once, with its true standing and whether it's disputed, and
+  which agrees with those two.
+- **Identical machines with opposite marks are reported.** Each contradiction is reported once, with
+  just the inventory's needy and fine machines that have its hardware. Identical means the same in
+  every column that's set as hardware.
+- **A locked clause is never rewritten.** It stays until you unlock it, edit it, undo it or start
+  over. It's part of the rule unless it includes a fine machine, and is then set aside whole. No
+  other clause is locked, or listed as locked or set aside.
+- **A mark lands on just the machines named.** Nothing else changes a mark, apart from Undo and
+  loading an inventory. A newer one gets the file's own marks, and where it has none, the earlier
+  mark of the same machine. That's one with the same name, and the same values in each of the newer
+  inventory's hardware columns that the earlier has too, of which there must be one. That no such
+  mark is lost is proved if the earlier names all differ, as they're proved to in any file that's
+  read.
+- **A suggested machine is in the inventory, untested and not skipped.** If the listed rules
+  disagree about any such machine, it's one of those, and no other splits them more evenly.
+  Otherwise it's one whose hardware nobody has checked, and there's a suggestion for as long as one
+  of those is left, whatever the rules are. Its count of untested twins is right.
 
-These are only tested:
+The beam search isn't trusted. For the first three, what it suggests is checked on every call, and
+that check is what's proved. For the fourth, a plain search that's proved to overlook nothing fills
+any room that it leaves.
 
-- That the search finds a good rule and good rivals. It's a beam search, which may overlook a
-  shorter rule, and the proofs would allow an empty one. Tests plant faults in the sample and follow
-  the suggestions until each is found.
-- What one condition means, such as how versions compare. The proofs take that as given.
-- Which machine is suggested when the rules agree: one whose hardware is least like any checked.
-- Reading and writing files, saving, Undo, and all that the page draws.
+The proofs stop there, and these are only tested:
+
+- That the rule is a good one, and that rivals are found. The proofs would allow a clause for each
+  needy machine where one would do for all, no use of "is not" or of bounds, and no rivals. Tests
+  compare the search with trying every clause on seven machines, and plant faults in the sample and
+  follow the suggestions until each is found. It may still overlook a shorter rule.
+- Reading a machine's cell, and what one condition means, such as how versions compare. The proofs
+  take those as given.
+- Which unchecked hardware is suggested: the least like any checked, and then the commonest.
+- Reading and writing files, which includes the words for marks and matching up spellings.
+- Saving, and Undo, which puts back an earlier state, marks, locks and all.
+- That each button asks for the right change, and that the page draws what was worked out. One test
+  works through the page at random, and compares it with a plain model after each step.
 
 ## Where the brief was silent
 
 - A mark can refute a locked clause, which may then be neither proposed nor rewritten. So it's shown
   as set aside, and comes back if the mark is corrected. An edited clause is locked when it's saved.
-- In a contradiction the fine mark wins, and the needy twin is listed as missed.
+- In a contradiction the fine mark wins, and the needy twin is listed as missed, unless a locked
+  clause tells them apart by a column that's no longer hardware.
 - Up to three clauses of three conditions are grown, which **Length** changes. Of equally simple
   rules, the one that affects the fewest untested machines is proposed.
 - A blank cell only meets "is blank". Values in different units, such as MB and GB, aren't compared.
   Values that differ only in case or spaces are the same.
 - A newer inventory keeps the locked clauses, and the marks of machines whose name and hardware
-  haven't changed. A mark in the file wins over an earlier one.
+  haven't changed. A mark in the file wins over an earlier one. Its values take the spellings that
+  are already in use, but headings and machines' names have to match exactly.
+- A mark in a file that's only a sign, such as ✓, or is in doubt, such as "yes?", isn't guessed at.
+  The machine is left untested, and the page says how many there were.
 - The page is in English. With 5,000 machines and 200 marks, a mark took about 0.3 s. With all of
-  them marked and one mark in twenty wrong, finding the rule took 2.5 s. A browser has room to save
+  them marked and one mark in twenty wrong, finding the rule took 2.5 s. If they also nearly all
+  differ and no short clause fits, the plain search adds about 0.5 s. A browser has room to save
   some 20,000 machines, and the page says so if a save fails.
 
 ## The code
@@ -68,7 +99,7 @@ These are only tested:
 | In site/src | |
 |-|-|
 | rules/ | Machines, clauses and the claims above, with no vars or views. Start at findings.stet |
-| search/ | Grows clauses, and combines them into rival rules |
+| search/ | The beam search, which grows clauses and combines them into rival rules |
 | files/ | Spreadsheets in and out, and the sample |
 | workbench.stet | The saved state, and Undo |
 | views/ | The page, with a style sheet and page tests beside each part |
