@@ -1,7 +1,6 @@
 // Reads an inventory from a spreadsheet's text, which has headings and then a row for each machine.
 import csv
 import unicode
-import ../rules/clause { Clause }
 import ../rules/inventory { Column, Inventory, Machine, Mark }
 import ./headings
 
@@ -98,28 +97,10 @@ pub fn spelling_key(value: Str) -> Text {
 }
 
 // Without this, "4 GB" and "4gb" would hide a contradiction. The first spelling wins.
-fn spelled_alike(cells: [Text]) -> List<Text> {
+pub fn spelled_alike(cells: [Text]) -> List<Text> {
   keys = Map.of(Set.of(cells).keys(), cell => (cell, spelling_key(cell)))
   var spellings = Map<Text, Text>()
   cells.map(cell => spellings.get_or_insert(keys[cell], cell))
-}
-
-// Marks and locked clauses compare values exactly, so a newer inventory takes the spellings that
-// are already in use. Otherwise "INTEL" would lose its marks, and meet "is not Intel".
-pub fn with_earlier_spellings(
-  take next: Inventory,
-  earlier: Inventory,
-  locked: [Clause],
-) -> Inventory {
-  conditions = locked.flat_map(clause => clause.conditions)
-  for name in next.columns.map(column => column.name) {
-    in_use = earlier.machines.map(machine => machine.cell(name))
-      + conditions.filter(each => each.column == name).map(each => each.value)
-    cells = spelled_alike(in_use + next.machines.map(machine => machine.cell(name)))
-    for at, edit machine in next.machines { machine.cells[name] = cells[in_use.size + at] }
-  }
-
-  next
 }
 
 // Numbers the names that are blank or repeated, so that each can stand for one thing.

@@ -1,4 +1,3 @@
-import ../rules/helpers { graphics_is }
 import ../rules/inventory { Role }
 
 fn names(reading: Reading) -> List<Text> { reading.inventory.machines.map(each => each.name) }
@@ -37,14 +36,6 @@ test "values that differ only in case and spaces are spelled alike" {
   reading = read_inventory("", "Name,Maker\na, Arçelik  BİLİŞİM \nb,arçelik bilişim\nc,Vestel")
   expect reading.inventory.machines.map(each => each.cell("Maker"))
     == ["Arçelik BİLİŞİM", "Arçelik BİLİŞİM", "Vestel"]
-}
-
-test "a newer inventory takes the spellings of the same column, and of the locked clauses" {
-  earlier = read_inventory("", "Name,Graphics,Board\na,Intel HD,Sis").inventory
-  next = read_inventory("", "Name,Graphics,Board\nb,via,via\nc,SIS,\na,INTELHD,sis").inventory
-  respelled = with_earlier_spellings(next, earlier, [graphics_is("VIA")])
-  expect respelled.machines.map(each => each.cells.values().join("/"))
-    == ["VIA/via", "SIS/", "Intel HD/Sis"]
 }
 
 test "blank and repeated names and headings are numbered" {

@@ -125,11 +125,6 @@ fn with_edit(locked: [Clause], before: Clause, after: Clause) -> List<Clause> {
   locked.map(other => if other == before { after } else { other })
 }
 
-pub fn with_earlier_roles(take next: Inventory, earlier: Inventory) -> Inventory {
-  for column in earlier.columns { next.set_role(column.name, column.role) }
-  next
-}
-
 // The two have the same name, and match in every hardware column of `next` that `earlier` has too.
 // There has to be such a column.
 spec fn is_same_machine(

@@ -3,6 +3,7 @@ import icons { Icon }
 import uploads
 import widgets/dialog
 import ../files/encoding
+import ../files/newer
 import ../files/reading { Reading }
 import ../files/sample
 import ../rules/inventory { Inventory }
@@ -98,35 +99,38 @@ fn confirm_replacing() -> Bool {
 
 view Review(read: Reading, on.back, on.done) {
   var next = if workbench.is_sample {
-    read.inventory
+    read
   } else {
-    project.with_earlier_roles(read.inventory, workbench.inventory)
+    newer.with_earlier_columns(read, workbench.inventory)
   }
 
   var keeps_work = not workbench.is_sample
-  live respelled = reading.with_earlier_spellings(@next, workbench.inventory, workbench.locked)
+  live fitted = newer.fitted(@next, workbench.inventory, workbench.locked)
   live loaded = if @keeps_work {
-    project.with_earlier_marks(@respelled, workbench.inventory)
+    project.with_earlier_marks(@fitted, workbench.inventory)
   } else {
-    @next
+    @next.inventory
   }
 
   fn load() {
     workbench.apply(
-      if @keeps_work { :update_inventory(@respelled) } else { :start_over(@next, false) }
+      if @keeps_work { :update_inventory(@fitted) } else { :start_over(@next.inventory, false) }
     )
     on.done()
   }
 
   <div class="stack">
-    <h2 tabindex="-1" autofocus>{@next.title}</h2>
+    <h2 tabindex="-1" autofocus>{@next.inventory.title}</h2>
     <p class="summary">{summary(@loaded, read.named_by)}</p>
     if read.unread_marks > 0 {
       <p class="alert warning">
         "{read.unread_marks.with_noun("mark", "marks")} in the file couldn't be understood, and will be ignored."
       </p>
     }
-    <ColumnRoles inventory={@next} on.change={@next.set_role(value.name, value.role)}/>
+    <ColumnRoles
+      inventory={@next.inventory}
+      on.change={@next.inventory.set_role(value.name, value.role)}
+    />
     if not workbench.is_sample {
       <label>
         <input type="checkbox" checked={edit @keeps_work}/>
