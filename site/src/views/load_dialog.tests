@@ -118,3 +118,15 @@ test "real work isn't replaced by the sample without a yes" {
   tab.press("escape")
   expect tab.is_visible("Test school · 8 machines")
 }
+
+test "machines that share a name keep their own marks when the rows move" {
+  tab = open_with("Name,School,Graphics,Mark\nPC1,Ata,Intel,yes\nPC1,Ege,Intel,\nPC1,Gazi,AMD,no")
+  paste(tab, "Name,School,Graphics\nPC1,Ege,Intel\nPC1,Gazi,AMD\nPC1,Ata,Intel")
+  tab.click("Load")
+  tab.click("All machines (3)")
+  expect tab.texts(css("tbody tr")) == [
+    "PC1 Needs the fix Ata Intel",
+    "PC1 (2) Untested, affected Ege Intel",
+    "PC1 (3) Works without it Gazi AMD",
+  ]
+}
