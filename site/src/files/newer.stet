@@ -1,8 +1,9 @@
 // Fits a newer inventory to the one in use, so that the marks and the locked clauses mean the same
 // in both.
 import ../rules/clause { Clause }
-import ../rules/inventory { Inventory }
-import ./reading { Reading, spelled_alike }
+import ../rules/inventory { Column, Inventory, Machine }
+import ./numbering
+import ./reading { Reading, nameless, spelled_alike }
 
 // The technician can still change the roles after this.
 pub fn with_earlier_columns(take next: Reading, earlier: Inventory) -> Reading {
@@ -11,7 +12,13 @@ pub fn with_earlier_columns(take next: Reading, earlier: Inventory) -> Reading {
 }
 
 pub fn fitted(next: Reading, earlier: Inventory, locked: [Clause]) -> Inventory {
-  with_earlier_spellings(next.inventory, earlier, locked)
+  claim result.has_distinct_names()
+
+  respelled = with_earlier_spellings(next.inventory, earlier, locked)
+  names = lasting_names(respelled, next.given_names, earlier)
+  machines =
+    List.filled_by(names.size, row => Machine { ..respelled.machines[row], name: names[row] })
+  Inventory { ..respelled, machines }
 }
 
 // Marks and locked clauses compare values exactly, so a newer inventory takes the spellings that
@@ -26,4 +33,53 @@ fn with_earlier_spellings(take next: Inventory, earlier: Inventory, locked: [Cla
   }
 
   next
+}
+
+// A mark follows its machine's name, so no machine gets the name of another that has been checked.
+fn lasting_names(next: Inventory, given: [Text], earlier: Inventory) -> List<Text> {
+  claim result.all_distinct(name => name)
+
+  known = known_names(next, given, earlier)
+  checked = earlier.machines.filter(machine => machine.mark != :untested)
+  reserved = Set.of(known.filter_map(name => name) + checked.map(machine => machine.name))
+  wanted = List.filled_by(given.size, row => known[row] else given[row])
+  numbering.distinct(wanted, nameless, (row, name) => known[row] == name or not reserved.has(name))
+}
+
+// A name that's blank or shared is numbered by its row, and the rows may have moved. So such a
+// machine is known by its cells, and gets the name that it had, or none if it wasn't there.
+fn known_names(next: Inventory, given: [Text], earlier: Inventory) -> List<Text?> {
+  unique = unique_names(given, earlier)
+  columns = next.columns.filter(column => earlier.has_column(column.name))
+  others = earlier.machines.filter(machine => not unique.has(machine.name))
+
+  // Machines that match in every cell keep their order, so these are taken from the end.
+  var unclaimed = others.reversed().group_by(machine => likeness(machine.name, machine, columns))
+  var names = List<Text?>()
+  for row, name in given {
+    if unique.has(name) {
+      names.push(name)
+    } else {
+      names.push(
+        unclaimed.get_or_insert(likeness(name, next.machines[row], columns), []).pop()?.name
+      )
+    }
+  }
+
+  names
+}
+
+// Returns the given names that no two machines share, now or in the earlier inventory. If the file
+// itself has "pc (2)", as an exported one does, that doesn't count against "pc".
+fn unique_names(given: [Text], earlier: Inventory) -> Set<Text> {
+  uses = given.group_by(name => name)
+  gone = earlier.machines.filter(machine => not uses.has(machine.name))
+  once_shared = Set.of(gone.map(machine => numbering.unnumbered(machine.name, nameless)))
+  Set.of(
+    given.filter(name => not name.is_empty() and uses[name].size == 1 and not once_shared.has(name))
+  )
+}
+
+fn likeness(name: Str, machine: Machine, columns: [Column]) -> (Text, List<Text>) {
+  (numbering.unnumbered(name, nameless), columns.map(column => machine.cell(column.name)))
 }

@@ -66,3 +66,22 @@ test "a mark stays with its computer, whatever it's called and wherever its row 
     expect project.inventory.machines[row].mark == expected
   }
 }
+
+fn marked_names(project: Project) -> List<Text> {
+  project.inventory.machines.map(each => "{each.name} {each.mark.name}")
+}
+
+test "machines that nothing tells apart keep their marks in order, and a new one gets none" {
+  var project = started("Graphics,Mark\nAMD,yes\nAMD,\nAMD,no\nVIA,no")
+  update(edit project, "Graphics,Mark\nVIA,\nAMD,\nAMD,\nSiS,\nAMD,\nAMD,")
+  expect marked_names(project) == [
+    "Machine 4 fine", "Machine 1 needy", "Machine 2 untested", "Machine 4 (2) untested",
+    "Machine 3 fine", "Machine 6 untested",
+  ]
+}
+
+test "numbered names that the file itself gives are kept, even in another room" {
+  var project = started("Name,Room,Graphics,Mark\npc,1,AMD,yes\npc,2,AMD,no\n,3,AMD,yes")
+  update(edit project, "Name,Room,Graphics\nMachine 3,7,AMD\npc (2),8,AMD\npc,9,AMD")
+  expect marked_names(project) == ["Machine 3 needy", "pc (2) fine", "pc needy"]
+}

@@ -3,11 +3,21 @@ import csv
 import unicode
 import ../rules/inventory { Column, Inventory, Machine, Mark }
 import ./headings
+import ./numbering
+
+// What a machine is called, with its row's number, if the file doesn't name it.
+pub const nameless = "Machine"
 
 pub type Problem = no_machines | no_hardware | broken(line: Int) | extra_cells(line: Int)
 
+// `given_names` has each machine's name as the file wrote it, which may be blank or repeated.
 // `unread_marks` counts the marks that weren't understood, whose machines are left untested.
-pub data Reading { inventory: Inventory, named_by: Text?, unread_marks: Int }
+pub data Reading {
+  inventory: Inventory,
+  given_names: List<Text>,
+  named_by: Text?,
+  unread_marks: Int,
+}
 
 // One column of the file.
 data Field { heading: Text, cells: List<Text> }
@@ -34,7 +44,8 @@ pub fn read_inventory(title: Str, text: Str) -> Reading fails Problem {
   if fields.is_empty() { fail Problem.no_hardware }
 
   for edit field in fields { field.cells = spelled_alike(field.cells) }
-  names = distinct(naming?.cells else blanks, "Machine")
+  given_names = naming?.cells else blanks
+  names = numbering.distinct(given_names, nameless, (_, _) => true)
   read_marks = (marks?.cells else blanks).map(cell => headings.mark_for(cell))
   machines = List.filled_by(blanks.size, row => Machine {
     name: names[row],
@@ -46,6 +57,7 @@ pub fn read_inventory(title: Str, text: Str) -> Reading fails Problem {
     fields.map(it => Column { name: it.heading, role: headings.role_for(it.heading, it.cells) })
   Reading {
     inventory: Inventory { title, columns, machines },
+    given_names,
     named_by: naming?.heading,
     unread_marks: read_marks.count(mark => mark is none),
   }
@@ -61,7 +73,7 @@ fn take_out(edit fields: List<Field>, position: Int?) -> Field? { fields.remove(
 fn fields_in(text: Str) -> List<Field> fails Problem {
   rows = rows_in(text) catch csv.ParseError(error) { fail Problem.broken(error.line) }
   if rows.size < 2 { fail Problem.no_machines }
-  titles = distinct(rows[0], "Column")
+  titles = numbering.distinct(rows[0], "Column", (_, _) => true)
   List.filled_by(titles.size, at => Field {
     heading: titles[at],
     cells: rows[1..].map(row => row.get(at) else ""),
@@ -101,21 +113,4 @@ pub fn spelled_alike(cells: [Text]) -> List<Text> {
   keys = Map.of(Set.of(cells).keys(), cell => (cell, spelling_key(cell)))
   var spellings = Map<Text, Text>()
   cells.map(cell => spellings.get_or_insert(keys[cell], cell))
-}
-
-// Numbers the names that are blank or repeated, so that each can stand for one thing.
-fn distinct(names: [Text], noun: Str) -> List<Text> {
-  claim result.all_distinct(name => name)
-
-  var taken = Set<Text>(), repeats = Map<Text, Int>()
-  for at, given in names {
-    stem = if given.is_empty() { "{noun} {at + 1}" } else { given }
-    var name = stem
-    while not taken.add(name) {
-      repeats.get_or_insert(stem, 1) += 1
-      name = "{stem} ({repeats[stem]})"
-    }
-  }
-
-  taken.keys()
 }

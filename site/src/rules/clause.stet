@@ -33,7 +33,7 @@ pub fn Clause.includes(self, machine: Machine) -> Bool {
 
 pub fn Clause.columns_missing_from(self, inventory: Inventory) -> List<Text> {
   asked_about = Set.of(@conditions.map(condition => condition.column)).keys()
-  asked_about.filter(name => not inventory.columns.any(column => column.name == name))
+  asked_about.filter(name => not inventory.has_column(name))
 }
 
 pub table Test.words(self) -> Str {

@@ -37,6 +37,8 @@ pub spec fn Inventory.is_hardware(self, name: Text) -> Bool {
   any column in @columns { column.name == name and column.role != :label }
 }
 
+pub fn Inventory.has_column(self, name: Str) -> Bool { @columns.any(column => column.name == name) }
+
 pub fn Inventory.hardware_columns(self) -> List<Column> {
   @columns.filter(column => column.is_hardware())
 }

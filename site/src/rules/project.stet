@@ -170,8 +170,7 @@ spec fn is_carried(earlier: Inventory, next: Inventory, machine: Machine, mark: 
 pub fn with_earlier_marks(take next: Inventory, earlier: Inventory) -> Inventory {
   claim carries_marks(earlier, old next, result)
 
-  shared =
-    next.hardware_columns().filter(column => earlier.columns.any(it => it.name == column.name))
+  shared = next.hardware_columns().filter(column => earlier.has_column(column.name))
   if shared.is_empty() { return next }
 
   known = Map.of(earlier.machines, machine => (machine.name, machine))
