@@ -130,3 +130,11 @@ test "machines that share a name keep their own marks when the rows move" {
     "PC1 (3) Works without it Gazi AMD",
   ]
 }
+
+test "a heading in capitals doesn't hide a replaced part, or stop a locked clause" {
+  tab = open_with("Name,Graphics,Memory,Mark\na,Intel,4,no\nb,AMD,4,yes")
+  tab.click("Lock Graphics is AMD")
+  paste(tab, "Name,GRAPHICS,Memory\na,AMD,4\nb,AMD,4")
+  tab.click("Load")
+  expect clauses(tab) == ["Graphics is AMD"] and figures(tab) == ["1 of 1", "0 of 0", "1 of 1"]
+}
