@@ -1,3 +1,4 @@
+import unicode
 import ../rules/helpers { graphics_is }
 import ../rules/inventory { Mark }
 import ../rules/project { Project }
@@ -84,4 +85,40 @@ test "numbered names that the file itself gives are kept, even in another room" 
   var project = started("Name,Room,Graphics,Mark\npc,1,AMD,yes\npc,2,AMD,no\n,3,AMD,yes")
   update(edit project, "Name,Room,Graphics\nMachine 3,7,AMD\npc (2),8,AMD\npc,9,AMD")
   expect marked_names(project) == ["Machine 3 needy", "pc (2) fine", "pc needy"]
+}
+
+type Style = same | capitals | turkish_capitals | small | unspaced
+
+fn styled(text: Str, style: Style) -> Text {
+  match style {
+    :same => text
+    :capitals => unicode.upper(text)
+    :turkish_capitals => unicode.upper(text.replace("i", "İ"))
+    :small => unicode.lower(text)
+    :unspaced => text.replace(" ", "")
+  }
+}
+
+test "how a newer inventory spells its headings and values changes nothing" (styles: List<Style>) {
+  var project =
+    started("Name;Sınıf;Ekran Kartı;Disk Tipi;Mark\na;1 A;Intel HD;SSD;no\nb;1 B;Via;SSD;yes")
+  project.apply(:set_role("Disk Tipi", :label))
+  project.apply(:lock([graphics_is("Via")]))
+  rows: List<List<Text>> = [
+    ["Sınıf", "Ekran Kartı", "Disk Tipi", "Graphics"],
+    ["1 A", "Via", "SSD", "Via"],
+    ["1 B", "Via", "SSD", "Via"],
+  ]
+
+  var plain = "", restyled = ""
+  for row, name in ["Name", "a", "b"] {
+    cells = List.filled_by(4, at => styled(rows[row][at], styles.get(4 * row + at) else Style.same))
+    plain.add("{name};{rows[row].join(";")}\n")
+    restyled.add("{name};{cells.join(";")}\n")
+  }
+
+  var expected = copy project
+  update(edit expected, plain)
+  update(edit project, restyled)
+  expect project == expected and marked_names(project) == ["a untested", "b needy"]
 }
