@@ -3,12 +3,31 @@
 import ../rules/clause { Clause }
 import ../rules/inventory { Column, Inventory, Machine }
 import ./numbering
-import ./reading { Reading, nameless, spelled_alike }
+import ./reading { Reading, nameless, spelled_alike, spelling_key }
 
-// The technician can still change the roles after this.
-pub fn with_earlier_columns(take next: Reading, earlier: Inventory) -> Reading {
+// A column takes the heading and the role that it had, whatever its case and spaces are now. The
+// technician can still change the roles after this.
+pub fn with_earlier_columns(take next: Reading, earlier: Inventory, locked: [Clause]) -> Reading {
+  in_use = earlier.columns.map(column => column.name)
+    + locked.flat_map(clause => clause.conditions).map(condition => condition.column)
+  for heading in next.inventory.columns.map(column => column.name) {
+    if in_use.has(heading) { continue }
+    known = in_use.first_where(each => spelling_key(each) == spelling_key(heading)) else continue
+    if not next.inventory.has_column(known) { rename_column(edit next.inventory, heading, known) }
+  }
+
   for column in earlier.columns { next.inventory.set_role(column.name, column.role) }
   next
+}
+
+fn rename_column(edit inventory: Inventory, from: Str, to: Str) {
+  for edit column in inventory.columns {
+    if column.name == from { column.name = to }
+  }
+
+  for edit machine in inventory.machines {
+    machine.cells[to] = machine.cells.swap_remove(from) else panic("a machine has every cell")
+  }
 }
 
 pub fn fitted(next: Reading, earlier: Inventory, locked: [Clause]) -> Inventory {

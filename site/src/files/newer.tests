@@ -8,7 +8,7 @@ fn started(text: Str) -> Project { Project.of_sample(read_inventory("", text).in
 
 // Loads a newer inventory as the dialog does.
 fn update(edit project: Project, text: Str) {
-  next = with_earlier_columns(read_inventory("", text), project.inventory)
+  next = with_earlier_columns(read_inventory("", text), project.inventory, project.locked)
   project.apply(:update_inventory(fitted(next, project.inventory, project.locked)))
 }
 
@@ -121,4 +121,11 @@ test "how a newer inventory spells its headings and values changes nothing" (sty
   update(edit expected, plain)
   update(edit project, restyled)
   expect project == expected and marked_names(project) == ["a untested", "b needy"]
+}
+
+test "two headings that are spelled nearly alike stay two columns" {
+  var project = started("Name,Disk\na,SSD")
+  update(edit project, each("Name,DISK,Disk\na,1,2", "Name,DISK,disk\na,1,2"))
+  expect project.inventory.columns.map(it => project.inventory.machines[0].cell(it.name))
+    == ["1", "2"]
 }

@@ -101,7 +101,7 @@ view Review(read: Reading, on.back, on.done) {
   var next = if workbench.is_sample {
     read
   } else {
-    newer.with_earlier_columns(read, workbench.inventory)
+    newer.with_earlier_columns(read, workbench.inventory, workbench.locked)
   }
 
   var keeps_work = not workbench.is_sample
