@@ -138,3 +138,17 @@ test "a heading in capitals doesn't hide a replaced part, or stop a locked claus
   tab.click("Load")
   expect clauses(tab) == ["Graphics is AMD"] and figures(tab) == ["1 of 1", "0 of 0", "1 of 1"]
 }
+
+test "the review names the marks that a newer inventory would drop or overrule" {
+  tab = open_with(school)
+  mark(tab, "a", "Works without it")
+  mark(tab, "f", "Needs the fix")
+  paste(tab, school.replace("f,Hall", "F,Hall"))
+  expect tab.texts(css("dialog .unkept")) == [
+    "The file overrules your mark on 1 machine: a.",
+    "You'll lose your mark on 1 machine that this file lacks or describes differently: f.",
+  ]
+
+  tab.click(css("dialog input[type=checkbox]"))
+  expect tab.count(css("dialog .unkept")) == 0
+}
