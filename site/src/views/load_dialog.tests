@@ -152,3 +152,33 @@ test "the review names the marks that a newer inventory would drop or overrule" 
   tab.click(css("dialog input[type=checkbox]"))
   expect tab.count(css("dialog .unkept")) == 0
 }
+
+type Edit = same | removed | renamed | repaired | marked_needy | marked_fine
+
+fn row_after(name: Str, change: Edit) -> Text {
+  match change {
+    :same => "{name},AMD,"
+    :removed => ""
+    :renamed => "{name}2,AMD,"
+    :repaired => "{name},VIA,"
+    :marked_needy => "{name},AMD,yes"
+    :marked_fine => "{name},AMD,no"
+  }
+}
+
+test "after a load, each mark is still there or was named in the review, and never both" {
+  set_time_limit(120s)
+  tab = open_with("Name,Graphics,Mark\na,AMD,yes\nb,AMD,no\nc,AMD,")
+  for a in Edit.all {
+    for b in Edit.all {
+      paste(tab, "Name,Graphics,Mark\n{row_after("a", a)}\n{row_after("b", b)}\nz,SiS,")
+      named = tab.texts(css("dialog .unkept b"))
+      tab.click("Load")
+      var gone = List<Text>()
+      if tab.count(css(".tile[aria-label^='a: Needs']")) == 0 { gone.push("a") }
+      if tab.count(css(".tile[aria-label^='b: Works']")) == 0 { gone.push("b") }
+      expect named.sorted() == gone
+      tab.click("Undo")
+    }
+  }
+}
