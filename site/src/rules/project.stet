@@ -182,3 +182,28 @@ pub fn with_earlier_marks(take next: Inventory, earlier: Inventory) -> Inventory
 
   next
 }
+
+// The checked machines of an earlier inventory whose marks a newer one reverses, or doesn't have.
+pub data Unkept { overruled: List<Machine>, lost: List<Machine> }
+
+spec fn has_mark(inventory: Inventory, name: Text, mark: Mark) -> Bool {
+  any machine in inventory.machines { machine.name == name and machine.mark == mark }
+}
+
+pub fn unkept_marks(earlier: Inventory, loaded: Inventory) -> Unkept {
+  // No check goes without a word, and there's no false alarm.
+  claim every before: Machine {
+    (result.overruled.has(before) or result.lost.has(before))
+      == (earlier.machines.has(before)
+        and before.mark != :untested
+        and not has_mark(loaded, before.name, before.mark))
+  }
+
+  marks = Set.of(loaded.machines.map(machine => (machine.name, machine.mark)))
+  checked = Set.of(loaded.machines.filter(it => it.mark != :untested).map(it => it.name))
+  unkept = earlier.machines.filter(it => it.mark != :untested and not marks.has((it.name, it.mark)))
+  Unkept {
+    overruled: unkept.filter(machine => checked.has(machine.name)),
+    lost: unkept.filter(machine => not checked.has(machine.name)),
+  }
+}

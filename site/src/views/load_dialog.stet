@@ -6,10 +6,12 @@ import ../files/encoding
 import ../files/newer
 import ../files/reading { Reading }
 import ../files/sample
-import ../rules/inventory { Inventory }
+import ../rules/inventory { Inventory, Machine }
 import ../rules/project
 import ../workbench
 import ./column_roles { ColumnRoles }
+
+const most_names = 12
 
 pub view LoadDialog(on.close) {
   var pending: Reading? = none
@@ -127,6 +129,7 @@ view Review(read: Reading, on.back, on.done) {
         "{read.unread_marks.with_noun("mark", "marks")} in the file couldn't be understood, and will be ignored."
       </p>
     }
+    if @keeps_work { <MarksAtRisk loaded={@loaded}/> }
     <ColumnRoles
       inventory={@next.inventory}
       on.change={@next.inventory.set_role(value.name, value.role)}
@@ -142,6 +145,37 @@ view Review(read: Reading, on.back, on.done) {
       <button class="primary" on.click={load()}>"Load"</button>
     </footer>
   </div>
+}
+
+view MarksAtRisk(loaded: Inventory) {
+  live unkept = project.unkept_marks(workbench.inventory, loaded)
+
+  if not @unkept.overruled.is_empty() {
+    <div class="alert warning unkept">
+      <p>
+        "The file overrules your mark on {@unkept.overruled.size.with_noun("machine", "machines")}: "
+        <Names machines={@unkept.overruled}/>
+      </p>
+    </div>
+  }
+  if not @unkept.lost.is_empty() {
+    <div class="alert warning unkept">
+      <p>
+        "You'll lose your mark on {@unkept.lost.size.with_noun("machine", "machines")} "
+        "that this file lacks or describes differently: "
+        <Names machines={@unkept.lost}/>
+      </p>
+    </div>
+  }
+}
+
+view Names(machines: List<Machine>) {
+  for at, machine in machines.first_items(most_names) {
+    if at > 0 { ", " }
+    <b>{machine.name}</b>
+  }
+  if machines.size > most_names { " and {machines.size - most_names} more" }
+  "."
 }
 
 fn summary(loaded: Inventory, named_by: Text?) -> Text {

@@ -182,3 +182,10 @@ test "after a load, each mark is still there or was named in the review, and nev
     }
   }
 }
+
+test "a long list of lost marks is cut short, with a count of the rest" {
+  tab = open_with("Name,Graphics,Mark\n" + List.filled_by(14, n => "{n},AMD,no").join("\n"))
+  paste(tab, "Name,Graphics\nz,AMD")
+  expect tab.has_text(css(".unkept"), "14 machines")
+    and tab.has_text(css(".unkept"), "11 and 2 more.")
+}
