@@ -189,3 +189,11 @@ test "a long list of lost marks is cut short, with a count of the rest" {
   expect tab.has_text(css(".unkept"), "14 machines")
     and tab.has_text(css(".unkept"), "11 and 2 more.")
 }
+
+test "the review says so when a mark is kept without comparing a part" {
+  tab = open_with(school)
+  paste(tab, "Name,GPU,Memory\na,Intel,4\nb,Intel,16")
+  expect tab.texts(css("dialog .uncompared")) == [
+    "This inventory has no hardware column called Graphics. Your marks are kept even where that part has been replaced.",
+  ]
+}
