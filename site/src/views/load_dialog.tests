@@ -197,3 +197,25 @@ test "the review says so when a mark is kept without comparing a part" {
     "This inventory has no hardware column called Graphics. Your marks are kept even where that part has been replaced.",
   ]
 }
+
+type Fate = stays | renamed | dropped | unused
+
+test "a mark outlasts a replaced part only if the review warned of that column" {
+  set_time_limit(120s)
+  tab = open_with("Name,Board,Disk,Panel,Mark\na,old,old,old,no")
+  for (replaced, other) in [("Board", "Disk"), ("Disk", "Board")] {
+    for fate in Fate.all {
+      paste(tab, match fate {
+        :stays | :unused => "Name,{replaced},{other},Panel\na,new,old,old"
+        :renamed => "Name,New {replaced},{other},Panel\na,new,old,old"
+        :dropped => "Name,{other},Panel\na,old,old"
+      })
+
+      if fate == :unused { tab.type("Use of {replaced}", "Not used in rules") }
+      warned_of = tab.texts(css("dialog .uncompared b")).join(" ")
+      tab.click("Load")
+      expect warned_of == if tab.is_visible("a: Works without it") { replaced } else { "" }
+      tab.click("Undo")
+    }
+  }
+}
