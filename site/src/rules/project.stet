@@ -207,3 +207,9 @@ pub fn unkept_marks(earlier: Inventory, loaded: Inventory) -> Unkept {
     lost: unkept.filter(machine => not checked.has(machine.name)),
   }
 }
+
+// Returns the earlier hardware columns in which a replaced part wouldn't be noticed.
+pub fn uncompared_columns(earlier: Inventory, next: Inventory) -> List<Text> {
+  compared = next.hardware_columns().map(column => column.name)
+  earlier.hardware_columns().map(column => column.name).filter(name => not compared.has(name))
+}

@@ -149,6 +149,9 @@ view Review(read: Reading, on.back, on.done) {
 
 view MarksAtRisk(loaded: Inventory) {
   live unkept = project.unkept_marks(workbench.inventory, loaded)
+  live uncompared = project.uncompared_columns(workbench.inventory, loaded)
+  live keeps_some = workbench.machines.count(machine => machine.mark != :untested)
+    > @unkept.overruled.size + @unkept.lost.size
 
   if not @unkept.overruled.is_empty() {
     <div class="alert warning unkept">
@@ -164,6 +167,14 @@ view MarksAtRisk(loaded: Inventory) {
         "You'll lose your mark on {@unkept.lost.size.with_noun("machine", "machines")} "
         "that this file lacks or describes differently: "
         <Names machines={@unkept.lost}/>
+      </p>
+    </div>
+  }
+  if @keeps_some and not @uncompared.is_empty() {
+    <div class="alert warning uncompared">
+      <p>
+        "This inventory has no hardware column called " <b>{@uncompared.join(" or ")}</b>
+        ". Your marks are kept even where that part has been replaced."
       </p>
     </div>
   }
