@@ -219,3 +219,14 @@ test "a mark outlasts a replaced part only if the review warned of that column" 
     }
   }
 }
+
+test "dates that are written day first get no bound, which would go by the day of the month" {
+  tab = open_with("""
+    Name,BIOS Tarihi,Mark
+    a,05.03.2012,yes
+    b,10.06.2013,yes
+    c,20.01.2018,no
+    d,02.02.2022,
+    """)
+  expect clauses(tab) == ["BIOS Tarihi is not 20.01.2018"]
+}
