@@ -37,3 +37,32 @@ test "what isn't a measure is neither above nor below anything" {
 test "whole numbers compare as they do in arithmetic" (a: u16, b: u16, scale: Scale) {
   expect scale.is_at_most("{a}", "{b}") == (a <= b)
 }
+
+type Year = Int where 1990 <= it <= 2040
+type Month = Int where 1 <= it <= 12
+type Day = Int where 1 <= it <= 31
+type DateStyle = dotted | unpadded | dashed | slashed | with_time | month_first | year_first
+
+fn written(date: (Year, Month, Day), style: DateStyle) -> Text {
+  (year, month, day) = (date.0, date.1.zero_pad(2), date.2.zero_pad(2))
+  match style {
+    :dotted => "{day}.{month}.{year}"
+    :unpadded => "{date.2}.{date.1}.{year}"
+    :dashed => "{day}-{month}-{year}"
+    :slashed => "{day}/{month}/{year}"
+    :with_time => "{day}.{month}.{year} 00:00"
+    :month_first => "{month}-{day}-{year}"
+    :year_first => "{year}-{month}-{day}"
+  }
+}
+
+test "a later date is never at most an earlier one" (
+  a: (Year, Month, Day),
+  b: (Year, Month, Day),
+  style: DateStyle,
+  scale: Scale,
+) {
+  is_at_most = scale.is_at_most(written(a, style), written(b, style))
+  expect not is_at_most or a <= b
+  if style == :year_first and scale == :version { expect is_at_most == (a <= b) }
+}
