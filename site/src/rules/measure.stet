@@ -29,6 +29,9 @@ fn number_parts(digits: Str) -> List<Int>? { [(try Quantity.read(digits.replace(
 fn version_parts(digits: Str) -> List<Int>? {
   var parts = List<Int>()
   for part in digits.replace("-", ".").split('.') { parts.push(try part.to_int()) }
+
+  // A date that ends with its year would be put in order by its day, or by its month.
+  if parts is [1..=31, 1..=31, 1970..=2099] { return none }
   while parts.last() == 0 { _ = parts.pop() }
   parts
 }
