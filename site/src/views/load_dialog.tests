@@ -230,3 +230,11 @@ test "dates that are written day first get no bound, which would go by the day o
     """)
   expect clauses(tab) == ["BIOS Tarihi is not 20.01.2018"]
 }
+
+test "4.096 MB in a newer inventory isn't at most 256 MB" {
+  tab = open_with("Name,Memory,Mark\na,256 MB,yes\nb,768 MB,no")
+  tab.click("Lock Memory is at most 256 MB")
+  paste(tab, "Name;Memory\na;256 MB\nb;768 MB\nc;4.096 MB")
+  tab.click("Load")
+  expect figures(tab) == ["1 of 1", "0 of 1", "0 of 1"]
+}
