@@ -66,3 +66,19 @@ test "a later date is never at most an earlier one" (
   expect not is_at_most or a <= b
   if style == :year_first and scale == :version { expect is_at_most == (a <= b) }
 }
+
+type Amount = Int where 0 <= it <= 999_999
+
+test "numbers are never out of order, with or without a sign between the thousands" (
+  a: Amount,
+  b: Amount,
+) {
+  sign = each("", ".", ",")
+  is_at_most = Scale.number.is_at_most(
+    "{a.with_commas().replace(",", sign)} MB",
+    "{b.with_commas().replace(",", sign)} MB",
+  )
+
+  expect not is_at_most or a <= b
+  if sign.is_empty() or (a < 1000) == (b < 1000) { expect is_at_most == (a <= b) }
+}
