@@ -67,13 +67,6 @@ pub fn mark_for(cell: Str) -> Mark? {
   }
 }
 
-// 1.024 is a thousand and twenty-four in Turkey, and 1,024 is in England. Read as a fraction,
-// either would sort below 512.
-fn may_have_thousands(value: Text) -> Bool {
-  after = value.replace(",", ".").cut('.').1 else return false
-  unicode.split_prefix_where(after, c => c.is_digit()).0.size == 3
-}
-
 pub fn role_for(heading: Str, cells: [Text]) -> Role {
   values = Set.of(cells).keys().filter(cell => not cell.is_empty())
   looks_like_versions =
@@ -82,7 +75,7 @@ pub fn role_for(heading: Str, cells: [Text]) -> Role {
     :label
   } else if looks_like_versions and Scale.version.orders(values) {
     :version
-  } else if Scale.number.orders(values) and not values.any(may_have_thousands) {
+  } else if Scale.number.orders(values) {
     :number
   } else {
     :category

@@ -5,8 +5,13 @@ import unicode
 pub type Scale = number | version
 
 // `unit` is whatever stands round the digits. Measures in different units are never compared, so
-// that 512 MB can't pass for more than 4 GB.
-pub data Measure { parts: List<Int>, unit: Text }
+// that 512 MB can't pass for more than 4 GB. Nor is a number that may have thousands compared with
+// one that hasn't, since nothing says which way to read it.
+pub data Measure { parts: List<Int>, unit: Text, may_have_thousands: Bool }
+
+fn Measure.compares_with(self, other: Measure) -> Bool {
+  @unit == other.unit and @may_have_thousands == other.may_have_thousands
+}
 
 type Quantity = Decimal(6)
 
@@ -19,7 +24,18 @@ pub fn Scale.measure(self, text: Str) -> Measure? {
   }
 
   unit = if self == :number { "{suffix}" } else { "{prefix}#{suffix}" }
-  Measure { parts, unit: unit.replace(" ", "").lower_ascii() }
+  Measure {
+    parts,
+    unit: unit.replace(" ", "").lower_ascii(),
+    may_have_thousands: self == :number and looks_grouped(digits),
+  }
+}
+
+// 1.024 is a thousand and twenty-four in Turkey, and 1,024 is in England.
+fn looks_grouped(digits: Str) -> Bool {
+  pointed = digits.replace(",", ".")
+  (whole, some(rest)) = pointed.cut('.') else return false
+  rest.size == 3 and whole.size <= 3 and whole != "0"
 }
 
 // Turkish spreadsheets write a decimal comma.
@@ -36,15 +52,15 @@ fn version_parts(digits: Str) -> List<Int>? {
   parts
 }
 
-// It's false if either text can't be read on this scale, or if their units differ.
+// It's false if either text can't be read on this scale, or if the two can't be compared.
 pub fn Scale.is_at_most(self, text: Str, bound: Str) -> Bool {
   low = @measure(text) else return false
   high = @measure(bound) else return false
-  low.unit == high.unit and low.parts <= high.parts
+  low.compares_with(high) and low.parts <= high.parts
 }
 
 // Whether all of these can be compared with each other on this scale.
 pub fn Scale.orders(self, texts: [Text]) -> Bool {
   first = @measure(texts.first() else return false) else return false
-  texts.all(text => @measure(text)?.unit == first.unit)
+  texts.all(text => @measure(text) is some(each) and each.compares_with(first))
 }

@@ -82,3 +82,7 @@ test "numbers are never out of order, with or without a sign between the thousan
   expect not is_at_most or a <= b
   if sign.is_empty() or (a < 1000) == (b < 1000) { expect is_at_most == (a <= b) }
 }
+
+test "three decimals are a fraction where they can't be thousands" {
+  expect Scale.number.is_at_most("0.125", "0.5") and Scale.number.is_at_most("512", "1333.333")
+}
