@@ -49,3 +49,8 @@ test "machines that are missed for different reasons are all listed, with all th
   ]
   expect tab.texts(css(".sides")) == ["Needs the fix: a, b. Works without it: c, d."]
 }
+
+test "a second name doesn't hide a contradiction" {
+  tab = open_with("ID,Hostname,Graphics,Mark\n1,lab-a,Intel,yes\n2,lab-b,Intel,no")
+  expect tab.texts(css(".sides")) == ["Needs the fix: 1. Works without it: 2."]
+}
