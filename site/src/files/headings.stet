@@ -67,11 +67,18 @@ pub fn mark_for(cell: Str) -> Mark? {
   }
 }
 
+// Taken for hardware, a second column of names or of marks would hide every contradiction.
+fn names_or_marks(heading: Str, cells: [Text]) -> Bool {
+  filled = cells.filter(cell => not cell.is_empty())
+  is_second_name = is_name(heading) and Set.of(filled).size == filled.size
+  is_second_name or is_mark(heading) or are_names(cells) or are_names(filled)
+}
+
 pub fn role_for(heading: Str, cells: [Text]) -> Role {
   values = Set.of(cells).keys().filter(cell => not cell.is_empty())
   looks_like_versions =
     mentions(heading, version_words) or values.any(it => it.bytes.count(b => b == '.') > 1)
-  if mentions(heading, label_words) or are_names(cells) or values.is_empty() {
+  if mentions(heading, label_words) or names_or_marks(heading, cells) or values.is_empty() {
     :label
   } else if looks_like_versions and Scale.version.orders(values) {
     :version
