@@ -54,3 +54,8 @@ test "a second name doesn't hide a contradiction" {
   tab = open_with("ID,Hostname,Graphics,Mark\n1,lab-a,Intel,yes\n2,lab-b,Intel,no")
   expect tab.texts(css(".sides")) == ["Needs the fix: 1. Works without it: 2."]
 }
+
+test "a decimal comma doesn't hide a contradiction" {
+  tab = open_with("Name;Speed;Mark\na;2,5 GHz;yes\nb;2.5 GHz;no")
+  expect tab.texts(css(".sides")) == ["Needs the fix: a. Works without it: b."]
+}
