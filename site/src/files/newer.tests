@@ -1,4 +1,5 @@
 import unicode
+import ../rules/contradictions
 import ../rules/helpers { graphics_is }
 import ../rules/inventory { Mark }
 import ../rules/project { Project }
@@ -87,7 +88,7 @@ test "numbered names that the file itself gives are kept, even in another room" 
   expect marked_names(project) == ["Machine 3 needy", "pc (2) fine", "pc needy"]
 }
 
-type Style = same | capitals | turkish_capitals | small | unspaced
+type Style = same | capitals | turkish_capitals | small | unspaced | decimal_comma
 
 fn styled(text: Str, style: Style) -> Text {
   match style {
@@ -96,6 +97,7 @@ fn styled(text: Str, style: Style) -> Text {
     :turkish_capitals => unicode.upper(text.replace("i", "İ"))
     :small => unicode.lower(text)
     :unspaced => text.replace(" ", "")
+    :decimal_comma => text.replace(".", ",")
   }
 }
 
@@ -121,6 +123,19 @@ test "how a newer inventory spells its headings and values changes nothing" (sty
   update(edit expected, plain)
   update(edit project, restyled)
   expect project == expected and marked_names(project) == ["a untested", "b needy"]
+}
+
+test "a machine is identical to itself however it's written, in one file or two" (
+  tenths: u8,
+  first: Style,
+  second: Style,
+) {
+  speed = "Intel {tenths / 10}.{tenths % 10} GHz"
+  var project =
+    started("Name;Speed;Mark\na;{styled(speed, first)};yes\nb;{styled(speed, second)};no")
+  expect contradictions.find(project.inventory).size == 1
+  update(edit project, "Name;Speed\na;{styled(speed, second)}\nb;{styled(speed, first)}")
+  expect marked_names(project) == ["a needy", "b fine"]
 }
 
 test "two headings that are spelled nearly alike stay two columns" {
