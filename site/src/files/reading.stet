@@ -103,9 +103,10 @@ fn rows_in(text: Str) -> List<List<Text>> {
 
 pub fn tidy(cell: Str) -> Text { unicode.words(cell).map(word => "{word}").join(" ") }
 
-// Two values are the same if only their case and spaces differ, by English or by Turkish rules.
+// Two values are the same if only their case, spaces and decimal signs differ, by English or by
+// Turkish rules.
 pub fn spelling_key(value: Str) -> Text {
-  unicode.name_key(value.replace("İ", "i").replace("ı", "i")).replace(" ", "")
+  unicode.name_key(value.replace("İ", "i").replace("ı", "i")).replace(" ", "").replace(",", ".")
 }
 
 // Without this, "4 GB" and "4gb" would hide a contradiction. The first spelling wins.
