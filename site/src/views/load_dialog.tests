@@ -238,3 +238,20 @@ test "4.096 MB in a newer inventory isn't at most 256 MB" {
   tab.click("Load")
   expect figures(tab) == ["1 of 1", "0 of 1", "0 of 1"]
 }
+
+fn add_clause(tab: BrowserTab, relation: Str, graphics: Str) {
+  tab.click("Add a clause")
+  tab.type("Test 1", relation)
+  tab.type("Value 1", graphics)
+  tab.click("Save and lock")
+}
+
+test "a locked \"is not via\" doesn't include a VIA machine" {
+  tab = open_with("Name,Graphics\na,AMD")
+  add_clause(tab, "is", "VIA")
+  add_clause(tab, "is not", "via")
+  paste(tab, "Name,Graphics\nz,via")
+  tab.click("Load")
+  expect tab.texts(css(".reach"))
+    == ["Includes 0 needy and 1 untested", "Includes 0 needy and 0 untested"]
+}
