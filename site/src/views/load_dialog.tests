@@ -255,3 +255,19 @@ test "a locked \"is not via\" doesn't include a VIA machine" {
   expect tab.texts(css(".reach"))
     == ["Includes 0 needy and 1 untested", "Includes 0 needy and 0 untested"]
 }
+
+test "a clause means the same in any spelling, whatever was locked before it" {
+  set_time_limit(120s)
+  tab = open_with("Name,Graphics\na,AMD")
+  add_clause(tab, "is not", "Via 2.5")
+  for spelling in ["VIA 2.5", "via2.5", "Via 2,5", "VİA 2.5"] {
+    for (relation, included) in [("is", 1), ("is not", 2)] {
+      add_clause(tab, relation, spelling)
+      paste(tab, "Name;Graphics\na;AMD\nb;SiS\nz;{spelling}")
+      tab.click("Load")
+      expect tab.texts(css(".reach")).last() == "Includes 0 needy and {included} untested"
+      tab.click("Undo")
+      if clauses(tab).size > 1 { tab.click("Undo") }
+    }
+  }
+}
