@@ -1,6 +1,6 @@
 // A condition while it's being typed, and what's wrong with it if it can't be used yet.
 import ../files/reading { spelling_key, tidy }
-import ./clause { Condition, Test }
+import ./clause { Clause, Condition, Test }
 import ./inventory { Column, Inventory }
 import ./measure { Scale }
 
@@ -52,14 +52,17 @@ pub fn Line.choices(self, inventory: Inventory) -> List<Text> {
   inventory.values_of(column).filter(value => not value.is_empty())
 }
 
-pub fn Line.condition(self, inventory: Inventory) -> Condition fails Fault {
+// The value takes the spelling that the inventory or one of the `locked` clauses has.
+pub fn Line.condition(self, inventory: Inventory, locked: [Clause] = []) -> Condition fails Fault {
   column =
     inventory.columns.first_where(each => each.name == @column) else fail Fault.no_such_column
   choices = @choices(inventory)
   typed = if @relation.needs_value { tidy(@value) } else { "" }
   if @relation.needs_value and typed.is_empty() { fail Fault.no_value }
 
-  value = choices.first_where(choice => spelling_key(choice) == spelling_key(typed)) else typed
+  asked = locked.flat_map(clause => clause.conditions).filter(each => each.column == @column)
+  in_use = choices + asked.map(each => each.value)
+  value = in_use.first_where(each => spelling_key(each) == spelling_key(typed)) else typed
   kind: Test = match @relation {
     :equal | :blank => :equal
     :different | :filled => :different

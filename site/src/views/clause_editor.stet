@@ -41,7 +41,10 @@ fn add_line() {
 fn remove_line(id: Int) { @lines.retain(line => line.id != id) }
 
 fn clause_from(typed: [Line]) -> Clause? {
-  Clause { conditions: typed.map(line => line.condition(workbench.inventory)) } catch _ { none }
+  others = workbench.locked.filter(clause => clause != @editing?.original)
+  Clause { conditions: typed.map(line => line.condition(workbench.inventory, others)) } catch _ {
+    none
+  }
 }
 
 fn fault_in(line: Line) -> Fault? {
