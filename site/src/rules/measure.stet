@@ -44,7 +44,9 @@ fn number_parts(digits: Str) -> List<Int>? { [(try Quantity.read(digits.replace(
 // Zeros at the end are dropped, since 2.1 and 2.1.0 are the same version.
 fn version_parts(digits: Str) -> List<Int>? {
   var parts = List<Int>()
-  for part in digits.replace("-", ".").split('.') { parts.push(try part.to_int()) }
+  for part in digits.replace("-", ".").replace(",", ".").split('.') {
+    parts.push(try part.to_int())
+  }
 
   // A date that ends with its year would be put in order by its day, or by its month.
   if parts is [1..=31, 1..=31, 1970..=2099] { return none }

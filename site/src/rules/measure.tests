@@ -86,3 +86,7 @@ test "numbers are never out of order, with or without a sign between the thousan
 test "three decimals are a fraction where they can't be thousands" {
   expect Scale.number.is_at_most("0.125", "0.5") and Scale.number.is_at_most("512", "1333.333")
 }
+
+test "a version is the same with a decimal comma, since its values may be spelled either way" {
+  expect Scale.version.is_at_most("1,9", "1.10") and not Scale.version.is_at_most("1,10", "1.9")
+}
