@@ -55,3 +55,10 @@ test "a large district's rows are drawn as they come into view" {
   expect tab.texts(css(".legend b")) == ["2000", "0"]
   expect 0 < tab.count(css(".shelf")) < 200
 }
+
+test "tabbing to a rival picks out its machines" {
+  tab = open_with(school)
+  tab.focus("Lock rule A")
+  tab.press("tab")
+  expect tab.is_focused("Lock rule B") and tiles(tab, ":not(.dimmed)") == "adf"
+}
