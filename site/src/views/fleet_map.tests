@@ -1,4 +1,4 @@
-import test_tabs { BrowserTab, css }
+import test_tabs { BrowserTab, css, open_tab }
 import ../page_helpers { clauses, mark, open_with, school }
 
 with test_tabs
@@ -61,4 +61,25 @@ test "tabbing to a rival picks out its machines" {
   tab.focus("Lock rule A")
   tab.press("tab")
   expect tab.is_focused("Lock rule B") and tiles(tab, ":not(.dimmed)") == "adf"
+}
+
+test "whatever Tab reaches picks out the same machines as pointing at it" {
+  set_time_limit(120s)
+  keys = open_with(school)
+  keys.click("Lock Graphics is Intel")
+  mark(keys, "c", "Works without it")
+  pointer = open_tab("/")
+  keys.hover(css("h1"))
+  keys.focus("Add a clause")
+  var stops_that_pick = 0
+  while not keys.is_focused("Map") {
+    keys.press("tab")
+    label = keys.attribute(css(":focus"), "aria-label") else keys.texts(css(":focus"))[0]
+    pointer.hover(label)
+    expect tiles(keys, ".dimmed") == tiles(pointer, ".dimmed")
+    if tiles(pointer, ".dimmed") != "" { stops_that_pick += 1 }
+  }
+
+  // The grown clause has two buttons, the one that's set aside has three, and two rules have one.
+  expect stops_that_pick == 7
 }
