@@ -23,7 +23,8 @@ pub var skipped = Set<Text>()
 // What the last check did to the rules, until anything else changes.
 pub var outcome = ""
 
-// The clauses under the pointer, whose machines stand out on the map.
+// The clauses that are under the pointer or were tabbed to, whose machines stand out on the map.
+// The focus alone doesn't count, since a dialog that closes hands it back to a clause's button.
 pub var spotlight: List<Clause>? = none
 
 var opened_name: Text? = none

@@ -21,6 +21,8 @@ pub view ClauseRow(clause: Clause) {
     class.aside={not @fine.is_empty()}
     on.pointerenter={workbench.shine_on([clause])}
     on.pointerleave={workbench.shine_on(none)}
+    on.keyup={if event.key == "Tab" { workbench.shine_on([clause]) }}
+    on.focusout={workbench.shine_on(none)}
   >
     <div class="words">
       <Conditions clause={clause}/>

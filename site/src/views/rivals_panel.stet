@@ -29,6 +29,8 @@ view Rival(at: Int, rival: Rule) {
   <li
     on.pointerenter={workbench.shine_on(rival.clauses())}
     on.pointerleave={workbench.shine_on(none)}
+    on.keyup={if event.key == "Tab" { workbench.shine_on(rival.clauses()) }}
+    on.focusout={workbench.shine_on(none)}
   >
     <Letter at={at}/>
     <div class="wording">
