@@ -10,6 +10,26 @@ are experimental, and has only been tried in Chromium.
     stet run --watch    # serves it at http://127.0.0.1:8080
     stet release        # writes the site to site/dist
 
+## Questions for the owner
+
+1. **Should a mark survive when a hardware column is renamed or dropped?** It does, even if that part
+   was replaced, and the review warns of it. The alternative loses every mark in that case.
+2. **Should a file's mark overrule one that was made in the page?** It does, so a stale Mark column
+   undoes a correction. The review names those machines, but can't keep their marks.
+3. **What makes two rows the same machine?** A name that each file has once is enough, so another
+   school's PC1 with the same hardware passes for one that has moved. A blank or shared name needs
+   every cell to match, so an edited note loses that mark. A required asset number would settle both.
+4. **Is a search that can overlook a rule good enough?** Of 60 faults of three clauses with three
+   conditions each, planted in the fully marked sample, 4 left needy machines missed though the fault
+   fits Length. They're listed as missed. A full search would be much slower.
+5. **Should a locked bound follow its column from numbers to versions?** It doesn't, even when it's
+   edited, and its words don't say which it uses. So "at most 1.5" can go on including 1.12.
+6. **Are 4 and 4.0, or versions 1.4 and 1.4.0, identical hardware?** Only bounds treat them so, and
+   opposite marks on them aren't a contradiction. Merging them at loading would also merge versions
+   1.1 and 1.10 in a column that was wrongly guessed to be numbers.
+7. **Should an export be a full backup?** It has the marks, but not the locked clauses, the columns'
+   roles or Length. Those are only in the browser.
+
 ## Using it
 
 The first visit opens an invented district. Press **Simulate check** a few times to watch the rule
@@ -19,7 +39,7 @@ close in on its fault.
    how it read them. A column called Mark may already say yes or no (evet or hayır).
 2. **Mark machines** from Check next, from the map, or several at once from a table.
 3. **Edit or lock** a clause that you believe in, and the rest of the rule grows around it. Point at
-   a clause or a rival rule to see its machines on the map.
+   a clause or a rival rule, or tab to it, to see its machines on the map.
 4. **Export** the rule, or the machines and their marks as a spreadsheet that can be loaded again.
 
 ## The rules that it keeps
@@ -50,7 +70,10 @@ it. These are proved for every inventory, of any call that returns:
   mark of the same machine. That's one with the same name, and the same values in each of the newer
   inventory's hardware columns that the earlier has too, of which there must be one. That no such
   mark is lost is proved if the earlier names all differ, as they're proved to in any file that's
-  read.
+  read. Matching up a newer inventory's names and headings first is only tested.
+- **No mark goes unannounced.** The review of a newer inventory is given just the checked machines
+  whose name won't have the same mark afterward. It counts them, and names the first dozen that are
+  overruled and the first dozen that are lost. Which of the two it calls each is only tested.
 - **A suggested machine is in the inventory, untested and not skipped.** If the listed rules
   disagree about any such machine, it's one of those, and no other splits them more evenly.
   Otherwise it's one whose hardware nobody has checked, and there's a suggestion for as long as one
@@ -65,11 +88,13 @@ The proofs stop there, and these are only tested:
 - That the rule is a good one, and that rivals are found. The proofs would allow a clause for each
   needy machine where one would do for all, no use of "is not" or of bounds, and no rivals. Tests
   compare the search with trying every clause on seven machines, and plant faults in the sample and
-  follow the suggestions until each is found. It may still overlook a shorter rule.
+  follow the suggestions until each is found. It may still overlook a shorter rule, or
+  one that would miss nobody.
 - Reading a machine's cell, and what one condition means, such as how versions compare. The proofs
   take those as given.
 - Which unchecked hardware is suggested: the least like any checked, and then the commonest.
-- Reading and writing files, which includes the words for marks and matching up spellings.
+- Reading and writing files, which includes the words for marks, matching up spellings, and the
+  guess at which columns are hardware. A serial number that passes for hardware hides contradictions.
 - Saving, and Undo, which puts back an earlier state, marks, locks and all.
 - That each button asks for the right change, and that the page draws what was worked out. One test
   works through the page at random, and compares it with a plain model after each step.
@@ -82,17 +107,26 @@ The proofs stop there, and these are only tested:
   clause tells them apart by a column that's no longer hardware.
 - Up to three clauses of three conditions are grown, which **Length** changes. Of equally simple
   rules, the one that affects the fewest untested machines is proposed.
-- A blank cell only meets "is blank". Values in different units, such as MB and GB, aren't compared.
-  Values that differ only in case or spaces are the same.
+- A blank cell only meets "is blank". Values that differ only in case, in spaces or in a comma for a
+  point are the same.
+- Values in different units, such as MB and GB, aren't compared. Nor are 1.024 and 512, since the
+  first may have thousands. A date is put in order only if its year comes first, and one with a
+  two-digit year can't be told from a version.
+- A column isn't guessed to be hardware if it's about a place or a note, has marks, or has a
+  different value for each machine. That last takes 20 values, or a heading such as Hostname.
 - A newer inventory keeps the locked clauses, and the marks of machines whose name and hardware
-  haven't changed. A mark in the file wins over an earlier one. Its values take the spellings that
-  are already in use, but headings and machines' names have to match exactly.
+  haven't changed. A mark in the file wins over an earlier one. Its headings and values take the
+  spellings that are already in use, but machines' names have to match exactly.
+- A blank or shared name is numbered, as in "PC1 (2)". In a newer inventory that machine is known by
+  all of its cells, and keeps its number wherever its row goes.
+- A selection in a table holds only rows of the page that's showing.
 - A mark in a file that's only a sign, such as ✓, or is in doubt, such as "yes?", isn't guessed at.
   The machine is left untested, and the page says how many there were.
 - The page is in English. With 5,000 machines and 200 marks, a mark took about 0.3 s. With all of
   them marked and one mark in twenty wrong, finding the rule took 2.5 s. If they also nearly all
-  differ and no short clause fits, the plain search adds about 0.5 s. A browser has room to save
-  some 20,000 machines, and the page says so if a save fails.
+  differ and no short clause fits, the plain search adds about 0.5 s. With 40 hardware columns it took
+  about 10 s, during which the page doesn't respond. A browser has room to save some 20,000
+  machines, and the page says so if a save fails.
 
 ## The code
 
@@ -100,7 +134,7 @@ The proofs stop there, and these are only tested:
 |-|-|
 | rules/ | Machines, clauses and the claims above, with no vars or views. Start at findings.stet |
 | search/ | The beam search, which grows clauses and combines them into rival rules |
-| files/ | Spreadsheets in and out, and the sample |
+| files/ | Spreadsheets in and out, fitting a newer one to the one in use, and the sample |
 | workbench.stet | The saved state, and Undo |
 | views/ | The page, with a style sheet and page tests beside each part |
 
