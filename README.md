@@ -71,9 +71,9 @@ it. These are proved for every inventory, of any call that returns:
   inventory's hardware columns that the earlier has too, of which there must be one. That no such
   mark is lost is proved if the earlier names all differ, as they're proved to in any file that's
   read. Matching up a newer inventory's names and headings first is only tested.
-- **No mark goes unannounced.** The review of a newer inventory is given just the checked machines
-  whose name won't have the same mark afterward. It counts them, and names the first dozen that are
-  overruled and the first dozen that are lost. Which of the two it calls each is only tested.
+- **The marks that a newer inventory won't keep are all found.** They're just the checked machines
+  whose name won't have the same mark afterward. That the review counts them, names up to a dozen
+  each of the overruled and the lost, and tells those two apart is only tested.
 - **A suggested machine is in the inventory, untested and not skipped.** If the listed rules
   disagree about any such machine, it's one of those, and no other splits them more evenly.
   Otherwise it's one whose hardware nobody has checked, and there's a suggestion for as long as one
