@@ -271,3 +271,21 @@ test "a clause means the same in any spelling, whatever was locked before it" {
     }
   }
 }
+
+const district_sheet = "Name,GPU,Mark\na,Intel,no\nb,AMD,yes\nc,VIA,yes"
+
+fn expect_tiles(tab: BrowserTab, labels: [Text]) {
+  expect tab.count(css("button.tile")) == labels.size
+  for label in labels { expect tab.count(css(".tile[aria-label^='{label}']")) == 1 }
+}
+
+test "an old spreadsheet doesn't undo my correction" {
+  tab = open_with(district_sheet)
+  mark(tab, "c", "Works without it")
+  paste(tab, "{district_sheet}\nd,SiS,yes")
+  expect tab.texts(css("dialog .unkept b")) == ["c"]
+  expect tab.has_text(css(".summary"), "2 marked as needy and 2 as fine")
+  tab.click("Load")
+  expect_tiles(tab, ["a: Works", "b: Needs the fix", "c: Works", "d: Needs the fix"])
+  expect figures(tab) == ["2 of 2", "0 of 2", "0 of 0"]
+}
