@@ -170,6 +170,17 @@ spec fn is_carried(earlier: Inventory, next: Inventory, machine: Machine, mark: 
 pub fn with_earlier_marks(take next: Inventory, earlier: Inventory) -> Inventory {
   claim carries_marks(earlier, old next, result)
 
+  // Whatever a file says, it doesn't undo a check of the same machine.
+  claim if earlier.has_distinct_names() {
+    every before in earlier.machines {
+      every at, now in old next.machines {
+        if before.mark != :untested and is_same_machine(earlier, before, old next, now) {
+          result.machines[at].mark == before.mark
+        }
+      }
+    }
+  }
+
   shared = next.hardware_columns().filter(column => earlier.has_column(column.name))
   if shared.is_empty() { return next }
 
