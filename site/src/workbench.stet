@@ -51,7 +51,7 @@ pub fn apply(change: Change) {
     if project == earlier { none } else { some(earlier) }
   })
 
-  if change is :start_over(_, _) | :update_inventory(_) { forget_skips() }
+  if change is :start_over(_, _) | :update_inventory(_, _) { forget_skips() }
   @history.record(before else return)
   clear_remarks()
 }

@@ -10,7 +10,7 @@ fn started(text: Str) -> Project { Project.of_sample(read_inventory("", text).in
 // Loads a newer inventory as the dialog does.
 fn update(edit project: Project, text: Str) {
   next = with_earlier_columns(read_inventory("", text), project.inventory, project.locked)
-  project.apply(:update_inventory(fitted(next, project.inventory, project.locked)))
+  project.apply(:update_inventory(fitted(next, project.inventory, project.locked), :mine))
 }
 
 test "a newer inventory takes the spellings of the same column, and of the locked clauses" {

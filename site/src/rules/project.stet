@@ -14,6 +14,12 @@ pub type Project {
 
 pub Project is Json
 
+// Whose mark wins where a newer inventory disagrees with the technician about the same machine.
+pub table Winner | title: Str {
+  mine           | "Keep my marks"
+  file           | "Take the file's marks"
+}
+
 // Clauses and machines are named and not numbered, since another tab may have moved them.
 pub type Change =
   | mark(names: List<Text>, mark: Mark)
@@ -22,7 +28,7 @@ pub type Change =
   | lock(List<Clause>)
   | unlock(Clause)
   | edit_clause(before: Clause, after: Clause)
-  | update_inventory(Inventory)
+  | update_inventory(Inventory, Winner)
   | start_over(inventory: Inventory, is_sample: Bool)
 
 pub fn Project.of_sample(inventory: Inventory) -> Project { Project { inventory, is_sample: true } }
@@ -54,7 +60,7 @@ pub fn Project.apply(edit self, change: Change) {
   claim match change {
     :mark(names, mark) => lands_on(names, mark, old @inventory, @inventory)
     :set_role(name, role) => has_new_role(name, role, old @inventory, @inventory)
-    :update_inventory(next) => carries_marks(old @inventory, next, @inventory)
+    :update_inventory(next, winner) => carries_marks(old @inventory, next, winner, @inventory)
     :start_over(inventory, _) => identical(@inventory, inventory)
     else => identical(@inventory, old @inventory)
   }
@@ -68,7 +74,7 @@ pub fn Project.apply(edit self, change: Change) {
   // A real inventory never passes for the sample, whose checks can be made up.
   claim @is_sample == match change {
     :start_over(_, is_sample) => is_sample
-    :update_inventory(_) => false
+    :update_inventory(_, _) => false
     else => old @is_sample
   }
 
@@ -79,8 +85,8 @@ pub fn Project.apply(edit self, change: Change) {
     :lock(clauses) => @locked.append(clauses.filter(clause => not @locked.has(clause)))
     :unlock(clause) => @locked.retain(other => other != clause)
     :edit_clause(before, after) => @locked = with_edit(@locked, before, after)
-    :update_inventory(next) => {
-      @inventory = with_earlier_marks(next, @inventory)
+    :update_inventory(next, winner) => {
+      @inventory = with_earlier_marks(next, @inventory, winner)
       @is_sample = false
     }
     :start_over(inventory, is_sample) => self = Project { inventory, is_sample }
@@ -144,34 +150,60 @@ spec fn is_compared(column: Column, earlier: Inventory) -> Bool {
   column.role != :label and any other in earlier.columns { other.name == column.name }
 }
 
-spec fn carries_marks(earlier: Inventory, next: Inventory, loaded: Inventory) -> Bool {
+spec fn carries_marks(
+  earlier: Inventory,
+  next: Inventory,
+  winner: Winner,
+  loaded: Inventory,
+) -> Bool {
   differs_only_in_marks(next, loaded) and every at, machine in next.machines {
-    is_carried(earlier, next, machine, loaded.machines[at].mark)
+    is_carried(earlier, next, winner, machine, loaded.machines[at].mark)
   }
 }
 
-// No mark is made up or overrules the file, and none that still applies is lost.
-spec fn is_carried(earlier: Inventory, next: Inventory, machine: Machine, mark: Mark) -> Bool {
-  if machine.mark != :untested { return mark == machine.mark }
+// No mark is made up, and none that still applies is lost, unless the file's was chosen over it.
+spec fn is_carried(
+  earlier: Inventory,
+  next: Inventory,
+  winner: Winner,
+  machine: Machine,
+  mark: Mark,
+) -> Bool {
+  if winner == :file and machine.mark != :untested { return mark == machine.mark }
 
   has_a_source = any before in earlier.machines {
-    is_same_machine(earlier, before, next, machine) and before.mark == mark
+    is_same_machine(earlier, before, next, machine)
+      and before.mark != :untested
+      and before.mark == mark
   }
 
   loses_none = every before in earlier.machines {
-    not is_same_machine(earlier, before, next, machine) or before.mark == mark
+    not is_same_machine(earlier, before, next, machine)
+      or before.mark == :untested
+      or before.mark == mark
   }
 
-  (mark == :untested or has_a_source) and (loses_none or not earlier.has_distinct_names())
+  (mark == machine.mark or has_a_source) and (loses_none or not earlier.has_distinct_names())
 }
 
-// A mark in the new file wins. An earlier one carries over only to a machine with the same name
-// and hardware, since a check says nothing about a machine that has had a part replaced.
-pub fn with_earlier_marks(take next: Inventory, earlier: Inventory) -> Inventory {
-  claim carries_marks(earlier, old next, result)
+// What two inventories both say about a machine.
+data Common { hardware: List<Column> }
 
-  // Whatever a file says, it doesn't undo a check of the same machine.
-  claim if earlier.has_distinct_names() {
+fn Common.new(earlier: Inventory, next: Inventory) -> Common {
+  Common { hardware: next.hardware_columns().filter(column => earlier.has_column(column.name)) }
+}
+
+// A check says nothing about a machine that has had a part replaced.
+fn Common.is_unchanged(self, before: Machine, now: Machine) -> Bool {
+  not @hardware.is_empty()
+    and @hardware.all(column => before.cell(column.name) == now.cell(column.name))
+}
+
+pub fn with_earlier_marks(take next: Inventory, earlier: Inventory, winner: Winner) -> Inventory {
+  claim carries_marks(earlier, old next, winner, result)
+
+  // Whatever a file says, it only undoes a check of the same machine if that was chosen.
+  claim if winner == :mine and earlier.has_distinct_names() {
     every before in earlier.machines {
       every at, now in old next.machines {
         if before.mark != :untested and is_same_machine(earlier, before, old next, now) {
@@ -181,24 +213,27 @@ pub fn with_earlier_marks(take next: Inventory, earlier: Inventory) -> Inventory
     }
   }
 
-  shared = next.hardware_columns().filter(column => earlier.has_column(column.name))
-  if shared.is_empty() { return next }
-
+  common = Common(earlier, next)
   known = Map.of(earlier.machines, machine => (machine.name, machine))
   for edit machine in next.machines {
     before = known.get(machine.name) else continue
-    is_unchanged = shared.all(column => before.cell(column.name) == machine.cell(column.name))
-    if machine.mark == :untested and is_unchanged { machine.mark = before.mark }
+    is_wanted = before.mark != :untested and (winner == :mine or machine.mark == :untested)
+    if is_wanted and common.is_unchanged(before, machine) { machine.mark = before.mark }
   }
 
   next
 }
 
-// The checked machines of an earlier inventory whose marks a newer one reverses, or doesn't have.
+// The checked machines of an earlier inventory whose marks a newer one doesn't have. One that's
+// `overruled` is still there, unchanged, and one that's `lost` isn't.
 pub data Unkept { overruled: List<Machine>, lost: List<Machine> }
 
 spec fn has_mark(inventory: Inventory, name: Text, mark: Mark) -> Bool {
   any machine in inventory.machines { machine.name == name and machine.mark == mark }
+}
+
+spec fn is_still_there(earlier: Inventory, before: Machine, loaded: Inventory) -> Bool {
+  any now in loaded.machines { is_same_machine(earlier, before, loaded, now) }
 }
 
 pub fn unkept_marks(earlier: Inventory, loaded: Inventory) -> Unkept {
@@ -210,13 +245,24 @@ pub fn unkept_marks(earlier: Inventory, loaded: Inventory) -> Unkept {
         and not has_mark(loaded, before.name, before.mark))
   }
 
-  marks = Set.of(loaded.machines.map(machine => (machine.name, machine.mark)))
-  checked = Set.of(loaded.machines.filter(it => it.mark != :untested).map(it => it.name))
-  unkept = earlier.machines.filter(it => it.mark != :untested and not marks.has((it.name, it.mark)))
-  Unkept {
-    overruled: unkept.filter(machine => checked.has(machine.name)),
-    lost: unkept.filter(machine => not checked.has(machine.name)),
+  claim every before in result.overruled { is_still_there(earlier, before, loaded) }
+  claim every before in result.lost { not is_still_there(earlier, before, loaded) }
+
+  common = Common(earlier, loaded)
+  named = loaded.machines.group_by(machine => machine.name)
+  var unkept = Unkept { overruled: [], lost: [] }
+  for before in earlier.machines {
+    if before.mark == :untested { continue }
+    namesakes = named.get(before.name) else []
+    if namesakes.any(now => now.mark == before.mark) { continue }
+    if namesakes.any(now => common.is_unchanged(before, now)) {
+      unkept.overruled.push(before)
+    } else {
+      unkept.lost.push(before)
+    }
   }
+
+  unkept
 }
 
 // Returns the earlier hardware columns in which a replaced part wouldn't be noticed.

@@ -31,14 +31,21 @@ test "an updated inventory keeps the marks of machines that haven't changed" {
     machine("retested", "AMD", "4", :needy),
   ]))
 
-  project.apply(:update_inventory(inventory_of([
-    machine("new", "AMD", "4", :untested),
-    machine("moved", "AMD", "4", :untested, room: "9-Z"),
-    machine("repaired", "Intel", "4", :untested),
-    machine("retested", "AMD", "4", :fine),
-  ])))
+  winner = each(Winner.mine, :file)
+  project.apply(
+    :update_inventory(
+      inventory_of([
+        machine("new", "AMD", "4", :untested),
+        machine("moved", "AMD", "4", :untested, room: "9-Z"),
+        machine("repaired", "Intel", "4", :untested),
+        machine("retested", "AMD", "4", :fine),
+      ]),
+      winner,
+    )
+  )
 
-  expect marks(project) == [:untested, :needy, :untested, :fine]
+  expect marks(project)
+    == [:untested, :needy, :untested, if winner == :file { :fine } else { :needy }]
   expect not project.is_sample
 }
 
@@ -50,5 +57,5 @@ test "a mark doesn't carry over on the strength of a name alone" {
   earlier = inventory_of([machine("pc", "AMD", "4", :fine)])
   var next = inventory_of([machine("pc", "AMD", "4", :untested)])
   for name in ["Graphics", "Memory"] { next.set_role(name, :label) }
-  expect with_earlier_marks(next, earlier).machines[0].mark == :untested
+  expect with_earlier_marks(next, earlier, :mine).machines[0].mark == :untested
 }

@@ -7,7 +7,7 @@ import ../files/newer
 import ../files/reading { Reading }
 import ../files/sample
 import ../rules/inventory { Inventory, Machine }
-import ../rules/project
+import ../rules/project { Winner }
 import ../workbench
 import ./column_roles { ColumnRoles }
 
@@ -107,16 +107,21 @@ view Review(read: Reading, on.back, on.done) {
   }
 
   var keeps_work = not workbench.is_sample
+  var winner = Winner.mine
   live fitted = newer.fitted(@next, workbench.inventory, workbench.locked)
   live loaded = if @keeps_work {
-    project.with_earlier_marks(@fitted, workbench.inventory)
+    project.with_earlier_marks(@fitted, workbench.inventory, @winner)
   } else {
     @next.inventory
   }
 
   fn load() {
     workbench.apply(
-      if @keeps_work { :update_inventory(@fitted) } else { :start_over(@next.inventory, false) }
+      if @keeps_work {
+        :update_inventory(@fitted, @winner)
+      } else {
+        :start_over(@next.inventory, false)
+      }
     )
     on.done()
   }
@@ -129,7 +134,7 @@ view Review(read: Reading, on.back, on.done) {
         "{read.unread_marks.with_noun("mark", "marks")} in the file couldn't be understood, and will be ignored."
       </p>
     }
-    if @keeps_work { <MarksAtRisk loaded={@loaded}/> }
+    if @keeps_work { <MarksAtRisk next={@fitted} winner={edit @winner}/> }
     <ColumnRoles
       inventory={@next.inventory}
       on.change={@next.inventory.set_role(value.name, value.role)}
@@ -147,18 +152,37 @@ view Review(read: Reading, on.back, on.done) {
   </div>
 }
 
-view MarksAtRisk(loaded: Inventory) {
-  live unkept = project.unkept_marks(workbench.inventory, loaded)
-  live uncompared = project.uncompared_columns(workbench.inventory, loaded)
+view MarksAtRisk(next: Inventory, edit winner: Winner) {
+  // This lists the marks that the file would overrule, whether or not that's chosen.
+  live unkept = project.unkept_marks(
+    workbench.inventory,
+    project.with_earlier_marks(next, workbench.inventory, :file),
+  )
+  live uncompared = project.uncompared_columns(workbench.inventory, next)
   live keeps_some = workbench.machines.count(machine => machine.mark != :untested)
-    > @unkept.overruled.size + @unkept.lost.size
+    > @unkept.lost.size + if @winner == :file { @unkept.overruled.size } else { 0 }
 
   if not @unkept.overruled.is_empty() {
-    <div class="alert warning unkept">
-      <p>
-        "The file overrules your mark on {@unkept.overruled.size.with_noun("machine", "machines")}: "
-        <Names machines={@unkept.overruled}/>
-      </p>
+    <div class="alert warning disagreement">
+      <div class="stack">
+        <p class="unkept">
+          "The file disagrees with your mark on {@unkept.overruled.size.with_noun("machine", "machines")}: "
+          <Names machines={@unkept.overruled}/>
+        </p>
+        <div class="row" role="radiogroup" aria-label="Whose marks to use">
+          for each in Winner.all {
+            <label>
+              <input
+                type="radio"
+                name="winner"
+                checked={@winner == each}
+                on.change={@winner = each}
+              />
+              {each.title}
+            </label>
+          }
+        </div>
+      </div>
     </div>
   }
   if not @unkept.lost.is_empty() {
@@ -181,11 +205,17 @@ view MarksAtRisk(loaded: Inventory) {
 }
 
 view Names(machines: List<Machine>) {
-  for at, machine in machines.first_items(most_names) {
+  var shows_all = false
+  live shown = if @shows_all { machines.size } else { min(machines.size, most_names) }
+
+  for at, machine in machines[..@shown] {
     if at > 0 { ", " }
     <b>{machine.name}</b>
   }
-  if machines.size > most_names { " and {machines.size - most_names} more" }
+  if @shown < machines.size {
+    " and "
+    <button class="link" on.click={@shows_all = true}>"{machines.size - @shown} more"</button>
+  }
   "."
 }
 

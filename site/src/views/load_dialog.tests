@@ -145,12 +145,12 @@ test "the review names the marks that a newer inventory would drop or overrule" 
   mark(tab, "f", "Needs the fix")
   paste(tab, school.replace("f,Hall", "F,Hall"))
   expect tab.texts(css("dialog .unkept")) == [
-    "The file overrules your mark on 1 machine: a.",
+    "The file disagrees with your mark on 1 machine: a.",
     "You'll lose your mark on 1 machine that this file lacks or describes differently: f.",
   ]
 
   tab.click(css("dialog input[type=checkbox]"))
-  expect tab.count(css("dialog .unkept")) == 0
+  expect tab.count(css("dialog .unkept")) == 0 and not tab.is_visible("Keep my marks")
 }
 
 type Edit = same | removed | renamed | repaired | marked_needy | marked_fine
@@ -166,13 +166,16 @@ fn row_after(name: Str, change: Edit) -> Text {
   }
 }
 
-test "after a load, each mark is still there or was named in the review, and never both" {
+test "after a load that takes the file's marks, each of mine is still there or was named in the review, and never both" {
   set_time_limit(120s)
   tab = open_with("Name,Graphics,Mark\na,AMD,yes\nb,AMD,no\nc,AMD,")
   for a in Edit.all {
     for b in Edit.all {
       paste(tab, "Name,Graphics,Mark\n{row_after("a", a)}\n{row_after("b", b)}\nz,SiS,")
       named = tab.texts(css("dialog .unkept b"))
+      has_choice = tab.is_visible("Keep my marks")
+      expect has_choice == (a == :marked_fine or b == :marked_needy)
+      if has_choice { tab.click("Take the file's marks") }
       tab.click("Load")
       var gone = List<Text>()
       if tab.count(css(".tile[aria-label^='a: Needs']")) == 0 { gone.push("a") }
@@ -188,6 +191,8 @@ test "a long list of lost marks is cut short, with a count of the rest" {
   paste(tab, "Name,Graphics\nz,AMD")
   expect tab.has_text(css(".unkept"), "14 machines")
     and tab.has_text(css(".unkept"), "11 and 2 more.")
+  tab.click("2 more")
+  expect tab.texts(css(".unkept b")) == List.filled_by(14, n => "{n}")
 }
 
 test "the review says so when a mark is kept without comparing a part" {
@@ -288,4 +293,30 @@ test "an old spreadsheet doesn't undo my correction" {
   tab.click("Load")
   expect_tiles(tab, ["a: Works", "b: Needs the fix", "c: Works", "d: Needs the fix"])
   expect figures(tab) == ["2 of 2", "0 of 2", "0 of 0"]
+}
+
+test "the file's marks can be taken instead, and the counts follow the choice" {
+  tab = open_with(district_sheet)
+  mark(tab, "c", "Works without it")
+  paste(tab, "{district_sheet}\nd,SiS,yes")
+  expect tab.is_checked("Keep my marks")
+  tab.click("Take the file's marks")
+  expect tab.has_text(css(".summary"), "3 marked as needy and 1 as fine")
+  tab.click("Keep my marks")
+  expect tab.has_text(css(".summary"), "2 marked as needy and 2 as fine")
+  tab.click("Take the file's marks")
+  expect tab.texts(css("dialog .unkept b")) == ["c"]
+  tab.click("Load")
+  expect_tiles(tab, ["a: Works", "b: Needs the fix", "c: Needs the fix", "d: Needs the fix"])
+}
+
+test "a machine that has changed loses my mark and takes the file's, with no choice" {
+  tab = open_with(district_sheet)
+  mark(tab, "c", "Works without it")
+  paste(tab, "{district_sheet.replace("VIA", "Matrox")}\nd,SiS,yes")
+  expect tab.texts(css("dialog .unkept"))
+    == ["You'll lose your mark on 1 machine that this file lacks or describes differently: c."]
+  expect not tab.is_visible("Keep my marks")
+  tab.click("Load")
+  expect tab.is_visible("c: Needs the fix")
 }
