@@ -320,3 +320,24 @@ test "a machine that has changed loses my mark and takes the file's, with no cho
   tab.click("Load")
   expect tab.is_visible("c: Needs the fix")
 }
+
+test "another school's PC1 doesn't take my mark" {
+  tab = open_with("Name,School,GPU,Mark\nPC1,Gazi,Intel,no\nPC2,Gazi,AMD,yes")
+  paste(tab, "Name,School,GPU\nPC1,Fatih,Intel\nPC2,Fatih,AMD")
+  expect tab.texts(css("dialog .unkept")) == [
+    "You'll lose your mark on 2 machines that this file lacks or describes differently: PC1, PC2.",
+  ]
+
+  tab.click("Load")
+  expect_tiles(tab, ["PC1: Untested", "PC2: Untested"])
+}
+
+test "each school's PC1 keeps its name and its mark at a new address" {
+  tab = open_with("Name,School,IP,GPU,Mark\nPC1,Gazi,10.0.0.5,Intel,no\nPC1,Fatih,10.0.0.6,AMD,yes")
+  paste(tab, "Name,School,IP,GPU\npc1,Fatih,10.0.0.8,AMD\npc1,GAZI,10.0.0.9,Intel")
+  expect tab.count(css("dialog .unkept")) == 0
+  tab.click("Load")
+  tab.click("All machines (2)")
+  expect tab.texts(css("tbody tr"))
+    == ["PC1 Works without it Gazi 10.0.0.9 Intel", "PC1 (2) Needs the fix Fatih 10.0.0.8 AMD"]
+}
