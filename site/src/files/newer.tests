@@ -144,3 +144,77 @@ test "two headings that are spelled nearly alike stay two columns" {
   expect project.inventory.columns.map(it => project.inventory.machines[0].cell(it.name))
     == ["1", "2"]
 }
+
+// The page never numbers a name with 1, so the last of these is always the file's own.
+table Label | text: Str {
+  blank     | ""
+  pc        | "Pc 1"
+  bracketed | "Pc 1 (1)"
+}
+
+type School = gazi | fatih
+
+// A row of a file. Rows with the same name, school and room have all their cells alike, or differ
+// in hardware.
+data Row { label: Label, school: School, is_in_lab: Bool, is_amd: Bool, mark: Mark, style: Style }
+
+fn district_file(rows: [Row], school_heading: Str) -> Text {
+  lines = rows.map(row => {
+    place =
+      "{styled(row.label.text, row.style)};{styled(row.school.name, row.style)};{row.is_in_lab}"
+    "{place};{if row.is_amd { "AMD" } else { "Intel" }};{row.mark.name}"
+  })
+
+  "Name;{school_heading};Room;Graphics;Mark\n{lines.join("\n")}"
+}
+
+fn Row.is_namesake_of(self, other: Row) -> Bool {
+  @label == other.label and @school == other.school
+}
+
+// Returns the earlier row that's the same machine. Those that nothing tells apart go in order.
+fn earlier_row(before: [Row], after: [Row], at: Int) -> Int? {
+  now = after[at]
+  rows = List.filled_by(before.size, row => Int(row)).filter(it => before[it].is_namesake_of(now))
+  if now.label != :blank and rows.size == 1 and after.count(it => it.is_namesake_of(now)) == 1 {
+    return rows[0]
+  }
+
+  alike =
+    rows.filter(it => before[it].is_in_lab == now.is_in_lab and before[it].is_amd == now.is_amd)
+  try alike.get(after[..at].count(it => {
+    it.is_namesake_of(now) and it.is_in_lab == now.is_in_lab and it.is_amd == now.is_amd
+  }))
+}
+
+test "through any files, a machine is known by its name and school" (files: List<List<Row>>) {
+  [first, ..] = files.filter(rows => not rows.is_empty()) else return
+  var before = copy first, work = started(district_file(first, "School"))
+  for after in files.first_items(5).map(rows => rows.first_items(8)) {
+    if after.is_empty() { continue }
+    earlier = copy work.inventory
+    update(edit work, district_file(after, if after.size == 3 { "Okul Adı" } else { "School" }))
+
+    var kept = List<Text>()
+    for at, now in work.inventory.machines {
+      var expected = after[at].mark
+      if earlier_row(before, after, at) is some(row) {
+        known = earlier.machines[row]
+        expect now.name == known.name
+        if known.mark != :untested and before[row].is_amd == after[at].is_amd {
+          expected = known.mark
+        }
+
+        if now.mark == known.mark { kept.push(known.name) }
+      }
+
+      expect now.mark == expected
+    }
+
+    expect project.unkept_marks(earlier, work.inventory).lost.map(it => it.name)
+      == earlier.machines
+        .filter(it => it.mark != :untested and not kept.has(it.name))
+        .map(it => it.name)
+    before = after
+  }
+}
