@@ -16,9 +16,11 @@ const name_headings: List<Text> = [
 
 const mark_headings: List<Text> = ["mark", "needs fix", "needs the fix", "isaret", "ayar gerekli"]
 
-const label_words: List<Text> = [
-  "school", "room", "classroom", "district", "city", "building", "floor", "location", "note",
-  "notes", "comment", "serial", "mac", "ip", "okul", "okulu", "kurum", "sinif", "sinifi", "derslik",
+const school_words: List<Text> = ["school", "okul", "okulu", "kurum"]
+
+const label_words: List<Text> = school_words + [
+  "room", "classroom", "district", "city", "building", "floor", "location", "note",
+  "notes", "comment", "serial", "mac", "ip", "sinif", "sinifi", "derslik",
   "il", "ilce", "bina", "kat", "not", "notlar", "aciklama", "seri", "demirbas",
 ]
 
@@ -48,6 +50,8 @@ pub fn name_heading_beside(columns: [Text]) -> Text {
 }
 
 pub fn is_mark(heading: Str) -> Bool { mark_headings.has(plain(heading)) }
+
+pub fn is_school(heading: Str) -> Bool { mentions(heading, school_words) }
 
 pub fn are_names(cells: [Text]) -> Bool {
   cells.size >= rows_to_trust_uniqueness and Set.of(cells).size == cells.size

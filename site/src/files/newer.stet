@@ -2,8 +2,9 @@
 // in both.
 import ../rules/clause { Clause }
 import ../rules/inventory { Column, Inventory, Machine }
+import ../rules/schools { Schools }
 import ./numbering
-import ./reading { Reading, nameless, spelled_alike, spelling_key }
+import ./reading { Reading, name_to_keep, nameless, spelled_alike, spelling_key }
 
 // A column takes the heading and the role that it had, whatever its case and spaces are now. The
 // technician can still change the roles after this.
@@ -30,14 +31,36 @@ fn rename_column(edit inventory: Inventory, from: Str, to: Str) {
   }
 }
 
-pub fn fitted(next: Reading, earlier: Inventory, locked: [Clause]) -> Inventory {
+pub fn fitted(take next: Reading, earlier: Inventory, locked: [Clause]) -> Inventory {
   claim result.has_distinct_names()
 
-  respelled = with_earlier_spellings(next.inventory, earlier, locked)
-  names = lasting_names(respelled, next.given_names, earlier)
-  machines =
-    List.filled_by(names.size, row => Machine { ..respelled.machines[row], name: names[row] })
-  Inventory { ..respelled, machines }
+  next.inventory = with_earlier_spellings(next.inventory, earlier, locked)
+  schools = Schools(earlier.columns, next.inventory.columns)
+  known = known_names(next, earlier, schools)
+  names = lasting_names(next, known, earlier, schools)
+  named = Map.of(earlier.machines, machine => (machine.name, machine))
+  machines = List.filled_by(names.size, row => Machine {
+    ..next.inventory.machines[row],
+    name: names[row],
+    given_name: given_name_for(
+      next,
+      row,
+      names[row],
+      if known[row] is some(name) { named.get(name) } else { none },
+    ),
+  })
+
+  Inventory { ..next.inventory, machines }
+}
+
+// A file that calls a machine by its name on the page says nothing new about its own name.
+fn given_name_for(next: Reading, row: Int, name: Text, before: read Machine?) -> Text? {
+  given = next.given_names[row]
+  if before is some(known) and spelling_key(known.name) == spelling_key(given) {
+    return known.given_name
+  }
+
+  if next.is_export { none } else { name_to_keep(given, name) }
 }
 
 // Marks and locked clauses compare values exactly, so a newer inventory takes the spellings that
@@ -54,51 +77,102 @@ fn with_earlier_spellings(take next: Inventory, earlier: Inventory, locked: [Cla
   next
 }
 
-// A mark follows its machine's name, so no machine gets the name of another that has been checked.
-fn lasting_names(next: Inventory, given: [Text], earlier: Inventory) -> List<Text> {
+// A mark follows its machine's name and school, so no machine gets those of another that has been
+// checked.
+fn lasting_names(
+  next: Reading,
+  known: [Text?],
+  earlier: Inventory,
+  schools: Schools,
+) -> List<Text> {
   claim result.all_distinct(name => name)
 
-  known = known_names(next, given, earlier)
-  checked = earlier.machines.filter(machine => machine.mark != :untested)
-  reserved = Set.of(known.filter_map(name => name) + checked.map(machine => machine.name))
-  wanted = List.filled_by(given.size, row => known[row] else given[row])
-  numbering.distinct(wanted, nameless, (row, name) => known[row] == name or not reserved.has(name))
+  marked = earlier.machines.filter(machine => machine.mark != :untested)
+  checked = Set.of(marked.map(machine => (schools.of_earlier(machine), machine.name)))
+  reserved = Set.of(known.filter_map(name => name))
+  wanted = List.filled_by(known.size, row => known[row] else next.given_names[row])
+  numbering.distinct(wanted, nameless, (row, name) => {
+    if known[row] == name { return true }
+    not reserved.has(name)
+      and not checked.has((schools.of_next(next.inventory.machines[row]), name))
+  })
 }
 
-// A name that's blank or shared is numbered by its row, and the rows may have moved. So such a
-// machine is known by its cells, and gets the name that it had, or none if it wasn't there.
-fn known_names(next: Inventory, given: [Text], earlier: Inventory) -> List<Text?> {
-  unique = unique_names(given, earlier)
-  columns = next.columns.filter(column => earlier.has_column(column.name))
-  others = earlier.machines.filter(machine => not unique.has(machine.name))
+// A school and a name, whatever their case and spaces.
+data Identity { school: Text, name: Text }
+
+fn Identity.new(school: Text, name: Str) -> Identity {
+  Identity { school, name: spelling_key(name) }
+}
+
+// Returns the name that each row's machine had. A new machine has first claim on its own, if that's
+// free. A name that's blank or shared is numbered by its row, and the rows may have moved, so such
+// a machine is known by its cells.
+fn known_names(next: Reading, earlier: Inventory, schools: Schools) -> List<Text?> {
+  machines = next.inventory.machines
+  identities = List.filled_by(
+    machines.size,
+    row => Identity(schools.of_next(machines[row]), next.given_names[row]),
+  )
+  uses = identities.group_by(identity => identity)
+  namesakes = namesakes_of(Set.of(identities), next.is_export, earlier, schools)
+  in_use = Set.of(earlier.machines.map(machine => machine.name))
+  columns = next.inventory.columns.filter(column => earlier.has_column(column.name))
 
   // Machines that match in every cell keep their order, so these are taken from the end.
-  var unclaimed = others.reversed().group_by(machine => likeness(machine.name, machine, columns))
-  var names = List<Text?>()
-  for row, name in given {
-    if unique.has(name) {
-      names.push(name)
-    } else {
-      names.push(
-        unclaimed.get_or_insert(likeness(name, next.machines[row], columns), []).pop()?.name
-      )
+  var unclaimed = Map<(Identity, List<Text>), List<Text>>()
+  for identity, group in namesakes {
+    for machine in group.reversed() {
+      unclaimed.get_or_insert((identity, likeness(machine, columns)), []).push(machine.name)
     }
+  }
+
+  var names = List<Text?>()
+  for row, identity in identities {
+    given = next.given_names[row]
+    is_unique = not given.is_empty() and uses[identity].size == 1
+    names.push(match namesakes.get(identity) else [] {
+      [] if is_unique and not in_use.has(given) => given
+      // A numbered machine once had a namesake, which only a school can tell it from.
+      [only] if is_unique and (schools.are_known() or spelling_key(only.name) == identity.name) =>
+        only.name
+      else => unclaimed.get_or_insert((identity, likeness(machines[row], columns)), []).pop()
+    })
   }
 
   names
 }
 
-// Returns the given names that no two machines share, now or in the earlier inventory. If the file
-// itself has "pc (2)", as an exported one does, that doesn't count against "pc".
-fn unique_names(given: [Text], earlier: Inventory) -> Set<Text> {
-  uses = given.group_by(name => name)
-  gone = earlier.machines.filter(machine => not uses.has(machine.name))
-  once_shared = Set.of(gone.map(machine => numbering.unnumbered(machine.name, nameless)))
-  Set.of(
-    given.filter(name => not name.is_empty() and uses[name].size == 1 and not once_shared.has(name))
-  )
+// Returns the earlier machines that each of a file's names could mean. A file may call a machine by
+// its own name, or by its numbered one, as an export does.
+fn namesakes_of(
+  listed: Set<Identity>,
+  is_export: Bool,
+  earlier: Inventory,
+  schools: Schools,
+) -> Map<Identity, List<Machine>> {
+  owned = earlier.machines.map(it => Identity(schools.of_earlier(it), it.given_name else it.name))
+  owners = owned.group_by(identity => identity)
+  var namesakes = Map<Identity, List<Machine>>()
+  for at, machine in earlier.machines {
+    names: List<Text> = if schools.are_known() and machine.given_name is some(own) {
+      if is_export or owners[owned[at]].size > 1 {
+        [machine.name, own]
+      } else {
+        [own, machine.name]
+      }
+    } else {
+      numbering.origins(machine.name, nameless)
+    }
+
+    identity = names.map(name => Identity(owned[at].school, name)).first_where(it => listed.has(it))
+      else continue
+    namesakes.get_or_insert(identity, []).push(machine)
+  }
+
+  namesakes
 }
 
-fn likeness(name: Str, machine: Machine, columns: [Column]) -> (Text, List<Text>) {
-  (numbering.unnumbered(name, nameless), columns.map(column => machine.cell(column.name)))
+fn likeness(machine: Machine, columns: [Column]) -> List<Text> {
+  columns.map(column => machine.cell(column.name))
 }

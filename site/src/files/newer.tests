@@ -3,7 +3,9 @@ import ../rules/contradictions
 import ../rules/helpers { graphics_is }
 import ../rules/inventory { Mark }
 import ../rules/project { Project }
+import ../rules/rule { Rule }
 import ./reading { read_inventory }
+import ./writing
 
 fn started(text: Str) -> Project { Project.of_sample(read_inventory("", text).inventory) }
 
@@ -217,4 +219,47 @@ test "through any files, a machine is known by its name and school" (files: List
         .map(it => it.name)
     before = after
   }
+}
+
+test "without a school in both files, a name is enough, in any case and spacing" {
+  var work =
+    started(each("Name,School,GPU,Mark\nIşık 1,Gazi,AMD,no", "Name,Room,GPU,Mark\nIşık 1,1,AMD,no"))
+  update(edit work, "Name,Room,GPU\nIŞIK1,2,AMD")
+  expect marked_names(work) == ["Işık 1 fine"]
+}
+
+test "the school is the first column whose heading has one of its words" {
+  heading = each("School name", "OKUL", "Bağlı Olduğu Okulu", "Kurum Adı")
+  var work =
+    started("Name,Preschool,{heading},Okul Notu,GPU,Mark\na,x,Gazi,x,AMD,no\nb,x,Gazi,x,AMD,no")
+  update(edit work, "Name,Preschool,{heading},Okul Notu,GPU\na,x,Fatih,x,AMD\nb,x,Gazi,y,AMD")
+  expect marked_names(work) == ["a untested", "b fine"]
+}
+
+test "a name that the page numbered isn't mixed up with one that the file did" {
+  var work =
+    started("Name,School,IP,GPU,Mark\npc,Gazi,1,AMD,\npc,Fatih,2,AMD,yes\npc (2),Fatih,3,AMD,no")
+  expected: List<Text> = ["pc untested", "pc (2) needy", "pc (2) (2) fine"]
+  expect marked_names(work) == expected
+  update(edit work, writing.spreadsheet(work.inventory, Rule.vet([], [], [])))
+  expect marked_names(work) == expected
+  update(edit work, "Name,School,IP,GPU\npc (2),Fatih,4,AMD\npc,Fatih,5,AMD")
+  expect marked_names(work) == ["pc (2) (2) fine", "pc (2) needy"]
+}
+
+test "an export's machines are known in the district's next file" {
+  first = started("Name,School,IP,GPU,Mark\npc,Gazi,1,AMD,no\npc,Fatih,2,AMD,yes")
+  var work = started(writing.spreadsheet(first.inventory, Rule.vet([], [], [])))
+  update(edit work, "Name,School,IP,GPU\npc,Fatih,3,AMD\npc,Gazi,4,AMD")
+  expect marked_names(work) == ["pc (2) needy", "pc fine"]
+}
+
+test "work that was saved without the given names is matched by school too" {
+  name = each("pc", "pc (1)", "Machine 1")
+  var saved =
+    started("Name,School,IP,GPU,Mark\n{name},Gazi,1,AMD,no\n{name},Fatih,2,AMD,yes").inventory
+  for edit machine in saved.machines { machine.given_name = none }
+  var work = Project.of_sample(saved)
+  update(edit work, "Name,School,IP,GPU\n{name},Fatih,3,AMD\n{name},Gazi,4,AMD")
+  expect marked_names(work) == ["{name} (2) needy", "{name} fine"]
 }

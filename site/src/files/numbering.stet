@@ -19,21 +19,23 @@ pub fn distinct(names: [Text], noun: Str, may_have: fn(Int, Text) -> Bool) -> Li
   taken.keys()
 }
 
-// Returns the name from which `distinct` could have made this one.
-pub fn unnumbered(name: Str, noun: Str) -> Text {
-  var stem: Text = name
+// Returns this name, and then each from which `distinct` could have made the one before.
+pub fn origins(name: Str, noun: Str) -> List<Text> {
+  var stem: Text = name, found: List<Text> = [name]
   while stem.cut_last_text(" (") is (before, some(rest)) and is_number(rest.strip_suffix(")")) {
     stem = before
+    found.push(stem)
   }
 
-  if is_number(stem.strip_prefix("{noun} ")) { "" } else { stem }
+  if is_number(stem.strip_prefix("{noun} ")) { found.push("") }
+  found
 }
 
 fn is_number(text: Str?) -> Bool { text is some(digits) and digits.parse_digits(10) is not none }
 
-test unnumbered {
-  "pc (2) (12)", "Machine"   => "pc"
-  "pc (old)", "Machine"      => "pc (old)"
-  "Machine 3 (2)", "Machine" => ""
-  "Machine room", "Machine"  => "Machine room"
+test origins {
+  "pc (2) (12)", "Machine"   => ["pc (2) (12)", "pc (2)", "pc"]
+  "pc (old)", "Machine"      => ["pc (old)"]
+  "Machine 3 (2)", "Machine" => ["Machine 3 (2)", "Machine 3", ""]
+  "Machine room", "Machine"  => ["Machine room"]
 }

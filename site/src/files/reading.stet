@@ -12,11 +12,13 @@ pub type Problem = no_machines | no_hardware | broken(line: Int) | extra_cells(l
 
 // `given_names` has each machine's name as the file wrote it, which may be blank or repeated.
 // `unread_marks` counts the marks that weren't understood, whose machines are left untested.
+// An export is a file that this page wrote, whose names are numbered already.
 pub data Reading {
   inventory: Inventory,
   given_names: List<Text>,
   named_by: Text?,
   unread_marks: Int,
+  is_export: Bool,
 }
 
 // One column of the file.
@@ -38,6 +40,7 @@ pub fn read_inventory(title: Str, text: Str) -> Reading fails Problem {
 
   var fields = fields_in(text)
   blanks = fields[0].cells.map(_ => Text())
+  is_export = fields.any(field => field.heading == headings.verdict_heading)
   fields.retain(field => field.heading != headings.verdict_heading)
   marks = take_out(edit fields, fields.find_where(field => headings.is_mark(field.heading)))
   naming = take_out(edit fields, name_position(fields))
@@ -51,6 +54,7 @@ pub fn read_inventory(title: Str, text: Str) -> Reading fails Problem {
     name: names[row],
     cells: Map.of(fields, field => (field.heading, field.cells[row])),
     mark: read_marks[row] else Mark.untested,
+    given_name: if is_export { none } else { name_to_keep(given_names[row], names[row]) },
   })
 
   columns =
@@ -60,7 +64,13 @@ pub fn read_inventory(title: Str, text: Str) -> Reading fails Problem {
     given_names,
     named_by: naming?.heading,
     unread_marks: read_marks.count(mark => mark is none),
+    is_export,
   }
+}
+
+// Returns the given name, unless the machine's name on the page leaves no doubt of it.
+pub fn name_to_keep(given: Text, name: Text) -> Text? {
+  if numbering.origins(name, nameless) == [given] { none } else { given }
 }
 
 fn name_position(fields: [Field]) -> Int? {

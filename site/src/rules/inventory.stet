@@ -20,7 +20,9 @@ pub table Role | title: Str              | scale: Scale? {
 pub data Column { key name: Text, role: Role }
 
 // `cells` has a value for each of the inventory's columns, which is empty if it's blank.
-pub data Machine { key name: Text, cells: Map<Text, Text>, mark: Mark = :untested }
+// `given_name` is the name that its file gave it. That's only kept if `name` is or looks numbered,
+// as "PC1 (2)" does, and isn't known for a machine from an export or from older saved work.
+pub data Machine { key name: Text, cells: Map<Text, Text>, mark: Mark = :untested, given_name: Text? = none }
 
 pub data Inventory { title: Text, columns: List<Column>, machines: List<Machine> }
 

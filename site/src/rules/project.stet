@@ -3,6 +3,7 @@ import json { Json }
 import ../search/rivals { Limits }
 import ./clause { Clause }
 import ./inventory { Column, Inventory, Machine, Mark, Role }
+import ./schools { Schools }
 
 // Other files can only change a project by `apply`, so its claims cover every button on the page.
 pub type Project {
@@ -131,15 +132,21 @@ fn with_edit(locked: [Clause], before: Clause, after: Clause) -> List<Clause> {
   locked.map(other => if other == before { after } else { other })
 }
 
-// The two have the same name, and match in every hardware column of `next` that `earlier` has too.
-// There has to be such a column.
+// The two have the same name, and are in the same school if both inventories give one.
+spec fn is_namesake(earlier: Inventory, before: Machine, next: Inventory, now: Machine) -> Bool {
+  schools = Schools(earlier.columns, next.columns)
+  before.name == now.name and schools.of_earlier(before) == schools.of_next(now)
+}
+
+// They also match in every hardware column of `next` that `earlier` has too. There has to be such a
+// column.
 spec fn is_same_machine(
   earlier: Inventory,
   before: Machine,
   next: Inventory,
   now: Machine,
 ) -> Bool {
-  before.name == now.name
+  is_namesake(earlier, before, next, now)
     and (any column in next.columns { is_compared(column, earlier) })
     and every column in next.columns {
       not is_compared(column, earlier) or before.cell(column.name) == now.cell(column.name)
@@ -187,10 +194,17 @@ spec fn is_carried(
 }
 
 // What two inventories both say about a machine.
-data Common { hardware: List<Column> }
+data Common { schools: Schools, hardware: List<Column> }
 
 fn Common.new(earlier: Inventory, next: Inventory) -> Common {
-  Common { hardware: next.hardware_columns().filter(column => earlier.has_column(column.name)) }
+  Common {
+    schools: Schools(earlier.columns, next.columns),
+    hardware: next.hardware_columns().filter(column => earlier.has_column(column.name)),
+  }
+}
+
+fn Common.is_same_school(self, before: Machine, now: Machine) -> Bool {
+  @schools.of_earlier(before) == @schools.of_next(now)
 }
 
 // A check says nothing about a machine that has had a part replaced.
@@ -218,7 +232,11 @@ pub fn with_earlier_marks(take next: Inventory, earlier: Inventory, winner: Winn
   for edit machine in next.machines {
     before = known.get(machine.name) else continue
     is_wanted = before.mark != :untested and (winner == :mine or machine.mark == :untested)
-    if is_wanted and common.is_unchanged(before, machine) { machine.mark = before.mark }
+    if is_wanted
+        and common.is_same_school(before, machine)
+        and common.is_unchanged(before, machine) {
+      machine.mark = before.mark
+    }
   }
 
   next
@@ -228,8 +246,10 @@ pub fn with_earlier_marks(take next: Inventory, earlier: Inventory, winner: Winn
 // `overruled` is still there, unchanged, and one that's `lost` isn't.
 pub data Unkept { overruled: List<Machine>, lost: List<Machine> }
 
-spec fn has_mark(inventory: Inventory, name: Text, mark: Mark) -> Bool {
-  any machine in inventory.machines { machine.name == name and machine.mark == mark }
+spec fn has_its_mark(earlier: Inventory, before: Machine, loaded: Inventory) -> Bool {
+  any now in loaded.machines {
+    is_namesake(earlier, before, loaded, now) and now.mark == before.mark
+  }
 }
 
 spec fn is_still_there(earlier: Inventory, before: Machine, loaded: Inventory) -> Bool {
@@ -242,7 +262,7 @@ pub fn unkept_marks(earlier: Inventory, loaded: Inventory) -> Unkept {
     (result.overruled.has(before) or result.lost.has(before))
       == (earlier.machines.has(before)
         and before.mark != :untested
-        and not has_mark(loaded, before.name, before.mark))
+        and not has_its_mark(earlier, before, loaded))
   }
 
   claim every before in result.overruled { is_still_there(earlier, before, loaded) }
@@ -253,7 +273,7 @@ pub fn unkept_marks(earlier: Inventory, loaded: Inventory) -> Unkept {
   var unkept = Unkept { overruled: [], lost: [] }
   for before in earlier.machines {
     if before.mark == :untested { continue }
-    namesakes = named.get(before.name) else []
+    namesakes = (named.get(before.name) else []).filter(now => common.is_same_school(before, now))
     if namesakes.any(now => now.mark == before.mark) { continue }
     if namesakes.any(now => common.is_unchanged(before, now)) {
       unkept.overruled.push(before)

@@ -143,7 +143,7 @@ test "the review names the marks that a newer inventory would drop or overrule" 
   tab = open_with(school)
   mark(tab, "a", "Works without it")
   mark(tab, "f", "Needs the fix")
-  paste(tab, school.replace("f,Hall", "F,Hall"))
+  paste(tab, school.replace("f,Hall", "f2,Hall"))
   expect tab.texts(css("dialog .unkept")) == [
     "The file disagrees with your mark on 1 machine: a.",
     "You'll lose your mark on 1 machine that this file lacks or describes differently: f.",
