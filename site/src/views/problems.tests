@@ -1,5 +1,5 @@
 import test_tabs { css }
-import ../page_helpers { figures, mark, open_with, school }
+import ../page_helpers { clauses, figures, mark, open_with, school }
 
 with test_tabs
 
@@ -58,4 +58,26 @@ test "a second name doesn't hide a contradiction" {
 test "a decimal comma doesn't hide a contradiction" {
   tab = open_with("Name;Speed;Mark\na;2,5 GHz;yes\nb;2.5 GHz;no")
   expect tab.texts(css(".sides")) == ["Needs the fix: a. Works without it: b."]
+}
+
+test "4 and 4.0, or versions 1.4 and 1.4.0, don't hide a contradiction" {
+  tab = open_with(
+    each("Name,RAM,Mark\na,4,yes\nb,4.0,no\nc,8,", "Name,BIOS,Mark\na,1.4,yes\nb,1.4.0,no\nc,1.5,")
+  )
+
+  expect tab.texts(css(".sides")) == ["Needs the fix: a. Works without it: b."]
+  expect clauses(tab).is_empty()
+  expect tab.texts(css(".missed p")) == ["a: an identical machine is marked as fine."]
+  expect tab.has_text(css(".advice"), "a difference that the inventory lacks")
+}
+
+test "1.1 and 1.10 are the same as numbers, and are told apart again as versions" {
+  tab = open_with("Name,Board,Mark\na,1.1,yes\nb,1.10,no")
+  expect tab.texts(css(".sides")) == ["Needs the fix: a. Works without it: b."]
+  tab.click("Hardware")
+  tab.type("Use of Board", "Hardware, as versions")
+  tab.click("Done")
+  expect tab.count(css(".twins")) == 0 and figures(tab) == ["1 of 1", "0 of 1", "0 of 0"]
+  tab.click("All machines (2)")
+  expect tab.texts(css("tbody tr")) == ["a Needs the fix 1.1", "b Works without it 1.10"]
 }
