@@ -1,4 +1,8 @@
+import ./clause { Condition, Test }
 import ./helpers { Sketch, drawn, graphics_is, inventory_of, machine }
+import ./inventory { Role }
+import ./next_check
+import ./project
 
 test "given room, only a machine with a fine twin is missed" (sketches: List<Sketch>) {
   inventory = drawn(sketches.first_items(12))
@@ -95,4 +99,48 @@ test "a clause that the beam search overlooked is added to the rivals too" {
   inventory = inventory_of(first + thirty_hard_cases() + [machine("last", "VIA", "0", :needy)])
   expect find(inventory, [], Limits { conditions: 1 }).rules.map(each => each.text())
     == ["Graphics is SiS\nor Graphics is VIA", "Memory is 7\nor Graphics is VIA"]
+}
+
+// Returns all that the page concludes, by the machines' names.
+fn conclusions(inventory: Inventory, locked: [Clause]) -> List<Text> {
+  found = find(inventory, locked, Limits {})
+  next = next_check.suggest(inventory, found.rules, Set())
+  lists = found.rules.map(rule => inventory.machines.filter(it => rule.includes(it)))
+    + found.contradictions.map(each => each.needy + each.fine)
+  lists.map(machines => machines.map(it => it.name).join(" "))
+    + found.contradictions.flat_map(each => each.clues(inventory))
+    + [if next is some(it) { "{it.machine.name} has {it.twins} twins" } else { "" }]
+}
+
+test "zeros at the end of a number or a version change nothing" (
+  rows: List<(Sketch, Bool)>,
+  is_version: Bool,
+  lock: (Bool, Bool)?,
+) {
+  var plain = drawn(rows.first_items(12).map(row => row.0))
+  plain.set_role("Memory", if is_version { Role.version } else { :number })
+  var padded = copy plain
+  for at, edit each in padded.machines {
+    if rows[at].1 { each.cells["Memory"] += ".0" }
+  }
+
+  var plain_locks = List<Clause>(), padded_locks = List<Clause>()
+  if lock is some((is_denied, is_padded)) {
+    condition = Condition {
+      column: "Memory",
+      test: if is_denied { Test.different } else { :equal },
+      value: "2",
+    }
+
+    plain_locks.push(Clause { conditions: [condition] })
+    padded_locks.push(Clause {
+      conditions: [Condition { ..condition, value: if is_padded { "2.00" } else { "2" } }],
+    })
+  }
+
+  expect conclusions(padded, padded_locks) == conclusions(plain, plain_locks)
+
+  var unmarked = copy padded
+  for edit each in unmarked.machines { each.mark = :untested }
+  expect project.with_earlier_marks(unmarked, plain, :mine) == padded
 }

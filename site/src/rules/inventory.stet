@@ -51,9 +51,14 @@ pub fn Inventory.set_role(edit self, name: Str, role: Role) {
   }
 }
 
+// In a column of numbers or versions, two values are the same if each is at most the other.
+pub spec fn Column.are_same(self, a: Text, b: Text) -> Bool {
+  a == b or (@role.scale is some(scale) and scale.is_at_most(a, b) and scale.is_at_most(b, a))
+}
+
 pub spec fn Inventory.are_identical(self, a: Machine, b: Machine) -> Bool {
   every column in @columns {
-    column.role == :label or a.cell(column.name) == b.cell(column.name)
+    column.role == :label or column.are_same(a.cell(column.name), b.cell(column.name))
   }
 }
 
