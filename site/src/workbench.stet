@@ -30,6 +30,7 @@ pub var spotlight: List<Clause>? = none
 var opened_name: Text? = none
 
 pub live inventory = @store.value.inventory
+pub live columns = @inventory.columns
 pub live machines = @inventory.machines
 pub live locked = @store.value.locked
 pub live limits = @store.value.limits

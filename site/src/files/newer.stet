@@ -2,6 +2,7 @@
 // in both.
 import ../rules/clause { Clause }
 import ../rules/inventory { Column, Inventory, Machine }
+import ../rules/measure { Value }
 import ../rules/schools { Schools }
 import ./numbering
 import ./reading { Reading, name_to_keep, nameless, spelled_alike, spelling_key }
@@ -63,7 +64,7 @@ fn given_name_for(next: Reading, row: Int, name: Text, before: read Machine?) ->
   if next.is_export { none } else { name_to_keep(given, name) }
 }
 
-// Marks and locked clauses compare values exactly, so a newer inventory takes the spellings that
+// Marks and locked clauses compare text exactly, so a newer inventory takes the spellings that
 // are already in use. Otherwise "INTEL" would lose its marks, and meet "is not Intel".
 fn with_earlier_spellings(take next: Inventory, earlier: Inventory, locked: [Clause]) -> Inventory {
   conditions = locked.flat_map(clause => clause.conditions)
@@ -120,7 +121,7 @@ fn known_names(next: Reading, earlier: Inventory, schools: Schools) -> List<Text
   columns = next.inventory.columns.filter(column => earlier.has_column(column.name))
 
   // Machines that match in every cell keep their order, so these are taken from the end.
-  var unclaimed = Map<(Identity, List<Text>), List<Text>>()
+  var unclaimed = Map<(Identity, List<Value>), List<Text>>()
   for identity, group in namesakes {
     for machine in group.reversed() {
       unclaimed.get_or_insert((identity, likeness(machine, columns)), []).push(machine.name)
@@ -173,6 +174,6 @@ fn namesakes_of(
   namesakes
 }
 
-fn likeness(machine: Machine, columns: [Column]) -> List<Text> {
-  columns.map(column => machine.cell(column.name))
+fn likeness(machine: Machine, columns: [Column]) -> List<Value> {
+  columns.map(column => column.value_in(machine))
 }

@@ -1,9 +1,8 @@
 import unicode
 import ../rules/contradictions
-import ../rules/helpers { graphics_is }
+import ../rules/helpers { graphics_is, rule_of }
 import ../rules/inventory { Mark }
 import ../rules/project { Project }
-import ../rules/rule { Rule }
 import ./reading { read_inventory }
 import ./writing
 
@@ -241,7 +240,7 @@ test "a name that the page numbered isn't mixed up with one that the file did" {
     started("Name,School,IP,GPU,Mark\npc,Gazi,1,AMD,\npc,Fatih,2,AMD,yes\npc (2),Fatih,3,AMD,no")
   expected: List<Text> = ["pc untested", "pc (2) needy", "pc (2) (2) fine"]
   expect marked_names(work) == expected
-  update(edit work, writing.spreadsheet(work.inventory, Rule.vet([], [], [])))
+  update(edit work, writing.spreadsheet(work.inventory, rule_of([])))
   expect marked_names(work) == expected
   update(edit work, "Name,School,IP,GPU\npc (2),Fatih,4,AMD\npc,Fatih,5,AMD")
   expect marked_names(work) == ["pc (2) (2) fine", "pc (2) needy"]
@@ -249,7 +248,7 @@ test "a name that the page numbered isn't mixed up with one that the file did" {
 
 test "an export's machines are known in the district's next file" {
   first = started("Name,School,IP,GPU,Mark\npc,Gazi,1,AMD,no\npc,Fatih,2,AMD,yes")
-  var work = started(writing.spreadsheet(first.inventory, Rule.vet([], [], [])))
+  var work = started(writing.spreadsheet(first.inventory, rule_of([])))
   update(edit work, "Name,School,IP,GPU\npc,Fatih,3,AMD\npc,Gazi,4,AMD")
   expect marked_names(work) == ["pc (2) needy", "pc fine"]
 }
@@ -262,4 +261,11 @@ test "work that was saved without the given names is matched by school too" {
   var work = Project.of_sample(saved)
   update(edit work, "Name,School,IP,GPU\n{name},Fatih,3,AMD\n{name},Gazi,4,AMD")
   expect marked_names(work) == ["{name} (2) needy", "{name} fine"]
+}
+
+test "machines that share a name are known by cells that have the same values" {
+  var work = started("Name,RAM,Mark\npc,4,yes\npc,8,no")
+  update(edit work, "Name,RAM\npc,8.0\npc,4.0")
+  expect marked_names(work) == ["pc (2) fine", "pc needy"]
+  expect work.inventory.machines.map(each => each.cell("RAM")) == ["8.0", "4.0"]
 }

@@ -1,6 +1,6 @@
 // An invented district to practice on. Its fault is known, so a check there can be simulated.
 import ../rules/clause { Clause, Condition }
-import ../rules/inventory { Inventory, Machine, Mark }
+import ../rules/inventory { Column, Inventory, Machine, Mark }
 import ./reading
 
 const bytes: [u8] = embed "sample.csv"
@@ -29,6 +29,6 @@ const causes: List<Clause> = [
 ]
 
 // What a technician would find on checking this machine. The search never sees it.
-pub fn true_mark(machine: Machine) -> Mark {
-  if causes.any(cause => cause.includes(machine)) { :needy } else { :fine }
+pub fn true_mark(machine: Machine, columns: [Column]) -> Mark {
+  if causes.any(cause => cause.includes(machine, columns)) { :needy } else { :fine }
 }

@@ -6,7 +6,7 @@ import ../search/rivals { Limits }
 
 // Returns how many machines the proposed rule gets wrong before each check, and at the end.
 fn mistakes_while_checking(take inventory: Inventory, fault: [Clause]) -> List<Int> {
-  truth = Rule.vet([], [], fault)
+  truth = Rule.vet(Inventory { ..inventory, machines: [] }, [], fault)
   var mistakes = List<Int>()
   loop {
     found = findings.find(inventory, [], Limits {})
@@ -22,7 +22,10 @@ fn mistakes_while_checking(take inventory: Inventory, fault: [Clause]) -> List<I
 }
 
 test "the sample's marks agree with its fault" {
-  expect district().machines.all(each => each.mark == :untested or each.mark == true_mark(each))
+  inventory = district()
+  expect inventory.machines.all(
+    each => each.mark == :untested or each.mark == true_mark(each, inventory.columns)
+  )
 }
 
 test "the sample's fault is found in two checks, and isn't lost again" {

@@ -1,11 +1,11 @@
 import ../rules/findings
-import ../rules/helpers { inventory_of, machine }
+import ../rules/helpers { inventory_of, machine, rule_of }
 import ../search/rivals { Limits }
 import ./reading
 import ./sample
 
 fn read_back(inventory: Inventory) -> Inventory {
-  reading.read_inventory(inventory.title, spreadsheet(inventory, Rule.vet([], [], []))).inventory
+  reading.read_inventory(inventory.title, spreadsheet(inventory, rule_of([]))).inventory
 }
 
 test "the sample reads back as it was written" {
@@ -16,7 +16,7 @@ test "awkward cells and headings read back, and none can run as a formula" {
   text = "ID;Machine;BIOS\n=1+1;\"Vestel, 65\"\"\";1.10\n007;;1.9"
   inventory = reading.read_inventory("", text).inventory
   expect read_back(inventory) == inventory
-  expect spreadsheet(inventory, Rule.vet([], [], [])).contains("'=1+1")
+  expect spreadsheet(inventory, rule_of([])).contains("'=1+1")
 }
 
 test "the report owns up to what the rule misses" {

@@ -1,6 +1,6 @@
 // A clause is a group of conditions, and includes the machines that meet all of them.
-import ./inventory { Inventory, Machine }
-import ./measure { Scale }
+import ./inventory { Column, Inventory, Machine, scale_of }
+import ./measure { Scale, are_same }
 
 // A bound carries its own scale, so that a locked clause keeps its meaning whatever is later said
 // about its column.
@@ -10,25 +10,26 @@ pub data Condition { column: Text, test: Test, value: Text }
 
 pub data Clause { conditions: List<Condition> }
 
-// A blank cell could hide anything, so it only passes the test for being blank.
-pub fn Condition.accepts(self, cell: Str) -> Bool {
+// A blank cell could hide anything, so it only passes the test for being blank. `present` is
+// the scale that the column has now, which says what's the same.
+pub fn Condition.accepts(self, cell: Str, present: Scale?) -> Bool {
   match @test {
-    :equal => cell == @value
-    :different => cell != @value and not cell.is_empty()
+    :equal => are_same(cell, @value, present)
+    :different => not are_same(cell, @value, present) and not cell.is_empty()
     :at_most(scale) => scale.is_at_most(cell, @value)
     :at_least(scale) => scale.is_at_most(@value, cell)
   }
 }
 
 // No machine meets a condition on a column that its inventory doesn't have.
-pub fn Condition.is_met_by(self, machine: Machine) -> Bool {
-  @accepts(machine.cells.get(@column) else return false)
+pub fn Condition.is_met_by(self, machine: Machine, columns: [Column]) -> Bool {
+  @accepts(machine.cells.get(@column) else return false, scale_of(columns, @column))
 }
 
-pub fn Clause.includes(self, machine: Machine) -> Bool {
-  claim result == every condition in @conditions { condition.is_met_by(machine) }
+pub fn Clause.includes(self, machine: Machine, columns: [Column]) -> Bool {
+  claim result == every condition in @conditions { condition.is_met_by(machine, columns) }
 
-  @conditions.all(condition => condition.is_met_by(machine))
+  @conditions.all(condition => condition.is_met_by(machine, columns))
 }
 
 pub fn Clause.columns_missing_from(self, inventory: Inventory) -> List<Text> {

@@ -1,12 +1,12 @@
-import ./helpers { graphics_is, machine }
+import ./helpers { columns, graphics_is, machine }
 
 test "a clause includes only the machines that meet all of its conditions" {
   var clause = graphics_is("Intel")
   clause.conditions.push(Condition { column: "Memory", test: :at_most(:number), value: "4" })
   expect clause.text() == "Graphics is Intel and Memory is at most 4"
-  expect clause.includes(machine("a", "Intel", "4", :untested))
-  expect not clause.includes(machine("b", "Intel", "16", :untested))
-  expect not clause.includes(machine("c", "AMD", "4", :untested))
+  expect clause.includes(machine("a", "Intel", "4", :untested), columns())
+  expect not clause.includes(machine("b", "Intel", "16", :untested), columns())
+  expect not clause.includes(machine("c", "AMD", "4", :untested), columns())
 }
 
 test "each test accepts the cells that its words say" {
@@ -20,13 +20,34 @@ test "each test accepts the cells that its words say" {
 
   for (kind, accepted) in cases {
     condition = Condition { column: "Memory", test: kind, value: "4" }
-    expect cells.filter(cell => condition.accepts(cell)) == accepted
+    expect cells.filter(cell => condition.accepts(cell, :number)) == accepted
   }
 }
 
 test "a blank cell can be asked for, but a missing column isn't blank" {
   blank = machine("a", "", "4", :untested)
-  expect graphics_is("").includes(blank) and graphics_is("").text() == "Graphics is blank"
-  expect not Condition { column: "Cable", test: :equal, value: "" }.is_met_by(blank)
-  expect not Condition { column: "Cable", test: :different, value: "VGA" }.is_met_by(blank)
+  expect graphics_is("").includes(blank, columns())
+    and graphics_is("").text() == "Graphics is blank"
+  expect not Condition { column: "Cable", test: :equal, value: "" }.is_met_by(blank, columns())
+  expect not Condition { column: "Cable", test: :different, value: "VGA" }.is_met_by(
+    blank,
+    columns(),
+  )
+}
+
+test "what \"is\" and \"is not\" include follows the column's present use" {
+  cells: List<Text> = ["1.1", "1.10", "1.1.0", "unknown"]
+  cases: List<(Scale?, List<Text>)> = [
+    (none, ["1.1"]),
+    (Scale.number, ["1.1", "1.10"]),
+    (Scale.version, ["1.1", "1.1.0"]),
+  ]
+
+  for (scale, same) in cases {
+    condition = Condition { column: "Board", test: :equal, value: "1.1" }
+    expect cells.filter(cell => condition.accepts(cell, scale)) == same
+    expect cells.filter(
+      cell => not Condition { ..condition, test: :different }.accepts(cell, scale)
+    ) == same
+  }
 }

@@ -1,7 +1,8 @@
 // No rule can tell identical machines apart, so opposite marks on them have to be reported.
 import ./inventory { Inventory, Machine, Mark }
+import ./measure { Value }
 
-pub data Contradiction { key hardware: List<Text>, needy: List<Machine>, fine: List<Machine> }
+pub data Contradiction { key hardware: List<Value>, needy: List<Machine>, fine: List<Machine> }
 
 pub fn find(inventory: Inventory) -> List<Contradiction> {
   claim every found in result { found.is_real(inventory) }
@@ -26,7 +27,7 @@ pub fn find(inventory: Inventory) -> List<Contradiction> {
   found
 }
 
-fn by_hardware(inventory: Inventory, mark: Mark) -> Map<List<Text>, List<Machine>> {
+fn by_hardware(inventory: Inventory, mark: Mark) -> Map<List<Value>, List<Machine>> {
   claim every machine in inventory.machines {
     machine.mark != mark or result.has(inventory.hardware_of(machine))
   }
@@ -41,7 +42,7 @@ fn by_hardware(inventory: Inventory, mark: Mark) -> Map<List<Text>, List<Machine
 spec fn are_the_twins(
   inventory: Inventory,
   twins: [Machine],
-  hardware: [Text],
+  hardware: [Value],
   mark: Mark,
 ) -> Bool {
   marked = inventory.machines.filter(machine => machine.mark == mark)
@@ -77,7 +78,9 @@ pub spec fn are_distinct(found: [Contradiction]) -> Bool {
 
 // Returns the unused columns that tell the two sides apart. One of them may be the real cause.
 pub fn Contradiction.clues(self, inventory: Inventory) -> List<Text> {
-  inventory.columns.map(column => column.name).filter(name => {
-    @needy.all(a => @fine.all(b => a.cell(name) != b.cell(name)))
+  differing = inventory.columns.filter(column => {
+    @needy.all(a => @fine.all(b => not column.is_same_in(a, b)))
   })
+
+  differing.map(column => column.name)
 }

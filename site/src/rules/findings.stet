@@ -20,7 +20,7 @@ pub fn Findings.rule(self) -> read Rule { @rules[0] }
 
 pub fn find(inventory: Inventory, locked: [Clause], limits: Limits) -> Findings {
   claim every each in result.rules { each.spares_the_fine(inventory.machines) }
-  claim every each in result.rules { each.keeps(locked, inventory.machines) }
+  claim every each in result.rules { each.keeps(locked, inventory) }
   claim every each in result.rules {
     growth.is_well_grown(inventory, each.locked, each.grown, limits)
   }
@@ -56,7 +56,7 @@ pub fn find(inventory: Inventory, locked: [Clause], limits: Limits) -> Findings 
 
 spec fn is_sound(rule: Rule, inventory: Inventory, locked: [Clause], limits: Limits) -> Bool {
   rule.spares_the_fine(inventory.machines)
-    and rule.keeps(locked, inventory.machines)
+    and rule.keeps(locked, inventory)
     and growth.is_well_grown(inventory, rule.locked, rule.grown, limits)
 }
 
@@ -65,7 +65,7 @@ fn rules_for(inventory: Inventory, locked: [Clause], limits: Limits) -> List<Rul
   claim growth.is_fully_grown(inventory, result[0].locked, result[0].grown, limits)
   claim every each in result[1..] { each.is_rival_of(result[0], inventory.machines) }
 
-  in_force = locked.filter(clause => is_safe(clause, inventory.machines))
+  in_force = locked.filter(clause => is_safe(clause, inventory))
   suggested = rivals.search(inventory, in_force, limits)
   screened = growth.screened(inventory, in_force, suggested[0], limits)
   completed = growth.completed(inventory, in_force, screened, limits)
@@ -82,10 +82,10 @@ fn rules_for(inventory: Inventory, locked: [Clause], limits: Limits) -> List<Rul
 }
 
 fn rule_from(inventory: Inventory, locked: [Clause], grown: [Clause], limits: Limits) -> Rule {
-  spec in_force = locked.filter(clause => is_safe(clause, inventory.machines))
+  spec in_force = locked.filter(clause => is_safe(clause, inventory))
   proved require growth.is_well_grown(inventory, in_force, grown, limits)
   claim is_sound(result, inventory, locked, limits)
   claim result.locked == in_force and result.grown == grown
 
-  Rule.vet(inventory.machines, locked, grown)
+  Rule.vet(inventory, locked, grown)
 }

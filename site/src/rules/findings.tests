@@ -1,5 +1,5 @@
 import ./clause { Condition, Test }
-import ./helpers { Sketch, drawn, graphics_is, inventory_of, machine }
+import ./helpers { Sketch, drawn, graphics_is, inventory_of, machine, rule_of }
 import ./inventory { Role }
 import ./next_check
 import ./project
@@ -38,10 +38,9 @@ test "the search suggests nothing that has to be thrown out" (
   inventory = drawn(sketches.first_items(20))
   suggested = rivals.search(inventory, [], limits)
   for at, grown in suggested {
-    expect grown.all(clause => is_safe(clause, inventory.machines))
+    expect grown.all(clause => is_safe(clause, inventory))
     expect growth.screened(inventory, [], grown, limits) == grown
-    expect at == 0
-      or Rule.vet([], [], grown).is_rival_of(Rule.vet([], [], suggested[0]), inventory.machines)
+    expect at == 0 or rule_of(grown).is_rival_of(rule_of(suggested[0]), inventory.machines)
   }
 }
 

@@ -6,6 +6,7 @@ import ./clause { Clause, Condition }
 import ./inventory { Inventory, Machine }
 import ./plain_search
 import ./rule { is_safe }
+import ./spellings { Spellings }
 
 pub spec fn is_well_grown(
   inventory: Inventory,
@@ -15,9 +16,10 @@ pub spec fn is_well_grown(
 ) -> Bool {
   grown.size <= limits.clauses and every at, clause in grown {
     is_allowed(clause, inventory, limits)
-      and is_safe(clause, inventory.machines)
+      and is_safe(clause, inventory)
       and any machine in inventory.machines {
-        is_left_over(machine, in_force, grown[..at]) and clause.includes(machine)
+        is_left_over(machine, inventory, in_force, grown[..at])
+          and clause.includes(machine, inventory.columns)
       }
   }
 }
@@ -35,14 +37,19 @@ fn is_allowed(clause: Clause, inventory: Inventory, limits: Limits) -> Bool {
     )
 }
 
-fn is_left_over(machine: Machine, in_force: [Clause], grown: [Clause]) -> Bool {
+fn is_left_over(
+  machine: Machine,
+  inventory: Inventory,
+  in_force: [Clause],
+  grown: [Clause],
+) -> Bool {
   claim result
     == (machine.mark == :needy
-      and every clause in in_force + grown { not clause.includes(machine) })
+      and every clause in in_force + grown { not clause.includes(machine, inventory.columns) })
 
   machine.mark == :needy
-    and not in_force.any(clause => clause.includes(machine))
-    and not grown.any(clause => clause.includes(machine))
+    and not in_force.any(clause => clause.includes(machine, inventory.columns))
+    and not grown.any(clause => clause.includes(machine, inventory.columns))
 }
 
 pub fn screened(
@@ -57,10 +64,11 @@ pub fn screened(
   for clause in suggested {
     if grown.size == limits.clauses { break }
     is_useful = inventory.machines.any(machine => {
-      is_left_over(machine, in_force, grown) and clause.includes(machine)
+      is_left_over(machine, inventory, in_force, grown)
+        and clause.includes(machine, inventory.columns)
     })
 
-    if is_useful and is_allowed(clause, inventory, limits) and is_safe(clause, inventory.machines) {
+    if is_useful and is_allowed(clause, inventory, limits) and is_safe(clause, inventory) {
       grown.push(clause)
     }
   }
@@ -76,7 +84,8 @@ pub spec fn is_fully_grown(
   limits: Limits,
 ) -> Bool {
   grown.size == limits.clauses or every machine in inventory.machines {
-    not is_left_over(machine, in_force, grown) or cannot_be_picked_out(machine, inventory, limits)
+    not is_left_over(machine, inventory, in_force, grown)
+      or cannot_be_picked_out(machine, inventory, limits)
   }
 }
 
@@ -86,9 +95,9 @@ spec fn cannot_be_picked_out(machine: Machine, inventory: Inventory, limits: Lim
 
   every clause: Clause {
     if is_allowed(clause, inventory, limits)
-        and clause.includes(machine)
+        and clause.includes(machine, inventory.columns)
         and every condition in clause.conditions { condition.test == :equal } {
-      not is_safe(clause, inventory.machines)
+      not is_safe(clause, inventory)
     }
   }
 }
@@ -106,11 +115,15 @@ pub fn completed(
   claim result.size >= old grown.size
 
   if grown.size == limits.clauses { return grown }
-  left_over = inventory.machines.filter(machine => is_left_over(machine, in_force, grown))
+  left_over =
+    inventory.machines.filter(machine => is_left_over(machine, inventory, in_force, grown))
   if left_over.is_empty() { return grown }
 
+  spellings = Spellings(inventory)
+  fine =
+    inventory.machines.filter(each => each.mark == :fine).map(each => spellings.respelled(each))
+
   // This starts with the fine machines' hardware, so a contradiction costs no search.
-  fine = inventory.machines.filter(machine => machine.mark == :fine)
   var hopeless = Set.of(fine.map(machine => plain_search.conditions_of(inventory, machine)))
   prove every options in hopeless {
     any twin in fine {
@@ -126,17 +139,20 @@ pub fn completed(
     }
 
     invariant every done in left_over[..at] {
-      cannot_be_picked_out(done, inventory, limits) or any clause in grown { clause.includes(done) }
+      cannot_be_picked_out(done, inventory, limits)
+        or any clause in grown { clause.includes(done, inventory.columns) }
     }
 
     if grown.size == limits.clauses { break }
-    if not is_left_over(machine, in_force, grown) { continue }
-    options = plain_search.conditions_of(inventory, machine)
+    if not is_left_over(machine, inventory, in_force, grown) { continue }
+    options = plain_search.conditions_of(inventory, spellings.respelled(machine))
     if not hopeless.has(options)
         and plain_search.clause_from(options, fine, limits.conditions) is some(clause) {
       // The clause always passes, but a proof only knows that these calls return once they've run.
       proof picks_out(inventory, machine, clause, limits)
-      if clause.includes(machine) and is_safe(clause, inventory.machines) { grown.push(clause) }
+      if clause.includes(machine, inventory.columns) and is_safe(clause, inventory) {
+        grown.push(clause)
+      }
     } else {
       proof gives_up_fairly(inventory, machine, options, limits)
       hopeless.add(options)
@@ -154,8 +170,8 @@ proof fn picks_out(inventory: Inventory, machine: Machine, clause: Clause, limit
     inventory.machines.filter(each => each.mark == :fine),
   )
   claim is_allowed(clause, inventory, limits)
-  claim clause.includes(machine)
-  claim is_safe(clause, inventory.machines)
+  claim clause.includes(machine, inventory.columns)
+  claim is_safe(clause, inventory)
 }
 
 proof fn gives_up_fairly(
@@ -177,11 +193,10 @@ proof fn gives_up_fairly(
   prove every clause: Clause {
     if is_allowed(clause, inventory, limits)
         and (every condition in clause.conditions { condition.test == :equal })
-        and clause.includes(machine) {
-      not is_safe(clause, inventory.machines)
+        and clause.includes(machine, inventory.columns) {
+      not is_safe(clause, inventory)
     }
   } by {
-    plain_search.means_the_same(clause, machine)
     prove plain_search.includes_any(clause, fine)
   }
 }

@@ -20,3 +20,17 @@ test "a suggested clause is dropped if it's unsafe, idle, too long or not about 
   expect screened(classroom(), [via], suggested, Limits { conditions: 1 }) == [sis, intel]
   expect screened(classroom(), [via], suggested, Limits { clauses: 1, conditions: 1 }) == [sis]
 }
+
+test "the plain search doesn't tell machines apart by how a number is written" {
+  inventory = inventory_of([
+    machine("twin", "AMD", "4", :needy),
+    machine("fine", "AMD", "4.0", :fine),
+    machine("a", "AMD", "8", :needy),
+    machine("b", "AMD", "8.0", :needy),
+  ])
+
+  grown = completed(inventory, [], [], Limits {})
+  expect grown.map(
+    clause => inventory.machines.filter(it => clause.includes(it, inventory.columns))
+  ) == [inventory.machines[2..].list()]
+}

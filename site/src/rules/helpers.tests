@@ -1,6 +1,7 @@
 // Small inventories for tests.
 import ./clause { Clause, Condition }
 import ./inventory { Column, Inventory, Machine, Mark }
+import ./rule { Rule }
 
 pub fn machine(name: Str, graphics: Str, memory: Str, mark: Mark, room: Str = "1-A") -> Machine {
   var cells = Map<Text, Text>()
@@ -19,6 +20,10 @@ pub fn inventory_of(machines: [Machine]) -> Inventory {
 
   Inventory { title: "Test", columns, machines }
 }
+
+pub fn columns() -> List<Column> { inventory_of([]).columns }
+
+pub fn rule_of(clauses: [Clause]) -> Rule { Rule.vet(inventory_of([]), [], clauses) }
 
 pub fn graphics_is(value: Str) -> Clause {
   Clause { conditions: [Condition { column: "Graphics", test: :equal, value }] }

@@ -1,6 +1,6 @@
 // The computers, what's known of each, and what each column of their inventory is for.
 import extra/text_order
-import ./measure { Scale }
+import ./measure { Scale, Value }
 
 pub table Mark | title: Str {
   untested     | "Untested"
@@ -22,11 +22,29 @@ pub data Column { key name: Text, role: Role }
 // `cells` has a value for each of the inventory's columns, which is empty if it's blank.
 // `given_name` is the name that its file gave it. That's only kept if `name` is or looks numbered,
 // as "PC1 (2)" does, and isn't known for a machine from an export or from older saved work.
-pub data Machine { key name: Text, cells: Map<Text, Text>, mark: Mark = :untested, given_name: Text? = none }
+pub data Machine {
+  key name: Text,
+  cells: Map<Text, Text>,
+  mark: Mark = :untested,
+  given_name: Text? = none,
+}
 
 pub data Inventory { title: Text, columns: List<Column>, machines: List<Machine> }
 
 pub fn Column.is_hardware(self) -> Bool { @role != :label }
+
+// Returns the order that a column has by its present use.
+pub fn scale_of(columns: [Column], name: Str) -> Scale? {
+  try columns.first_where(column => column.name == name)?.role.scale
+}
+
+pub fn Column.value_in(self, machine: Machine) -> Value {
+  measure.value_of(machine.cell(@name), @role.scale)
+}
+
+pub fn Column.is_same_in(self, a: Machine, b: Machine) -> Bool {
+  measure.are_same(a.cell(@name), b.cell(@name), @role.scale)
+}
 
 pub fn Machine.cell(self, column: Str) -> Text { @cells.get(column) else "" }
 
@@ -51,15 +69,8 @@ pub fn Inventory.set_role(edit self, name: Str, role: Role) {
   }
 }
 
-// In a column of numbers or versions, two values are the same if each is at most the other.
-pub spec fn Column.are_same(self, a: Text, b: Text) -> Bool {
-  a == b or (@role.scale is some(scale) and scale.is_at_most(a, b) and scale.is_at_most(b, a))
-}
-
 pub spec fn Inventory.are_identical(self, a: Machine, b: Machine) -> Bool {
-  every column in @columns {
-    column.role == :label or column.are_same(a.cell(column.name), b.cell(column.name))
-  }
+  every column in @columns { column.role == :label or column.is_same_in(a, b) }
 }
 
 pub proof fn identical_means_same_hardware(inventory: Inventory, a: Machine, b: Machine) {
@@ -68,8 +79,12 @@ pub proof fn identical_means_same_hardware(inventory: Inventory, a: Machine, b: 
 }
 
 // Two machines are identical when this is the same for both.
-pub fn Inventory.hardware_of(self, machine: Machine) -> List<Text> {
-  @columns.map(column => if column.is_hardware() { machine.cell(column.name) } else { "" })
+pub fn Inventory.hardware_of(self, machine: Machine) -> List<Value> {
+  @columns.map(column => if column.is_hardware() {
+    column.value_in(machine)
+  } else {
+    Value.text("")
+  })
 }
 
 pub fn Inventory.count(self, mark: Mark) -> Int { @machines.count(machine => machine.mark == mark) }

@@ -1,8 +1,9 @@
 // A district buys computers in batches, so thousands of machines come down to far fewer kinds.
 import ./inventory { Inventory, Machine }
+import ./measure { Value }
 
 // Machines with identical hardware, of which `example` is the first.
-pub data Kind { hardware: List<Text>, example: Machine, needy: Int, fine: Int, untested: Int }
+pub data Kind { hardware: List<Value>, example: Machine, needy: Int, fine: Int, untested: Int }
 
 pub spec fn are_the_kinds(inventory: Inventory, kinds: [Kind]) -> Bool {
   (every kind in kinds { kind.is_counted_from(inventory) }) and every each in inventory.machines {

@@ -66,3 +66,18 @@ pub fn Scale.orders(self, texts: [Text]) -> Bool {
   first = @measure(texts.first() else return false) else return false
   texts.all(text => @measure(text) is some(each) and each.compares_with(first))
 }
+
+// What a cell stands for. On a scale that's its measure, if it has one, so 4 and 4.0 are equal.
+pub type Value = text(Text) | measure(Measure)
+
+pub fn value_of(text: Str, scale: Scale?) -> Value {
+  if scale is some(it) and it.measure(text) is some(found) { :measure(found) } else { :text(text) }
+}
+
+// Two texts are the same on a scale if each is at most the other.
+pub fn are_same(a: Str, b: Str, scale: Scale?) -> Bool {
+  claim result == (a == b or (scale is some(it) and it.is_at_most(a, b) and it.is_at_most(b, a)))
+  claim result == (value_of(a, scale) == value_of(b, scale))
+
+  a == b or (scale is not none and value_of(a, scale) == value_of(b, scale))
+}

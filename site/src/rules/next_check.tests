@@ -1,9 +1,9 @@
 import ./clause { Clause, Condition }
-import ./helpers { Sketch, drawn, graphics_is, inventory_of, machine }
+import ./helpers { Sketch, drawn, graphics_is, inventory_of, machine, rule_of }
 
 fn memory_at_most(value: Str) -> Rule {
   condition = Condition { column: "Memory", test: :at_most(:number), value }
-  Rule.vet([], [], [Clause { conditions: [condition] }])
+  rule_of([Clause { conditions: [condition] }])
 }
 
 fn suggested(machines: [Machine], rivals: [Rule], skipped: [Text] = []) -> (Text, Reason, Int)? {
@@ -36,7 +36,7 @@ test "when the rivals agree, the least familiar hardware is suggested" {
     machine("far", "AMD", "8", :untested),
   ]
 
-  expect suggested(machines, [Rule.vet([], [], [graphics_is("Intel")])]) == ("far", :unexplored, 0)
+  expect suggested(machines, [rule_of([graphics_is("Intel")])]) == ("far", :unexplored, 0)
 }
 
 test "nothing is suggested once each kind has been checked" {

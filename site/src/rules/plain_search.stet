@@ -3,19 +3,14 @@
 import ./clause { Clause, Condition }
 import ./inventory { Inventory, Machine }
 
-// For "is" conditions these mean the same as `is_met_by` and `includes`, and they're known to
-// return.
+// For "is" conditions these mean the same as `is_met_by` and `includes`, once each value is written
+// in just one way.
 pub fn has_value(machine: Machine, condition: Condition) -> Bool {
   machine.cells.get(condition.column) == condition.value
 }
 
 pub fn has_values(machine: Machine, clause: Clause) -> Bool {
   clause.conditions.all(condition => has_value(machine, condition))
-}
-
-pub proof fn means_the_same(clause: Clause, machine: Machine) {
-  require every condition in clause.conditions { condition.test == :equal }
-  claim clause.includes(machine) == has_values(machine, clause)
 }
 
 pub spec fn is_own(inventory: Inventory, machine: Machine, condition: Condition) -> Bool {

@@ -149,7 +149,7 @@ spec fn is_same_machine(
   is_namesake(earlier, before, next, now)
     and (any column in next.columns { is_compared(column, earlier) })
     and every column in next.columns {
-      not is_compared(column, earlier) or before.cell(column.name) == now.cell(column.name)
+      not is_compared(column, earlier) or column.is_same_in(before, now)
     }
 }
 
@@ -209,8 +209,7 @@ fn Common.is_same_school(self, before: Machine, now: Machine) -> Bool {
 
 // A check says nothing about a machine that has had a part replaced.
 fn Common.is_unchanged(self, before: Machine, now: Machine) -> Bool {
-  not @hardware.is_empty()
-    and @hardware.all(column => before.cell(column.name) == now.cell(column.name))
+  not @hardware.is_empty() and @hardware.all(column => column.is_same_in(before, now))
 }
 
 pub fn with_earlier_marks(take next: Inventory, earlier: Inventory, winner: Winner) -> Inventory {

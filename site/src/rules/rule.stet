@@ -1,32 +1,38 @@
 // A rule includes the machines that any of its clauses includes. Only `Rule.vet` can make one, so
 // the search is free to suggest anything.
 import ./clause { Clause }
-import ./inventory { Machine, Mark }
+import ./inventory { Column, Inventory, Machine, Mark }
 
 // A locked clause that includes a fine machine can neither be proposed nor rewritten. So it's set
-// aside, whole, until the technician changes it or the mark.
+// aside, whole, until the technician changes it or the mark. `columns` are those of the inventory
+// that it was vetted on, whose uses say which values are the same.
 pub type Rule {
+  pub readonly columns: List<Column>,
   pub readonly locked: List<Clause>,
   pub readonly grown: List<Clause>,
   pub readonly set_aside: List<Clause>,
 }
 
-pub fn is_safe(clause: Clause, machines: [Machine]) -> Bool {
-  claim result
-    == every machine in machines { machine.mark != :fine or not clause.includes(machine) }
+pub fn is_safe(clause: Clause, inventory: Inventory) -> Bool {
+  claim result == every machine in inventory.machines {
+    machine.mark != :fine or not clause.includes(machine, inventory.columns)
+  }
 
-  not machines.any(machine => machine.mark == :fine and clause.includes(machine))
+  not inventory.machines.any(
+    machine => machine.mark == :fine and clause.includes(machine, inventory.columns)
+  )
 }
 
-pub fn Rule.vet(machines: [Machine], locked: [Clause], suggested: [Clause]) -> Rule {
-  claim result.spares_the_fine(machines)
-  claim result.keeps(locked, machines)
-  claim result.grown == suggested.filter(clause => is_safe(clause, machines))
+pub fn Rule.vet(inventory: Inventory, locked: [Clause], suggested: [Clause]) -> Rule {
+  claim result.spares_the_fine(inventory.machines)
+  claim result.keeps(locked, inventory)
+  claim result.grown == suggested.filter(clause => is_safe(clause, inventory))
 
   Rule {
-    locked: locked.filter(clause => is_safe(clause, machines)),
-    grown: suggested.filter(clause => is_safe(clause, machines)),
-    set_aside: locked.filter(clause => not is_safe(clause, machines)),
+    columns: inventory.columns,
+    locked: locked.filter(clause => is_safe(clause, inventory)),
+    grown: suggested.filter(clause => is_safe(clause, inventory)),
+    set_aside: locked.filter(clause => not is_safe(clause, inventory)),
   }
 }
 
@@ -35,10 +41,12 @@ pub spec fn Rule.spares_the_fine(self, machines: [Machine]) -> Bool {
 }
 
 // Each locked clause is there as it was written, and is in force unless it includes a fine machine.
-// No other clause passes for locked or for set aside.
-pub spec fn Rule.keeps(self, locked: [Clause], machines: [Machine]) -> Bool {
-  @locked == locked.filter(clause => is_safe(clause, machines))
-    and @set_aside == locked.filter(clause => not is_safe(clause, machines))
+// No other clause passes for locked or for set aside, and all are read by the columns' present
+// uses.
+pub spec fn Rule.keeps(self, locked: [Clause], inventory: Inventory) -> Bool {
+  @columns == inventory.columns
+    and @locked == locked.filter(clause => is_safe(clause, inventory))
+    and @set_aside == locked.filter(clause => not is_safe(clause, inventory))
 }
 
 // These are what the page shows and exports, so they have to say the same as `includes`.
@@ -48,14 +56,15 @@ pub fn Rule.clauses(self) -> List<Clause> {
   }
 
   claim every machine: Machine {
-    @includes(machine) == any clause in result { clause.includes(machine) }
+    @includes(machine) == any clause in result { clause.includes(machine, @columns) }
   }
 
   @locked + @grown
 }
 
 pub fn Rule.includes(self, machine: Machine) -> Bool {
-  @locked.any(clause => clause.includes(machine)) or @grown.any(clause => clause.includes(machine))
+  @locked.any(clause => clause.includes(machine, @columns))
+    or @grown.any(clause => clause.includes(machine, @columns))
 }
 
 // A rival fits the marks just as the proposal does, and a check could tell the two apart.

@@ -1,4 +1,4 @@
-import ./helpers { graphics_is, machine }
+import ./helpers { graphics_is, inventory_of, machine }
 
 fn classroom() -> List<Machine> {
   [
@@ -11,19 +11,23 @@ fn classroom() -> List<Machine> {
 }
 
 test "a suggested clause that includes a fine machine is dropped, and the cost is listed" {
-  rule = Rule.vet(classroom(), [], [graphics_is("AMD"), graphics_is("Intel")])
+  rule = Rule.vet(inventory_of(classroom()), [], [graphics_is("AMD"), graphics_is("Intel")])
   expect rule.text() == "Graphics is Intel"
   expect rule.missed(classroom()).map(each => each.name) == ["d"]
   expect rule.affected(classroom()).map(each => each.name) == ["b"]
 }
 
 test "a locked clause that includes a fine machine is set aside as it was written" {
-  rule = Rule.vet(classroom(), [graphics_is("AMD"), graphics_is("Intel")], [graphics_is("VIA")])
+  rule = Rule.vet(
+    inventory_of(classroom()),
+    [graphics_is("AMD"), graphics_is("Intel")],
+    [graphics_is("VIA")],
+  )
   expect rule.set_aside == [graphics_is("AMD")]
   expect rule.text() == "Graphics is Intel\nor Graphics is VIA"
 }
 
 test "a rule with no clauses includes nothing" {
-  rule = Rule.vet(classroom(), [], [])
+  rule = Rule.vet(inventory_of(classroom()), [], [])
   expect rule.missed(classroom()).size == 2 and rule.affected(classroom()).is_empty()
 }

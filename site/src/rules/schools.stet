@@ -7,7 +7,8 @@ import ./inventory { Column, Machine }
 pub type Schools { headings: (Text, Text)? }
 
 pub fn Schools.new(earlier: [Column], next: [Column]) -> Schools {
-  (some(before), some(now)) = (school_heading(earlier), school_heading(next)) else return Schools { headings: none }
+  (some(before), some(now)) = (school_heading(earlier), school_heading(next))
+    else return Schools { headings: none }
   Schools { headings: (before, now) }
 }
 

@@ -1,6 +1,7 @@
 // Sets out what a rule has to separate, and the conditions that it could be made of.
 import ../rules/clause { Clause, Condition, Test }
 import ../rules/inventory { Column, Inventory, Machine }
+import ../rules/measure
 import ./reach { Reach }
 
 // With more values than this, "is not" picks out a machine or two, and explains nothing.
@@ -15,14 +16,17 @@ pub data Term { condition: Condition, reach: Reach, cost: Int }
 // machine of each kind, the commonest first.
 pub data Puzzle { wanted: List<Machine>, seeds: List<Size>, terms: List<Term> }
 
-// One of a column's values, and the machines that have it.
+// One of a column's values, in the first of the ways that it's written, and the machines that have
+// it.
 data Value { text: Text, reach: Reach }
 
 // Needy machines are left out if a locked clause has them, or if a fine twin makes them hopeless.
 pub fn Puzzle.new(inventory: Inventory, in_force: [Clause]) -> Puzzle {
   fine = inventory.machines.filter(machine => machine.mark == :fine)
   fine_hardware = Set.of(fine.map(machine => inventory.hardware_of(machine)))
-  open = inventory.machines.filter(machine => not in_force.any(each => each.includes(machine)))
+  open = inventory.machines.filter(
+    machine => not in_force.any(each => each.includes(machine, inventory.columns))
+  )
   untested = open.filter(machine => machine.mark == :untested)
   wanted = open.filter(machine => {
     machine.mark == :needy and not fine_hardware.has(inventory.hardware_of(machine))
@@ -36,7 +40,7 @@ pub fn Puzzle.new(inventory: Inventory, in_force: [Clause]) -> Puzzle {
 }
 
 fn seeds_among(inventory: Inventory, wanted: [Machine]) -> List<Size> {
-  var kinds = Map<List<Text>, List<Size>>()
+  var kinds = Map<List<measure.Value>, List<Size>>()
   for at, machine in wanted {
     kinds.get_or_insert(inventory.hardware_of(machine), []).push(at)
   }
@@ -55,7 +59,18 @@ fn values_in(
   for at, machine in wanted { reaches[machine.cell(column.name)].wanted.add(at) }
   for at, machine in fine { reaches[machine.cell(column.name)].fine.add(at) }
   for at, machine in untested { reaches[machine.cell(column.name)].untested.add(at) }
-  reaches.map((text, reach) => Value { text, reach })
+
+  var values = Map<measure.Value, Value>()
+  for text, reach in reaches {
+    edit value = values.get_or_insert(measure.value_of(text, column.role.scale), Value {
+      text,
+      reach: Reach {},
+    })
+
+    value.reach.add_all(reach)
+  }
+
+  values.values()
 }
 
 // Of two conditions on a column that include the same machines, only the plainer is kept.
@@ -108,10 +123,11 @@ fn bounds_along(values: [Value]) -> List<Text> {
   bounds
 }
 
+// Each value is written in just one way here, so no scale is needed to tell which are the same.
 fn reach_of(condition: Condition, values: [Value]) -> Reach {
   var reach = Reach {}
   for value in values {
-    if condition.accepts(value.text) { reach.add_all(value.reach) }
+    if condition.accepts(value.text, none) { reach.add_all(value.reach) }
   }
 
   reach

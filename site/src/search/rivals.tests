@@ -1,7 +1,6 @@
 // These compare the beam search with trying every clause, on every way to mark seven machines.
-import ../rules/helpers { Sketch, drawn }
+import ../rules/helpers { Sketch, drawn, rule_of }
 import ../rules/inventory { Mark }
-import ../rules/rule { Rule }
 
 const fleet: List<Sketch> = [
   Sketch { graphics: :intel, memory: 1, is_4k: true, mark: :untested },
@@ -40,7 +39,7 @@ fn markings() -> List<List<Mark>> {
 fn searched(marks: [Mark], limits: Limits) -> List<List<Bool>> {
   inventory = drawn(List.filled_by(fleet.size, at => Sketch { ..fleet[at], mark: marks[at] }))
   search(inventory, [], limits).map(grown => {
-    inventory.machines.map(machine => Rule.vet([], [], grown).includes(machine))
+    inventory.machines.map(machine => rule_of(grown).includes(machine))
   })
 }
 

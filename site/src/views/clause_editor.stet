@@ -5,6 +5,8 @@ import widgets/combobox
 import widgets/dialog
 import ../rules/clause { Clause }
 import ../rules/draft { Fault, Line, Relation }
+import ../rules/inventory { scale_of }
+import ../rules/measure { are_same }
 import ../workbench
 
 const most_choices = 50
@@ -140,11 +142,13 @@ fn matching(choices: [Text], typed: Str) -> List<Text> {
 }
 
 fn is_among(line: Line, choices: [Text]) -> Bool {
-  choices.has(line.condition(workbench.inventory).value) catch _ { false }
+  condition = line.condition(workbench.inventory) catch _ { return false }
+  scale = scale_of(workbench.columns, line.column)
+  choices.any(choice => are_same(choice, condition.value, scale))
 }
 
 view Preview(clause: Clause) {
-  live included = workbench.machines.filter(machine => clause.includes(machine))
+  live included = workbench.machines.filter(machine => clause.includes(machine, workbench.columns))
   live fine = @included.filter(machine => machine.mark == :fine).map(machine => machine.name)
 
   if @fine.is_empty() {

@@ -56,3 +56,12 @@ test "a long clause that's opened and saved is locked as it was" {
   tab.click("Save and lock")
   expect tab.texts(css(".locked .conditions")) == ["Board is B and Disk is SSD and Panel is 4K"]
 }
+
+test "a number that's typed another way is still the machines' value" {
+  tab = open_with(school)
+  tab.click("Add a clause")
+  tab.type("Column 1", "Memory")
+  tab.type("Value 1", "4.0")
+  expect not tab.is_visible("No machine has this value.")
+  expect tab.has_text(css(".preview"), "1 needy and 2 untested")
+}

@@ -6,7 +6,7 @@ import ./clause_editor
 import ./machine_links { MachineLinks }
 
 pub view ClauseRow(clause: Clause) {
-  live included = workbench.machines.filter(machine => clause.includes(machine))
+  live included = workbench.machines.filter(machine => clause.includes(machine, workbench.columns))
   live fine = @included.filter(machine => machine.mark == :fine)
   live is_locked = workbench.locked.has(clause)
 

@@ -1,6 +1,7 @@
 // Says which columns are hardware, and how their values are ordered.
 import widgets/dialog
 import ../rules/inventory { Column, Inventory, Role }
+import ../rules/measure { are_same }
 import ../workbench
 
 const most_examples = 4
@@ -53,6 +54,22 @@ fn suits(role: Role, values: [Text]) -> Bool {
 fn examples(column: Column, values: [Text]) -> Text {
   scale = column.role.scale
   is_ordered = scale is some(it) and it.orders(values)
-  shown = values.first_items(most_examples).join(if is_ordered { " < " } else { ", " })
+  var shown = ""
+  for at, value in values.first_items(most_examples) {
+    if at > 0 {
+      shown.add(
+        if are_same(values[at - 1], value, scale) {
+          " = "
+        } else if is_ordered {
+          " < "
+        } else {
+          ", "
+        }
+      )
+    }
+
+    shown.add(value)
+  }
+
   if values.size > most_examples { "{shown} and {values.size - most_examples} more" } else { shown }
 }

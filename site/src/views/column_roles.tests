@@ -26,3 +26,11 @@ test "bringing in the column that tells twins apart ends their contradiction" {
   tab.click("Done")
   expect tab.count(css(".twins")) == 0 and clauses(tab) == ["Room is Lab and Graphics is Intel"]
 }
+
+test "values that a column's use makes the same are shown as equal" {
+  tab = open_with("Name,Board\na,1.1\nb,1.10\nc,1.2")
+  tab.click("Hardware")
+  expect tab.texts(css(".roles small")) == ["1.1 = 1.10 < 1.2"]
+  tab.type("Use of Board", "Hardware, as versions")
+  expect tab.texts(css(".roles small")) == ["1.1 < 1.2 < 1.10"]
+}

@@ -61,7 +61,8 @@ view ShelfRow(shelf: Shelf) {
 
 view Tile(judged: Judged) {
   live machine = judged.machine
-  live is_dimmed = workbench.spotlight is some(lit) and not lit.any(it => it.includes(@machine))
+  live is_dimmed =
+    workbench.spotlight is some(lit) and not lit.any(it => it.includes(@machine, workbench.columns))
 
   <button
     class="plain tile"

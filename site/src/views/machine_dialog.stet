@@ -7,7 +7,8 @@ import ./specs { Specs, whereabouts }
 
 pub view MachineDialog(judged: Judged) {
   live machine = judged.machine
-  live reasons = workbench.rule.clauses().filter(clause => clause.includes(@machine))
+  live reasons =
+    workbench.rule.clauses().filter(clause => clause.includes(@machine, workbench.columns))
 
   <dialog.Dialog aria-label={@machine.name} on.close={workbench.close_machine()}>
     <div class="stack">
