@@ -1,4 +1,4 @@
-import test_tabs { css }
+import test_tabs { BrowserTab, css }
 import ../page_helpers { clauses, figures, open_with, school }
 
 with test_tabs
@@ -64,4 +64,44 @@ test "a number that's typed another way is still the machines' value" {
   tab.type("Value 1", "4.0")
   expect not tab.is_visible("No machine has this value.")
   expect tab.has_text(css(".preview"), "1 needy and 2 untested")
+}
+
+fn use_board_as(tab: BrowserTab, use: Str) {
+  tab.click("Hardware")
+  tab.type("Use of Board", use)
+  tab.click("Done")
+}
+
+fn open_with_bound(relation: Str, use: Str) -> BrowserTab {
+  tab = open_with("Name,Board\na,1.2\nb,1.12\nc,1.9")
+  use_board_as(tab, use)
+  tab.click("Add a clause")
+  tab.type("Test 1", relation)
+  tab.type("Value 1", "1.5")
+  tab.click("Save and lock")
+  tab
+}
+
+fn affected(tab: BrowserTab) -> List<Text> {
+  names: List<Text> = ["a", "b", "c"]
+  names.filter(name => tab.count(css(".tile[data-standing=affected][aria-label^='{name}:']")) == 1)
+}
+
+fn exported_rule(tab: BrowserTab) -> Text {
+  tab.click("Export")
+  tab.click("Copy the rule")
+  (tab.copied() else panic("nothing was copied")).lines()[2]
+}
+
+test "a bound that was locked as numbers says so, until it's saved as versions" {
+  tab = open_with_bound("is at most", "Hardware, as numbers")
+  use_board_as(tab, "Hardware, as versions")
+  expect clauses(tab) == ["Board is at most 1.5 (as numbers)"] and affected(tab) == ["a", "b"]
+  expect exported_rule(tab) == "Board is at most 1.5 (as numbers)"
+  tab.click("Edit Board is at most 1.5 (as numbers)")
+  expect tab.texts(css(".line .order")) == [
+    "This bound compares as numbers. Once saved, it will compare as versions, as its column does.",
+  ]
+  tab.click("Save and lock")
+  expect clauses(tab) == ["Board is at most 1.5"] and affected(tab) == ["a"]
 }
