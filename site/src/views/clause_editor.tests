@@ -1,5 +1,6 @@
 import test_tabs { BrowserTab, css }
 import ../page_helpers { clauses, figures, open_with, school }
+import ../rules/inventory { Role }
 
 with test_tabs
 
@@ -104,4 +105,41 @@ test "a bound that was locked as numbers says so, until it's saved as versions" 
   ]
   tab.click("Save and lock")
   expect clauses(tab) == ["Board is at most 1.5"] and affected(tab) == ["a"]
+}
+
+// Returns the machines that a reader would expect, who knows just the words and the column's use.
+fn meant_by(words: Str, use: Role) -> List<Text> {
+  (bound, note) = words.cut('(')
+  order = note else if use.scale is some(scale) { "as {scale.name}s)" } else { "unknown" }
+  expect note is none or note != "as {use.name}s)"
+  match (bound.trim(), order) {
+    ("Board is at most 1.5", "as numbers)") => ["a", "b"]
+    ("Board is at most 1.5", "as versions)") => ["a"]
+    ("Board is at least 1.5", "as numbers)") => ["c"]
+    ("Board is at least 1.5", "as versions)") => ["b", "c"]
+    else => panic("a reader couldn't tell what this means: {words}")
+  }
+}
+
+test "wherever a bound is shown, its words say which machines it includes" {
+  set_time_limit(120s)
+  tab = open_with_bound(each("is at most", "is at least"), each(Role.number, :version).title)
+  included = affected(tab)
+  for use in Role.all {
+    use_board_as(tab, use.title)
+    words = clauses(tab)[0]
+    expect meant_by(words, use) == included and affected(tab) == included
+    expect exported_rule(tab) == words and tab.is_visible("Unlock {words}")
+    tab.click(css(".tile[aria-label^='{included[0]}:']"))
+    expect tab.texts(css(".verdict b")) == [words]
+    tab.click("Close")
+
+    tab.click("Edit {words}")
+    was_warned = tab.screen().contains("Once saved")
+    tab.click("Save and lock")
+    expect meant_by(clauses(tab)[0], use) == affected(tab)
+    expect clauses(tab)[0].has('(') == (use.scale is none)
+    expect was_warned == (affected(tab) != included)
+    if was_warned { tab.click("Undo") }
+  }
 }
