@@ -48,6 +48,18 @@ pub fn show_value(value: Str) -> Str {
   if value.is_empty() { "blank" } else { value }
 }
 
-pub fn Condition.text(self) -> Text { "{@column} {@test.words()} {show_value(@value)}" }
+// A bound's words end by naming its order, unless that's how its column is used now.
+pub fn Condition.ending(self, columns: [Column]) -> Text {
+  match @test {
+    :at_most(own) | :at_least(own) if scale_of(columns, @column) != own => " ({own.words()})"
+    else => ""
+  }
+}
 
-pub fn Clause.text(self) -> Text { @conditions.map(condition => condition.text()).join(" and ") }
+pub fn Condition.text(self, columns: [Column]) -> Text {
+  "{@column} {@test.words()} {show_value(@value)}{@ending(columns)}"
+}
+
+pub fn Clause.text(self, columns: [Column]) -> Text {
+  @conditions.map(condition => condition.text(columns)).join(" and ")
+}

@@ -3,7 +3,7 @@ import ./helpers { columns, graphics_is, machine }
 test "a clause includes only the machines that meet all of its conditions" {
   var clause = graphics_is("Intel")
   clause.conditions.push(Condition { column: "Memory", test: :at_most(:number), value: "4" })
-  expect clause.text() == "Graphics is Intel and Memory is at most 4"
+  expect clause.text(columns()) == "Graphics is Intel and Memory is at most 4"
   expect clause.includes(machine("a", "Intel", "4", :untested), columns())
   expect not clause.includes(machine("b", "Intel", "16", :untested), columns())
   expect not clause.includes(machine("c", "AMD", "4", :untested), columns())
@@ -27,7 +27,7 @@ test "each test accepts the cells that its words say" {
 test "a blank cell can be asked for, but a missing column isn't blank" {
   blank = machine("a", "", "4", :untested)
   expect graphics_is("").includes(blank, columns())
-    and graphics_is("").text() == "Graphics is blank"
+    and graphics_is("").text(columns()) == "Graphics is blank"
   expect not Condition { column: "Cable", test: :equal, value: "" }.is_met_by(blank, columns())
   expect not Condition { column: "Cable", test: :different, value: "VGA" }.is_met_by(
     blank,
@@ -50,4 +50,14 @@ test "what \"is\" and \"is not\" include follows the column's present use" {
       cell => not Condition { ..condition, test: :different }.accepts(cell, scale)
     ) == same
   }
+}
+
+test "each bound names its own order, even if its column has gone" {
+  conditions: List<Condition> = [
+    Condition { column: "Memory", test: :at_least(:version), value: "4" },
+    Condition { column: "Cable", test: :at_most(:number), value: "2" },
+  ]
+
+  expect Clause { conditions }.text(columns())
+    == "Memory is at least 4 (as versions) and Cable is at most 2 (as numbers)"
 }

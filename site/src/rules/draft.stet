@@ -1,7 +1,7 @@
 // A condition while it's being typed, and what's wrong with it if it can't be used yet.
 import ../files/reading { spelling_key, tidy }
 import ./clause { Clause, Condition, Test }
-import ./inventory { Column, Inventory }
+import ./inventory { Column, Inventory, scale_of }
 import ./measure { Scale }
 
 pub table Relation | words: Str     | needs_value: Bool {
@@ -13,7 +13,7 @@ pub table Relation | words: Str     | needs_value: Bool {
   filled           | "is not blank" | false
 }
 
-// `scale` is that of a bound which was already there, so that editing doesn't change its meaning.
+// `scale` is that of a bound which was already there, which it keeps if its column has no order.
 pub data Line {
   key id: Int,
   column: Text,
@@ -73,9 +73,19 @@ pub fn Line.condition(self, inventory: Inventory, locked: [Clause] = []) -> Cond
   Condition { column: column.name, test: kind, value }
 }
 
+// Says what saving will do to a bound whose order isn't its column's.
+pub fn Line.order_notice(self, columns: [Column]) -> Text? {
+  if @relation is not :at_most | :at_least { return none }
+  own = try @scale
+  present = scale_of(columns, @column)
+    else return "This bound compares {own.words()}, and will go on doing so while its column has no order."
+  if present == own { return none }
+  "This bound compares {own.words()}. Once saved, it will compare {present.words()}, as its column does."
+}
+
 // A bound in the wrong unit would quietly include nothing, so it's refused.
 fn Line.scale_for(self, column: Column, bound: Text, choices: [Text]) -> Scale fails Fault {
-  scale = @scale else column.role.scale else fail Fault.has_no_order
+  scale = column.role.scale else @scale else fail Fault.has_no_order
   example =
     choices.first_where(choice => scale.measure(choice) is not none) else fail Fault.has_no_order
   if not choices.any(choice => scale.orders([choice, bound])) { fail Fault.not_comparable(example) }

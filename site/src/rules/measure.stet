@@ -4,6 +4,11 @@ import unicode
 // The two scales disagree: as a number 1.10 is below 1.9, and as a version it's above.
 pub type Scale = number | version
 
+pub table Scale.words(self) -> Str {
+  :number  => "as numbers"
+  :version => "as versions"
+}
+
 // `unit` is whatever stands round the digits. Measures in different units are never compared, so
 // that 512 MB can't pass for more than 4 GB. Nor is a number that may have thousands compared with
 // one that hasn't, since nothing says which way to read it.

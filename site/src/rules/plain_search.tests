@@ -1,8 +1,8 @@
-import ./helpers { inventory_of, machine }
+import ./helpers { columns, inventory_of, machine }
 
 fn found(fine: [Machine], most_conditions: Int) -> Text? {
   options = conditions_of(inventory_of([]), machine("needy", "Intel", "4", :needy, room: "2-B"))
-  clause_from(options, fine, most_conditions)?.text()
+  clause_from(options, fine, most_conditions)?.text(columns())
 }
 
 test "the shortest clause is found, even if it isn't the first to be tried" {

@@ -105,4 +105,6 @@ pub spec fn Rule.lists_the_affected(self, machines: [Machine], listed: [Machine]
   identical(listed, machines.filter(each => each.mark == :untested and @includes(each)))
 }
 
-pub fn Rule.text(self) -> Text { @clauses().map(clause => clause.text()).join("\nor ") }
+pub fn Rule.text(self) -> Text {
+  @clauses().map(clause => clause.text(@columns)).join("\nor ")
+}

@@ -1,9 +1,9 @@
-import ../rules/helpers { inventory_of, machine }
+import ../rules/helpers { columns, inventory_of, machine }
 import ../rules/inventory { Machine }
 
 fn grown(machines: [Machine], most_conditions: Int) -> List<Text> {
   puzzle = Puzzle(inventory_of(machines), [])
-  grow(puzzle, most_conditions).map(candidate => candidate.clause(puzzle).text())
+  grow(puzzle, most_conditions).map(candidate => candidate.clause(puzzle).text(columns()))
 }
 
 fn needs_two_conditions() -> List<Machine> {

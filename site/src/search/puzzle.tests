@@ -1,4 +1,4 @@
-import ../rules/helpers { graphics_is, inventory_of, machine }
+import ../rules/helpers { columns, graphics_is, inventory_of, machine }
 
 test "a needy machine isn't wanted if it has a fine twin or a locked clause" {
   inventory = inventory_of([
@@ -18,7 +18,7 @@ test "a needy machine isn't wanted if it has a fine twin or a locked clause" {
 test "bounds are offered at both ends of the untested gap and in its middle" {
   var machines = ["2", "3", "4", "16"].map(size => machine(size, "AMD", size, :untested))
   machines.extend([machine("a", "AMD", "1", :needy), machine("b", "AMD", "32", :fine)])
-  expect Puzzle(inventory_of(machines), []).terms.map(term => term.condition.text()) == [
+  expect Puzzle(inventory_of(machines), []).terms.map(term => term.condition.text(columns())) == [
     "Graphics is AMD",
     "Graphics is not AMD",
     "Memory is at most 1",

@@ -126,6 +126,9 @@ view LineFields(edit line: Line) {
     >
       <Icon name={icons.x}/>
     </button>
+    if @line.order_notice(workbench.columns) is some(notice) {
+      <small class="warning order">{notice}</small>
+    }
     if fault_in(@line) is some(fault) {
       <small class.danger={fault != :no_value}>{fault.text()}</small>
     } else if @line.relation is :equal | :different and not is_among(@line, @choices) {

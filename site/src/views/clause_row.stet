@@ -46,7 +46,7 @@ pub view ClauseRow(clause: Clause) {
     <div class="buttons">
       <button
         class="ghost small"
-        aria-label="Edit {clause.text()}"
+        aria-label="Edit {clause.text(workbench.columns)}"
         on.click={clause_editor.start_editing(clause)}
       >
         <Icon name={icons.pencil}/>
@@ -55,7 +55,7 @@ pub view ClauseRow(clause: Clause) {
       <button
         class="small"
         class.ghost={not @is_locked}
-        aria-label="{if @is_locked { "Unlock" } else { "Lock" }} {clause.text()}"
+        aria-label="{if @is_locked { "Unlock" } else { "Lock" }} {clause.text(workbench.columns)}"
         data-tip={
           if @is_locked { "Unlock, and let the marks decide" } else { "Keep this clause as it is" }
         }
@@ -75,6 +75,7 @@ view Conditions(clause: Clause) {
       <span class="condition">
         "{condition.column} {condition.test.words()} "
         <b>{show_value(condition.value)}</b>
+        {condition.ending(workbench.columns)}
       </span>
     }
   </p>

@@ -14,7 +14,7 @@ test "a column that's taken out of the rules isn't used, except by a locked clau
   tab.click("Hardware")
   tab.type("Use of Memory", "Not used in rules")
   tab.click("Done")
-  expect clauses(tab) == ["Memory is at most 4"]
+  expect clauses(tab) == ["Memory is at most 4 (as numbers)"]
 }
 
 test "bringing in the column that tells twins apart ends their contradiction" {

@@ -20,7 +20,7 @@ pub view MachineDialog(judged: Judged) {
       <div class="verdict">
         if @reasons.is_empty() { <p>"The rule doesn't include this machine."</p> }
         for reason in @reasons key reason {
-          <p>"The rule includes it: " <b>{reason.text()}</b></p>
+          <p>"The rule includes it: " <b>{reason.text(workbench.columns)}</b></p>
         }
         if judged.is_disputed { <p class="note">"A rival rule disagrees."</p> }
       </div>

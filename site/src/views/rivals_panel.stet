@@ -38,7 +38,7 @@ view Rival(at: Int, rival: Rule) {
       for place, clause in rival.grown key place {
         <p>
           if place > 0 or not rival.locked.is_empty() { <i>"or "</i> }
-          {clause.text()}
+          {clause.text(workbench.columns)}
         </p>
       }
     </div>
