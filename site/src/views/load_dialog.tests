@@ -341,3 +341,14 @@ test "each school's PC1 keeps its name and its mark at a new address" {
   expect tab.texts(css("tbody tr"))
     == ["PC1 Works without it Gazi 10.0.0.9 Intel", "PC1 (2) Needs the fix Fatih 10.0.0.8 AMD"]
 }
+
+test "a title above the headings is skipped, and the review shows it" {
+  tab = open_tab("/")
+  paste(
+    tab,
+    "Gazi İlkokulu envanteri{each("", ";;")}\nBilgisayar;Ekran kartı;İşaret\na;Intel;Evet\nb;AMD;hayır",
+  )
+  expect tab.texts(css(".summary"))
+    == ["2 machines, named by the column Bilgisayar, with 1 marked as needy and 1 as fine."]
+  expect tab.texts(css(".titles")) == ["Skipped above the headings: Gazi İlkokulu envanteri"]
+}
