@@ -1,3 +1,4 @@
+import csv
 import ../rules/inventory { Role }
 
 fn names(reading: Reading) -> List<Text> { reading.inventory.machines.map(each => each.name) }
@@ -70,4 +71,67 @@ test "any text gives machines with distinct names and every cell, or a reason" (
 test "numbers that may have thousands separators aren't put in order" {
   reading = read_inventory("", "Name;Memory;Speed\na;1.024 MB;2.45\nb;512 MB;2.5")
   expect roles(reading) == [("Memory", :category), ("Speed", :number)]
+}
+
+table Title | text: Str {
+  plain     | "Gazi İlkokulu envanteri"
+  listing   | "Gazi, Ankara, 2026"
+  semicolon | "Gazi; Ankara"
+  heading   | "Bilgisayar"
+  two_lines | "Gazi\nAnkara"
+  blank     | ""
+}
+
+table Separator | sign: csv.Separator {
+  comma         | ','
+  semicolon     | ';'
+  tab           | '\t'
+  bar           | '|'
+}
+
+data TopRow { title: Title, is_indented: Bool, is_padded: Bool }
+
+fn written(rows: [List<Text>], separator: Separator) -> Text {
+  var writer = csv.Writer.for_programs(separator.sign)
+  for row in rows { writer.write_row(row) }
+  writer.take_text()
+}
+
+test "titles change nothing but the line numbers" (
+  top: List<TopRow>,
+  separator: Separator,
+  has_names: Bool,
+) {
+  above = written(
+    top.map(row => {
+      List.filled(Int(row.is_indented), Text())
+        + [Text(row.title.text)]
+        + List.filled(3 * Int(row.is_padded), Text())
+    }),
+    separator,
+  )
+  rows: List<List<Text>> = [
+    if has_names { ["Hız", "Cihaz Adı", "Disk"] } else { ["Hız", "Disk", "İşaret"] },
+    ["2,5", "a", "yes"],
+    ["3,1", "b", "no"],
+  ]
+
+  text = written(rows, separator)
+  expect read_inventory("", above + text).inventory == read_inventory("", text).inventory
+
+  line = above.bytes.count(byte => byte == '\n') + 4
+  expect read_inventory(
+    "",
+    above + text + written([["1", "2", "3", "4"]], separator),
+  ) fails Problem.extra_cells(line)
+  expect read_inventory("", above + text + "\"c") fails Problem.broken(line)
+  expect read_inventory("", above + written(rows[..1], separator)) fails Problem.no_machines
+}
+
+test "a row isn't a title unless known headings follow it" {
+  expect read_inventory("", "Gazi\nDisk,Panel\nSSD,4K") fails Problem.extra_cells(2)
+  expect read_inventory("", "Gazi,2026\nName,Disk,Mark\na,SSD,yes") fails Problem.extra_cells(2)
+  expect roles(read_inventory("", "Disk,\nSSD,4K\nName,Mark")).map(it => it.0)
+    == ["Disk", "Column 2"]
+  expect names(read_inventory("", "Disk\nSSD\nName")) == ["Machine 1", "Machine 2"]
 }
