@@ -8,17 +8,21 @@ import ./numbering
 // What a machine is called, with its row's number, if the file doesn't name it.
 pub const nameless = "Machine"
 
+const separators: List<csv.Separator> = [',', ';', '\t', '|']
+
 pub type Problem = no_machines | no_hardware | broken(line: Int) | extra_cells(line: Int)
 
 // `given_names` has each machine's name as the file wrote it, which may be blank or repeated.
 // `unread_marks` counts the marks that weren't understood, whose machines are left untested.
 // An export is a file that this page wrote, whose names are numbered already.
+// `titles` were above the headings, and were skipped.
 pub data Reading {
   inventory: Inventory,
   given_names: List<Text>,
   named_by: Text?,
   unread_marks: Int,
   is_export: Bool,
+  titles: List<Text>,
 }
 
 // One column of the file.
@@ -38,7 +42,8 @@ pub fn Problem.text(self) -> Text {
 pub fn read_inventory(title: Str, text: Str) -> Reading fails Problem {
   claim if succeeds { result.inventory.has_distinct_names() }
 
-  var fields = fields_in(text)
+  (titles, rows) = rows_in(text) catch csv.ParseError(error) { fail Problem.broken(error.line) }
+  var fields = fields_in(rows)
   blanks = fields[0].cells.map(_ => Text())
   is_export = fields.any(field => field.heading == headings.verdict_heading)
   fields.retain(field => field.heading != headings.verdict_heading)
@@ -65,6 +70,7 @@ pub fn read_inventory(title: Str, text: Str) -> Reading fails Problem {
     named_by: naming?.heading,
     unread_marks: read_marks.count(mark => mark is none),
     is_export,
+    titles,
   }
 }
 
@@ -80,35 +86,81 @@ fn name_position(fields: [Field]) -> Int? {
 
 fn take_out(edit fields: List<Field>, position: Int?) -> Field? { fields.remove(try position) }
 
-fn fields_in(text: Str) -> List<Field> fails Problem {
-  rows = rows_in(text) catch csv.ParseError(error) { fail Problem.broken(error.line) }
+fn fields_in(rows: [List<Text>]) -> List<Field> fails Problem {
   if rows.size < 2 { fail Problem.no_machines }
-  titles = numbering.distinct(rows[0], "Column", (_, _) => true)
-  List.filled_by(titles.size, at => Field {
-    heading: titles[at],
+  names = numbering.distinct(rows[0], "Column", (_, _) => true)
+  List.filled_by(names.size, at => Field {
+    heading: names[at],
     cells: rows[1..].map(row => row.get(at) else ""),
   })
 }
 
-// A row may leave off its last cells. One with too many has had a cell split in two, which would
-// put the rest under the wrong headings.
-fn rows_in(text: Str) -> List<List<Text>> {
-  separator = csv.guess_separator(text)
-
-  // A size in inches, such as 65", has a quote that nothing closes.
-  repaired = csv.repair(text, separator, csv.Leniency { quotes: :allow_bare })
+// Returns any titles, and then the rows from the headings on. A row may leave off its last cells.
+// One with too many has had a cell split in two, which would put the rest under the wrong headings.
+fn rows_in(text: Str) -> (List<Text>, List<List<Text>>) {
+  (separator, titles) = layout_of(text)
+  repaired = repair(text, separator)
   var reader = csv.reader(repaired, separator), rows = List<List<Text>>()
-  while reader.next() {
-    row = reader.row.map(cell => tidy(csv.unescape_formula(cell)))
-    last_filled = row.find_last_where(cell => not cell.is_empty()) else continue
-    if rows.first() is some(top) and last_filled >= top.size {
+  for _ in titles { _ = next_row(edit reader) }
+  while next_row(edit reader) is some(row) {
+    if rows.first() is some(top)
+        and row.find_last_where(cell => not cell.is_empty()) is some(last)
+        and last >= top.size {
       fail Problem.extra_cells(reader.line)
     }
 
     rows.push(row)
   }
 
-  rows
+  (titles, rows)
+}
+
+// A size in inches, such as 65", has a quote that nothing closes.
+fn repair(text: Str, separator: csv.Separator) -> Text {
+  csv.repair(text, separator, csv.Leniency { quotes: :allow_bare })
+}
+
+// Returns the next row that isn't blank.
+fn next_row(edit reader: csv.Reader) -> List<Text>? {
+  while reader.next() {
+    row = reader.row.map(cell => tidy(csv.unescape_formula(cell)))
+    if row.any(cell => not cell.is_empty()) { return row }
+  }
+
+  none
+}
+
+// Returns the file's separator and its titles. Titles can mislead the guess at the separator, so if
+// that finds no known headings, another is taken that does and that suits the rows from there on.
+fn layout_of(text: Str) -> (csv.Separator, List<Text>) {
+  guess = csv.guess_separator(text)
+  if titles_in(repair(text, guess), guess) is some((titles, _)) { return (guess, titles) }
+  for other in separators.filter(each => each != guess) {
+    repaired = repair(text, other)
+    (titles, line) = titles_in(repaired, other) else continue
+    if csv.guess_separator(repaired.lines()[line - 1..].join("\n")) == other {
+      return (other, titles)
+    }
+  }
+
+  (guess, [])
+}
+
+// If known headings follow the rows at the top that have just one filled cell, this returns those
+// cells and the headings' line.
+fn titles_in(text: Str, separator: csv.Separator) -> (List<Text>, Int)? {
+  var reader = csv.reader(text, separator), titles = List<Text>()
+  loop {
+    // A row that can't be read is reported when the file is read in full.
+    row = try (next_row(edit reader) catch _ { none })
+    filled = row.filter(cell => not cell.is_empty())
+    if filled.size > 1 {
+      if not filled.any(cell => headings.is_name(cell) or headings.is_mark(cell)) { return none }
+      return (titles, reader.line)
+    }
+
+    titles.extend(filled)
+  }
 }
 
 pub fn tidy(cell: Str) -> Text { unicode.words(cell).map(word => "{word}").join(" ") }

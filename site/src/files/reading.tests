@@ -117,7 +117,9 @@ test "titles change nothing but the line numbers" (
   ]
 
   text = written(rows, separator)
-  expect read_inventory("", above + text).inventory == read_inventory("", text).inventory
+  reading = read_inventory("", above + text)
+  expect reading.inventory == read_inventory("", text).inventory
+  expect reading.titles == top.filter(row => row.title != :blank).map(row => tidy(row.title.text))
 
   line = above.bytes.count(byte => byte == '\n') + 4
   expect read_inventory(
@@ -134,4 +136,18 @@ test "a row isn't a title unless known headings follow it" {
   expect roles(read_inventory("", "Disk,\nSSD,4K\nName,Mark")).map(it => it.0)
     == ["Disk", "Column 2"]
   expect names(read_inventory("", "Disk\nSSD\nName")) == ["Machine 1", "Machine 2"]
+}
+
+test "titles are found whatever ends the lines, and however many there are" {
+  text = "\u{feff}{"Gazi, Ankara\n".repeat(each(1, 30))}Ad;Disk\na;SSD\n".replace(
+    "\n",
+    each("\n", "\r\n", "\r"),
+  )
+  expect names(read_inventory("", text)) == ["a"]
+}
+
+test "a note that has another separator and a heading's word doesn't make titles of the rows above" {
+  expect names(
+    read_inventory("", "Disk,Panel,Note\nSSD,4K,\nHDD,4K,screen; computer\nSSD,HD,")
+  ).size == 3
 }

@@ -129,6 +129,9 @@ view Review(read: Reading, on.back, on.done) {
   <div class="stack">
     <h2 tabindex="-1" autofocus>{@next.inventory.title}</h2>
     <p class="summary">{summary(@loaded, read.named_by)}</p>
+    if not read.titles.is_empty() {
+      <p class="note titles">"Skipped above the headings: " <b>{read.titles.join(" · ")}</b></p>
+    }
     if read.unread_marks > 0 {
       <p class="alert warning">
         "{read.unread_marks.with_noun("mark", "marks")} in the file couldn't be understood, and will be ignored."
