@@ -352,3 +352,21 @@ test "a title above the headings is skipped, and the review shows it" {
     == ["2 machines, named by the column Bilgisayar, with 1 marked as needy and 1 as fine."]
   expect tab.texts(css(".titles")) == ["Skipped above the headings: Gazi İlkokulu envanteri"]
 }
+
+test "the marks <1 and ≠ evet aren't read as needy" {
+  tab = open_tab("/")
+  paste(tab, """
+    Gazi İlkokulu envanteri{each("", ";;")}
+    Bilgisayar;Ekran kartı;İşaret
+    a;Intel;Evet.
+    b;AMD;(hayır)
+    c;VIA;<1
+    d;SiS;≠ evet
+    """)
+  expect tab.texts(css(".summary"))
+    == ["4 machines, named by the column Bilgisayar, with 1 marked as needy and 1 as fine."]
+  expect tab.has_text(css(".titles"), "Gazi İlkokulu envanteri")
+  expect tab.has_text(css("dialog .alert"), "2 marks in the file couldn't be understood")
+  tab.click("Load")
+  expect_tiles(tab, ["a: Needs the fix", "b: Works without it", "c: Untested", "d: Untested"])
+}
