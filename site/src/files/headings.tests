@@ -1,3 +1,4 @@
+import unicode
 import ../rules/contradictions
 import ./reading
 
@@ -37,4 +38,33 @@ test "a column that names machines or marks them never hides a contradiction" {
 
 test "a column of models is hardware, even under a heading that could name a machine" {
   expect role_for("Cihaz", ["Faz 1", "Faz 2", "Faz 1"]) == :category
+}
+
+const brackets_and_quotes = "()[]\{}\"'‘’‚‛“”„\u{201f}«»‹›⁅⁆⌈⌉⌊⌋"
+
+test "no sign can stand beside a mark, apart from brackets, quotes and a closing stop" {
+  word = each("yes", "0", "Hayır")
+  for code in 0x21..0x2768 {
+    if code is 0x100..=0x200f | 0x2329..=0x25ff { continue }
+    sign = Char.of(code) else panic("these are all characters")
+    if not unicode.is_punctuation_or_symbol(sign) { continue }
+    before = if brackets_and_quotes.contains("{sign}") { mark_for(word) } else { none }
+    after = if sign is '.' | '!' { mark_for(word) } else { before }
+    for gap in ["", " "] {
+      expect mark_for("{sign}{gap}{word}") == before and mark_for("({sign}{gap}{word})") == before
+      expect mark_for("{word}{gap}{sign}") == after and mark_for("({word}{gap}{sign})") == after
+    }
+  }
+}
+
+test mark_for {
+  "“Evet!”"        => Mark.needy
+  "[no]."          => Mark.fine
+  "needs-fix"      => Mark.needy
+  "GEREKLI\u{307}" => Mark.needy
+  "\u{200e}yes"    => Mark.needy
+  "yes..."         => none
+  "yes ❌\u{fe0f}" => none
+  "needs? fix"     => none
+  "()"             => none
 }
