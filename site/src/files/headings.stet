@@ -61,13 +61,32 @@ pub fn are_names(cells: [Text]) -> Bool {
 pub fn mark_for(cell: Str) -> Mark? {
   if cell.is_empty() { return Mark.untested }
 
-  // `plain` drops these signs, though "yes?" isn't a yes and -1 isn't 1.
-  if cell.has('?') or cell.starts_with("-") { return none }
+  // `plain` drops signs, though "yes?" isn't a yes and <1 isn't 1.
+  if cell.has('?') or has_outer_sign(cell) { return none }
   match plain(cell) {
     "needs the fix" | "needs fix" | "needy" | "yes" | "true" | "1" | "evet" | "gerekli" => :needy
     "works without it" | "fine" | "no" | "false" | "0" | "hayir" | "sorunsuz" => :fine
     "untested" => :untested
     else => none
+  }
+}
+
+// Brackets, quotes and one closing full stop or exclamation mark don't count.
+fn has_outer_sign(cell: Str) -> Bool {
+  (before, rest) = unicode.split_prefix_where(cell, c => not is_in_word(c))
+  (_, after) = unicode.split_suffix_where(rest, c => not is_in_word(c))
+  not unicode.trim_where(before, is_harmless).is_empty()
+    or unicode.trim_where(after, is_harmless) is not "" | "." | "!"
+}
+
+fn is_in_word(c: Char) -> Bool { unicode.is_letter(c) or unicode.is_digit(c) }
+
+// An accent may be written after its letter, and some characters can't be seen.
+fn is_harmless(c: Char) -> Bool {
+  c is ' ' | '"' | '\'' or match unicode.category(c) {
+    :open_punctuation | :close_punctuation | :initial_punctuation | :final_punctuation => true
+    :nonspacing_mark | :format => true
+    else => false
   }
 }
 

@@ -40,7 +40,7 @@ test "a column of models is hardware, even under a heading that could name a mac
   expect role_for("Cihaz", ["Faz 1", "Faz 2", "Faz 1"]) == :category
 }
 
-const brackets_and_quotes = "()[]\{}\"'‘’‚‛“”„\u{201f}«»‹›⁅⁆⌈⌉⌊⌋"
+const brackets_and_quotes = "()[]\{}\"'‘’‚‛“”„\u{201f}«»‹›⁅⁆⁽⁾₍₎⌈⌉⌊⌋"
 
 test "no sign can stand beside a mark, apart from brackets, quotes and a closing stop" {
   word = each("yes", "0", "Hayır")
