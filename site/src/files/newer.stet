@@ -36,7 +36,7 @@ pub fn fitted(take next: Reading, earlier: Inventory, locked: [Clause]) -> Inven
   claim result.has_distinct_names()
 
   next.inventory = with_earlier_spellings(next.inventory, earlier, locked)
-  schools = Schools(earlier.columns, next.inventory.columns)
+  schools = Schools(earlier, next.inventory)
   known = known_names(next, earlier, schools)
   names = lasting_names(next, known, earlier, schools)
   named = Map.of(earlier.machines, machine => (machine.name, machine))
@@ -100,9 +100,9 @@ fn lasting_names(
 }
 
 // A school and a name, whatever their case and spaces.
-data Identity { school: Text, name: Text }
+data Identity { school: Text?, name: Text }
 
-fn Identity.new(school: Text, name: Str) -> Identity {
+fn Identity.new(school: Text?, name: Str) -> Identity {
   Identity { school, name: spelling_key(name) }
 }
 

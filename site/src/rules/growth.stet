@@ -149,12 +149,12 @@ pub fn completed(
     if not hopeless.has(options)
         and plain_search.clause_from(options, fine, limits.conditions) is some(clause) {
       // The clause always passes, but a proof only knows that these calls return once they've run.
-      proof picks_out(inventory, machine, clause, limits)
+      proof picks_out(inventory, spellings, machine, clause, limits)
       if clause.includes(machine, inventory.columns) and is_safe(clause, inventory) {
         grown.push(clause)
       }
     } else {
-      proof gives_up_fairly(inventory, machine, options, limits)
+      proof gives_up_fairly(inventory, spellings, machine, options, limits)
       hopeless.add(options)
     }
   }
@@ -162,28 +162,55 @@ pub fn completed(
   grown
 }
 
-proof fn picks_out(inventory: Inventory, machine: Machine, clause: Clause, limits: Limits) {
+spec fn respelled_fine(inventory: Inventory, spellings: Spellings) -> [Machine] {
+  inventory.machines.filter(each => each.mark == :fine).map(each => spellings.respelled(each))
+}
+
+proof fn picks_out(
+  inventory: Inventory,
+  spellings: Spellings,
+  machine: Machine,
+  clause: Clause,
+  limits: Limits,
+) {
+  require spellings.columns == inventory.columns and spellings.knows(machine)
   require 1 <= clause.conditions.size <= limits.conditions
-  require every each in clause.conditions { plain_search.is_own(inventory, machine, each) }
-  require not plain_search.includes_any(
-    clause,
-    inventory.machines.filter(each => each.mark == :fine),
-  )
+  require every each in clause.conditions {
+    plain_search.is_own(inventory, spellings.respelled(machine), each)
+  }
+
+  require not plain_search.includes_any(clause, respelled_fine(inventory, spellings))
   claim is_allowed(clause, inventory, limits)
   claim clause.includes(machine, inventory.columns)
   claim is_safe(clause, inventory)
+
+  prove every each in clause.conditions { each.is_met_by(machine, inventory.columns) } by {
+    spellings.keeps_values(machine, each)
+  }
+
+  prove every other in inventory.machines {
+    every each in clause.conditions {
+      each.is_met_by(other, inventory.columns)
+        == plain_search.has_value(spellings.respelled(other), each)
+    }
+  } by {
+    spellings.can_go_by_text(machine, each, other)
+  }
 }
 
 proof fn gives_up_fairly(
   inventory: Inventory,
+  spellings: Spellings,
   machine: Machine,
   options: [Condition],
   limits: Limits,
 ) {
-  spec fine = inventory.machines.filter(each => each.mark == :fine)
+  spec fine = respelled_fine(inventory, spellings)
+  spec own = spellings.respelled(machine)
 
+  require spellings.columns == inventory.columns and spellings.knows(machine)
   require every each: Condition {
-    options.has(each) == plain_search.is_own(inventory, machine, each)
+    options.has(each) == plain_search.is_own(inventory, own, each)
   }
 
   require plain_search.is_hopeless(options, fine, limits.conditions)
@@ -197,6 +224,29 @@ proof fn gives_up_fairly(
       not is_safe(clause, inventory)
     }
   } by {
-    prove plain_search.includes_any(clause, fine)
+    respelled = Clause {
+      conditions: clause.conditions.map(each => Condition { ..each, value: own.cell(each.column) }),
+    }
+
+    prove plain_search.is_made_of(respelled, options)
+    prove plain_search.includes_any(respelled, fine)
+    prove every other in inventory.machines {
+      every each in clause.conditions {
+        each.is_met_by(other, inventory.columns)
+          == (spellings.respelled(other).cells.get(each.column) == own.cells.get(each.column))
+      }
+    } by {
+      spellings.can_go_by_text(machine, each, other)
+    }
+
+    prove every other in inventory.machines {
+      if plain_search.has_values(spellings.respelled(other), respelled) {
+        clause.includes(other, inventory.columns)
+      }
+    }
+
+    prove any other in inventory.machines {
+      other.mark == :fine and plain_search.has_values(spellings.respelled(other), respelled)
+    }
   }
 }

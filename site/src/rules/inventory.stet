@@ -70,6 +70,8 @@ pub fn Inventory.set_role(edit self, name: Str, role: Role) {
 }
 
 pub spec fn Inventory.are_identical(self, a: Machine, b: Machine) -> Bool {
+  opaque
+
   every column in @columns { column.role == :label or column.is_same_in(a, b) }
 }
 

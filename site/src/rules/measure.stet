@@ -9,10 +9,10 @@ pub table Scale.words(self) -> Str {
   :version => "as versions"
 }
 
-// `unit` is whatever stands round the digits. Measures in different units are never compared, so
-// that 512 MB can't pass for more than 4 GB. Nor is a number that may have thousands compared with
-// one that hasn't, since nothing says which way to read it.
-pub data Measure { parts: List<Int>, unit: Text, may_have_thousands: Bool }
+// `unit` is whatever stands before and after the digits. Measures in different units are never
+// compared, so that 512 MB can't pass for more than 4 GB. Nor is a number that may have thousands
+// compared with one that hasn't, since nothing says which way to read it.
+pub data Measure { parts: List<Int>, unit: (Text, Text), may_have_thousands: Bool }
 
 fn Measure.compares_with(self, other: Measure) -> Bool {
   @unit == other.unit and @may_have_thousands == other.may_have_thousands
@@ -20,21 +20,24 @@ fn Measure.compares_with(self, other: Measure) -> Bool {
 
 type Quantity = Decimal(6)
 
+// The proofs about identical machines need this to return for a text of any size, so it builds
+// nothing that's longer than the text.
 pub fn Scale.measure(self, text: Str) -> Measure? {
   (prefix, rest) = unicode.split_prefix_where(text, c => not c.is_digit())
   (digits, suffix) = unicode.split_prefix_where(rest, c => c is '0'..='9' | '.' | ',' | '-')
   parts = try match self {
-    :number => if prefix is "" | "-" { number_parts("{prefix}{digits}") } else { none }
+    :number => if prefix is "" | "-" { number_parts(try text.strip_suffix(suffix)) } else { none }
     :version => version_parts(digits)
   }
 
-  unit = if self == :number { "{suffix}" } else { "{prefix}#{suffix}" }
   Measure {
     parts,
-    unit: unit.replace(" ", "").lower_ascii(),
+    unit: (if self == :number { "" } else { unit_key(prefix) }, unit_key(suffix)),
     may_have_thousands: self == :number and looks_grouped(digits),
   }
 }
+
+fn unit_key(text: Str) -> Text { text.replace(" ", "").lower_ascii() }
 
 // 1.024 is a thousand and twenty-four in Turkey, and 1,024 is in England.
 fn looks_grouped(digits: Str) -> Bool {
@@ -48,10 +51,9 @@ fn number_parts(digits: Str) -> List<Int>? { [(try Quantity.read(digits.replace(
 
 // Zeros at the end are dropped, since 2.1 and 2.1.0 are the same version.
 fn version_parts(digits: Str) -> List<Int>? {
-  var parts = List<Int>()
-  for part in digits.replace("-", ".").replace(",", ".").split('.') {
-    parts.push(try part.to_int())
-  }
+  spaced = digits.replace("-", " ").replace(",", " ").replace(".", " ")
+  var parts = spaced.words().list().filter_map(part => part.to_int())
+  if parts.size != spaced.bytes.count(byte => byte == ' ') + 1 { return none }
 
   // A date that ends with its year would be put in order by its day, or by its month.
   if parts is [1..=31, 1..=31, 1970..=2099] { return none }

@@ -38,7 +38,7 @@ fn most_disputed(machines: [Machine], rivals: [Rule]) -> Machine? {
   claim (result is none)
     == every each in machines { each.mark != :untested or not is_disputed(each, rivals) }
   claim if result is some(best) {
-    machines.has(best)
+    (any each in machines { identical(each, best) })
       and best.mark == :untested
       and is_disputed(best, rivals)
       and every each in machines {
@@ -93,10 +93,33 @@ pub fn suggest(inventory: Inventory, rivals: [Rule], skipped: Set<Text>) -> Sugg
   var reachable = inventory.machines.filter(machine => not skipped.has(machine.name))
   reachable.sort_by(machine => -twins[inventory.hardware_of(machine)])
 
+  prove every each in reachable {
+    not skipped.has(each.name) and any other in inventory.machines { identical(other, each) }
+  }
+
+  prove every each in inventory.machines {
+    skipped.has(each.name) or any other in reachable { identical(other, each) }
+  }
+
   disputed = most_disputed(reachable, rivals)
   machine = disputed else try least_familiar(inventory, kinds, reachable)
   reason: Reason = if disputed is none { :unexplored } else { :disputed }
+  prove any each in inventory.machines { identical(each, machine) }
+  prove inventory.are_identical(machine, machine)
+  prove machine.mark == :untested
+  proof counts_its_twins(inventory, kinds, machine)
   Suggestion { machine, reason, twins: twins[inventory.hardware_of(machine)] }
+}
+
+proof fn counts_its_twins(inventory: Inventory, kinds: [Kind], machine: Machine) {
+  require are_the_kinds(inventory, kinds)
+  claim every kind in kinds {
+    if kind.hardware == inventory.hardware_of(machine) {
+      kind.untested == inventory.machines.count(each => {
+        each.mark == :untested and inventory.are_identical(machine, each)
+      })
+    }
+  }
 }
 
 // Returns a machine whose hardware is furthest from all that have been checked.
@@ -106,7 +129,10 @@ fn least_familiar(inventory: Inventory, kinds: [Kind], machines: [Machine]) -> M
     any kind in kinds { kind.hardware == inventory.hardware_of(each) }
   }
 
-  claim if result is some(found) { machines.has(found) and is_unexplored(found, inventory) }
+  claim if result is some(found) {
+    (any each in machines { identical(each, found) }) and is_unexplored(found, inventory)
+  }
+
   claim result is not none or every each in machines { not is_unexplored(each, inventory) }
 
   checked = kinds.filter(kind => kind.is_checked())

@@ -134,8 +134,7 @@ fn with_edit(locked: [Clause], before: Clause, after: Clause) -> List<Clause> {
 
 // The two have the same name, and are in the same school if both inventories give one.
 spec fn is_namesake(earlier: Inventory, before: Machine, next: Inventory, now: Machine) -> Bool {
-  schools = Schools(earlier.columns, next.columns)
-  before.name == now.name and schools.of_earlier(before) == schools.of_next(now)
+  before.name == now.name and Schools(earlier, next).are_same(before, now)
 }
 
 // They also match in every hardware column of `next` that `earlier` has too. There has to be such a
@@ -146,6 +145,8 @@ spec fn is_same_machine(
   next: Inventory,
   now: Machine,
 ) -> Bool {
+  opaque
+
   is_namesake(earlier, before, next, now)
     and (any column in next.columns { is_compared(column, earlier) })
     and every column in next.columns {
@@ -196,20 +197,42 @@ spec fn is_carried(
 // What two inventories both say about a machine.
 data Common { schools: Schools, hardware: List<Column> }
 
+spec fn Common.is_of(self, earlier: Inventory, next: Inventory) -> Bool {
+  identical(@schools, Schools(earlier, next)) and every column: Column {
+    @hardware.has(column) == (next.columns.has(column) and is_compared(column, earlier))
+  }
+}
+
 fn Common.new(earlier: Inventory, next: Inventory) -> Common {
+  claim result.is_of(earlier, next)
+
   Common {
-    schools: Schools(earlier.columns, next.columns),
+    schools: Schools(earlier, next),
     hardware: next.hardware_columns().filter(column => earlier.has_column(column.name)),
   }
 }
 
-fn Common.is_same_school(self, before: Machine, now: Machine) -> Bool {
-  @schools.of_earlier(before) == @schools.of_next(now)
+// A check says nothing about a machine in another school, or one that has had a part replaced.
+fn Common.is_unchanged(self, before: Machine, now: Machine) -> Bool {
+  @schools.are_same(before, now)
+    and not @hardware.is_empty()
+    and @hardware.all(column => column.is_same_in(before, now))
 }
 
-// A check says nothing about a machine that has had a part replaced.
-fn Common.is_unchanged(self, before: Machine, now: Machine) -> Bool {
-  not @hardware.is_empty() and @hardware.all(column => column.is_same_in(before, now))
+fn Common.is_among(self, before: Machine, named: Map<Text, List<Machine>>) -> Bool {
+  named.get(before.name) is some(namesakes) and namesakes.any(now => @is_unchanged(before, now))
+}
+
+proof fn Common.compares_rightly(
+  self,
+  earlier: Inventory,
+  before: Machine,
+  next: Inventory,
+  now: Machine,
+) {
+  require @is_of(earlier, next)
+  claim is_same_machine(earlier, before, next, now)
+    == (before.name == now.name and @is_unchanged(before, now))
 }
 
 pub fn with_earlier_marks(take next: Inventory, earlier: Inventory, winner: Winner) -> Inventory {
@@ -228,14 +251,26 @@ pub fn with_earlier_marks(take next: Inventory, earlier: Inventory, winner: Winn
 
   common = Common(earlier, next)
   known = Map.of(earlier.machines, machine => (machine.name, machine))
-  for edit machine in next.machines {
-    before = known.get(machine.name) else continue
-    is_wanted = before.mark != :untested and (winner == :mine or machine.mark == :untested)
-    if is_wanted
-        and common.is_same_school(before, machine)
-        and common.is_unchanged(before, machine) {
-      machine.mark = before.mark
+  for at, edit machine in next.machines {
+    invariant differs_only_in_marks(old next, next)
+    invariant every row, now in old next.machines {
+      if row < at {
+        is_carried(earlier, old next, winner, now, next.machines[row].mark)
+      } else {
+        next.machines[row].mark == now.mark
+      }
     }
+
+    prove if earlier.has_distinct_names() {
+      every each in earlier.machines {
+        each.name != machine.name or identical(known.get(machine.name), some(each))
+      }
+    }
+
+    before = known.get(machine.name) else continue
+    proof common.compares_rightly(earlier, before, old next, machine)
+    is_wanted = before.mark != :untested and (winner == :mine or machine.mark == :untested)
+    if is_wanted and common.is_unchanged(before, machine) { machine.mark = before.mark }
   }
 
   next
@@ -257,31 +292,52 @@ spec fn is_still_there(earlier: Inventory, before: Machine, loaded: Inventory) -
 
 pub fn unkept_marks(earlier: Inventory, loaded: Inventory) -> Unkept {
   // No check goes without a word, and there's no false alarm.
-  claim every before: Machine {
-    (result.overruled.has(before) or result.lost.has(before))
-      == (earlier.machines.has(before)
-        and before.mark != :untested
-        and not has_its_mark(earlier, before, loaded))
-  }
-
-  claim every before in result.overruled { is_still_there(earlier, before, loaded) }
-  claim every before in result.lost { not is_still_there(earlier, before, loaded) }
+  spec gone =
+    earlier.machines.filter(it => it.mark != :untested and not has_its_mark(earlier, it, loaded))
+  claim identical(result.overruled, gone.filter(it => is_still_there(earlier, it, loaded)))
+  claim identical(result.lost, gone.filter(it => not is_still_there(earlier, it, loaded)))
 
   common = Common(earlier, loaded)
+  schools = common.schools
+  marks = Set.of(loaded.machines.map(it => (it.name, schools.of_next(it), it.mark)))
+  prove every before: Machine {
+    has_its_mark(earlier, before, loaded)
+      == marks.has((before.name, schools.of_earlier(before), before.mark))
+  }
+
+  unkept = earlier.machines.filter(it => {
+    it.mark != :untested and not marks.has((it.name, schools.of_earlier(it), it.mark))
+  })
+
   named = loaded.machines.group_by(machine => machine.name)
-  var unkept = Unkept { overruled: [], lost: [] }
-  for before in earlier.machines {
-    if before.mark == :untested { continue }
-    namesakes = (named.get(before.name) else []).filter(now => common.is_same_school(before, now))
-    if namesakes.any(now => now.mark == before.mark) { continue }
-    if namesakes.any(now => common.is_unchanged(before, now)) {
-      unkept.overruled.push(before)
-    } else {
-      unkept.lost.push(before)
+  prove every before in unkept {
+    every now in loaded.machines {
+      is_same_machine(earlier, before, loaded, now)
+        == (before.name == now.name and common.is_unchanged(before, now))
+    }
+  } by {
+    common.compares_rightly(earlier, before, loaded, now)
+  }
+
+  prove identical(unkept, gone)
+  prove every now in loaded.machines {
+    named.get(now.name) is some(namesakes) and any each in namesakes { identical(each, now) }
+  }
+
+  prove every name, namesakes in named {
+    every each in namesakes {
+      each.name == name and any now in loaded.machines { identical(each, now) }
     }
   }
 
-  unkept
+  prove every before in unkept {
+    is_still_there(earlier, before, loaded) == common.is_among(before, named)
+  }
+
+  Unkept {
+    overruled: unkept.filter(machine => common.is_among(machine, named)),
+    lost: unkept.filter(machine => not common.is_among(machine, named)),
+  }
 }
 
 // Returns the earlier hardware columns in which a replaced part wouldn't be noticed.

@@ -1,17 +1,32 @@
 // Writes each of an inventory's values in just one way, such as 4 for both 4 and 4.0. The plain
 // search compares values millions of times, and can then go by their text.
+import ./clause { Condition }
 import ./inventory { Column, Inventory, Machine, scale_of }
 import ./measure { Value, value_of }
 
 pub type Spellings { pub readonly columns: List<Column>, texts: Map<(Text, Value), Text> }
+  claim every key, text in @texts { value_of(text, scale_of(@columns, key.0)) == key.1 }
+
+pub spec fn Spellings.knows(self, machine: Machine) -> Bool {
+  every column in @columns {
+    @texts.has((column.name, value_of(machine.cell(column.name), scale_of(@columns, column.name))))
+  }
+}
 
 pub fn Spellings.new(inventory: Inventory) -> Spellings {
+  claim result.columns == inventory.columns
+  claim every machine in inventory.machines { result.knows(machine) }
+
   columns = inventory.columns
   cells = columns.flat_map(column => {
     Set.of(inventory.machines.map(machine => machine.cell(column.name)))
       .keys()
       .map(cell => (column.name, cell))
   })
+
+  prove every column in columns {
+    every machine in inventory.machines { cells.has((column.name, machine.cell(column.name))) }
+  }
 
   Spellings {
     columns,
@@ -24,9 +39,25 @@ fn Spellings.of(self, column: Text, cell: Text) -> Text {
   @texts.get((column, value_of(cell, scale))) else cell
 }
 
-pub fn Spellings.respelled(self, machine: Machine) -> Machine {
-  Machine {
-    ..machine,
-    cells: Map.of(machine.cells.keys(), column => (column, @of(column, machine.cells[column]))),
+pub fn Spellings.respelled(self, take machine: Machine) -> Machine {
+  claim every column: Text {
+    result.cells.get(column) == (old machine).cells.get(column).map(cell => @of(column, cell))
   }
+
+  for column, edit cell in machine.cells { cell = @of(column, cell) }
+  machine
+}
+
+// An "is" condition that a known machine meets can be checked by text, once both are respelled.
+pub proof fn Spellings.can_go_by_text(self, known: Machine, condition: Condition, other: Machine) {
+  require @knows(known) and condition.test == :equal and condition.is_met_by(known, @columns)
+  claim condition.is_met_by(other, @columns)
+    == (@respelled(other).cells.get(condition.column)
+      == @respelled(known).cells.get(condition.column))
+}
+
+pub proof fn Spellings.keeps_values(self, machine: Machine, condition: Condition) {
+  require condition.test == :equal
+    and @respelled(machine).cells.get(condition.column) == condition.value
+  claim condition.is_met_by(machine, @columns)
 }
