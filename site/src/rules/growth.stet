@@ -184,17 +184,13 @@ proof fn picks_out(
   claim clause.includes(machine, inventory.columns)
   claim is_safe(clause, inventory)
 
-  prove every each in clause.conditions { each.is_met_by(machine, inventory.columns) } by {
-    spellings.keeps_values(machine, each)
-  }
+  prove every each in clause.conditions { each.is_met_by(machine, inventory.columns) }
 
   prove every other in inventory.machines {
     every each in clause.conditions {
       each.is_met_by(other, inventory.columns)
         == plain_search.has_value(spellings.respelled(other), each)
     }
-  } by {
-    spellings.can_go_by_text(machine, each, other)
   }
 }
 

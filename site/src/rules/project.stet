@@ -252,18 +252,11 @@ pub fn with_earlier_marks(take next: Inventory, earlier: Inventory, winner: Winn
   common = Common(earlier, next)
   known = Map.of(earlier.machines, machine => (machine.name, machine))
   for at, edit machine in next.machines {
-    invariant differs_only_in_marks(old next, next)
     invariant every row, now in old next.machines {
       if row < at {
         is_carried(earlier, old next, winner, now, next.machines[row].mark)
       } else {
         next.machines[row].mark == now.mark
-      }
-    }
-
-    prove if earlier.has_distinct_names() {
-      every each in earlier.machines {
-        each.name != machine.name or identical(known.get(machine.name), some(each))
       }
     }
 

@@ -55,9 +55,3 @@ pub proof fn Spellings.can_go_by_text(self, known: Machine, condition: Condition
     == (@respelled(other).cells.get(condition.column)
       == @respelled(known).cells.get(condition.column))
 }
-
-pub proof fn Spellings.keeps_values(self, machine: Machine, condition: Condition) {
-  require condition.test == :equal
-    and @respelled(machine).cells.get(condition.column) == condition.value
-  claim condition.is_met_by(machine, @columns)
-}
