@@ -3,6 +3,7 @@ h2 { outline: none; overflow-wrap: anywhere }
 textarea { width: 100%; max-height: 9rem; font-family: ui-monospace, monospace; font-size: 0.8125rem }
 footer { display: flex; flex-wrap: wrap; gap: 0.5rem; justify-content: end }
 .aside { margin-inline-end: auto }
+.winner { column-gap: 1.5rem }
 
 .drop {
   display: grid;

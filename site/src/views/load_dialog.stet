@@ -166,13 +166,13 @@ view MarksAtRisk(next: Inventory, edit winner: Winner) {
     > @unkept.lost.size + if @winner == :file { @unkept.overruled.size } else { 0 }
 
   if not @unkept.overruled.is_empty() {
-    <div class="alert warning disagreement">
+    <div class="alert warning">
       <div class="stack">
         <p class="unkept">
           "The file disagrees with your mark on {@unkept.overruled.size.with_noun("machine", "machines")}: "
           <Names machines={@unkept.overruled}/>
         </p>
-        <div class="row" role="radiogroup" aria-label="Whose marks to use">
+        <div class="row winner" role="radiogroup" aria-label="Whose marks to use">
           for each in Winner.all {
             <label>
               <input
