@@ -10,37 +10,19 @@ are experimental, and has only been tried in Chromium.
     stet run --watch    # serves it at http://127.0.0.1:8080
     stet release        # writes the site to site/dist
 
-## Questions for the owner
-
-1. **Should a mark survive when a hardware column is renamed or dropped?** It does, even if that part
-   was replaced, and the review warns of it. The alternative loses every mark in that case.
-2. **Should a file's mark overrule one that was made in the page?** It does, so a stale Mark column
-   undoes a correction. The review names those machines, but can't keep their marks.
-3. **What makes two rows the same machine?** A name that each file has once is enough, so another
-   school's PC1 with the same hardware passes for one that has moved. A blank or shared name needs
-   every cell to match, so an edited note loses that mark. A required asset number would settle both.
-4. **Is a search that can overlook a rule good enough?** Of 60 faults of three clauses with three
-   conditions each, planted in the fully marked sample, 4 left needy machines missed though the fault
-   fits Length. They're listed as missed. A full search would be much slower.
-5. **Should a locked bound follow its column from numbers to versions?** It doesn't, even when it's
-   edited, and its words don't say which it uses. So "at most 1.5" can go on including 1.12.
-6. **Are 4 and 4.0, or versions 1.4 and 1.4.0, identical hardware?** Only bounds treat them so, and
-   opposite marks on them aren't a contradiction. Merging them at loading would also merge versions
-   1.1 and 1.10 in a column that was wrongly guessed to be numbers.
-7. **Should an export be a full backup?** It has the marks, but not the locked clauses, the columns'
-   roles or Length. Those are only in the browser.
-
 ## Using it
 
 The first visit opens an invented district. Press **Simulate check** a few times to watch the rule
 close in on its fault.
 
 1. **Load inventory** takes a CSV file or pasted cells, with English or Turkish headings, and shows
-   how it read them. A column called Mark may already say yes or no (evet or hayır).
+   how it read them. A column called Mark may already say yes or no (evet or hayır). If it disagrees
+   with your marks on unchanged machines, you keep yours unless you choose to take the file's.
 2. **Mark machines** from Check next, from the map, or several at once from a table.
 3. **Edit or lock** a clause that you believe in, and the rest of the rule grows around it. Point at
    a clause or a rival rule, or tab to it, to see its machines on the map.
 4. **Export** the rule, or the machines and their marks as a spreadsheet that can be loaded again.
+   That isn't a full backup: the locked clauses, the columns' uses and Length are only in the browser.
 
 ## The rules that it keeps
 
@@ -61,19 +43,24 @@ it. These are proved for every inventory, of any call that returns:
   which agrees with those two.
 - **Identical machines with opposite marks are reported.** Each contradiction is reported once, with
   just the inventory's needy and fine machines that have its hardware. Identical means the same in
-  every column that's set as hardware.
+  every column that's set as hardware. In one that's used as numbers or versions, two values are the
+  same if each is at most the other, as 4 and 4.0 are.
 - **A locked clause is never rewritten.** It stays until you unlock it, edit it, undo it or start
   over. It's part of the rule unless it includes a fine machine, and is then set aside whole. No
   other clause is locked, or listed as locked or set aside.
 - **A mark lands on just the machines named.** Nothing else changes a mark, apart from Undo and
-  loading an inventory. A newer one gets the file's own marks, and where it has none, the earlier
-  mark of the same machine. That's one with the same name, and the same values in each of the newer
-  inventory's hardware columns that the earlier has too, of which there must be one. That no such
-  mark is lost is proved if the earlier names all differ, as they're proved to in any file that's
-  read. Matching up a newer inventory's names and headings first is only tested.
+  loading an inventory.
+- **Your mark carries over only to the same, unchanged machine, and is reversed there only if you
+  choose.** Every other machine has the file's mark. The same machine has the same name on the page,
+  and the same school if both inventories give one. It's unchanged if it has the same values in each
+  of the newer inventory's hardware columns that the earlier has too, of which there must be one.
+  That no such mark is lost or reversed is proved if the earlier names all differ, as they're proved
+  to in any file that's read. Matching up a newer inventory's names, headings and schools first is
+  only tested.
 - **The marks that a newer inventory won't keep are all found.** They're just the checked machines
-  whose name won't have the same mark afterward. That the review counts them, names up to a dozen
-  each of the overruled and the lost, and tells those two apart is only tested.
+  whose name and school won't have the same mark afterward. Each is listed once: as overruled if the
+  same, unchanged machine is still there, and otherwise as lost. That the review names them, and
+  that its counts follow your choice, is only tested.
 - **A suggested machine is in the inventory, untested and not skipped.** If the listed rules
   disagree about any such machine, it's one of those, and no other splits them more evenly.
   Otherwise it's one whose hardware nobody has checked, and there's a suggestion for as long as one
@@ -89,12 +76,14 @@ The proofs stop there, and these are only tested:
   needy machine where one would do for all, no use of "is not" or of bounds, and no rivals. Tests
   compare the search with trying every clause on seven machines, and plant faults in the sample and
   follow the suggestions until each is found. It may still overlook a shorter rule, or
-  one that would miss nobody.
+  one that would miss nobody. Of 60 planted faults of three clauses with three conditions each, 4
+  left needy machines missed though the fault fits Length. They're listed as missed.
 - Reading a machine's cell, and what one condition means, such as how versions compare. The proofs
-  take those as given.
+  take those as given. They don't cover a condition's words, or what the editor saves.
 - Which unchecked hardware is suggested: the least like any checked, and then the commonest.
-- Reading and writing files, which includes the words for marks, matching up spellings, and the
-  guess at which columns are hardware. A serial number that passes for hardware hides contradictions.
+- Reading and writing files, which includes titles, the words for marks, matching up spellings, and
+  the guess at which columns are hardware. A serial number that passes for hardware hides
+  contradictions.
 - Saving, and Undo, which puts back an earlier state, marks, locks and all.
 - That each button asks for the right change, and that the page draws what was worked out. One test
   works through the page at random, and compares it with a plain model after each step.
@@ -104,29 +93,45 @@ The proofs stop there, and these are only tested:
 - A mark can refute a locked clause, which may then be neither proposed nor rewritten. So it's shown
   as set aside, and comes back if the mark is corrected. An edited clause is locked when it's saved.
 - In a contradiction the fine mark wins, and the needy twin is listed as missed, unless a locked
-  clause tells them apart by a column that's no longer hardware.
+  clause tells them apart by a column that's no longer hardware, or by another order.
+- A locked bound keeps its order. If that isn't its column's present use, its words end with "(as
+  numbers)" or "(as versions)". Saving it from the editor gives it the column's order, if there's one.
 - Up to three clauses of three conditions are grown, which **Length** changes. Of equally simple
   rules, the one that affects the fewest untested machines is proposed.
 - A blank cell only meets "is blank". Values that differ only in case, in spaces or in a comma for a
-  point are the same.
+  point are the same. Whether 1.1 and 1.10 are follows the column's present use, even in a locked "is"
+  or "is not". Cells keep their text, and the map has a row for each way that a value is written.
 - Values in different units, such as MB and GB, aren't compared. Nor are 1.024 and 512, since the
   first may have thousands. A date is put in order only if its year comes first, and one with a
   two-digit year can't be told from a version.
 - A column isn't guessed to be hardware if it's about a place or a note, has marks, or has a
   different value for each machine. That last takes 20 values, or a heading such as Hostname.
-- A newer inventory keeps the locked clauses, and the marks of machines whose name and hardware
-  haven't changed. A mark in the file wins over an earlier one. Its headings and values take the
-  spellings that are already in use, but machines' names have to match exactly.
-- A blank or shared name is numbered, as in "PC1 (2)". In a newer inventory that machine is known by
-  all of its cells, and keeps its number wherever its row goes.
+- Rows at the top with just one filled cell are skipped as titles, but only if the next row has
+  several, among them a known heading for names or marks, such as Name, Bilgisayar or İşaret. In any
+  other file the first row is taken for the headings.
+- A newer inventory keeps the locked clauses. Its headings and values take the spellings that are
+  already in use. Marks survive a renamed or dropped hardware column, even if that part was replaced,
+  and the review warns of it.
+- Where both inventories have a school column, a machine is known by its name and school. That's the
+  first column whose heading has the word School, Okul, Okulu or Kurum. **A machine that moves to
+  another school loses its mark,** as do those of a school that's renamed, and the review names them.
+  Without such a column, a name that each file has once is enough, so another school's PC1 with the
+  same hardware passes for yours. Either way, names match whatever their case and spaces.
+- A blank or repeated name is numbered, as in "PC1 (2)", and the machine keeps that name wherever its
+  row goes. If its name is blank, or shared within its school, it's known by all of its cells, so an
+  edited note loses its mark. Without schools, that goes for any shared name.
+- A file may call a machine by its numbered name, as an export does. In an export, and in work that
+  was saved before schools were matched, a name such as "Lab (2)" may be taken for a numbered "Lab".
 - A selection in a table holds only rows of the page that's showing.
-- A mark in a file that's only a sign, such as ✓, or is in doubt, such as "yes?", isn't guessed at.
-  The machine is left untested, and the page says how many there were.
-- The page is in English. With 5,000 machines and 200 marks, a mark took about 0.3 s. With all of
-  them marked and one mark in twenty wrong, finding the rule took 2.5 s. If they also nearly all
-  differ and no short clause fits, the plain search adds about 0.5 s. With 40 hardware columns it took
-  about 10 s, during which the page doesn't respond. A browser has room to save some 20,000
-  machines, and the page says so if a save fails.
+- A mark in a file isn't guessed at if it's only a sign, such as ✓, has one before or after its word,
+  such as "<1" or "≠ yes", or is in doubt, such as "yes?". The machine is left untested, and the page
+  says how many there were. Brackets, quotes and one closing full stop or exclamation mark are
+  allowed, but < and > always count as signs.
+- The page is in English. With 5,000 machines and 200 marks, working out the rule and the next check
+  took about 0.3 s. With all of them marked and one mark in twenty wrong it took 2 s, and with 40
+  hardware columns 17 s, during which the page doesn't respond. Those were timed as JavaScript, and
+  not in a browser. A browser has room to save some 20,000 machines, and the page says so if a save
+  fails.
 
 ## The code
 
