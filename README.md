@@ -24,6 +24,33 @@ close in on its fault.
 4. **Export** the rule, or the machines and their marks as a spreadsheet that can be loaded again.
    That isn't a full backup: the locked clauses, the columns' uses and Length are only in the browser.
 
+## School by school
+
+- **Where I am.** If the inventory has a school column, Check next can be held to one school, and
+  blank cells count as one. The rule, the rivals, the twins and the map still cover every school.
+  The choice is saved, isn't an Undo step, and returns to Anywhere for good when its school is gone.
+- **Where to go.** Each school shows how many kinds of hardware the rules dispute among its untested,
+  unskipped machines, and how many other kinds nobody has checked anywhere. They're listed by the
+  first count, then the second, then in the inventory's order. The top one is recommended, unless
+  both are 0. If yours has nothing disputed and another has, Check next offers to switch.
+- **Check sheet** lists what Check next would offer if you skipped each machine and its twins: five
+  machines, or from 1 to 20 if you say so. Its spreadsheet has each machine's own name, the
+  inventory's columns and an empty Mark column, under a title in Turkish and English. It never says
+  what the rules expect, and making it changes nothing.
+- **Load answers** takes a file or pasted cells with a name column and a mark column, and changes
+  only marks, in one Undo step. First it counts the machines that will become needy and fine, and
+  gives each unused row's line, name and reason.
+  - A row finds its machine by its own name or the page's, and by school if both sides have that
+    column, whatever their case and spaces. If several fit, its other filled cells must single one
+    out. **The chosen school plays no part,** so without a school column, a row for PC1 isn't used if
+    several schools have one and nothing else tells them apart. If just one school has a PC1, the row
+    goes to that one, wherever you are.
+  - A row with a blank or untested mark is passed over. One isn't used if its mark isn't understood,
+    no machine fits, several do, or a hardware cell differs by its column's present use. Blank cells
+    and missing columns aren't compared.
+  - If usable rows give a machine opposite answers, none of them is used. Repeated answers count
+    once. Where an answer disagrees with your mark, you keep yours unless you take the file's.
+
 ## The rules that it keeps
 
 A machine is *needy* if it's marked as needing the fix, and *fine* if it's marked as working without
