@@ -1,4 +1,5 @@
 // Small inventories for tests.
+import ../files/reading
 import ./clause { Clause, Condition }
 import ./inventory { Column, Inventory, Machine, Mark }
 import ./rule { Rule }
@@ -28,6 +29,22 @@ pub fn rule_of(clauses: [Clause]) -> Rule { Rule.vet(inventory_of([]), [], claus
 pub fn graphics_is(value: Str) -> Clause {
   Clause { conditions: [Condition { column: "Graphics", test: :equal, value }] }
 }
+
+// The marks say that it's AMD, or else 8 GB. Fatih's PC1 is called PC1 (2).
+pub const district = """
+  Name,School,GPU,RAM,Mark
+  PC1,Gazi,AMD,8,yes
+  PC2,Gazi,Intel,4,no
+  PC3,Gazi,AMD,8,
+  u1,Ulus,AMD,4,
+  u2,Ulus,AMD,4,
+  u3,Ulus,AMD,4,
+  PC1,Fatih,AMD,4,
+  f2,Fatih,Intel,8,
+  f3,Fatih,AMD,4.0,
+  """
+
+pub fn inventory_in(text: Str) -> Inventory { reading.read_inventory("Test", text).inventory }
 
 // With so few values, generated machines are often identical or nearly so.
 pub type Graphics = intel | amd | blank

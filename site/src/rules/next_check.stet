@@ -2,6 +2,7 @@
 import ./inventory { Inventory, Machine }
 import ./kinds { Kind, are_the_kinds, kinds_of }
 import ./rule { Rule }
+import ./schools { School, is_in }
 
 // Rivals only explain the marks so far, and may all overlook a second cause. So when they agree,
 // hardware that nobody has checked is still worth a look.
@@ -51,13 +52,20 @@ fn most_disputed(machines: [Machine], rivals: [Rule]) -> Machine? {
   if sure_to_refute(best, rivals) > 0 { best } else { none }
 }
 
-// `skipped` names machines that the technician can't get to.
-pub fn suggest(inventory: Inventory, rivals: [Rule], skipped: Set<Text>) -> Suggestion? {
-  // Nobody is sent to a machine that isn't there, that's been checked, or that they've skipped.
+// `skipped` names machines that the technician can't get to, and `school` is where they are.
+pub fn suggest(
+  inventory: Inventory,
+  rivals: [Rule],
+  skipped: Set<Text>,
+  school: School? = none,
+) -> Suggestion? {
+  // Nobody is sent to a machine that isn't there, that's been checked, or that they've skipped. Nor
+  // are they sent to another school.
   claim if result is some(next) {
     inventory.machines.has(next.machine)
       and next.machine.mark == :untested
       and not skipped.has(next.machine.name)
+      and is_in(next.machine, school)
   }
 
   claim if result is some(next) {
@@ -75,11 +83,16 @@ pub fn suggest(inventory: Inventory, rivals: [Rule], skipped: Set<Text>) -> Sugg
 
   // This holds whatever the rules are, so a poor search can't end the checks early.
   claim every each in inventory.machines {
-    if is_unexplored(each, inventory) and not skipped.has(each.name) { result is not none }
+    if is_unexplored(each, inventory) and not skipped.has(each.name) and is_in(each, school) {
+      result is not none
+    }
   }
 
   claim every each in inventory.machines {
-    if each.mark == :untested and not skipped.has(each.name) and is_disputed(each, rivals) {
+    if each.mark == :untested
+        and not skipped.has(each.name)
+        and is_in(each, school)
+        and is_disputed(each, rivals) {
       result is some(next)
         and next.reason == :disputed
         and sure_to_refute(each, rivals) <= sure_to_refute(next.machine, rivals)
@@ -90,15 +103,20 @@ pub fn suggest(inventory: Inventory, rivals: [Rule], skipped: Set<Text>) -> Sugg
   twins = Map.of(kinds, kind => (kind.hardware, kind.untested - 1))
 
   // An answer says more about a common kind of machine, so those win a tie.
-  var reachable = inventory.machines.filter(machine => not skipped.has(machine.name))
+  var reachable =
+    inventory.machines.filter(machine => not skipped.has(machine.name) and is_in(machine, school))
   reachable.sort_by(machine => -twins[inventory.hardware_of(machine)])
 
   prove every each in reachable {
-    not skipped.has(each.name) and any other in inventory.machines { identical(other, each) }
+    not skipped.has(each.name)
+      and is_in(each, school)
+      and any other in inventory.machines { identical(other, each) }
   }
 
   prove every each in inventory.machines {
-    skipped.has(each.name) or any other in reachable { identical(other, each) }
+    skipped.has(each.name)
+      or not is_in(each, school)
+      or any other in reachable { identical(other, each) }
   }
 
   disputed = most_disputed(reachable, rivals)

@@ -1,5 +1,9 @@
+import ../search/rivals { Limits }
 import ./clause { Clause, Condition }
-import ./helpers { Sketch, drawn, graphics_is, inventory_of, machine, rule_of }
+import ./findings
+import ./helpers {
+  Sketch, district, drawn, graphics_is, inventory_in, inventory_of, machine, rule_of,
+}
 
 fn memory_at_most(value: Str) -> Rule {
   condition = Condition { column: "Memory", test: :at_most(:number), value }
@@ -42,6 +46,26 @@ test "when the rivals agree, the least familiar hardware is suggested" {
 test "nothing is suggested once each kind has been checked" {
   machines = [machine("known", "Intel", "4", :fine), machine("twin", "Intel", "4", :untested)]
   expect suggested(machines, []) is none and suggested([], []) is none
+}
+
+fn suggested_at(text: Str, school: Str) -> (Text, Reason, Int)? {
+  inventory = inventory_in(text)
+  rules = findings.find(inventory, [], Limits {}).rules
+  found = try suggest(inventory, rules, Set(), schools.named(inventory, school))
+  (found.machine.name, found.reason, found.twins)
+}
+
+test "only the chosen school's machines are suggested, but twins are counted everywhere" {
+  expect suggested_at(district, "no such school") == ("u1", :disputed, 4)
+  expect suggested_at(district, "FAT İH") == ("PC1 (2)", :disputed, 4)
+  expect suggested_at(district, "Gazi") is none
+  expect suggested_at(district.replace("f2,Fatih", "f2,"), "") == ("f2", :disputed, 0)
+}
+
+test "what's common or familiar in a school goes by the whole inventory" {
+  text = "Name,Okul,GPU,RAM,Mark\na,Gazi,VIA,4,\nb,Gazi,AMD,8,\nc,Ulus,AMD,8,\nd,Ulus,AMD,2,"
+  expect suggested_at(text, "Gazi") == ("b", :unexplored, 1)
+  expect suggested_at("{text}no", "Gazi") == ("a", :unexplored, 0)
 }
 
 // Returns in how many parts it differs from the checked machine that's most like it.

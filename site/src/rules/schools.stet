@@ -3,6 +3,32 @@ import ../files/headings
 import ../files/reading { spelling_key }
 import ./inventory { Inventory, Machine }
 
+// The machines that have this name in the school column. An inventory spells each school in just
+// one way, and those whose cell is blank are a school too.
+pub data School { column: Text, name: Text }
+
+pub fn School.title(self) -> Str { if @name.is_empty() { "No school given" } else { @name } }
+
+// No school stands for Anywhere.
+pub fn is_in(machine: Machine, school: School?) -> Bool {
+  if school is some(it) { machine.cell(it.column) == it.name } else { true }
+}
+
+pub fn heading_in(inventory: Inventory) -> Text? {
+  (try inventory.columns.first_where(column => headings.is_school(column.name))).name
+}
+
+// Finds a school whatever its case and spaces, which may differ from one inventory to the next.
+pub fn named(inventory: Inventory, name: Str) -> School? {
+  column = try school_column(inventory)
+  wanted = spelling_key(name)
+  for cell, key in column.keys {
+    if key == wanted { return School { column: column.heading, name: cell } }
+  }
+
+  none
+}
+
 // The school columns of an earlier inventory and a newer one, if both have one.
 pub type Schools { columns: (SchoolColumn, SchoolColumn)? }
 
@@ -16,7 +42,7 @@ pub fn Schools.new(earlier: Inventory, next: Inventory) -> Schools {
 }
 
 fn school_column(inventory: Inventory) -> SchoolColumn? {
-  heading = (try inventory.columns.first_where(column => headings.is_school(column.name))).name
+  heading = try heading_in(inventory)
   cells = Set.of(inventory.machines.map(machine => machine.cell(heading))).keys()
   SchoolColumn { heading, keys: Map.of(cells, cell => (cell, spelling_key(cell))) }
 }
