@@ -63,3 +63,27 @@ pub fn drawn(sketches: [Sketch]) -> Inventory {
 
   inventory
 }
+
+pub table Site | cell: Text {
+  gazi         | "Gazi"
+  ulus         | "Ulus"
+  blank        | ""
+}
+
+pub data Placed { sketch: Sketch, site: Site, is_skipped: Bool }
+
+pub fn placed(rows: [Placed]) -> Inventory {
+  var inventory = drawn(rows.map(row => row.sketch))
+  inventory.columns.push(Column { name: "School", role: :label })
+  for at, row in rows { inventory.machines[at].cells["School"] = row.site.cell }
+  inventory
+}
+
+pub fn skipped_in(rows: [Placed]) -> Set<Text> {
+  var skipped = Set<Text>()
+  for at, row in rows {
+    if row.is_skipped { skipped.add("pc{at}") }
+  }
+
+  skipped
+}
