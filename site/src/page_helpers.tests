@@ -38,3 +38,10 @@ pub fn mark(tab: BrowserTab, name: Str, label: Str) {
   tab.click(css("dialog button", text: label))
   tab.click("Close")
 }
+
+pub fn suggested(tab: BrowserTab) -> Text { tab.texts(css(".check h3")).join("") }
+
+pub fn choose_school(tab: BrowserTab, name: Str) {
+  tab.click(css(".place"))
+  tab.click(css("dialog button", text: name))
+}

@@ -8,12 +8,17 @@ import ./rules/inventory { Machine, Mark }
 import ./rules/next_check
 import ./rules/project { Change, Project }
 import ./rules/rule { Rule }
+import ./rules/schools
+import ./rules/visits
 
 const undo_steps = 50
 
 // Undo would erase another tab's work, so that clears the history.
 live store =
   storage.slot("project", Project.of_sample(sample.district()), on.outside_change: forget_history())
+
+// Where the technician is. It's saved apart from the project, so that Undo leaves it alone.
+live school_name = storage.slot<Text?>("school", none)
 
 var history = undo.History<Project>.new(max_steps: undo_steps)
 
@@ -36,13 +41,15 @@ pub live locked = @store.value.locked
 pub live limits = @store.value.limits
 pub live is_sample = @store.value.is_sample
 pub live is_save_unreadable = @store.is_unreadable
+pub live school = if @school_name.value is some(name) { schools.named(@inventory, name) } else { none }
 pub live can_undo = @history.can_undo()
 pub live can_redo = @history.can_redo()
 
 pub live found = findings.find(@inventory, @locked, @limits)
 pub live rule = @found.rules[0]
-pub live suggestion = next_check.suggest(@inventory, @found.rules, @skipped)
+pub live suggestion = next_check.suggest(@inventory, @found.rules, @skipped, @school)
 pub live judged = @found.judged
+pub live ranking = visits.ranked(@inventory, @judged, @skipped)
 pub live opened = @judged.first_where(each => each.machine.name == @opened_name)
 
 pub fn apply(change: Change) {
@@ -54,6 +61,7 @@ pub fn apply(change: Change) {
 
   if change is :start_over(_, _) | :update_inventory(_, _) { forget_skips() }
   @history.record(before else return)
+  leave_school_if_gone()
   clear_remarks()
 }
 
@@ -69,7 +77,15 @@ pub fn redo_change() {
 
 fn restore(project: Project) {
   @store.set(project)
+  leave_school_if_gone()
   clear_remarks()
+}
+
+// No name stands for Anywhere.
+pub fn choose_school(name: Text?) { @school_name.set(name) }
+
+fn leave_school_if_gone() {
+  if @school_name.value is not none and @school is none { choose_school(none) }
 }
 
 fn forget_history() {

@@ -22,7 +22,8 @@
   }
 }
 
-h2 { color: var(--disputed); font-size: 0.75rem; letter-spacing: 0.1em; text-transform: uppercase }
+header { display: flex; gap: 1rem; align-items: center; justify-content: space-between }
+h2 { flex: none; color: var(--disputed); font-size: 0.75rem; letter-spacing: 0.1em; text-transform: uppercase }
 h3 { font-size: 1.75rem; line-height: 1.15; overflow-wrap: anywhere }
 hgroup { gap: 0; margin-top: -0.5rem; overflow-wrap: anywhere }
 

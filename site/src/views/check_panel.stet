@@ -3,18 +3,28 @@ import icons { Icon }
 import ../files/sample
 import ../rules/inventory { Machine }
 import ../rules/next_check { Suggestion }
+import ../rules/schools
 import ../workbench
 import ./rivals_panel { Letter }
+import ./school_picker { BetterSchool, WhereIAm, WhereToGo }
 import ./specs { Specs, whereabouts }
 
 pub view CheckPanel() {
+  var is_choosing_school = false
+
   <section class="check dark" aria-label="Check next" tabindex="-1">
-    <h2>"Check next"</h2>
+    <header>
+      <h2>"Check next"</h2>
+      if schools.heading_in(workbench.inventory) is not none {
+        <WhereIAm on.click={@is_choosing_school = true}/>
+      }
+    </header>
     if workbench.suggestion is some(suggestion) {
       <Suggested suggestion={suggestion}/>
     } else {
       <NothingToCheck/>
     }
+    if workbench.school is some(school) { <BetterSchool school={school}/> }
     if not workbench.skipped.is_empty() {
       <button class="link note" on.click={workbench.forget_skips()}>
         "Bring back {workbench.skipped.size.with_noun("skipped machine", "skipped machines")}"
@@ -22,6 +32,7 @@ pub view CheckPanel() {
     }
     <p class="outcome" role="status">{workbench.outcome}</p>
   </section>
+  if @is_choosing_school { <WhereToGo on.close={@is_choosing_school = false}/> }
 }
 
 view Suggested(suggestion: Suggestion) {
@@ -92,14 +103,19 @@ view Answers(machine: Machine) {
 }
 
 view NothingToCheck() {
-  live is_finished = next_check.suggest(workbench.inventory, workbench.found.rules, Set()) is none
+  live is_finished =
+    next_check.suggest(workbench.inventory, workbench.found.rules, Set(), workbench.school) is none
 
-  <h3>"Nothing left to check"</h3>
+  <h3>
+    if workbench.school is none { "Nothing left to check" } else { "Nothing to check here" }
+  </h3>
   <p class="note why">
-    if @is_finished {
+    if not @is_finished {
+      "Only a machine that you skipped could tell you more."
+    } else if workbench.school is none {
       "At least one machine with each kind of hardware has been checked."
     } else {
-      "Only a machine that you skipped could tell you more."
+      "Each kind of hardware at this school has been checked, here or elsewhere."
     }
   </p>
 }

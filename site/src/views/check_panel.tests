@@ -1,9 +1,7 @@
-import test_tabs { BrowserTab, css, open_tab }
-import ../page_helpers { clauses, figures, mark, open_with, school }
+import test_tabs { css, open_tab }
+import ../page_helpers { clauses, figures, mark, open_with, school, suggested }
 
 with test_tabs
-
-fn suggested(tab: BrowserTab) -> Text { tab.texts(css(".check h3")).join("") }
 
 test "the suggested machine is one that the listed rivals disagree on" {
   tab = open_with(school)
