@@ -101,24 +101,7 @@ pub fn suggest(
 
   kinds = kinds_of(inventory)
   twins = Map.of(kinds, kind => (kind.hardware, kind.untested - 1))
-
-  // An answer says more about a common kind of machine, so those win a tie.
-  var reachable =
-    inventory.machines.filter(machine => not skipped.has(machine.name) and is_in(machine, school))
-  reachable.sort_by(machine => -twins[inventory.hardware_of(machine)])
-
-  prove every each in reachable {
-    not skipped.has(each.name)
-      and is_in(each, school)
-      and any other in inventory.machines { identical(other, each) }
-  }
-
-  prove every each in inventory.machines {
-    skipped.has(each.name)
-      or not is_in(each, school)
-      or any other in reachable { identical(other, each) }
-  }
-
+  reachable = within_reach(inventory, kinds, skipped, school)
   disputed = most_disputed(reachable, rivals)
   machine = disputed else try least_familiar(inventory, kinds, reachable)
   reason: Reason = if disputed is none { :unexplored } else { :disputed }
@@ -127,6 +110,79 @@ pub fn suggest(
   prove machine.mark == :untested
   proof counts_its_twins(inventory, kinds, machine)
   Suggestion { machine, reason, twins: twins[inventory.hardware_of(machine)] }
+}
+
+// An answer says more about a common kind of machine, so those come first, and win a tie.
+fn within_reach(
+  inventory: Inventory,
+  kinds: [Kind],
+  skipped: Set<Text>,
+  school: School?,
+) -> List<Machine> {
+  claim every each in result {
+    not skipped.has(each.name)
+      and is_in(each, school)
+      and any other in inventory.machines { identical(other, each) }
+  }
+
+  claim every each in inventory.machines {
+    skipped.has(each.name)
+      or not is_in(each, school)
+      or any other in result { identical(other, each) }
+  }
+
+  untested = Map.of(kinds, kind => (kind.hardware, kind.untested))
+  var reachable =
+    inventory.machines.filter(machine => not skipped.has(machine.name) and is_in(machine, school))
+  reachable.sort_by(machine => -untested[inventory.hardware_of(machine)])
+  reachable
+}
+
+pub const longest_sheet = 20
+
+pub type SheetSize = Int where 1 <= it <= longest_sheet
+
+// Returns what would be suggested, in order, if each machine and its twins were skipped in turn.
+pub fn check_sheet(
+  inventory: Inventory,
+  rivals: [Rule],
+  skipped: Set<Text>,
+  school: School?,
+  size: SheetSize,
+) -> List<Machine> {
+  claim result.size <= size
+  claim every each in result {
+    inventory.machines.has(each)
+      and each.mark == :untested
+      and not skipped.has(each.name)
+      and is_in(each, school)
+      and (is_disputed(each, rivals) or is_unexplored(each, inventory))
+  }
+
+  claim every later in 0..result.size {
+    every earlier in 0..later { not inventory.are_identical(result[earlier], result[later]) }
+  }
+
+  // It's only short if it has every kind of hardware that could be suggested there.
+  claim result.size == size or every each in inventory.machines {
+    if each.mark == :untested
+        and not skipped.has(each.name)
+        and is_in(each, school)
+        and (is_disputed(each, rivals) or is_unexplored(each, inventory)) {
+      any listed in result { inventory.are_identical(listed, each) }
+    }
+  }
+
+  kinds = kinds_of(inventory)
+  var left = within_reach(inventory, kinds, skipped, school), sheet = List<Machine>()
+  while sheet.size < size {
+    machine = most_disputed(left, rivals) else least_familiar(inventory, kinds, left) else break
+    hardware = inventory.hardware_of(machine)
+    left.retain(other => inventory.hardware_of(other) != hardware)
+    sheet.push(machine)
+  }
+
+  sheet
 }
 
 proof fn counts_its_twins(inventory: Inventory, kinds: [Kind], machine: Machine) {

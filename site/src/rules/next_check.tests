@@ -2,7 +2,8 @@ import ../search/rivals { Limits }
 import ./clause { Clause, Condition }
 import ./findings
 import ./helpers {
-  Sketch, district, drawn, graphics_is, inventory_in, inventory_of, machine, rule_of,
+  Placed, Site, Sketch, placed, skipped_in, district, drawn, graphics_is, inventory_in,
+  inventory_of, machine, rule_of,
 }
 
 fn memory_at_most(value: Str) -> Rule {
@@ -97,4 +98,41 @@ test "with no dispute, the strangest machine is suggested, and then the commones
   best = candidates.max_by(each => (each.1, each.2))
   expect suggest(drawn(sketches), [], skipped).map(next => (next.machine.name, next.twins))
     == best.map(each => (each.0, each.2))
+}
+
+fn sheet_of(text: Str, school: Str, size: SheetSize = 5) -> List<Text> {
+  inventory = inventory_in(text)
+  rules = findings.find(inventory, [], Limits {}).rules
+  check_sheet(inventory, rules, Set(), schools.named(inventory, school), size).map(it => it.name)
+}
+
+test "a sheet has one machine of each kind that's worth checking there" {
+  expect sheet_of(district, "Fatih") == ["PC1 (2)", "f2"]
+  expect sheet_of(district, "Fatih", size: 1) == ["PC1 (2)"]
+  expect sheet_of(district, "Anywhere") == ["u1", "f2"]
+  expect sheet_of(district, "Gazi").is_empty()
+  expect sheet_of("Name,GPU\na,Intel\nb,AMD\nc,AMD\nd,VIA\ne,AMD\nf,VIA", "Anywhere")
+    == ["b", "d", "a"]
+}
+
+test "a sheet is what would be suggested if each machine and its twins were skipped" (
+  rows: List<Placed>,
+  site: Site?,
+  size: SheetSize,
+) {
+  inventory = placed(rows)
+  rules = findings.find(inventory, [], Limits {}).rules
+  school = site.map(it => School { column: "School", name: it.cell })
+  var skipped = skipped_in(rows), offered = List<Machine>()
+  while offered.size < size and suggest(inventory, rules, skipped, school) is some(next) {
+    for other in inventory.machines {
+      if inventory.hardware_of(other) == inventory.hardware_of(next.machine) {
+        skipped.add(other.name)
+      }
+    }
+
+    offered.push(next.machine)
+  }
+
+  expect check_sheet(inventory, rules, skipped_in(rows), school, size) == offered
 }
