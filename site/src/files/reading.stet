@@ -79,6 +79,18 @@ pub fn name_to_keep(given: Text, name: Text) -> Text? {
   if numbering.origins(name, nameless) == [given] { none } else { given }
 }
 
+// Returns each machine's own name, by its name on the page, which stands in for a blank one. If its
+// own isn't known, as after an export, "PC1 (2)" is taken for a PC1 so long as there's another.
+pub fn own_names(inventory: Inventory) -> Map<Text, Text> {
+  in_use = Set.of(inventory.machines.map(machine => machine.name))
+  Map.of(inventory.machines, machine => {
+    own = machine.given_name
+      else numbering.origins(machine.name, nameless).last_where(name => in_use.has(name))
+      else panic("its name on the page is in use")
+    (machine.name, if own.is_empty() { machine.name } else { own })
+  })
+}
+
 fn name_position(fields: [Field]) -> Int? {
   if fields.find_where(field => headings.is_name(field.heading)) is some(at) { return at }
   if headings.are_names((try fields.first()).cells) { 0 } else { none }

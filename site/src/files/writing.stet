@@ -4,6 +4,7 @@ import ../rules/findings { Findings }
 import ../rules/inventory { Inventory, Machine }
 import ../rules/rule { Rule }
 import ./headings
+import ./reading
 
 // The rule never travels without what it misses.
 pub fn report(inventory: Inventory, found: Findings) -> Text {
@@ -37,15 +38,46 @@ pub fn spreadsheet(inventory: Inventory, proposal: Rule) -> Text {
     headings.verdict_heading,
   ]
 
-  // A spreadsheet would otherwise turn the version 1.10 into 1.1.
-  var writer =
-    csv.Writer.for_people(',', List.filled(own.size + columns.size, csv.ColumnFormat.words))
-  writer.write_row(own + columns)
-  for machine in inventory.machines {
+  rows = inventory.machines.map(machine => {
     verdict = if proposal.includes(machine) { "Included" } else { "Not included" }
     first: List<Text> = [machine.name, machine.mark.title, verdict]
-    writer.write_row(first + columns.map(name => machine.cell(name)))
-  }
+    first + columns.map(name => machine.cell(name))
+  })
+
+  written([], own + columns, rows)
+}
+
+// It has no comma or semicolon, so it stays in one cell whichever a spreadsheet splits at.
+pub const sheet_title: Text =
+  "Bilgisayar ekran ayarını gerektiriyorsa Mark sütununa evet yazın. Gerektirmiyorsa hayır yazın."
+    + " / In the Mark column write evet if the machine needs the display fix and hayır if not."
+
+// It isn't given the rules, since knowing what they expect could sway whoever fills it in.
+pub fn check_sheet(inventory: Inventory, machines: [Machine]) -> Text {
+  columns = inventory.columns.map(column => column.name)
+  names = reading.own_names(inventory)
+
+  // Marks are read from the first column that's headed like one.
+  mark_at = columns.find_where(name => headings.is_mark(name)) else columns.size
+  written(
+    [sheet_title],
+    sheet_row(headings.name_heading_beside(columns), columns, mark_at, headings.mark_heading),
+    machines.map(machine => {
+      sheet_row(names[machine.name], columns.map(name => machine.cell(name)), mark_at, "")
+    }),
+  )
+}
+
+fn sheet_row(name: Text, cells: [Text], mark_at: Int, mark: Text) -> List<Text> {
+  [name] + cells[..mark_at] + [mark] + cells[mark_at..]
+}
+
+fn written(titles: [Text], top: [Text], rows: [List<Text>]) -> Text {
+  // A spreadsheet would otherwise turn the version 1.10 into 1.1.
+  var writer = csv.Writer.for_people(',', List.filled(top.size, csv.ColumnFormat.words))
+  for title in titles { writer.write_row([title]) }
+  writer.write_row(top)
+  for row in rows { writer.write_row(row) }
 
   // Without this mark, Excel garbles Turkish letters.
   "\u{feff}{writer.take_text()}"

@@ -1,7 +1,6 @@
 import ../rules/findings
-import ../rules/helpers { inventory_of, machine, rule_of }
+import ../rules/helpers { district, inventory_in, inventory_of, machine, rule_of }
 import ../search/rivals { Limits }
-import ./reading
 import ./sample
 
 fn read_back(inventory: Inventory) -> Inventory {
@@ -56,4 +55,25 @@ test "the report names every missed machine and every contradiction" {
     "Contradiction: a, b (needy) and c (fine) are identical.",
     "Contradiction: d (needy) and e, f (fine) are identical.",
   ]
+}
+
+fn sheet_lines(inventory: Inventory) -> List<Text> {
+  csv.rows(check_sheet(inventory, inventory.machines), ',')[1..].map(row => row.join(","))
+}
+
+test "a sheet has each machine's own name, or the page's if that's blank" {
+  inventory = inventory_in("Ad,Oda,BIOS\nPC1,A,1.10\nPC1,B,2\n,C,2\nPC1 (2),=D,2")
+  expect sheet_lines(inventory)
+    == ["Machine,Oda,BIOS,Mark", "PC1,A,'1.10,", "PC1,B,2,", "Machine 3,C,2,", "PC1 (2),'=D,2,"]
+}
+
+test "a sheet has own names even if the inventory came from an export" {
+  inventory = read_back(inventory_in("{district}\nLab (2),Ulus,AMD,4,"))
+  expect sheet_lines(inventory).last_items(4).map(line => Text(line.cut(',').0))
+    == ["PC1", "f2", "f3", "Lab (2)"]
+}
+
+test "a sheet's Mark column comes before any other that could be taken for it" {
+  expect sheet_lines(inventory_in("Name,Mark,GPU,İşaret\na,,AMD,yes"))
+    == ["Machine,GPU,Mark,İşaret", "a,AMD,,yes"]
 }

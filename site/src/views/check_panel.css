@@ -51,3 +51,13 @@ hgroup { gap: 0; margin-top: -0.5rem; overflow-wrap: anywhere }
 
 .outcome { padding-top: 0.625rem; border-top: 1px solid #ffffff26; font-size: 0.875rem }
 .outcome:empty { position: absolute; border: 0 }
+
+footer {
+  display: flex;
+  flex-wrap: wrap;
+  margin-bottom: -0.375rem;
+  padding-top: 0.5rem;
+  border-top: 1px solid #ffffff26;
+
+  button { flex: 1; padding-inline: 0.375rem }
+}

@@ -6,11 +6,13 @@ import ../rules/next_check { Suggestion }
 import ../rules/schools
 import ../workbench
 import ./rivals_panel { Letter }
+import ./sheet_dialog { SheetDialog }
 import ./school_picker { BetterSchool, WhereIAm, WhereToGo }
 import ./specs { Specs, whereabouts }
 
 pub view CheckPanel() {
   var is_choosing_school = false
+  var is_showing_sheet = false
 
   <section class="check dark" aria-label="Check next" tabindex="-1">
     <header>
@@ -31,7 +33,14 @@ pub view CheckPanel() {
       </button>
     }
     <p class="outcome" role="status">{workbench.outcome}</p>
+    <footer>
+      <button class="ghost" on.click={@is_showing_sheet = true}>
+        <Icon name={icons.clipboard_list}/>
+        "Check sheet"
+      </button>
+    </footer>
   </section>
+  if @is_showing_sheet { <SheetDialog on.close={@is_showing_sheet = false}/> }
   if @is_choosing_school { <WhereToGo on.close={@is_choosing_school = false}/> }
 }
 

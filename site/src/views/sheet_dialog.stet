@@ -1,0 +1,86 @@
+// A few machines for a teacher to check, to look over and to download.
+import browser
+import fields
+import icons { Icon }
+import extra/data_table
+import widgets/dialog
+import ../files/reading
+import ../files/writing
+import ../rules/inventory { Machine }
+import ../rules/next_check { SheetSize, longest_sheet }
+import ../workbench
+
+// It's kept here so that it outlasts the dialog.
+var size: SheetSize = 5
+
+pub view SheetDialog(on.close) {
+  live machines = next_check.check_sheet(
+    workbench.inventory, workbench.found.rules, workbench.skipped, workbench.school, @size,
+  )
+  live title = if workbench.school is some(school) {
+    "Check sheet for {school.title()}"
+  } else {
+    "Check sheet"
+  }
+
+  fn download() {
+    Files.download(File([writing.check_sheet(workbench.inventory, @machines)], "{@title}.csv"))
+  }
+
+  <dialog.Dialog class="check-sheet" aria-label="Check sheet" on.close={on.close()}>
+    <div class="stack">
+      <h2 tabindex="-1" autofocus>{@title}</h2>
+      <p class="note">
+        "Whoever checks these writes evet or hayır in its Mark column, as its title asks in Turkish "
+        "and English. It doesn't say what the rules expect."
+      </p>
+      <label class="size">
+        "Most machines"
+        <select value={@size} on.change={@size = value}>
+          for each in 1..=longest_sheet { <option value="{each}">"{each}"</option> }
+        </select>
+      </label>
+      if @machines.is_empty() {
+        <p class="empty">"The sheet is empty, since Check next has nothing to offer here."</p>
+      } else {
+        <Listed machines={@machines}/>
+        if @machines.size < @size {
+          <p class="note short">"Check next has no other kind of hardware to offer here."</p>
+        }
+      }
+      <footer>
+        <button on.click={on.close()}>"Close"</button>
+        <button class="primary" disabled={@machines.is_empty()} on.click={download()}>
+          <Icon name={icons.download}/>
+          "Download"
+        </button>
+      </footer>
+    </div>
+  </dialog.Dialog>
+}
+
+data Row { id: Text, name: Text, cells: List<Text> }
+Row is fields.Fields
+
+// The field of one of the inventory's columns is its position.
+view Listed(machines: List<Machine>) {
+  live names = reading.own_names(workbench.inventory)
+  live rows = machines.map(machine => Row {
+    id: machine.name,
+    name: @names[machine.name],
+    cells: workbench.columns.map(column => machine.cell(column.name)),
+  })
+
+  live columns = [data_table.column("name", "Machine", sortable: false)]
+    + List.filled_by(workbench.columns.size, at => {
+      data_table.column("{at}", workbench.columns[at].name, sortable: false, has_data: false)
+    })
+
+  live table = data_table.table(@rows, row => row.id, @columns)
+
+  <data_table.Table table={@table} label="Machines to check" class="listed">
+    view cell(row, field) {
+      if field.to_int() is some(at) { {row.cells.get(at) else ""} } else { <b>{row.name}</b> }
+    }
+  </data_table.Table>
+}
