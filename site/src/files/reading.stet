@@ -10,16 +10,27 @@ pub const nameless = "Machine"
 
 const separators: List<csv.Separator> = [',', ';', '\t', '|']
 
-pub type Problem = no_machines | no_hardware | broken(line: Int) | extra_cells(line: Int)
+pub type Problem =
+  | no_machines
+  | no_hardware
+  | no_names
+  | no_marks
+  | no_names_or_marks
+  | broken(line: Int)
+  | extra_cells(line: Int)
 
 // `given_names` has each machine's name as the file wrote it, which may be blank or repeated.
+// `lines` has the line that each is on, and `marks` the mark that the file gives it.
 // `unread_marks` counts the marks that weren't understood, whose machines are left untested.
 // An export is a file that this page wrote, whose names are numbered already.
 // `titles` were above the headings, and were skipped.
 pub data Reading {
   inventory: Inventory,
   given_names: List<Text>,
+  lines: List<Int>,
+  marks: List<Mark?>,
   named_by: Text?,
+  marked_by: Text?,
   unread_marks: Int,
   is_export: Bool,
   titles: List<Text>,
@@ -34,6 +45,10 @@ pub fn Problem.text(self) -> Text {
       "There are no machines here. It needs a row of headings, then a row for each machine."
     :no_hardware =>
       "There are no hardware columns here. Separate columns with commas, semicolons or tabs."
+    :no_names => "There's no name column here. It needs a heading such as Name or Bilgisayar."
+    :no_marks => "There's no mark column here. It needs a heading such as Mark or İşaret."
+    :no_names_or_marks =>
+      "There's no name column here, and no mark column. They need headings such as Name and Mark."
     :broken(line) => "Line {line} can't be read. Look for a quotation mark that isn't closed."
     :extra_cells(line) => "Line {line} has more cells than there are headings."
   }
@@ -42,14 +57,35 @@ pub fn Problem.text(self) -> Text {
 pub fn read_inventory(title: Str, text: Str) -> Reading fails Problem {
   claim if succeeds { result.inventory.has_distinct_names() }
 
-  (titles, rows) = rows_in(text) catch csv.ParseError(error) { fail Problem.broken(error.line) }
+  reading = read_rows(title, text)
+  if reading.inventory.columns.is_empty() { fail Problem.no_hardware }
+  reading
+}
+
+// Answers are read as an inventory is, but they need names and marks, and no other column.
+pub fn read_answers(title: Str, text: Str) -> Reading fails Problem {
+  reading = read_rows(title, text)
+  match (reading.named_by, reading.marked_by) {
+    (none, none) => fail Problem.no_names_or_marks
+    (none, _) => fail Problem.no_names
+    (_, none) => fail Problem.no_marks
+    else => reading
+  }
+}
+
+fn read_rows(title: Str, text: Str) -> Reading fails Problem {
+  claim if succeeds { result.inventory.has_distinct_names() }
+
+  (titles, rows, lines) = rows_in(text) catch csv.ParseError(error) {
+    fail Problem.broken(error.line)
+  }
+
   var fields = fields_in(rows)
   blanks = fields[0].cells.map(_ => Text())
   is_export = fields.any(field => field.heading == headings.verdict_heading)
   fields.retain(field => field.heading != headings.verdict_heading)
   marks = take_out(edit fields, fields.find_where(field => headings.is_mark(field.heading)))
   naming = take_out(edit fields, name_position(fields))
-  if fields.is_empty() { fail Problem.no_hardware }
 
   for edit field in fields { field.cells = spelled_alike(field.cells) }
   given_names = naming?.cells else blanks
@@ -67,7 +103,10 @@ pub fn read_inventory(title: Str, text: Str) -> Reading fails Problem {
   Reading {
     inventory: Inventory { title, columns, machines },
     given_names,
+    lines: lines[1..],
+    marks: read_marks,
     named_by: naming?.heading,
+    marked_by: marks?.heading,
     unread_marks: read_marks.count(mark => mark is none),
     is_export,
     titles,
@@ -107,12 +146,13 @@ fn fields_in(rows: [List<Text>]) -> List<Field> fails Problem {
   })
 }
 
-// Returns any titles, and then the rows from the headings on. A row may leave off its last cells.
-// One with too many has had a cell split in two, which would put the rest under the wrong headings.
-fn rows_in(text: Str) -> (List<Text>, List<List<Text>>) {
+// Returns any titles, the rows from the headings on, and their lines. A row may leave off its last
+// cells. One with too many has had a cell split in two, which would put the rest under the wrong
+// headings.
+fn rows_in(text: Str) -> (List<Text>, List<List<Text>>, List<Int>) {
   (separator, titles) = layout_of(text)
   repaired = repair(text, separator)
-  var reader = csv.reader(repaired, separator), rows = List<List<Text>>()
+  var reader = csv.reader(repaired, separator), rows = List<List<Text>>(), lines = List<Int>()
   for _ in titles { _ = next_row(edit reader) }
   while next_row(edit reader) is some(row) {
     if rows.first() is some(top)
@@ -122,9 +162,10 @@ fn rows_in(text: Str) -> (List<Text>, List<List<Text>>) {
     }
 
     rows.push(row)
+    lines.push(reader.line)
   }
 
-  (titles, rows)
+  (titles, rows, lines)
 }
 
 // A size in inches, such as 65", has a quote that nothing closes.

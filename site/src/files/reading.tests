@@ -151,3 +151,16 @@ test "a note that has another separator and a heading's word doesn't make titles
     read_inventory("", "Disk,Panel,Note\nSSD,4K,\nHDD,4K,screen; computer\nSSD,HD,")
   ).size == 3
 }
+
+test "answers need a name column and a mark column, and no other" {
+  expect read_answers("", "Name,GPU\nPC2,Intel") fails Problem.no_marks
+  expect read_answers("", "GPU,Mark\nIntel,evet") fails Problem.no_names
+  expect read_answers("", "GPU,RAM\nIntel,4") fails Problem.no_names_or_marks
+  expect read_answers("", "Ad;İşaret\nPC2;evet").marks == [some(Mark.needy)]
+}
+
+test "an answer's line counts titles, blank lines and the lines within a cell" {
+  reading = read_answers("", "Gazi\n\nName,Note,Mark\na,\"two\nlines\",no\n,,\nb,,evet?\nc")
+  expect reading.lines == [4, 7, 8]
+    and reading.marks == [some(Mark.fine), none, some(Mark.untested)]
+}
