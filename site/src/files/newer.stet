@@ -1,9 +1,11 @@
 // Fits a newer inventory to the one in use, so that the marks and the locked clauses mean the same
-// in both.
+// in both. A file of answers is fitted in the same way.
+import ../rules/answers
 import ../rules/clause { Clause }
 import ../rules/inventory { Column, Inventory, Machine }
 import ../rules/measure { Value }
 import ../rules/schools { Schools }
+import ./headings
 import ./numbering
 import ./reading { Reading, name_to_keep, nameless, spelled_alike, spelling_key }
 
@@ -52,6 +54,32 @@ pub fn fitted(take next: Reading, earlier: Inventory, locked: [Clause]) -> Inven
   })
 
   Inventory { ..next.inventory, machines }
+}
+
+// The file's school column is the one with the same heading, or else its first that's new.
+pub fn answer_rows(file: Reading, earlier: Inventory) -> List<answers.Row> {
+  var next = with_earlier_columns(file, earlier, []).inventory
+  heading = schools.heading_in(earlier)
+  if heading is some(wanted) and not next.has_column(wanted) {
+    new_columns =
+      next.columns.map(column => column.name).filter(name => not earlier.has_column(name))
+    if new_columns.first_where(name => headings.is_school(name)) is some(other) {
+      rename_column(edit next, other, wanted)
+    }
+  }
+
+  machines = with_earlier_spellings(next, earlier, []).machines
+  List.filled_by(machines.size, row => answers.Row {
+    line: file.lines[row],
+    name: file.given_names[row],
+    mark: file.marks[row],
+    school: if heading is some(column) and machines[row].cells.get(column) is some(name) {
+      schools.School { column, name }
+    } else {
+      none
+    },
+    cells: machines[row].cells,
+  })
 }
 
 // A file that calls a machine by its name on the page says nothing new about its own name.

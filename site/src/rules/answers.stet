@@ -1,0 +1,104 @@
+// Finds the machine that each row of answers is about, or the reason that the row can't be used.
+import ../files/reading { own_names, spelling_key }
+import ./inventory { Column, Inventory, Machine, Mark }
+import ./measure { Value, value_of }
+import ./schools { School, is_in }
+
+// `mark` is none if it wasn't understood, and `school` if either side has no such column. The
+// school and the cells have the inventory's headings and spellings.
+pub data Row { line: Int, name: Text, mark: Mark?, school: School?, cells: Map<Text, Text> }
+
+pub table Reason | text: Str {
+  unread_mark    | "Its mark isn't understood"
+  no_machine     | "No such machine"
+  several        | "Several machines fit"
+  other_hardware | "Different hardware from the inventory's"
+  opposite       | "Opposite answers for one machine"
+}
+
+pub data Unused { line: Int, name: Text, reason: Reason }
+
+// `marks` has each answered machine, by its name on the page.
+pub data Answers { marks: Map<Text, Mark>, unused: List<Unused> }
+
+type Outcome = passed_over | unusable(Reason) | usable(machine: Text, mark: Mark)
+
+pub fn sort_out(rows: [Row], inventory: Inventory) -> Answers {
+  directory = Directory(inventory)
+  outcomes = rows.map(row => directory.outcome_of(row))
+  given =
+    Set.of(outcomes.filter_map(it => if it is :usable(name, mark) { (name, mark) } else { none }))
+  var marks = Map<Text, Mark>(), unused = List<Unused>()
+  for at, row in rows {
+    match outcomes[at] {
+      :passed_over => {}
+      :unusable(reason) => unused.push(Unused { line: row.line, name: row.name, reason })
+      :usable(name, _) if given.has((name, :needy)) and given.has((name, :fine)) =>
+        unused.push(Unused { line: row.line, name: row.name, reason: :opposite })
+      :usable(name, mark) => marks[name] = mark
+    }
+  }
+
+  Answers { marks, unused }
+}
+
+// A machine, its two names whatever their case and spaces, and its value in each column. These are
+// worked out once, since hundreds of rows may each be compared with hundreds of PC1s.
+data Entry { machine: Machine, page_key: Text, own_key: Text, values: List<Value> }
+
+data Directory { columns: List<Column>, entries: List<Entry> }
+
+fn Directory.new(inventory: Inventory) -> Directory {
+  own = own_names(inventory)
+  entries = inventory.machines.map(machine => Entry {
+    machine,
+    page_key: spelling_key(machine.name),
+    own_key: spelling_key(own[machine.name]),
+    values: values_in(machine.cells, inventory.columns),
+  })
+
+  Directory { columns: inventory.columns, entries }
+}
+
+fn values_in(cells: Map<Text, Text>, columns: [Column]) -> List<Value> {
+  columns.map(column => value_of(cells.get(column.name) else "", column.role.scale))
+}
+
+fn Directory.outcome_of(self, row: Row) -> Outcome {
+  mark = row.mark else return :unusable(:unread_mark)
+  if mark == :untested { return :passed_over }
+
+  key = spelling_key(row.name)
+  namesakes = @entries.filter(entry => {
+    (entry.page_key == key or entry.own_key == key) and is_in(entry.machine, row.school)
+  })
+
+  if namesakes.is_empty() { return :unusable(:no_machine) }
+
+  values = values_in(row.cells, @columns)
+  entry = singled_out(namesakes, values) else return :unusable(:several)
+  for at, column in @columns {
+    if column.is_hardware() and differ(values[at], entry.values[at]) {
+      return :unusable(:other_hardware)
+    }
+  }
+
+  :usable(entry.machine.name, mark)
+}
+
+// A machine's blank cell doesn't rule it out, but one that has all of the row's values is
+// preferred.
+fn singled_out(namesakes: [Entry], values: [Value]) -> Entry? {
+  if namesakes is [only] { return only }
+
+  filled = List.filled_by(values.size, at => at).filter(at => not is_blank(values[at]))
+  possible = namesakes.filter(entry => not filled.any(at => differ(values[at], entry.values[at])))
+  if possible is [only] { return only }
+
+  exact = possible.filter(entry => filled.all(at => values[at] == entry.values[at]))
+  if exact is [only] { only } else { none }
+}
+
+fn is_blank(value: Value) -> Bool { value is :text("") }
+
+fn differ(a: Value, b: Value) -> Bool { a != b and not is_blank(a) and not is_blank(b) }
