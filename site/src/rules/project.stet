@@ -15,7 +15,7 @@ pub type Project {
 
 pub Project is Json
 
-// Whose mark wins where a newer inventory disagrees with the technician about the same machine.
+// Whose mark wins where a file disagrees with the technician about the same machine.
 pub table Winner | title: Str {
   mine           | "Keep my marks"
   file           | "Take the file's marks"
@@ -24,6 +24,7 @@ pub table Winner | title: Str {
 // Clauses and machines are named and not numbered, since another tab may have moved them.
 pub type Change =
   | mark(names: List<Text>, mark: Mark)
+  | answer(marks: Map<Text, Mark>, winner: Winner)
   | set_role(column: Text, role: Role)
   | set_limits(Limits)
   | lock(List<Clause>)
@@ -60,6 +61,7 @@ pub fn Project.apply(edit self, change: Change) {
 
   claim match change {
     :mark(names, mark) => lands_on(names, mark, old @inventory, @inventory)
+    :answer(marks, winner) => is_answered(marks, winner, old @inventory, @inventory)
     :set_role(name, role) => has_new_role(name, role, old @inventory, @inventory)
     :update_inventory(next, winner) => carries_marks(old @inventory, next, winner, @inventory)
     :start_over(inventory, _) => identical(@inventory, inventory)
@@ -81,6 +83,7 @@ pub fn Project.apply(edit self, change: Change) {
 
   match change {
     :mark(names, mark) => set_marks(edit @inventory, Set.of(names), mark)
+    :answer(marks, winner) => @inventory = with_answers(@inventory, marks, winner)
     :set_role(name, role) => @inventory.set_role(name, role)
     :set_limits(limits) => @limits = limits
     :lock(clauses) => @locked.append(clauses.filter(clause => not @locked.has(clause)))
@@ -120,6 +123,53 @@ fn set_marks(edit inventory: Inventory, names: Set<Text>, mark: Mark) {
   for edit machine in inventory.machines {
     if names.has(machine.name) { machine.mark = mark }
   }
+}
+
+// Only an answered machine changes, and one that's been checked only if the file's mark was chosen.
+spec fn is_answered(
+  marks: Map<Text, Mark>,
+  winner: Winner,
+  before: Inventory,
+  after: Inventory,
+) -> Bool {
+  opaque
+
+  differs_only_in_marks(before, after) and every at, machine in before.machines {
+    is_kept = not marks.has(machine.name) or (machine.mark != :untested and winner == :mine)
+    if is_kept {
+      after.machines[at].mark == machine.mark
+    } else {
+      marks.get(machine.name) == after.machines[at].mark
+    }
+  }
+}
+
+fn with_answers(take inventory: Inventory, marks: Map<Text, Mark>, winner: Winner) -> Inventory {
+  claim is_answered(marks, winner, old inventory, result)
+
+  for edit machine in inventory.machines { machine.mark = mark_after(machine, marks, winner) }
+  inventory
+}
+
+fn mark_after(machine: Machine, marks: Map<Text, Mark>, winner: Winner) -> Mark {
+  answer = marks.get(machine.name) else return machine.mark
+  if machine.mark == :untested or winner == :file { answer } else { machine.mark }
+}
+
+// Returns the machines that these answers will give this mark, which the review counts.
+pub fn becoming(
+  mark: Mark,
+  inventory: Inventory,
+  marks: Map<Text, Mark>,
+  winner: Winner,
+) -> List<Machine> {
+  inventory.machines.filter(it => it.mark != mark and mark_after(it, marks, winner) == mark)
+}
+
+pub fn disagreeing(inventory: Inventory, marks: Map<Text, Mark>) -> List<Machine> {
+  inventory.machines.filter(it => {
+    it.mark != :untested and marks.get(it.name) is some(answer) and answer != it.mark
+  })
 }
 
 // An edited clause keeps its place. It ends up locked, or the next mark would erase the edit.
