@@ -1,19 +1,4 @@
 .load { width: min(38rem, 100% - 1.5rem); max-width: none }
 h2 { outline: none; overflow-wrap: anywhere }
-textarea { width: 100%; max-height: 9rem; font-family: ui-monospace, monospace; font-size: 0.8125rem }
 footer { display: flex; flex-wrap: wrap; gap: 0.5rem; justify-content: end }
 .aside { margin-inline-end: auto }
-.winner { column-gap: 1.5rem }
-
-.drop {
-  display: grid;
-  gap: 0.5rem;
-  justify-items: center;
-  padding: 1.25rem;
-  border: 2px dashed var(--border);
-  border-radius: var(--radius);
-  background: var(--desk);
-
-  &.dropping { border-color: var(--primary) }
-  > :global(svg) { width: 2rem; height: 2rem; color: var(--primary-text) }
-}

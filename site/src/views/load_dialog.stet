@@ -1,17 +1,13 @@
 // Takes an inventory from a file or the clipboard, and shows how it was read before it's loaded.
-import icons { Icon }
-import uploads
 import widgets/dialog
-import ../files/encoding
 import ../files/newer
 import ../files/reading { Reading }
 import ../files/sample
-import ../rules/inventory { Inventory, Machine }
+import ../rules/inventory { Inventory }
 import ../rules/project { Winner }
 import ../workbench
 import ./column_roles { ColumnRoles }
-
-const most_names = 12
+import ./load_parts { Disagreement, Names, SkippedTitles, Source }
 
 pub view LoadDialog(on.close) {
   var pending: Reading? = none
@@ -36,18 +32,6 @@ view Choose(edit pasted: Text, on.read: Reading, on.done) {
     })
   }
 
-  action read_file(files: List<File>) {
-    restart if running
-
-    file = files.first() else return
-    bytes = await Files.read_bytes(file)
-    if bytes is some(content) and encoding.decode(content) is some(text) {
-      read_text(Files.name(file), text)
-    } else {
-      @problem = "That file can't be read as text. In the spreadsheet, save it as CSV first."
-    }
-  }
-
   action restart_sample() {
     skip if running
 
@@ -63,29 +47,14 @@ view Choose(edit pasted: Text, on.read: Reading, on.done) {
       "yes or evet for a machine that needs the fix, and no or hayır for one that doesn't. Nothing "
       "leaves this browser."
     </p>
-    <uploads.DropZone class="drop" on.files={read_file(value)}>
-      <Icon name={icons.file_spreadsheet}/>
-      <p>"Drop a CSV file here"</p>
-      <uploads.FileButton accept=".csv,.tsv,.txt" multiple={false} on.files={read_file(value)}>
-        "Choose a file"
-      </uploads.FileButton>
-    </uploads.DropZone>
-    <label>
-      "Or paste cells from a spreadsheet"
-      <textarea rows="3" wrap="off" value={edit @pasted} on.input={@problem = ""}></textarea>
-    </label>
-    if not @problem.is_empty() { <p class="alert danger" role="alert">{@problem}</p> }
-    <footer>
+    <Source
+      pasted={edit @pasted}
+      problem={edit @problem}
+      on.text={read_text(value.file_name else "Pasted inventory", value.text)}
+      on.cancel={on.done()}
+    >
       <button class="ghost aside" on.click={restart_sample()}>"Start over with the sample"</button>
-      <button on.click={on.done()}>"Cancel"</button>
-      <button
-        class="primary"
-        disabled={@pasted.is_blank()}
-        on.click={read_text("Pasted inventory", @pasted)}
-      >
-        "Continue"
-      </button>
-    </footer>
+    </Source>
   </div>
 }
 
@@ -129,9 +98,7 @@ view Review(read: Reading, on.back, on.done) {
   <div class="stack">
     <h2 tabindex="-1" autofocus>{@next.inventory.title}</h2>
     <p class="summary">{summary(@loaded, read.named_by)}</p>
-    if not read.titles.is_empty() {
-      <p class="note titles">"Skipped above the headings: " <b>{read.titles.join(" · ")}</b></p>
-    }
+    <SkippedTitles titles={read.titles}/>
     if read.unread_marks > 0 {
       <p class="alert warning">
         "{read.unread_marks.with_noun("mark", "marks")} in the file couldn't be understood, and will be ignored."
@@ -165,29 +132,7 @@ view MarksAtRisk(next: Inventory, edit winner: Winner) {
   live keeps_some = workbench.machines.count(machine => machine.mark != :untested)
     > @unkept.lost.size + if @winner == :file { @unkept.overruled.size } else { 0 }
 
-  if not @unkept.overruled.is_empty() {
-    <div class="alert warning">
-      <div class="stack">
-        <p class="unkept">
-          "The file disagrees with your mark on {@unkept.overruled.size.with_noun("machine", "machines")}: "
-          <Names machines={@unkept.overruled}/>
-        </p>
-        <div class="row winner" role="radiogroup" aria-label="Whose marks to use">
-          for each in Winner.all {
-            <label>
-              <input
-                type="radio"
-                name="winner"
-                checked={@winner == each}
-                on.change={@winner = each}
-              />
-              {each.title}
-            </label>
-          }
-        </div>
-      </div>
-    </div>
-  }
+  <Disagreement machines={@unkept.overruled} winner={edit @winner}/>
   if not @unkept.lost.is_empty() {
     <div class="alert warning unkept">
       <p>
@@ -205,21 +150,6 @@ view MarksAtRisk(next: Inventory, edit winner: Winner) {
       </p>
     </div>
   }
-}
-
-view Names(machines: List<Machine>) {
-  var shows_all = false
-  live shown = if @shows_all { machines.size } else { min(machines.size, most_names) }
-
-  for at, machine in machines[..@shown] {
-    if at > 0 { ", " }
-    <b>{machine.name}</b>
-  }
-  if @shown < machines.size {
-    " and "
-    <button class="link" on.click={@shows_all = true}>"{machines.size - @shown} more"</button>
-  }
-  "."
 }
 
 fn summary(loaded: Inventory, named_by: Text?) -> Text {
