@@ -5,6 +5,7 @@ import ../rules/inventory { Machine }
 import ../rules/next_check { Suggestion }
 import ../rules/schools
 import ../workbench
+import ./answers_dialog { AnswersDialog }
 import ./rivals_panel { Letter }
 import ./sheet_dialog { SheetDialog }
 import ./school_picker { BetterSchool, WhereIAm, WhereToGo }
@@ -13,6 +14,7 @@ import ./specs { Specs, whereabouts }
 pub view CheckPanel() {
   var is_choosing_school = false
   var is_showing_sheet = false
+  var is_loading_answers = false
 
   <section class="check dark" aria-label="Check next" tabindex="-1">
     <header>
@@ -38,8 +40,13 @@ pub view CheckPanel() {
         <Icon name={icons.clipboard_list}/>
         "Check sheet"
       </button>
+      <button class="ghost" on.click={@is_loading_answers = true}>
+        <Icon name={icons.clipboard_check}/>
+        "Load answers"
+      </button>
     </footer>
   </section>
+  if @is_loading_answers { <AnswersDialog on.close={@is_loading_answers = false}/> }
   if @is_showing_sheet { <SheetDialog on.close={@is_showing_sheet = false}/> }
   if @is_choosing_school { <WhereToGo on.close={@is_choosing_school = false}/> }
 }
