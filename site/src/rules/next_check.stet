@@ -1,6 +1,7 @@
 // Picks the machine that's most worth walking to.
 import ./inventory { Inventory, Machine }
 import ./kinds { Kind, are_the_kinds, kinds_of }
+import ./measure { Value }
 import ./rule { Rule }
 import ./schools { School, is_in }
 
@@ -103,7 +104,7 @@ pub fn suggest(
   twins = Map.of(kinds, kind => (kind.hardware, kind.untested - 1))
   reachable = within_reach(inventory, kinds, skipped, school)
   disputed = most_disputed(reachable, rivals)
-  machine = disputed else try least_familiar(inventory, kinds, reachable)
+  machine = disputed else try least_familiar(inventory, distances_of(inventory, kinds), reachable)
   reason: Reason = if disputed is none { :unexplored } else { :disputed }
   prove any each in inventory.machines { identical(each, machine) }
   prove inventory.are_identical(machine, machine)
@@ -174,9 +175,10 @@ pub fn check_sheet(
   }
 
   kinds = kinds_of(inventory)
+  distances = distances_of(inventory, kinds)
   var left = within_reach(inventory, kinds, skipped, school), sheet = List<Machine>()
   while sheet.size < size {
-    machine = most_disputed(left, rivals) else least_familiar(inventory, kinds, left) else break
+    machine = most_disputed(left, rivals) else least_familiar(inventory, distances, left) else break
     hardware = inventory.hardware_of(machine)
     left.retain(other => inventory.hardware_of(other) != hardware)
     sheet.push(machine)
@@ -196,25 +198,14 @@ proof fn counts_its_twins(inventory: Inventory, kinds: [Kind], machine: Machine)
   }
 }
 
-// Returns a machine whose hardware is furthest from all that have been checked.
-fn least_familiar(inventory: Inventory, kinds: [Kind], machines: [Machine]) -> Machine? {
+// For each kind of hardware that nobody has checked, how far it is from all that have been.
+fn distances_of(inventory: Inventory, kinds: [Kind]) -> Map<List<Value>, Int> {
   proved require are_the_kinds(inventory, kinds)
-  proved require every each in machines {
-    any kind in kinds { kind.hardware == inventory.hardware_of(each) }
+  claim every each in inventory.machines {
+    result.has(inventory.hardware_of(each)) == is_unexplored(each, inventory)
   }
 
-  claim if result is some(found) {
-    (any each in machines { identical(each, found) }) and is_unexplored(found, inventory)
-  }
-
-  claim result is not none or every each in machines { not is_unexplored(each, inventory) }
-
-  checked = kinds.filter(kind => kind.is_checked())
-  distances = Map.of(kinds.filter(kind => not kind.is_checked()), kind => {
-    (kind.hardware, checked.map(other => kind.distance_to(other)).min() else 0)
-  })
-
-  prove every each in machines {
+  prove every each in inventory.machines {
     every kind in kinds {
       if kind.hardware == inventory.hardware_of(each) {
         is_unexplored(each, inventory) == not kind.is_checked()
@@ -224,9 +215,27 @@ fn least_familiar(inventory: Inventory, kinds: [Kind], machines: [Machine]) -> M
     unexplored_means_unchecked(inventory, kind, each)
   }
 
-  prove every each in machines {
+  checked = kinds.filter(kind => kind.is_checked())
+  Map.of(kinds.filter(kind => not kind.is_checked()), kind => {
+    (kind.hardware, checked.map(other => kind.distance_to(other)).min() else 0)
+  })
+}
+
+// Returns a machine whose hardware is furthest from all that have been checked.
+fn least_familiar(
+  inventory: Inventory,
+  distances: Map<List<Value>, Int>,
+  machines: [Machine],
+) -> Machine? {
+  proved require every each in machines {
     distances.has(inventory.hardware_of(each)) == is_unexplored(each, inventory)
   }
+
+  claim if result is some(found) {
+    (any each in machines { identical(each, found) }) and is_unexplored(found, inventory)
+  }
+
+  claim result is not none or every each in machines { not is_unexplored(each, inventory) }
 
   unexplored = machines.filter(machine => distances.has(inventory.hardware_of(machine)))
   try unexplored.max_by(machine => distances[inventory.hardware_of(machine)])
