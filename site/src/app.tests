@@ -1,5 +1,6 @@
 import test_tabs { css, open_tab }
-import ./page_helpers { clauses, figures, open_with, school }
+import ./page_helpers { choose_school, clauses, figures, open_with, school }
+import ./rules/helpers { district }
 
 with test_tabs
 
@@ -60,6 +61,31 @@ test "the page fits a phone, with the next check on its first screen" {
     tab.click(showing)
     expect not tab.overflows_horizontally(css("html"))
   }
+}
+
+test "schools, sheets and answers fit a phone, however long a school's name is" {
+  set_time_limit(120s)
+  long = "Şehit Öğretmen Mehmet Akif Ersoy Mesleki ve Teknik Anadolu Lisesi"
+  tab = open_with(district.replace("Gazi", "Gazi {long}").replace("Fatih", long))
+  tab.resize(360, 740)
+  choose_school(tab, "Gazi {long}")
+  expect not tab.overflows_horizontally(css("html"))
+  tab.click("Switch to {long}")
+  tab.click(css(".place"))
+  expect not tab.overflows_horizontally(css("dialog"))
+    and not tab.overflows_horizontally(css(".schools"))
+  tab.click("Close")
+  tab.click("Check sheet")
+  expect not tab.overflows_horizontally(css("dialog")) and tab.bounding_box("Download").y < 700.0
+  tab.click("Close")
+  tab.click("Load answers")
+  tab.type(
+    "Or paste cells from a spreadsheet",
+    "Name,Mark\nPC2,evet\nf2,no\n{long.replace(" ", "")},no",
+  )
+  tab.click("Continue")
+  expect not tab.overflows_horizontally(css("dialog"))
+    and not tab.overflows_horizontally(css(".unused"))
 }
 
 test "work goes on when the browser can't save it, and the page says so" {

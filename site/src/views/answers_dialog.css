@@ -12,6 +12,7 @@ footer { display: flex; flex-wrap: wrap; gap: 0.5rem; justify-content: end }
   list-style: none;
 
   li { margin: 0; padding-inline-start: 0.625rem; border-inline-start: 4px solid; overflow-wrap: anywhere }
+  p { font-size: 0.875rem }
   strong { display: block; font-size: 1.5rem; line-height: 1.2 }
   [data-mark=needy] { border-color: var(--needy) }
   [data-mark=fine] { border-color: var(--fine) }

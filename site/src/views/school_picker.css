@@ -1,4 +1,5 @@
 .place {
+  flex: 0 1 auto;
   min-width: 0;
 
   span { overflow: hidden; text-overflow: ellipsis; white-space: nowrap }
@@ -26,5 +27,5 @@ h2 { outline: none }
   background: color-mix(in srgb, var(--disputed) 12%, transparent);
   font-size: 0.875rem;
 
-  button { height: auto; white-space: normal; overflow-wrap: anywhere }
+  button { height: auto; padding-block: 0.375rem; white-space: normal; overflow-wrap: anywhere }
 }

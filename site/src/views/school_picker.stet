@@ -63,7 +63,10 @@ pub view WhereToGo(on.close) {
         "untested, unskipped machines: those that the rules dispute, and others that nobody has checked."
       </p>
       <div class="tools">
-        <button aria-pressed={workbench.school is none} on.click={choose(none)}>"Anywhere"</button>
+        <button aria-pressed={workbench.school is none} on.click={choose(none)}>
+          if workbench.school is none { <Icon name={icons.check}/> }
+          "Anywhere"
+        </button>
         if @rows.size > most_to_scan { <data_table.Search table={@table} label="Find a school"/> }
       </div>
       <data_table.Table table={@table} label="Schools" class="schools" cards={false}>

@@ -5,8 +5,10 @@ h2 { outline: none; overflow-wrap: anywhere }
 footer { display: flex; flex-wrap: wrap; gap: 0.5rem; justify-content: end }
 
 /* The list scrolls by itself, so that Download stays in view on a phone. */
+.check-sheet[open], .stack { display: flex; flex-direction: column; min-height: 0 }
+
 .listed {
-  max-height: max(12rem, 100dvh - 23rem);
+  min-height: 5rem;
   overflow-y: auto;
 
   :global(:is(th, td)) { font-size: 0.875rem }
