@@ -41,7 +41,13 @@ pub live locked = @store.value.locked
 pub live limits = @store.value.limits
 pub live is_sample = @store.value.is_sample
 pub live is_save_unreadable = @store.is_unreadable
-pub live school = if @school_name.value is some(name) { schools.named(@inventory, name) } else { none }
+
+pub live school = if @school_name.value is some(name) {
+  schools.named(@inventory, name)
+} else {
+  none
+}
+
 pub live can_undo = @history.can_undo()
 pub live can_redo = @history.can_redo()
 

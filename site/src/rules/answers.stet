@@ -23,13 +23,66 @@ pub data Answers { marks: Map<Text, Mark>, unused: List<Unused> }
 
 type Outcome = passed_over | unusable(Reason) | usable(machine: Text, mark: Mark)
 
+// The row has the machine's own name or the page's, and its school if it gives one.
+spec fn Row.names(self, machine: Machine, inventory: Inventory) -> Bool {
+  key = spelling_key(@name)
+  is_in(machine, @school)
+    and (spelling_key(machine.name) == key
+      or (own_names(inventory).get(machine.name) is some(own) and spelling_key(own) == key))
+}
+
+spec fn Row.has_hardware_of(self, machine: Machine, columns: [Column]) -> Bool {
+  every column in columns {
+    cell = @cells.get(column.name) else ""
+    column.role == :label
+      or cell == ""
+      or machine.cell(column.name) == ""
+      or measure.are_same(cell, machine.cell(column.name), column.role.scale)
+  }
+}
+
+spec fn Row.is_about(self, name: Text, inventory: Inventory) -> Bool {
+  opaque
+
+  any machine in inventory.machines {
+    machine.name == name
+      and @names(machine, inventory)
+      and @has_hardware_of(machine, inventory.columns)
+  }
+}
+
 pub fn sort_out(rows: [Row], inventory: Inventory) -> Answers {
+  // No answer is made up, or lands on a machine that its row doesn't name and describe.
+  claim every name, mark in result.marks {
+    mark != :untested and any row in rows { row.mark == mark and row.is_about(name, inventory) }
+  }
+
+  // No answer is dropped or overruled without a word.
+  claim every row in rows {
+    row.mark == Mark.untested
+      or (any it in result.unused { it.line == row.line and it.name == row.name })
+      or any name, mark in result.marks { row.mark == mark and row.is_about(name, inventory) }
+  }
+
   directory = Directory(inventory)
   outcomes = rows.map(row => directory.outcome_of(row))
   given =
     Set.of(outcomes.filter_map(it => if it is :usable(name, mark) { (name, mark) } else { none }))
   var marks = Map<Text, Mark>(), unused = List<Unused>()
   for at, row in rows {
+    invariant every name, mark in marks {
+      mark != :untested
+        and not (given.has((name, :needy)) and given.has((name, :fine)))
+        and given.has((name, mark))
+        and any each in rows { each.mark == mark and each.is_about(name, inventory) }
+    }
+
+    invariant every done in 0..at {
+      outcomes[done] is :passed_over
+        or (any it in unused { it.line == rows[done].line and it.name == rows[done].name })
+        or (outcomes[done] is :usable(name, mark) and marks.get(name) == mark)
+    }
+
     match outcomes[at] {
       :passed_over => {}
       :unusable(reason) => unused.push(Unused { line: row.line, name: row.name, reason })
@@ -48,7 +101,19 @@ data Entry { machine: Machine, page_key: Text, own_key: Text, values: List<Value
 
 data Directory { columns: List<Column>, entries: List<Entry> }
 
+spec fn Directory.is_of(self, inventory: Inventory) -> Bool {
+  @columns == inventory.columns and every entry in @entries {
+    (any machine in inventory.machines { identical(machine, entry.machine) })
+      and entry.page_key == spelling_key(entry.machine.name)
+      and (own_names(inventory).get(entry.machine.name) is some(own)
+        and entry.own_key == spelling_key(own))
+      and entry.values == values_in(entry.machine.cells, @columns)
+  }
+}
+
 fn Directory.new(inventory: Inventory) -> Directory {
+  claim result.is_of(inventory)
+
   own = own_names(inventory)
   entries = inventory.machines.map(machine => Entry {
     machine,
@@ -65,6 +130,13 @@ fn values_in(cells: Map<Text, Text>, columns: [Column]) -> List<Value> {
 }
 
 fn Directory.outcome_of(self, row: Row) -> Outcome {
+  claim (result is :passed_over) == (row.mark == Mark.untested)
+  claim if result is :usable(name, mark) {
+    row.mark == mark and every inventory: Inventory {
+      if @is_of(inventory) { row.is_about(name, inventory) }
+    }
+  }
+
   mark = row.mark else return :unusable(:unread_mark)
   if mark == :untested { return :passed_over }
 
@@ -78,6 +150,10 @@ fn Directory.outcome_of(self, row: Row) -> Outcome {
   values = values_in(row.cells, @columns)
   entry = singled_out(namesakes, values) else return :unusable(:several)
   for at, column in @columns {
+    invariant every done in 0..at {
+      not @columns[done].is_hardware() or not differ(values[done], entry.values[done])
+    }
+
     if column.is_hardware() and differ(values[at], entry.values[at]) {
       return :unusable(:other_hardware)
     }
@@ -89,6 +165,10 @@ fn Directory.outcome_of(self, row: Row) -> Outcome {
 // A machine's blank cell doesn't rule it out, but one that has all of the row's values is
 // preferred.
 fn singled_out(namesakes: [Entry], values: [Value]) -> Entry? {
+  claim if result is some(found) {
+    any each in namesakes { identical(each, found) }
+  }
+
   if namesakes is [only] { return only }
 
   filled = List.filled_by(values.size, at => at).filter(at => not is_blank(values[at]))

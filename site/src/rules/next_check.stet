@@ -178,6 +178,33 @@ pub fn check_sheet(
   distances = distances_of(inventory, kinds)
   var left = within_reach(inventory, kinds, skipped, school), sheet = List<Machine>()
   while sheet.size < size {
+    invariant sheet.size <= size
+    invariant every each in left {
+      not skipped.has(each.name)
+        and is_in(each, school)
+        and (any other in inventory.machines { identical(other, each) })
+        and every listed in sheet { inventory.hardware_of(listed) != inventory.hardware_of(each) }
+    }
+
+    invariant every each in sheet {
+      inventory.machines.has(each)
+        and each.mark == :untested
+        and not skipped.has(each.name)
+        and is_in(each, school)
+        and (is_disputed(each, rivals) or is_unexplored(each, inventory))
+    }
+
+    invariant every later in 0..sheet.size {
+      every earlier in 0..later { not inventory.are_identical(sheet[earlier], sheet[later]) }
+    }
+
+    invariant every each in inventory.machines {
+      skipped.has(each.name)
+        or not is_in(each, school)
+        or (any other in left { identical(other, each) })
+        or any listed in sheet { inventory.are_identical(listed, each) }
+    }
+
     machine = most_disputed(left, rivals) else least_familiar(inventory, distances, left) else break
     hardware = inventory.hardware_of(machine)
     left.retain(other => inventory.hardware_of(other) != hardware)

@@ -163,7 +163,33 @@ pub fn becoming(
   marks: Map<Text, Mark>,
   winner: Winner,
 ) -> List<Machine> {
+  // None is listed twice, so its size can be shown as a figure.
+  claim result.size == inventory.machines.count(it => result.has(it))
+
   inventory.machines.filter(it => it.mark != mark and mark_after(it, marks, winner) == mark)
+}
+
+// The review's lists have just the machines whose marks change.
+pub proof fn changes_as_reviewed(
+  marks: Map<Text, Mark>,
+  winner: Winner,
+  before: Inventory,
+  after: Inventory,
+) {
+  require is_answered(marks, winner, before, after)
+  claim every mark: Mark {
+    every at, machine in before.machines {
+      becoming(mark, before, marks, winner).has(machine)
+        == (machine.mark != mark and after.machines[at].mark == mark)
+    }
+  }
+
+  // A check is never undone without a word, or unless that was chosen.
+  claim every at, machine in before.machines {
+    if machine.mark != :untested and after.machines[at].mark != machine.mark {
+      winner == :file and disagreeing(before, marks).has(machine)
+    }
+  }
 }
 
 pub fn disagreeing(inventory: Inventory, marks: Map<Text, Mark>) -> List<Machine> {

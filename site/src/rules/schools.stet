@@ -7,7 +7,9 @@ import ./inventory { Inventory, Machine }
 // one way, and those whose cell is blank are a school too.
 pub data School { column: Text, name: Text }
 
-pub fn School.title(self) -> Str { if @name.is_empty() { "No school given" } else { @name } }
+pub fn School.title(self) -> Str {
+  if @name.is_empty() { "No school given" } else { @name }
+}
 
 // No school stands for Anywhere.
 pub fn is_in(machine: Machine, school: School?) -> Bool {

@@ -14,26 +14,56 @@ pub fn ranked(inventory: Inventory, judged: [Judged], skipped: Set<Text>) -> Lis
     every earlier in 0..later { result[earlier].is_at_least(result[later]) }
   }
 
+  // A school is said to have nothing disputed just when that's so.
+  claim every visit in result {
+    there = judged.filter(each => each.machine.cell(visit.school.column) == visit.school.name)
+    (visit.disputed > 0) == has_a_dispute(there, skipped)
+  }
+
   column = schools.heading_in(inventory) else return []
   marked = inventory.machines.filter(machine => machine.mark != :untested)
   checked = Set.of(marked.map(machine => inventory.hardware_of(machine)))
-  var visits = judged.group_by(each => each.machine.cell(column)).map((name, there) => {
-    open =
-      there.filter(each => each.machine.mark == :untested and not skipped.has(each.machine.name))
-    disputed = hardware_among(inventory, open.filter(each => each.is_disputed))
-    others = hardware_among(inventory, open.filter(each => not each.is_disputed))
-    Visit {
-      school: School { column, name },
-      disputed: disputed.size,
-      unexplored: others.keys().count(kind => not disputed.has(kind) and not checked.has(kind)),
-    }
-  })
+  groups = judged.group_by(each => each.machine.cell(column))
+  var visits = groups.map(
+    (name, there) => visit_to(School { column, name }, there, inventory, checked, skipped)
+  )
+  prove every name, there in groups {
+    has_a_dispute(there, skipped)
+      == has_a_dispute(judged.filter(each => each.machine.cell(column) == name), skipped)
+  }
 
   visits.sort_by(visit => (-visit.disputed, -visit.unexplored))
   visits
 }
 
+spec fn has_a_dispute(judged: [Judged], skipped: Set<Text>) -> Bool {
+  any each in judged {
+    each.is_disputed and each.machine.mark == :untested and not skipped.has(each.machine.name)
+  }
+}
+
+fn visit_to(
+  school: School,
+  there: [Judged],
+  inventory: Inventory,
+  checked: Set<List<Value>>,
+  skipped: Set<Text>,
+) -> Visit {
+  claim result.school == school and (result.disputed > 0) == has_a_dispute(there, skipped)
+
+  open = there.filter(each => each.machine.mark == :untested and not skipped.has(each.machine.name))
+  disputed = hardware_among(inventory, open.filter(each => each.is_disputed))
+  others = hardware_among(inventory, open.filter(each => not each.is_disputed))
+  Visit {
+    school,
+    disputed: disputed.size,
+    unexplored: others.keys().count(kind => not disputed.has(kind) and not checked.has(kind)),
+  }
+}
+
 fn hardware_among(inventory: Inventory, judged: [Judged]) -> Set<List<Value>> {
+  claim (result.size > 0) == (judged.size > 0)
+
   Set.of(judged.map(each => inventory.hardware_of(each.machine)))
 }
 

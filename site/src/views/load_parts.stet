@@ -11,7 +11,13 @@ const most_names = 12
 pub data Given { file_name: Text?, text: Text }
 
 // Takes text from a file or the clipboard. The children are more buttons.
-pub view Source(edit pasted: Text, edit problem: Text, on.text: Given, on.cancel, children: view()) {
+pub view Source(
+  edit pasted: Text,
+  edit problem: Text,
+  on.text: Given,
+  on.cancel,
+  children: view(),
+) {
   action read_file(files: List<File>) {
     restart if running
 
