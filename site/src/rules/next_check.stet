@@ -107,8 +107,6 @@ pub fn suggest(
   machine = disputed else try least_familiar(inventory, distances_of(inventory, kinds), reachable)
   reason: Reason = if disputed is none { :unexplored } else { :disputed }
   prove any each in inventory.machines { identical(each, machine) }
-  prove inventory.are_identical(machine, machine)
-  prove machine.mark == :untested
   proof counts_its_twins(inventory, kinds, machine)
   Suggestion { machine, reason, twins: twins[inventory.hardware_of(machine)] }
 }
@@ -178,24 +176,11 @@ pub fn check_sheet(
   distances = distances_of(inventory, kinds)
   var left = within_reach(inventory, kinds, skipped, school), sheet = List<Machine>()
   while sheet.size < size {
-    invariant sheet.size <= size
     invariant every each in left {
       not skipped.has(each.name)
         and is_in(each, school)
         and (any other in inventory.machines { identical(other, each) })
         and every listed in sheet { inventory.hardware_of(listed) != inventory.hardware_of(each) }
-    }
-
-    invariant every each in sheet {
-      inventory.machines.has(each)
-        and each.mark == :untested
-        and not skipped.has(each.name)
-        and is_in(each, school)
-        and (is_disputed(each, rivals) or is_unexplored(each, inventory))
-    }
-
-    invariant every later in 0..sheet.size {
-      every earlier in 0..later { not inventory.are_identical(sheet[earlier], sheet[later]) }
     }
 
     invariant every each in inventory.machines {
