@@ -15,7 +15,13 @@ table Computer | graphics: Str | memory: Int {
   e            | "AMD"         | 8
 }
 
-type Step = check(Computer, Mark) | toggle_first_lock | undo | redo | reload
+type Step =
+  | check(Computer, Mark)
+  | answer(List<(Computer, Mark)>, takes_the_files: Bool)
+  | toggle_first_lock
+  | undo
+  | redo
+  | reload
 
 data Model { marks: List<Mark>, locked: List<Text> = [] }
 
@@ -81,6 +87,21 @@ fn expect_to_show(tab: BrowserTab, model: Model) {
   tab.click("Map")
 }
 
+// Returns the review's two counts.
+fn load_answers(tab: BrowserTab, given: [(Computer, Mark)], takes_the_files: Bool) -> List<Int> {
+  rows = given.map(((computer, answer)) => "{computer.name},{answer.title}")
+  tab.click("Load answers")
+  tab.type("Or paste cells from a spreadsheet", "Name,Mark\n{rows.join("\n")}")
+  tab.click("Continue")
+  if takes_the_files and tab.is_visible("Take the file's marks") {
+    tab.click("Take the file's marks")
+  }
+
+  counts = tab.texts(css(".becoming strong")).map(text => number(text))
+  tab.click("Load")
+  counts
+}
+
 fn walk_through(steps: [Step]) {
   rows = Computer.all.map(
     each => "{each.name},{each.graphics},{each.memory},{if each == :a { "yes" } else { "" }}"
@@ -94,6 +115,20 @@ fn walk_through(steps: [Step]) {
       :check(computer, found_to_be) => {
         mark(tab, computer.name, found_to_be.title)
         model.marks[Int(computer)] = found_to_be
+      }
+      :answer(given, takes_the_files) => {
+        for (computer, answer) in given {
+          is_opposed = given.has((computer, :needy)) and given.has((computer, :fine))
+          if answer != :untested
+              and not is_opposed
+              and (takes_the_files or before.marks[Int(computer)] == :untested) {
+            model.marks[Int(computer)] = answer
+          }
+        }
+
+        changes =
+          [Mark.needy, :fine].map(to => model.names(to, it => before.marks[Int(it)] != to).size)
+        expect load_answers(tab, given, takes_the_files) == changes
       }
       :toggle_first_lock => if clauses(tab).first() is some(clause) {
         if model.locked.has(clause) {
@@ -159,4 +194,20 @@ test "the page agrees with the model through a lock, a contradiction and their u
     :check(:b, :untested),
     :toggle_first_lock,
   ])
+}
+
+test "the page agrees with the model when the marks come as answers" {
+  set_time_limit(300s)
+  var rng = random.new(each(0..2))
+  walk_through(List.filled_by(20, _ => match rng.below(6) {
+    0 => :toggle_first_lock
+    1 => :undo
+    else => :answer(
+      List.filled_by(
+        3,
+        _ => (Computer.all[rng.below(Computer.all.size)], Mark.all[rng.below(Mark.all.size)]),
+      ),
+      rng.below(2) == 0,
+    )
+  }))
 }
