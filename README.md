@@ -10,6 +10,12 @@ are experimental, and has only been tried in Chromium.
     stet run --watch    # serves it at http://127.0.0.1:8080
     stet release        # writes the site to site/dist
 
+## Open questions
+
+- Should an answer with a blank School cell find its machine in any school? For now blank cells are
+  one school there too, so the row only finds a machine whose own school is blank. Otherwise that
+  school's PC1 couldn't be told from the others. The review says "No such machine".
+
 ## Using it
 
 The first visit opens an invented district. Press **Simulate check** a few times to watch the rule
@@ -18,7 +24,8 @@ close in on its fault.
 1. **Load inventory** takes a CSV file or pasted cells, with English or Turkish headings, and shows
    how it read them. A column called Mark may already say yes or no (evet or hayır). If it disagrees
    with your marks on unchanged machines, you keep yours unless you choose to take the file's.
-2. **Mark machines** from Check next, from the map, or several at once from a table.
+2. **Mark machines** from Check next, from the map, or several at once from a table. Or send a teacher
+   a **Check sheet**, and then **Load answers**.
 3. **Edit or lock** a clause that you believe in, and the rest of the rule grows around it. Point at
    a clause or a rival rule, or tab to it, to see its machines on the map.
 4. **Export** the rule, or the machines and their marks as a spreadsheet that can be loaded again.
@@ -26,9 +33,10 @@ close in on its fault.
 
 ## School by school
 
-- **Where I am.** If the inventory has a school column, Check next can be held to one school, and
-  blank cells count as one. The rule, the rivals, the twins and the map still cover every school.
-  The choice is saved, isn't an Undo step, and returns to Anywhere for good when its school is gone.
+- **Where I am.** If the inventory has a school column, the button at the top of Check next holds it
+  to one school, and blank cells count as one. The rule, the rivals, the twins and the map still
+  cover every school. The choice is saved and isn't an Undo step. It returns to Anywhere when its
+  school is gone, and stays there if the school comes back.
 - **Where to go.** Each school shows how many kinds of hardware the rules dispute among its untested,
   unskipped machines, and how many other kinds nobody has checked anywhere. They're listed by the
   first count, then the second, then in the inventory's order. The top one is recommended, unless
@@ -75,8 +83,15 @@ it. These are proved for every inventory, of any call that returns:
 - **A locked clause is never rewritten.** It stays until you unlock it, edit it, undo it or start
   over. It's part of the rule unless it includes a fine machine, and is then set aside whole. No
   other clause is locked, or listed as locked or set aside.
-- **A mark lands on just the machines named.** Nothing else changes a mark, apart from Undo and
-  loading an inventory.
+- **A mark lands on just the machines named.** Nothing else changes a mark, apart from Undo, and
+  loading answers or an inventory.
+- **Answers change only marks, and just as the review's lists say.** A machine takes an answer only
+  from a row that has its own name or the page's, its school if both sides give one, and no
+  different hardware. Your mark is only reversed if it's listed as disagreeing and you take the
+  file's. Each row with a mark either gives such an answer or is listed as unused. That a good row
+  is used, which of several machines it singles out, that opposite answers are all left out, and the
+  reasons given are only tested, against a plain model. So is matching up the file's headings and
+  spellings first, and finding a machine's own name.
 - **Your mark carries over only to the same, unchanged machine, and is reversed there only if you
   choose.** Every other machine has the file's mark. The same machine has the same name on the page,
   and the same school if both inventories give one. It's unchanged if it has the same values in each
@@ -88,10 +103,16 @@ it. These are proved for every inventory, of any call that returns:
   whose name and school won't have the same mark afterward. Each is listed once: as overruled if the
   same, unchanged machine is still there, and otherwise as lost. That the review names them, and
   that its counts follow your choice, is only tested.
-- **A suggested machine is in the inventory, untested and not skipped.** If the listed rules
-  disagree about any such machine, it's one of those, and no other splits them more evenly.
-  Otherwise it's one whose hardware nobody has checked, and there's a suggestion for as long as one
-  of those is left, whatever the rules are. Its count of untested twins is right.
+- **A suggested machine is in the inventory, untested, not skipped, and in the chosen school.** If
+  the listed rules disagree about any such machine, it's one of those, and no other splits them more
+  evenly. Otherwise it's one whose hardware nobody has checked, and there's a suggestion for as long
+  as one of those is left, whatever the rules are. Its count of untested twins is right.
+- **A check sheet has only such machines, and no two that are identical.** It's never too long, and
+  it's only short if it has every kind of hardware that could be suggested there. That they come in
+  Check next's order, and what the spreadsheet says, are only tested.
+- **Schools are listed in the order of their counts,** and one shows 0 disputed just when none of
+  its untested, unskipped machines is disputed. The counts themselves, ties, that every school is
+  listed, and which is recommended or offered are only tested.
 
 The beam search isn't trusted. For the first three, what it suggests is checked on every call, and
 that check is what's proved. For the fourth, a plain search that's proved to overlook nothing fills
@@ -112,6 +133,7 @@ The proofs stop there, and these are only tested:
   the guess at which columns are hardware. A serial number that passes for hardware hides
   contradictions.
 - Saving, and Undo, which puts back an earlier state, marks, locks and all.
+- Keeping the chosen school, and finding it again in a newer inventory.
 - That each button asks for the right change, and that the page draws what was worked out. One test
   works through the page at random, and compares it with a plain model after each step.
 
@@ -149,6 +171,13 @@ The proofs stop there, and these are only tested:
   edited note loses its mark. Without schools, that goes for any shared name.
 - A file may call a machine by its numbered name, as an export does. In an export, and in work that
   was saved before schools were matched, a name such as "Lab (2)" may be taken for a numbered "Lab".
+- A sheet calls such a "PC1 (2)" PC1 if the page has a PC1 too. Its Mark column is last, unless the
+  inventory has a column with a heading like Mark, which it then comes before. Its size lasts until
+  the page is reloaded.
+- An answer with a blank name finds no machine. A cell that's blank in the inventory isn't compared
+  either, but if that leaves several machines, one that has all of the row's values is taken. If two
+  machines in a school share a name and every cell, a sheet's row fits both, and isn't used.
+- The review of answers counts only the marks that will change. Loading them keeps your skips.
 - A selection in a table holds only rows of the page that's showing.
 - A mark in a file isn't guessed at if it's only a sign, such as ✓, has one before or after its word,
   such as "<1" or "≠ yes", or is in doubt, such as "yes?". The machine is left untested, and the page
@@ -159,6 +188,9 @@ The proofs stop there, and these are only tested:
   hardware columns 17 s, during which the page doesn't respond. Those were timed as JavaScript, and
   not in a browser. A browser has room to save some 20,000 machines, and the page says so if a save
   fails.
+- In Chromium on a desktop, with 5,000 machines in 200 schools and up to 200 marks, recording a check
+  took 0.1 to 0.2 s, with or without a school chosen. A sheet of 20 took up to 0.6 s, and the review
+  of 5,000 answers up to 0.8 s.
 
 ## The code
 
@@ -166,11 +198,12 @@ The proofs stop there, and these are only tested:
 |-|-|
 | rules/ | Machines, clauses and the claims above, with no vars or views. Start at findings.stet |
 | search/ | The beam search, which grows clauses and combines them into rival rules |
-| files/ | Spreadsheets in and out, fitting a newer one to the one in use, and the sample |
+| files/ | Spreadsheets in and out, fitting a newer one or answers to the one in use, and the sample |
 | workbench.stet | The saved state, and Undo |
 | views/ | The page, with a style sheet and page tests beside each part |
 
 It uses Stet's look, data table, dialogs, menus, tabs, toasts, tooltips, shortcuts, combobox,
 uploads and icons. The map isn't a data table, since it has no columns. Conditions are picked from
 fields and not typed for `filters` to parse, since that can't compare versions. Each has one value,
-so there's no MultiSelect.
+so there's no MultiSelect. A school is chosen from a data table and not a combobox, since its counts
+need columns, and a field to type in would bring up a phone's keyboard.
