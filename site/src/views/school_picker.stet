@@ -67,7 +67,7 @@ pub view WhereToGo(on.close) {
           if workbench.school is none { <Icon name={icons.check}/> }
           "Anywhere"
         </button>
-        if @rows.size > most_to_scan { <data_table.Search table={@table} label="Find a school"/> }
+        if @rows.size > most_to_scan { <data_table.Search table={@table}/> }
       </div>
       <data_table.Table table={@table} label="Schools" class="schools" cards={false}>
         view cell(row, field) {

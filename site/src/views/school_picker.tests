@@ -104,7 +104,7 @@ test "one of many schools can be found by its name" {
   tab = open_with("Name,School,GPU\n{rows.join("\n")}")
   tab.click(css(".place"))
   expect tab.texts(css(".schools button")).last() == "Okul 25"
-  tab.type("Find a school", "30")
+  tab.type("Search", "30")
   expect test_tabs.becomes_true(2s, () => tab.texts(css(".schools button")) == ["Okul 30"])
   tab.click(css(".schools button"))
   expect suggested(tab) == "pc29"
