@@ -12,9 +12,11 @@ are experimental, and has only been tried in Chromium.
 
 ## Open questions
 
-- Should an answer with a blank School cell find its machine in any school? For now blank cells are
-  one school there too, so the row only finds a machine whose own school is blank. Otherwise that
-  school's PC1 couldn't be told from the others. The review says "No such machine".
+- Should a rename reach into locked clauses? The ticket has the new name take the old one's place in
+  the rule, but the brief says that locked clauses are never rewritten. For now the brief wins. A
+  locked "GPU is Radeon" keeps those words after Radeon is renamed, and no longer includes its
+  machines until you edit it. The page warns of that first. For the same reason, changing just the
+  case or spaces of a value is refused while a locked "is" or "is not" names it.
 
 ## Using it
 
@@ -53,11 +55,33 @@ close in on its fault.
     out. **The chosen school plays no part,** so without a school column, a row for PC1 isn't used if
     several schools have one and nothing else tells them apart. If just one school has a PC1, the row
     goes to that one, wherever you are.
+  - A row with a blank School cell only finds a machine whose school is blank.
   - A row with a blank or untested mark is passed over. One isn't used if its mark isn't understood,
     no machine fits, several do, or a hardware cell differs by its column's present use. Blank cells
     and missing columns aren't compared.
   - If usable rows give a machine opposite answers, none of them is used. Repeated answers count
     once. Where an answer disagrees with your mark, you keep yours unless you take the file's.
+
+## Renaming a value
+
+If the inventory has two names for one part, such as Radeon and ATI Radeon, open **Hardware**, press
+**Rename** beside the column, pick a value and type its new name. Before you confirm, the page says
+how many machines have the value, and whether it will join another.
+
+- Only a hardware column's values can be renamed. Only that column changes, and it keeps its use.
+  Every cell that has the value by that use is renamed, so 4.0 goes with 4 in a column of numbers.
+- If the new name matches another of the column's values, whatever its case and spaces or by the
+  column's use, the two become one, with the spelling that's already there. You may also change just
+  a value's own case or spaces.
+- Blank cells can't be renamed, and a blank name is refused.
+- A rename keeps your marks and skips. It's saved, and is one Undo step, unless it changes nothing.
+- **A locked clause keeps its words.** The page first lists those that the rename bears on, and how
+  many machines each will include. A new name takes the spelling that a locked "is" or "is not" has
+  for it, so changing just that value's case or spaces is refused.
+- **It happens once. A file that's loaded later is read as it's written,** apart from case and spaces.
+  So correct your own file too. If a newer inventory has the old name, it comes back and those
+  machines lose your marks, as the review warns. An answer that has it isn't used, for different
+  hardware, even on a check sheet that was made before the rename.
 
 ## The rules that it keeps
 
