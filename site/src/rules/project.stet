@@ -3,6 +3,7 @@ import json { Json }
 import ../search/rivals { Limits }
 import ./clause { Clause }
 import ./inventory { Column, Inventory, Machine, Mark, Role }
+import ./renaming { Rename }
 import ./schools { Schools }
 
 // Other files can only change a project by `apply`, so its claims cover every button on the page.
@@ -26,6 +27,7 @@ pub type Change =
   | mark(names: List<Text>, mark: Mark)
   | answer(marks: Map<Text, Mark>, winner: Winner)
   | set_role(column: Text, role: Role)
+  | rename(Rename)
   | set_limits(Limits)
   | lock(List<Clause>)
   | unlock(Clause)
@@ -63,6 +65,10 @@ pub fn Project.apply(edit self, change: Change) {
     :mark(names, mark) => lands_on(names, mark, old @inventory, @inventory)
     :answer(marks, winner) => is_answered(marks, winner, old @inventory, @inventory)
     :set_role(name, role) => has_new_role(name, role, old @inventory, @inventory)
+    :rename(asked) => match asked.verdict(old @inventory) {
+      :allowed(plan) => plan.is_carried_out(old @inventory, @inventory)
+      :refused(_) => identical(self, old self)
+    }
     :update_inventory(next, winner) => carries_marks(old @inventory, next, winner, @inventory)
     :start_over(inventory, _) => identical(@inventory, inventory)
     else => identical(@inventory, old @inventory)
@@ -85,6 +91,9 @@ pub fn Project.apply(edit self, change: Change) {
     :mark(names, mark) => set_marks(edit @inventory, Set.of(names), mark)
     :answer(marks, winner) => @inventory = with_answers(@inventory, marks, winner)
     :set_role(name, role) => @inventory.set_role(name, role)
+    :rename(asked) => if asked.verdict(@inventory) is :allowed(plan) {
+      @inventory = plan.applied_to(@inventory)
+    }
     :set_limits(limits) => @limits = limits
     :lock(clauses) => @locked.append(clauses.filter(clause => not @locked.has(clause)))
     :unlock(clause) => @locked.retain(other => other != clause)

@@ -1,0 +1,84 @@
+// Gives one of a hardware column's values a new name, which may join it to another.
+import ../files/reading { spelling_key, tidy }
+import ./inventory { Column, Inventory, Machine }
+import ./measure { are_same, value_of }
+
+// What the technician asks for.
+pub data Rename { column: Text, value: Text, typed: Text }
+
+pub table Refusal | text: Str {
+  not_hardware    | "This column isn't used as hardware."
+  no_such_value   | "Choose one of the column's values."
+  blank_name      | "The new name can't be blank, since a blank cell means that the part isn't known."
+}
+
+// What will be done. `name` is spelled as it will be in the cells.
+pub data Plan { column: Column, value: Text, name: Text, is_joining: Bool }
+
+pub type Verdict = allowed(Plan) | refused(Refusal)
+
+// Returns the values that can be renamed. One that's written in several ways is listed once.
+pub fn choices(inventory: Inventory, column: Column) -> List<Text> {
+  filled = inventory.values_of(column).filter(value => not value.is_empty())
+  filled.group_by(value => value_of(value, column.role.scale)).map((_, spellings) => spellings[0])
+}
+
+fn has_value(machine: Machine, column: Column, value: Str) -> Bool {
+  cell = machine.cell(column.name)
+  not cell.is_empty() and are_same(cell, value, column.role.scale)
+}
+
+pub fn count_with(inventory: Inventory, column: Column, value: Str) -> Int {
+  inventory.machines.count(machine => has_value(machine, column, value))
+}
+
+pub fn Rename.verdict(self, inventory: Inventory) -> Verdict {
+  column = inventory.columns.first_where(it => it.name == @column and it.is_hardware())
+    else return :refused(:not_hardware)
+  if count_with(inventory, column, @value) == 0 { return :refused(:no_such_value) }
+
+  typed = tidy(@typed)
+  if typed.is_blank() { return :refused(:blank_name) }
+
+  others = other_values(inventory, column, @value)
+  joined = spelling_among(others, typed)
+    else others.first_where(other => are_same(other, typed, column.role.scale))
+  :allowed(Plan { column, value: @value, name: joined else typed, is_joining: joined is not none })
+}
+
+fn other_values(inventory: Inventory, column: Column, value: Str) -> List<Text> {
+  cells = Set.of(inventory.machines.map(machine => machine.cell(column.name))).keys()
+  cells.filter(cell => not cell.is_empty() and not are_same(cell, value, column.role.scale))
+}
+
+fn spelling_among(values: [Text], name: Str) -> Text? {
+  wanted = spelling_key(name)
+  try values.first_where(value => spelling_key(value) == wanted)
+}
+
+// The cells that had the value have the new name. No other cell changes, nor any mark or column.
+pub spec fn Plan.is_carried_out(self, before: Inventory, after: Inventory) -> Bool {
+  identical(after, Inventory { ..before, machines: after.machines })
+    and after.machines.size == before.machines.size
+    and every at, machine in before.machines { @is_carried_out_on(machine, after.machines[at]) }
+}
+
+spec fn Plan.is_carried_out_on(self, before: Machine, after: Machine) -> Bool {
+  identical(after, Machine { ..before, cells: after.cells }) and every heading: Text {
+    if heading == @column.name and has_value(before, @column, @value) {
+      after.cells.get(heading) == @name
+    } else {
+      after.cells.get(heading) == before.cells.get(heading)
+    }
+  }
+}
+
+pub fn Plan.applied_to(self, take inventory: Inventory) -> Inventory {
+  claim @is_carried_out(old inventory, result)
+
+  for edit machine in inventory.machines {
+    if has_value(machine, @column, @value) { machine.cells[@column.name] = @name }
+  }
+
+  inventory
+}
