@@ -1,6 +1,6 @@
 // An invented district to practice on. Its fault is known, so a check there can be simulated.
 import ../rules/clause { Clause, Condition }
-import ../rules/inventory { Column, Inventory, Machine, Mark }
+import ../rules/inventory { Inventory, Machine, Mark }
 import ./reading
 
 const bytes: [u8] = embed "sample.csv"
@@ -28,7 +28,16 @@ const causes: List<Clause> = [
   },
 ]
 
+// These are known by name, since renaming a value doesn't change which machines have the fault.
+const faulty: List<Text> = names_with_fault(district())
+
+fn names_with_fault(inventory: Inventory) -> List<Text> {
+  inventory.machines
+    .filter(machine => causes.any(cause => cause.includes(machine, inventory.columns)))
+    .map(machine => machine.name)
+}
+
 // What a technician would find on checking this machine. The search never sees it.
-pub fn true_mark(machine: Machine, columns: [Column]) -> Mark {
-  if causes.any(cause => cause.includes(machine, columns)) { :needy } else { :fine }
+pub fn true_mark(machine: Machine) -> Mark {
+  if faulty.has(machine.name) { :needy } else { :fine }
 }

@@ -1,6 +1,8 @@
 // These follow the page's suggestions from start to finish, as a technician would.
 import ../rules/findings
 import ../rules/next_check
+import ../rules/project
+import ../rules/renaming
 import ../rules/rule { Rule }
 import ../search/rivals { Limits }
 
@@ -23,9 +25,7 @@ fn mistakes_while_checking(take inventory: Inventory, fault: [Clause]) -> List<I
 
 test "the sample's marks agree with its fault" {
   inventory = district()
-  expect inventory.machines.all(
-    each => each.mark == :untested or each.mark == true_mark(each, inventory.columns)
-  )
+  expect inventory.machines.all(each => each.mark == :untested or each.mark == true_mark(each))
 }
 
 test "the sample's fault is found in two checks, and isn't lost again" {
@@ -56,4 +56,13 @@ test "other faults are found too, starting from no marks at all" {
 
     expect mistakes_while_checking(inventory, fault).last() == 0
   }
+}
+
+test "a simulated check finds the same after a value is renamed" {
+  before = district()
+  (column, value, typed): (Text, Text, Text) = each(("Panel", "4K", "UHD"), ("BIOS", "2.1", "1.0"))
+  var work = project.Project.of_sample(before)
+  work.apply(:rename(renaming.Rename { column, value, typed }))
+  expect work.inventory != before and work.is_sample
+  expect work.inventory.machines.map(true_mark) == before.machines.map(true_mark)
 }

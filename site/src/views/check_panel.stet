@@ -108,7 +108,7 @@ view Answers(machine: Machine) {
     </button>
     if workbench.is_sample {
       <button
-        on.click={workbench.record_check(machine, sample.true_mark(machine, workbench.columns))}
+        on.click={workbench.record_check(machine, sample.true_mark(machine))}
       >
         <Icon name={icons.flask_conical}/>
         "Simulate check"

@@ -58,7 +58,7 @@ pub view TopBar() {
 
 view Welcome() {
   live is_solved = workbench.found.rules.size == 1 and workbench.machines.all(machine => {
-    workbench.rule.includes(machine) == (sample.true_mark(machine, workbench.columns) == :needy)
+    workbench.rule.includes(machine) == (sample.true_mark(machine) == :needy)
   })
 
   <p class="welcome" class.solved={@is_solved}>
