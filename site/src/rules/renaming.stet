@@ -9,7 +9,7 @@ pub data Rename { column: Text, value: Text, typed: Text }
 pub table Refusal | text: Str {
   not_hardware    | "This column isn't used as hardware."
   no_such_value   | "Choose one of the column's values."
-  blank_name      | "The new name can't be blank, since a blank cell means that the part isn't known."
+  blank_name      | "The new name can't be blank, since blank means unknown."
 }
 
 // What will be done. `name` is spelled as it will be in the cells.

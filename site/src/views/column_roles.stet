@@ -1,12 +1,16 @@
 // Says which columns are hardware, and how their values are ordered.
+import icons { Icon }
 import widgets/dialog
 import ../rules/inventory { Column, Inventory, Role }
 import ../rules/measure { are_same }
 import ../workbench
+import ./rename_dialog { RenameDialog }
 
 const most_examples = 4
 
 pub view HardwareDialog(on.close) {
+  var renaming_in: Text? = none
+
   <dialog.Dialog class="roles-dialog" aria-label="Hardware" on.close={on.close()}>
     <div class="stack">
       <h2>"Hardware"</h2>
@@ -15,14 +19,19 @@ pub view HardwareDialog(on.close) {
       </p>
       <ColumnRoles
         inventory={workbench.inventory}
+        offers_renaming={true}
         on.change={workbench.apply(:set_role(value.name, value.role))}
+        on.rename={@renaming_in = value}
       />
       <footer><button on.click={on.close()}>"Done"</button></footer>
     </div>
   </dialog.Dialog>
+  if workbench.columns.first_where(each => each.name == @renaming_in) is some(column) {
+    <RenameDialog key={column.name} column={column} on.close={@renaming_in = none}/>
+  }
 }
 
-pub view ColumnRoles(inventory: Inventory, on.change: Column) {
+pub view ColumnRoles(inventory: Inventory, offers_renaming: Bool = false, on.change: Column, on.rename: Text) {
   <ul class="roles">
     for column in inventory.columns {
       values = inventory.values_of(column).filter(value => not value.is_empty())
@@ -39,6 +48,16 @@ pub view ColumnRoles(inventory: Inventory, on.change: Column) {
             }
           }
         </select>
+        if offers_renaming and column.is_hardware() and not values.is_empty() {
+          <button
+            class="ghost"
+            aria-label="Rename a value of {column.name}"
+            on.click={on.rename(column.name)}
+          >
+            <Icon name={icons.pencil}/>
+            "Rename"
+          </button>
+        }
       </li>
     }
   </ul>

@@ -1,0 +1,186 @@
+import test_tabs { BrowserTab, css, open_tab }
+import ../page_helpers { choose_school, clauses, figures, open_with, suggested }
+
+with test_tabs
+
+const fleet = """
+  Name,School,GPU,RAM,Mark
+  a,Gazi,Radeon,4 GB,yes
+  b,Gazi,Intel,4 GB,no
+  c,Ulus,ATI Radeon,4 GB,
+  d,Ulus,ATI Radeon,4096 MB,
+  e,Ulus,Intel,8 GB,
+  """
+
+fn fill_in(tab: BrowserTab, column: Str, value: Str, name: Str) {
+  tab.click("Hardware")
+  tab.click("Rename a value of {column}")
+  tab.type("Value of {column}", value)
+  tab.type("New name", name)
+}
+
+fn effect(tab: BrowserTab) -> Text { tab.texts(css(".effect p")).join(" ") }
+
+fn is_refused(tab: BrowserTab) -> Bool { tab.is_disabled(css(".rename .primary")) }
+
+fn finish(tab: BrowserTab) {
+  tab.click(css(".rename .primary"))
+  tab.click("Done")
+}
+
+// Returns each machine's row in the export.
+fn exported(tab: BrowserTab) -> List<Text> {
+  for label in ["Export", "Download the machines and marks"] { tab.click(label) }
+  files = tab.downloads()
+  files[files.size - 1].text().lines()[1..].map(line => Text(line))
+}
+
+test "a value joins another with the spelling that's there, in one Undo step" {
+  tab = open_with(fleet)
+  before = tab.stored(:local, "project")
+  fill_in(tab, "GPU", "ATI Radeon", "radeon")
+  expect effect(tab) == "2 machines have this value. It will join Radeon."
+  finish(tab)
+  expect exported(tab)[2..4]
+    == ["c,Untested,Included,Ulus,Radeon,4 GB", "d,Untested,Included,Ulus,Radeon,4096 MB"]
+  expect clauses(tab) == ["GPU is Radeon"] and figures(tab)[2] == "2 of 3"
+  expect suggested(tab) == "d"
+  tab.click("Undo")
+  expect tab.stored(:local, "project") == before and figures(tab)[2] == "0 of 3"
+  expect tab.is_disabled("Undo")
+}
+
+test "a new name is saved, and is in the rule and the export" {
+  tab = open_with(fleet)
+  fill_in(tab, "GPU", "Radeon", "AMD R5")
+  expect effect(tab)
+    == "1 machine has this value. It will be called AMD R5, and won't join another."
+  finish(tab)
+  expect clauses(tab) == ["GPU is AMD R5"] and figures(tab)[2] == "0 of 3"
+  tab.reload()
+  expect clauses(tab) == ["GPU is AMD R5"] and figures(tab)[2] == "0 of 3"
+  expect exported(tab) == [
+    "a,Needs the fix,Included,Gazi,AMD R5,4 GB",
+    "b,Works without it,Not included,Gazi,Intel,4 GB",
+    "c,Untested,Not included,Ulus,ATI Radeon,4 GB",
+    "d,Untested,Not included,Ulus,ATI Radeon,4096 MB",
+    "e,Untested,Not included,Ulus,Intel,8 GB",
+  ]
+}
+
+test "a new name is in the map, the tables, the rivals and check sheets, and skips are kept" {
+  tab = open_with(fleet)
+  tab.type("Rows", "GPU")
+  tab.click("Skip this one")
+  fill_in(tab, "GPU", "Intel", "Iris")
+  finish(tab)
+  expect tab.texts(css(".shelf b")) == ["ATI Radeon", "Iris", "Radeon"]
+  expect tab.texts(css(".rivals .wording")) == ["GPU is Radeon", "GPU is not Iris"]
+  expect tab.is_visible("Bring back 1 skipped machine")
+  tab.click("All machines (5)")
+  expect tab.texts(css(".machines td")).count(cell => cell == "Iris") == 2
+  for label in ["Check sheet", "Download"] { tab.click(label) }
+  expect tab.downloads()[0].text().lines().has("e,Ulus,Iris,8 GB,")
+}
+
+test "a column keeps its use, and later answers are read as they're written" {
+  tab = open_with(fleet)
+  fill_in(tab, "RAM", "4096 MB", "4gb")
+  finish(tab)
+  expect exported(tab)[3] == "d,Untested,Not included,Ulus,ATI Radeon,4 GB"
+  tab.click("Hardware")
+  expect tab.value("Use of RAM") == "category"
+  tab.type("Use of RAM", "Hardware, as numbers")
+  expect tab.texts(css(".roles small"))[2] == "4 GB < 8 GB"
+  tab.click("Done")
+  tab.click("Load answers")
+  tab.type("Or paste cells from a spreadsheet", "Name,RAM,Mark\nd,4096 MB,evet")
+  tab.click("Continue")
+  expect tab.texts(css(".unused td")) == ["2", "d", "Different hardware from the inventory's"]
+}
+
+test "a later inventory is read as it's written, and its review offers no renaming" {
+  tab = open_with(fleet)
+  fill_in(tab, "GPU", "Radeon", "AMD R5")
+  finish(tab)
+  tab.click("Load inventory")
+  tab.type("Or paste cells from a spreadsheet", fleet.replace("yes", ""))
+  tab.click("Continue")
+  expect tab.texts(css(".unkept b")) == ["a"] and not tab.is_visible("Rename a value of GPU")
+  tab.click("Load")
+  expect exported(tab)[0] == "a,Untested,Not included,Gazi,Radeon,4 GB"
+}
+
+test "a rename that's refused, canceled or to the same name changes nothing" {
+  tab = open_with(fleet)
+  before = tab.stored(:local, "project")
+  fill_in(tab, "GPU", "Intel", "   ")
+  expect tab.has_text(css(".effect .danger"), "can't be blank") and is_refused(tab)
+  tab.press_in("New name", "enter")
+  tab.type("New name", "Iris")
+  expect not is_refused(tab)
+  if each(true, false) { tab.click("Cancel") } else { tab.press("escape") }
+  tab.click("Done")
+  fill_in(tab, "GPU", "Intel", "Intel")
+  finish(tab)
+  expect tab.stored(:local, "project") == before and tab.is_disabled("Undo")
+}
+
+test "a value's own case can be changed" {
+  tab = open_with(fleet)
+  fill_in(tab, "GPU", "Intel", "INTEL")
+  finish(tab)
+  expect exported(tab).filter(row => row.contains("INTEL")) == [
+    "b,Works without it,Not included,Gazi,INTEL,4 GB",
+    "e,Untested,Not included,Ulus,INTEL,8 GB",
+  ]
+}
+
+test "a school can't be renamed, unless its column is used as hardware" {
+  tab = open_with(fleet)
+  choose_school(tab, "Ulus")
+  tab.click("Hardware")
+  expect not tab.is_visible("Rename a value of School")
+  tab.type("Use of School", "Hardware, by name")
+  tab.click("Done")
+  fill_in(tab, "School", "Ulus", "Fatih")
+  finish(tab)
+  expect tab.texts(css(".shelf b")) == ["Fatih", "Gazi"] and tab.has_text(css(".place"), "Anywhere")
+}
+
+test "joining two values can bring out a contradiction" {
+  tab = open_with("Name,GPU,RAM,Mark\na,AMD,4 GB,yes\nb,AMD,4096 MB,no\nc,Intel,8 GB,")
+  expect clauses(tab) == ["RAM is 4 GB"]
+  fill_in(tab, "RAM", "4096 MB", "4 GB")
+  finish(tab)
+  expect tab.texts(css(".sides")) == ["Needs the fix: a. Works without it: b."]
+  expect clauses(tab).is_empty()
+  expect tab.texts(css(".missed p")) == ["a: an identical machine is marked as fine."]
+}
+
+test "4.0 goes with 4 in a column of numbers, and blanks and other columns stay" {
+  tab = open_with("Name,RAM,Cores,Mark\na,4,4,yes\nb,4.0,2,\nc,8,4,no\nd,,2,")
+  fill_in(tab, "RAM", "4", "6")
+  expect tab.texts(css(".rename option")) == ["4", "8"]
+  expect effect(tab) == "2 machines have this value. It will be called 6, and won't join another."
+  finish(tab)
+  expect exported(tab).map(row => row.split(',').list()[3..].join(","))
+    == ["6,4", "6,2", "8,4", ",2"]
+}
+
+test "what the page says follows another tab's changes" {
+  first = open_with(fleet)
+  second = open_tab("/")
+  fill_in(first, "GPU", "Radeon", "AMD")
+  fill_in(second, "GPU", "ATI Radeon", "Radeon")
+  finish(second)
+  expect effect(first).starts_with("3 machines have")
+  fill_in(second, "GPU", "Radeon", "R5")
+  finish(second)
+  expect effect(first) == "0 machines have this value. Choose one of the column's values."
+  expect is_refused(first) and first.value("Value of GPU") == "Radeon"
+  second.click("Undo")
+  expect first.value("Value of GPU") == "Radeon"
+  finish(first)
+  expect clauses(second) == ["GPU is AMD"] and figures(second)[2] == "2 of 3"
+}
