@@ -65,7 +65,7 @@ pub fn Project.apply(edit self, change: Change) {
     :mark(names, mark) => lands_on(names, mark, old @inventory, @inventory)
     :answer(marks, winner) => is_answered(marks, winner, old @inventory, @inventory)
     :set_role(name, role) => has_new_role(name, role, old @inventory, @inventory)
-    :rename(asked) => match asked.verdict(old @inventory) {
+    :rename(asked) => match asked.verdict(old @inventory, old @locked) {
       :allowed(plan) => plan.is_carried_out(old @inventory, @inventory)
       :refused(_) => identical(self, old self)
     }
@@ -91,7 +91,7 @@ pub fn Project.apply(edit self, change: Change) {
     :mark(names, mark) => set_marks(edit @inventory, Set.of(names), mark)
     :answer(marks, winner) => @inventory = with_answers(@inventory, marks, winner)
     :set_role(name, role) => @inventory.set_role(name, role)
-    :rename(asked) => if asked.verdict(@inventory) is :allowed(plan) {
+    :rename(asked) => if asked.verdict(@inventory, @locked) is :allowed(plan) {
       @inventory = plan.applied_to(@inventory)
     }
     :set_limits(limits) => @limits = limits

@@ -1,7 +1,9 @@
 // Gives one of a hardware column's values a new name, which may join it to another.
 import ../files/reading { spelling_key, tidy }
+import ./clause { Clause }
 import ./inventory { Column, Inventory, Machine }
 import ./measure { are_same, value_of }
+import ./rule { is_safe }
 
 // What the technician asks for.
 pub data Rename { column: Text, value: Text, typed: Text }
@@ -10,6 +12,7 @@ pub table Refusal | text: Str {
   not_hardware    | "This column isn't used as hardware."
   no_such_value   | "Choose one of the column's values."
   blank_name      | "The new name can't be blank, since blank means unknown."
+  locked_spelling | "A locked clause has this value, and is never rewritten. Unlock it to change the spelling."
 }
 
 // What will be done. `name` is spelled as it will be in the cells.
@@ -32,7 +35,7 @@ pub fn count_with(inventory: Inventory, column: Column, value: Str) -> Int {
   inventory.machines.count(machine => has_value(machine, column, value))
 }
 
-pub fn Rename.verdict(self, inventory: Inventory) -> Verdict {
+pub fn Rename.verdict(self, inventory: Inventory, locked: [Clause]) -> Verdict {
   column = inventory.columns.first_where(it => it.name == @column and it.is_hardware())
     else return :refused(:not_hardware)
   if count_with(inventory, column, @value) == 0 { return :refused(:no_such_value) }
@@ -43,7 +46,25 @@ pub fn Rename.verdict(self, inventory: Inventory) -> Verdict {
   others = other_values(inventory, column, @value)
   joined = spelling_among(others, typed)
     else others.first_where(other => are_same(other, typed, column.role.scale))
-  :allowed(Plan { column, value: @value, name: joined else typed, is_joining: joined is not none })
+  if joined is some(other) {
+    return :allowed(Plan { column, value: @value, name: other, is_joining: true })
+  }
+
+  // A locked clause compares text exactly, so INTEL would meet "is not Intel".
+  name = spelling_among(values_named_by(locked, column), typed) else typed
+  if name != typed and name == @value { return :refused(:locked_spelling) }
+  :allowed(Plan { column, value: @value, name, is_joining: false })
+}
+
+fn values_named_by(clauses: [Clause], column: Column) -> List<Text> {
+  clauses
+    .flat_map(clause => clause.conditions)
+    .filter(
+      it => it.column == column.name
+        and (it.test is :equal | :different)
+        and not it.value.is_empty()
+    )
+    .map(it => it.value)
 }
 
 fn other_values(inventory: Inventory, column: Column, value: Str) -> List<Text> {
@@ -81,4 +102,30 @@ pub fn Plan.applied_to(self, take inventory: Inventory) -> Inventory {
   }
 
   inventory
+}
+
+// A locked clause, with how many machines it includes before a rename and after it.
+pub data LockWarning { clause: Clause, before: Int, after: Int, will_be_set_aside: Bool }
+
+// Returns the locked clauses that will include other machines, or be left with the old name.
+pub fn Plan.lock_warnings(self, inventory: Inventory, locked: [Clause]) -> List<LockWarning> {
+  renamed = @applied_to(inventory)
+  locked
+    .filter(clause => @leaves_behind(clause) or reach(clause, inventory) != reach(clause, renamed))
+    .map(clause => LockWarning {
+      clause,
+      before: inventory.machines.count(it => clause.includes(it, inventory.columns)),
+      after: renamed.machines.count(it => clause.includes(it, renamed.columns)),
+      will_be_set_aside: not is_safe(clause, renamed),
+    })
+}
+
+fn Plan.leaves_behind(self, clause: Clause) -> Bool {
+  scale = @column.role.scale
+  not are_same(@name, @value, scale)
+    and clause.conditions.any(it => it.column == @column.name and are_same(it.value, @value, scale))
+}
+
+fn reach(clause: Clause, inventory: Inventory) -> List<Bool> {
+  inventory.machines.map(machine => clause.includes(machine, inventory.columns))
 }

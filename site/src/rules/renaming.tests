@@ -1,3 +1,4 @@
+import ./clause { Condition, Test }
 import ./helpers { graphics_is, inventory_of, machine }
 import ./inventory { Mark, Role }
 import ./project { Project }
@@ -11,7 +12,7 @@ fn with_memory(cells: [Text], role: Role) -> Inventory {
 
 fn outcome(role: Role, value: Str, typed: Str) -> Text {
   before = with_memory(["4", "4.0", "8 GB", "", "İyi"], role)
-  match Rename { column: "Memory", value, typed }.verdict(before) {
+  match Rename { column: "Memory", value, typed }.verdict(before, []) {
     :refused(why) => why.name
     :allowed(plan) => {
       cells = plan.applied_to(before).machines.map(it => it.cell("Memory")).join("|")
@@ -52,6 +53,41 @@ test "a locked clause isn't rewritten" {
   work.apply(:rename(Rename { column: "Graphics", value: "Radeon", typed: "AMD" }))
   expect work.inventory == inventory_of([machine("a", "AMD", "4", :needy)])
   expect work.locked == [graphics_is("Radeon")]
+}
+
+fn under_lock(kind: Test, bound: Str, value: Str, typed: Str) -> Text {
+  var before = with_memory(["4", "4.0", "8", "odd"], :number)
+  before.machines[2].mark = :fine
+  locked = [
+    Clause { conditions: [Condition { column: "Memory", test: kind, value: bound }] },
+    graphics_is("4"),
+    graphics_is("Other"),
+  ]
+  match Rename { column: "Memory", value, typed }.verdict(before, locked) {
+    :refused(why) => why.name
+    :allowed(plan) => plan.name
+      + plan.lock_warnings(before, locked)
+        .map(it => {
+          ", {it.before} to {it.after}{if it.will_be_set_aside { ", set aside" } else { "" }}"
+        })
+        .join("")
+  }
+}
+
+test under_lock {
+  :equal, "4", "4", "6"                  => "6, 2 to 0"
+  :equal, "4", "4", "4.0"                => "4.0"
+  :equal, "4", "8", "4"                  => "4, 2 to 3, set aside"
+  :equal, "4", "8", "other"              => "other"
+  :different, "8", "8", "9"              => "9, 3 to 4, set aside"
+  :at_most(:number), "5", "4", "3"       => "3"
+  :at_most(:number), "5", "4", "6"       => "6, 2 to 0"
+  :at_most(:number), "4", "4", "3"       => "3, 2 to 2"
+  :equal, "Not Known", "odd", "notknown" => "Not Known, 0 to 1"
+  :equal, "odd", "odd", "odd"            => "odd"
+  :equal, "odd", "odd", "ODD"            => "locked_spelling"
+  :different, "odd", "odd", "ODD"        => "locked_spelling"
+  :equal, "4", "odd", "ODD"              => "ODD"
 }
 
 // The model is told which of these are alike, and doesn't work it out from their text.

@@ -1,7 +1,7 @@
 // Takes a new name for one of a column's values, and says what that will do before it's done.
 import widgets/dialog
 import ../rules/inventory { Column }
-import ../rules/renaming { Rename }
+import ../rules/renaming { Plan, Rename }
 import ../workbench
 
 // A click outside doesn't close it, since that would lose what was typed.
@@ -10,7 +10,7 @@ pub view RenameDialog(column: Column, on.close) {
   var chosen: Text = @choices.first() else ""
   var typed = ""
   live asked = Rename { column: column.name, value: @chosen, typed: @typed }
-  live verdict = @asked.verdict(workbench.inventory)
+  live verdict = @asked.verdict(workbench.inventory, workbench.locked)
   live count = renaming.count_with(workbench.inventory, column, @chosen)
 
   fn confirm() {
@@ -45,6 +45,9 @@ pub view RenameDialog(column: Column, on.close) {
           </p>
         }
       </div>
+      if @verdict is :allowed(plan) and not workbench.locked.is_empty() {
+        <LockWarnings plan={plan}/>
+      }
       <p class="note">
         "Your marks stay. A file that you load later is read as it's written, so correct it there too."
       </p>
@@ -54,4 +57,23 @@ pub view RenameDialog(column: Column, on.close) {
       </footer>
     </form>
   </dialog.AlertDialog>
+}
+
+view LockWarnings(plan: Plan) {
+  live warnings = plan.lock_warnings(workbench.inventory, workbench.locked)
+
+  if not @warnings.is_empty() {
+    <div class="alert warning locks" role="status">
+      <p>"Locked clauses aren't rewritten, so you may need to edit them afterward."</p>
+      <ul>
+        for at, each in @warnings key at {
+          <li>
+            <b>{each.clause.text(workbench.columns)}</b>
+            " includes {each.before.with_noun("machine", "machines")}, and will include {each.after}."
+            if each.will_be_set_aside { " It'll be set aside, for including a fine machine." }
+          </li>
+        }
+      </ul>
+    </div>
+  }
 }

@@ -184,3 +184,32 @@ test "what the page says follows another tab's changes" {
   finish(first)
   expect clauses(second) == ["GPU is AMD"] and figures(second)[2] == "2 of 3"
 }
+
+test "a locked clause keeps its words, and the page first says what it will include" {
+  tab = open_with(fleet)
+  tab.click("Lock GPU is Radeon")
+  fill_in(tab, "GPU", "Intel", "Iris")
+  expect tab.count(css(".locks")) == 0
+  tab.type("New name", "RADEON")
+  expect tab.has_text(css(".locks li"), "will include 3. It'll be set aside")
+  tab.type("Value of GPU", "Radeon")
+  expect is_refused(tab) and tab.has_text(css(".effect"), "A locked clause has this value")
+  tab.type("New name", "AMD R5")
+  expect tab.texts(css(".locks li")) == ["GPU is Radeon includes 1 machine, and will include 0."]
+  finish(tab)
+  expect tab.texts(css(".locked .conditions")) == ["GPU is Radeon"]
+  expect clauses(tab) == ["GPU is Radeon", "GPU is AMD R5"]
+}
+
+test "renaming fits a phone, however long the names are" {
+  set_time_limit(120s)
+  long = "Advanced_Micro_Devices_Kaveri_Radeon_R5_Graphics_rev_d4"
+  tab = open_with(fleet.replace(",Radeon", ",{long}"))
+  tab.resize(360, 740)
+  tab.click("Lock GPU is {long}")
+  fill_in(tab, "GPU", long, "{long}_b")
+  expect tab.count(css(".locks li")) == 1
+  expect not tab.overflows_horizontally(css(".rename"))
+    and not tab.overflows_horizontally(css(".roles-dialog"))
+  expect tab.bounding_box("Cancel").y < 700.0
+}
