@@ -107,9 +107,7 @@ view Answers(machine: Machine) {
       "Works without it"
     </button>
     if workbench.is_sample {
-      <button
-        on.click={workbench.record_check(machine, sample.true_mark(machine))}
-      >
+      <button on.click={workbench.record_check(machine, sample.true_mark(machine))}>
         <Icon name={icons.flask_conical}/>
         "Simulate check"
       </button>

@@ -31,7 +31,12 @@ pub view HardwareDialog(on.close) {
   }
 }
 
-pub view ColumnRoles(inventory: Inventory, offers_renaming: Bool = false, on.change: Column, on.rename: Text) {
+pub view ColumnRoles(
+  inventory: Inventory,
+  offers_renaming: Bool = false,
+  on.change: Column,
+  on.rename: Text,
+) {
   <ul class="roles">
     for column in inventory.columns {
       values = inventory.values_of(column).filter(value => not value.is_empty())
