@@ -1,5 +1,5 @@
-// Works through the page at random, beside a plain model of the marks, the locks and Undo. After
-// each step, all that the page draws is worked out again from the rule's words.
+// Works through the page at random, beside a plain model of the marks, the locks, renames and Undo.
+// After each step, all that the page draws is worked out again from the rule's words.
 import random
 import test_tabs { BrowserTab, css }
 import ./page_helpers { clauses, figures, mark, open_with }
@@ -18,19 +18,20 @@ table Computer | graphics: Str | memory: Int {
 type Step =
   | check(Computer, Mark)
   | answer(List<(Computer, Mark)>, takes_the_files: Bool)
+  | rename(Computer, graphics: Text)
   | toggle_first_lock
   | undo
   | redo
   | reload
 
-data Model { marks: List<Mark>, locked: List<Text> = [] }
+data Model { marks: List<Mark>, graphics: List<Text>, locked: List<Text> = [] }
 
 fn number(text: Str) -> Int { text.to_int() else panic("not a number: {text}") }
 
-fn meets(computer: Computer, words: Str) -> Bool {
+fn Model.meets(self, computer: Computer, words: Str) -> Bool {
   match words.words().list() {
-    ["Graphics", "is", name] => computer.graphics == name
-    ["Graphics", "is", "not", name] => computer.graphics != name
+    ["Graphics", "is", name] => @graphics[Int(computer)] == name
+    ["Graphics", "is", "not", name] => @graphics[Int(computer)] != name
     ["Memory", "is", size] => computer.memory == number(size)
     ["Memory", "is", "not", size] => computer.memory != number(size)
     ["Memory", "is", "at", "most", size] => computer.memory <= number(size)
@@ -39,14 +40,20 @@ fn meets(computer: Computer, words: Str) -> Bool {
   }
 }
 
-fn is_included(computer: Computer, rule: [Text]) -> Bool {
-  rule.any(clause => clause.split_text(" and ").list().all(words => meets(computer, words)))
+fn Model.is_included(self, computer: Computer, rule: [Text]) -> Bool {
+  rule.any(clause => clause.split_text(" and ").list().all(words => @meets(computer, words)))
 }
 
 fn Model.names(self, marked: Mark, test: fn(Computer) -> Bool) -> List<Text> {
   Computer.all
     .filter(each => @marks[Int(each)] == marked and test(each))
     .map(each => Text(each.name))
+}
+
+fn Model.kinds(self, marked: Mark) -> List<(Text, Int)> {
+  Computer.all
+    .filter(each => @marks[Int(each)] == marked)
+    .map(each => (@graphics[Int(each)], each.memory))
 }
 
 fn tiles(tab: BrowserTab, kind: Str) -> List<Text> {
@@ -56,13 +63,13 @@ fn tiles(tab: BrowserTab, kind: Str) -> List<Text> {
 
 fn expect_to_show(tab: BrowserTab, model: Model) {
   shown = clauses(tab)
-  included = model.names(:needy, each => is_included(each, shown))
-  missed = model.names(:needy, each => not is_included(each, shown))
+  included = model.names(:needy, each => model.is_included(each, shown))
+  missed = model.names(:needy, each => not model.is_included(each, shown))
   fine = model.names(:fine, _ => true)
-  affected = model.names(:untested, each => is_included(each, shown))
-  spared = model.names(:untested, each => not is_included(each, shown))
+  affected = model.names(:untested, each => model.is_included(each, shown))
+  spared = model.names(:untested, each => not model.is_included(each, shown))
 
-  expect model.names(:fine, each => is_included(each, shown)).is_empty()
+  expect model.names(:fine, each => model.is_included(each, shown)).is_empty()
   expect tiles(tab, "needy") == included and tiles(tab, "missed") == missed
   expect tiles(tab, "fine") == fine
   expect tiles(tab, "affected") == affected and tiles(tab, "spared") == spared
@@ -73,11 +80,12 @@ fn expect_to_show(tab: BrowserTab, model: Model) {
     "{affected.size} of {affected.size + spared.size}",
   ]
 
-  is_contradicted = model.marks[..2].has(:needy) and model.marks[..2].has(:fine)
-  expect tab.count(css(".twins")) == Int(is_contradicted)
+  contradicted = model.kinds(:needy).filter(kind => model.kinds(:fine).has(kind))
+  expect tab.count(css(".twins")) == Set.of(contradicted).size
 
-  set_aside =
-    model.locked.filter(clause => model.names(:fine, it => is_included(it, [clause])).size > 0)
+  set_aside = model.locked.filter(
+    clause => model.names(:fine, it => model.is_included(it, [clause])).size > 0
+  )
   in_force = model.locked.filter(clause => not set_aside.has(clause))
   expect tab.texts(css(".clauses .locked .conditions")) == in_force
   expect tab.texts(css(".set-aside .conditions")) == set_aside
@@ -102,12 +110,28 @@ fn load_answers(tab: BrowserTab, given: [(Computer, Mark)], takes_the_files: Boo
   counts
 }
 
+// Returns how many machines the page said have the value.
+fn rename_graphics(tab: BrowserTab, value: Str, name: Str) -> Int {
+  tab.click("Hardware")
+  tab.click("Rename a value of Graphics")
+  tab.type("Value of Graphics", value)
+  tab.type("New name", name)
+  count = number(tab.texts(css(".effect b"))[0].cut(' ').0)
+  tab.press_in("New name", "enter")
+  tab.click("Done")
+  count
+}
+
 fn walk_through(steps: [Step]) {
   rows = Computer.all.map(
     each => "{each.name},{each.graphics},{each.memory},{if each == :a { "yes" } else { "" }}"
   )
   tab = open_with("Name,Graphics,Memory,Mark\n{rows.join("\n")}")
-  var model = Model { marks: [:needy, :untested, :untested, :untested, :untested] }
+  var model = Model {
+    marks: [:needy, :untested, :untested, :untested, :untested],
+    graphics: Computer.all.map(each => Text(each.graphics)),
+  }
+
   var past = List<Model>(), future = List<Model>()
   for step in steps {
     before = copy model
@@ -129,6 +153,11 @@ fn walk_through(steps: [Step]) {
         changes =
           [Mark.needy, :fine].map(to => model.names(to, it => before.marks[Int(it)] != to).size)
         expect load_answers(tab, given, takes_the_files) == changes
+      }
+      :rename(computer, name) => {
+        value = before.graphics[Int(computer)]
+        model.graphics = before.graphics.map(each => if each == value { name } else { each })
+        expect rename_graphics(tab, value, name) == before.graphics.count(each => each == value)
       }
       :toggle_first_lock => if clauses(tab).first() is some(clause) {
         if model.locked.has(clause) {
@@ -209,5 +238,19 @@ test "the page agrees with the model when the marks come as answers" {
       ),
       rng.below(2) == 0,
     )
+  }))
+}
+
+test "the page agrees with the model when values are renamed" {
+  set_time_limit(300s)
+  var rng = random.new(each(0..2))
+  names: List<Text> = ["Intel", "AMD", "VIA", "SiS"]
+  walk_through(List.filled_by(25, _ => match rng.below(10) {
+    0 | 1 => :toggle_first_lock
+    2 => :undo
+    3 => :redo
+    4 => :reload
+    5 | 6 => :check(Computer.all[rng.below(Computer.all.size)], Mark.all[rng.below(Mark.all.size)])
+    else => :rename(Computer.all[rng.below(Computer.all.size)], names[rng.below(names.size)])
   }))
 }
