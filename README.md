@@ -109,6 +109,15 @@ it. These are proved for every inventory, of any call that returns:
   other clause is locked, or listed as locked or set aside.
 - **A mark lands on just the machines named.** Nothing else changes a mark, apart from Undo, and
   loading answers or an inventory.
+- **A rename changes no mark, and no cell but those that had the value,** which all take the new name
+  and are as many as were counted beforehand. Every column keeps its use. No cell is erased, no blank
+  is filled in, and filled cells that had the same value still do. A rename joins another value just
+  when the name matches one, and then takes a spelling that's there. Which names match whatever their
+  case and spaces, and which spelling is used otherwise, are only tested.
+- **A rename that's refused changes nothing,** and it's only refused for a reason given above. That
+  Cancel changes nothing, and that a locked clause's spelling is kept to, are only tested.
+- **Each locked clause that a rename will give or cost a machine is listed first.** Its counts, and
+  whether it will be set aside, are only tested.
 - **Answers change only marks, and just as the review's lists say.** A machine takes an answer only
   from a row that has its own name or the page's, its school if both sides give one, and no
   different hardware. Your mark is only reversed if it's listed as disagreeing and you take the
@@ -187,9 +196,9 @@ The proofs stop there, and these are only tested:
   and the review warns of it.
 - Where both inventories have a school column, a machine is known by its name and school. That's the
   first column whose heading has the word School, Okul, Okulu or Kurum. **A machine that moves to
-  another school loses its mark,** as do those of a school that's renamed, and the review names them.
-  Without such a column, a name that each file has once is enough, so another school's PC1 with the
-  same hardware passes for yours. Either way, names match whatever their case and spaces.
+  another school loses its mark,** as do those of a school that the file renames, and the review
+  names them. Without such a column, a name that each file has once is enough, so another school's
+  PC1 with the same hardware passes for yours. Either way, names match whatever their case and spaces.
 - A blank or repeated name is numbered, as in "PC1 (2)", and the machine keeps that name wherever its
   row goes. If its name is blank, or shared within its school, it's known by all of its cells, so an
   edited note loses its mark. Without schools, that goes for any shared name.
@@ -202,6 +211,9 @@ The proofs stop there, and these are only tested:
   either, but if that leaves several machines, one that has all of the row's values is taken. If two
   machines in a school share a name and every cell, a sheet's row fits both, and isn't used.
 - The review of answers counts only the marks that will change. Loading them keeps your skips.
+- A school column's values can be renamed if it's used as hardware. If that school was the chosen
+  one, the choice returns to Anywhere.
+- Renaming a value in the sample doesn't change what Simulate check finds on any machine.
 - A selection in a table holds only rows of the page that's showing.
 - A mark in a file isn't guessed at if it's only a sign, such as ✓, has one before or after its word,
   such as "<1" or "≠ yes", or is in doubt, such as "yes?". The machine is left untested, and the page
@@ -214,7 +226,8 @@ The proofs stop there, and these are only tested:
   fails.
 - In Chromium on a desktop, with 5,000 machines in 200 schools and up to 200 marks, recording a check
   took 0.1 to 0.2 s, with or without a school chosen. A sheet of 20 took up to 0.6 s, and the review
-  of 5,000 answers up to 0.8 s.
+  of 5,000 answers up to 0.8 s. With 20,000 machines, a rename took 0.4 s, and each change to the
+  typed name up to 0.1 s.
 
 ## The code
 
@@ -230,4 +243,5 @@ It uses Stet's look, data table, dialogs, menus, tabs, toasts, tooltips, shortcu
 uploads and icons. The map isn't a data table, since it has no columns. Conditions are picked from
 fields and not typed for `filters` to parse, since that can't compare versions. Each has one value,
 so there's no MultiSelect. A school is chosen from a data table and not a combobox, since its counts
-need columns, and a field to type in would bring up a phone's keyboard.
+need columns, and a field to type in would bring up a phone's keyboard. For that last reason, the value
+to rename is picked from a plain select.
