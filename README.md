@@ -86,72 +86,82 @@ how many machines have the value, and whether it will join another.
 ## The rules that it keeps
 
 A machine is *needy* if it's marked as needing the fix, and *fine* if it's marked as working without
-it. These are proved for every inventory, of any call that returns:
+it. Two machines are *identical* if they have the same value in every hardware column. As numbers or
+versions, 4 and 4.0 are the same value.
+
+These rules are proved for every inventory, apart from what's called only tested, here or in the list
+at the end. The proofs say that an answer is right, and not that one always comes.
+
+### The rule
 
 - **No proposed rule includes a fine machine,** and nor does any rival.
 - **A grown clause is short and useful.** It keeps to Length, asks only about hardware, and includes
   a needy machine that no clause before it does.
 - **A rival is a real one.** It includes the same needy machines as the proposal, and disagrees with
   it about an untested machine.
-- **The rule isn't left empty, or short, while a plain clause would help.** A needy machine is only
-  missed if the rule has all the clauses that Length allows, or if every clause of "is" conditions
-  on its hardware that's short enough includes a fine machine too.
-- **The missed and affected lists are exact.** They have just the inventory's needy machines that
-  the rule leaves out, and its untested ones that it includes, each once. The map and the tables
-  draw a list that has every machine once, with its true standing and whether it's disputed, and
-  which agrees with those two.
+- **The rule doesn't stop while a plain clause would help.** A needy machine is only missed if the
+  rule has all the clauses that Length allows, or if no short enough clause of "is" conditions on its
+  hardware leaves out every fine machine.
+- **The missed and affected lists are exact.** Missed has just the needy machines that the rule leaves
+  out, and affected just the untested ones that it includes. The map and the tables are given every
+  machine once, with its true standing and whether the rules dispute it.
 - **Identical machines with opposite marks are reported.** Each contradiction is reported once, with
-  just the inventory's needy and fine machines that have its hardware. Identical means the same in
-  every column that's set as hardware. In one that's used as numbers or versions, two values are the
-  same if each is at most the other, as 4 and 4.0 are.
+  just the needy and fine machines that have its hardware.
 - **A locked clause is never rewritten.** It stays until you unlock it, edit it, undo it or start
   over. It's part of the rule unless it includes a fine machine, and is then set aside whole. No
-  other clause is locked, or listed as locked or set aside.
-- **A mark lands on just the machines named.** Nothing else changes a mark, apart from Undo, and
-  loading answers or an inventory.
-- **A rename changes no mark, and no cell but those that had the value,** which all take the new name
+  other clause passes for locked. Which machines its words include can still change, as after a rename.
+
+The search for clauses isn't proved. For the first three rules, what it suggests is checked on every
+call, and that check is proved. For the fourth, a plain search that's proved to overlook nothing fills
+any room that's left.
+
+### Marks
+
+These proofs know a machine by its name on the page. **That a file's row is matched to the real machine
+that it's about isn't proved,** and REVIEWS.md has cases where a mark lands on another.
+
+- **A mark lands on just the machines named.** Nothing else changes a mark, apart from Undo, starting
+  over, and loading answers or an inventory.
+- **Answers change only marks, and just as the review's lists say.** Your mark is only reversed if
+  it's listed as disagreeing and you take the file's.
+- **A machine takes an answer only from a row that fits it.** The row has its own name or the page's,
+  its school if both give one, and no different hardware. A blank cell on either side fits anything.
+  Each row with a mark gives such an answer or is listed as unused. Only tested: that a good row is
+  used, which machine it gets if several fit, that opposite answers are left out, and the reasons given.
+- **In a newer inventory, your mark stays on the same, unchanged machine,** unless you take the
+  file's or choose not to keep your marks. Every other machine has the file's mark. *The same* means
+  the same name on the page, and the same school if both inventories give one. *Unchanged* means the
+  same values in the newer inventory's hardware columns that the earlier has too, of which there must
+  be one.
+- **If you keep your marks, each that would still go is found,** once, and no other. It's listed as
+  overruled if the same, unchanged machine is there, and otherwise as lost.
+
+### Renaming
+
+- **A rename changes no mark, and no cell but those that had the value.** Those all take the new name,
   and are as many as were counted beforehand. Every column keeps its use. No cell is erased, no blank
-  is filled in, and filled cells that had the same value still do. A rename joins another value just
-  when the name matches one, and then takes a spelling that's there. Which names match whatever their
-  case and spaces, and which spelling is used otherwise, are only tested.
-- **A rename that's refused changes nothing,** and it's only refused for a reason given above. That
-  Cancel changes nothing, and that a locked clause's spelling is kept to, are only tested.
-- **Each locked clause that a rename will give or cost a machine is listed first.** Its counts, and
-  whether it will be set aside, are only tested.
-- **Answers change only marks, and just as the review's lists say.** A machine takes an answer only
-  from a row that has its own name or the page's, its school if both sides give one, and no
-  different hardware. Your mark is only reversed if it's listed as disagreeing and you take the
-  file's. Each row with a mark either gives such an answer or is listed as unused. That a good row
-  is used, which of several machines it singles out, that opposite answers are all left out, and the
-  reasons given are only tested, against a plain model. So is matching up the file's headings and
-  spellings first, and finding a machine's own name.
-- **Your mark carries over only to the same, unchanged machine, and is reversed there only if you
-  choose.** Every other machine has the file's mark. The same machine has the same name on the page,
-  and the same school if both inventories give one. It's unchanged if it has the same values in each
-  of the newer inventory's hardware columns that the earlier has too, of which there must be one.
-  That no such mark is lost or reversed is proved if the earlier names all differ, as they're proved
-  to in any file that's read. Matching up a newer inventory's names, headings and schools first is
-  only tested.
-- **The marks that a newer inventory won't keep are all found.** They're just the checked machines
-  whose name and school won't have the same mark afterward. Each is listed once: as overruled if the
-  same, unchanged machine is still there, and otherwise as lost. That the review names them, and
-  that its counts follow your choice, is only tested.
+  is filled in, and filled cells that had the same value still do.
+- **It joins another value just when the name matches one,** and then takes a spelling that's there.
+  Which spelling it takes otherwise, such as a locked clause's, is only tested.
+- **A rename that's refused changes nothing,** and it's only refused for a reason under "Renaming a
+  value". That Cancel changes nothing is only tested.
+- **Each locked clause that would gain or lose a machine is listed first.** Its counts, and whether it
+  will be set aside, are only tested.
+
+### What to check next
+
 - **A suggested machine is in the inventory, untested, not skipped, and in the chosen school.** If
-  the listed rules disagree about any such machine, it's one of those, and no other splits them more
-  evenly. Otherwise it's one whose hardware nobody has checked, and there's a suggestion for as long
-  as one of those is left, whatever the rules are. Its count of untested twins is right.
+  the listed rules disagree about any such machine, it's one that splits them most evenly. Otherwise
+  it's one whose hardware nobody has checked, for as long as one of those is left. Its count of
+  untested twins is right.
 - **A check sheet has only such machines, and no two that are identical.** It's never too long, and
-  it's only short if it has every kind of hardware that could be suggested there. That they come in
-  Check next's order, and what the spreadsheet says, are only tested.
+  it's only short if it has every kind of hardware that could be suggested there. Its order, and what
+  the spreadsheet says, are only tested.
 - **Schools are listed in the order of their counts,** and one shows 0 disputed just when none of
   its untested, unskipped machines is disputed. The counts themselves, ties, that every school is
   listed, and which is recommended or offered are only tested.
 
-The beam search isn't trusted. For the first three, what it suggests is checked on every call, and
-that check is what's proved. For the fourth, a plain search that's proved to overlook nothing fills
-any room that it leaves.
-
-The proofs stop there, and these are only tested:
+### Only tested
 
 - That the rule is a good one, and that rivals are found. The proofs would allow a clause for each
   needy machine where one would do for all, no use of "is not" or of bounds, and no rivals. Tests
@@ -162,13 +172,15 @@ The proofs stop there, and these are only tested:
 - Reading a machine's cell, and what one condition means, such as how versions compare. The proofs
   take those as given. They don't cover a condition's words, or what the editor saves.
 - Which unchecked hardware is suggested: the least like any checked, and then the commonest.
-- Reading and writing files, which includes titles, the words for marks, matching up spellings, and
-  the guess at which columns are hardware. A serial number that passes for hardware hides
+- Reading and writing files, which includes titles, the words for marks, and the guesses at which
+  column has the names and which are hardware. A serial number that passes for hardware hides
   contradictions.
+- Which names, schools, headings and values match whatever their case and spaces, what a machine's
+  own name is, and which name on the page each row of a newer inventory gets.
 - Saving, and Undo, which puts back an earlier state, marks, locks and all.
 - Keeping the chosen school, and finding it again in a newer inventory.
-- That each button asks for the right change, and that the page draws what was worked out. One test
-  works through the page at random, and compares it with a plain model after each step.
+- That each button asks for the right change, and that the page and its reviews show what was worked
+  out. One test works through the page at random, and compares it with a plain model after each step.
 
 ## Where the brief was silent
 
