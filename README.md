@@ -10,14 +10,6 @@ are experimental, and has only been tried in Chromium.
     stet run --watch    # serves it at http://127.0.0.1:8080
     stet release        # writes the site to site/dist
 
-## Open questions
-
-- Should a rename reach into locked clauses? The ticket has the new name take the old one's place in
-  the rule, but the brief says that locked clauses are never rewritten. For now the brief wins. A
-  locked "GPU is Radeon" keeps those words after Radeon is renamed, and no longer includes its
-  machines until you edit it. The page warns of that first. For the same reason, changing just the
-  case or spaces of a value is refused while a locked "is" or "is not" names it.
-
 ## Using it
 
 The first visit opens an invented district. Press **Simulate check** a few times to watch the rule
@@ -75,9 +67,11 @@ how many machines have the value, and whether it will join another.
   a value's own case or spaces.
 - Blank cells can't be renamed, and a blank name is refused.
 - A rename keeps your marks and skips. It's saved, and is one Undo step, unless it changes nothing.
-- **A locked clause keeps its words.** The page first lists those that the rename bears on, and how
-  many machines each will include. A new name takes the spelling that a locked "is" or "is not" has
-  for it, so changing just that value's case or spaces is refused.
+- **A rename never reaches into a locked clause.** A locked "GPU is Radeon" keeps those words after
+  Radeon is renamed, and no longer includes its machines until you edit it. The page first lists the
+  locked clauses that the rename bears on, and how many machines each will include. A new name takes
+  the spelling that a locked "is" or "is not" has for it, so changing just that value's case or spaces
+  is refused.
 - **It happens once. A file that's loaded later is read as it's written,** apart from case and spaces.
   So correct your own file too. If a newer inventory has the old name, it comes back and those
   machines lose your marks, as the review warns. An answer that has it isn't used, for different
