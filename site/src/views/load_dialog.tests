@@ -370,3 +370,39 @@ test "the marks <1 and ≠ evet aren't read as needy" {
   tab.click("Load")
   expect_tiles(tab, ["a: Needs the fix", "b: Works without it", "c: Untested", "d: Untested"])
 }
+
+fn numbered_list(rows: [Text]) -> Text {
+  lines = List.filled_by(rows.size, at => "{at + 1};Gazi;{rows[at]};")
+  "Sıra No;Okul;PC Adı;Ekran Kartı;İşaret\n{lines.join("\n")}"
+}
+
+test "a new row at the top of a numbered list moves no mark" {
+  rows = List.filled_by(20, at => "T{at + 1};{if at < 10 { "Intel" } else { "AMD" }}")
+  tab = open_tab("/")
+  paste(tab, numbered_list(rows))
+  expect tab.has_text(css(".summary"), "named by the column PC Adı")
+  tab.click("Load")
+  mark(tab, "T3", "Needs the fix")
+  mark(tab, "T15", "Works without it")
+  paste(tab, numbered_list([Text("YENI;Intel")] + rows))
+  expect tab.count(css("dialog .unkept")) == 0
+  tab.click("Load")
+  expect tab.is_visible("T3: Needs the fix") and tab.is_visible("T15: Works without it")
+  expect figures(tab) == ["1 of 1", "0 of 1", "10 of 19"]
+}
+
+test "a mark follows the name and not the ID" {
+  tab = open_with("ID,Name,GPU,Mark\n1,PC1,Intel,\n2,PC2,Intel,yes")
+  paste(tab, "ID,Name,GPU\n1,NEW,Intel\n2,PC1,Intel\n3,PC2,Intel")
+  tab.click("Load")
+  expect_tiles(tab, ["NEW: Untested", "PC1: Untested", "PC2: Needs the fix"])
+}
+
+test "a short file's row numbers don't hide a contradiction" {
+  tab = open_tab("/")
+  paste(tab, "Sıra No,Name,GPU,Mark\n1,a,Intel,yes\n2,b,Intel,no\n3,c,AMD,")
+  expect tab.value("Use of Sıra No") == "label"
+  tab.click("Load")
+  expect clauses(tab).is_empty() and tab.texts(css(".twins button")) == ["a", "b"]
+  expect tab.texts(css(".missed button")) == ["a"]
+}
