@@ -164,3 +164,36 @@ test "an answer's line counts titles, blank lines and the lines within a cell" {
   expect reading.lines == [4, 7, 8]
     and reading.marks == [some(Mark.fine), none, some(Mark.untested)]
 }
+
+// Every machine has the same hardware, and `heading` is over a column that counts the rows.
+fn counted_file(heading: Str, at: Int, name_heading: Str, size: Int) -> Text {
+  var rows: List<List<Text>> = [[name_heading, "GPU", "Mark"]]
+  for row in 0..size { rows.push(["pc{row}", "Intel", ""]) }
+  for row, edit cells in rows {
+    cells.insert(at, if row == 0 { heading } else { "{row}" })
+  }
+
+  written(rows, :semicolon)
+}
+
+test "a column that counts the rows is neither the names nor hardware, wherever it stands" {
+  heading = each("Sıra No", "SIRA NO.", "Sıra", "S.No", "s. no", "No", "Row", "ID")
+  (at, size) = (each(0..=3), each(2, 20))
+  for name_heading in ["Name", "PC Adı", "PC ADI", "PC Name", "Bilgisayar", "Demirbaş No"] {
+    reading = read_inventory("", counted_file(heading, at, name_heading, size))
+    expect names(reading) == List.filled_by(size, row => "pc{row}")
+    expect reading.inventory.hardware_columns().map(it => it.name) == ["GPU"]
+  }
+
+  // With no heading for names, only an ID will do.
+  unnamed = read_inventory("", counted_file(heading, at, "Room", size))
+  expect (unnamed.named_by == heading) == (heading == "ID")
+  expect unnamed.inventory.hardware_columns().map(it => it.name) == ["GPU"]
+}
+
+test "nor is it hardware if each school counts from 1" {
+  heading = each("Sıra No", "Sıra", "S.No", "No", "Row", "ID")
+  reading = read_inventory("", "{heading},Name,GPU\n1,a,AMD\n2,b,AMD\n1,c,AMD")
+  expect names(reading) == ["a", "b", "c"]
+  expect roles(reading) == [(heading, :label), ("GPU", :category)]
+}
