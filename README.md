@@ -25,6 +25,22 @@ close in on its fault.
 4. **Export** the rule, or the machines and their marks as a spreadsheet that can be loaded again.
    That isn't a full backup: the locked clauses, the columns' uses and Length are only in the browser.
 
+## Which column has the names
+
+The first column with one of these headings names the machines, whatever its case, accents and
+punctuation: Name, Machine, Machine name, Computer, Computer name, PC Name, Hostname, Asset, Asset tag,
+Ad, Bilgisayar, Bilgisayar Adı, PC Adı, Cihaz, Cihaz Adı, Makine, Demirbaş or Demirbaş No. ID does if
+there's none of those. Failing that, the first column does if it has 20 or more values and none
+repeats. Otherwise the machines are named by number. The review says which it was.
+
+- A column headed Sıra No, Sıra, S.No, No or Row never names machines. Neither it nor ID is guessed to
+  be hardware.
+- **Row numbers under another heading can still pass for names,** and a new row then moves your marks
+  to other machines. So check which column the review gives.
+- If your saved work is named by another column than these rules now pick, such as Sıra No, loading
+  that file again loses your marks, as the review warns. To carry them over, export the machines,
+  delete the first column, and load that first.
+
 ## School by school
 
 - **Where I am.** If the inventory has a school column, the button at the top of Check next holds it

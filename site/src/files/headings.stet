@@ -11,8 +11,10 @@ pub const verdict_heading = "Rule says"
 const name_headings: List<Text> = [
   "machine", "machine name", "computer name", "computer", "name", "hostname", "id", "asset",
   "asset tag", "bilgisayar", "bilgisayar adi", "cihaz", "cihaz adi", "makine", "ad", "demirbas",
-  "demirbas no",
+  "demirbas no", "pc adi", "pc name",
 ]
+
+const row_number_headings: List<Text> = ["sira no", "sira", "s no", "no", "row"]
 
 const mark_headings: List<Text> = ["mark", "needs fix", "needs the fix", "isaret", "ayar gerekli"]
 
@@ -43,6 +45,11 @@ fn mentions(heading: Str, words: [Text]) -> Bool {
 }
 
 pub fn is_name(heading: Str) -> Bool { name_headings.has(plain(heading)) }
+
+// An ID can name machines, but it often just counts the rows.
+pub fn is_id(heading: Str) -> Bool { plain(heading) == "id" }
+
+pub fn is_row_number(heading: Str) -> Bool { row_number_headings.has(plain(heading)) }
 
 // Returns a heading for the machines' names that none of these columns has.
 pub fn name_heading_beside(columns: [Text]) -> Text {
@@ -90,8 +97,11 @@ fn is_harmless(c: Char) -> Bool {
   }
 }
 
-// Taken for hardware, a second column of names or of marks would hide every contradiction.
+// Taken for hardware, row numbers or a second column of names or of marks would hide every
+// contradiction.
 fn names_or_marks(heading: Str, cells: [Text]) -> Bool {
+  if is_row_number(heading) or is_id(heading) { return true }
+
   filled = cells.filter(cell => not cell.is_empty())
   is_second_name = is_name(heading) and Set.of(filled).size == filled.size
   is_second_name or is_mark(heading) or are_names(cells) or are_names(filled)

@@ -131,8 +131,13 @@ pub fn own_names(inventory: Inventory) -> Map<Text, Text> {
 }
 
 fn name_position(fields: [Field]) -> Int? {
-  if fields.find_where(field => headings.is_name(field.heading)) is some(at) { return at }
-  if headings.are_names((try fields.first()).cells) { 0 } else { none }
+  headed = fields.find_where(it => headings.is_name(it.heading) and not headings.is_id(it.heading))
+  if headed is some(at) { return at }
+  if fields.find_where(it => headings.is_id(it.heading)) is some(at) { return at }
+
+  first = try fields.first()
+  if headings.is_row_number(first.heading) { return none }
+  if headings.are_names(first.cells) { 0 } else { none }
 }
 
 fn take_out(edit fields: List<Field>, position: Int?) -> Field? { fields.remove(try position) }

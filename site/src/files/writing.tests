@@ -12,7 +12,7 @@ test "the sample reads back as it was written" {
 }
 
 test "awkward cells and headings read back, and none can run as a formula" {
-  text = "ID;Machine;BIOS\n=1+1;\"Vestel, 65\"\"\";1.10\n007;;1.9"
+  text = "Asset;Machine;BIOS\n=1+1;\"Vestel, 65\"\"\";1.10\n007;;1.9"
   inventory = reading.read_inventory("", text).inventory
   expect read_back(inventory) == inventory
   expect spreadsheet(inventory, rule_of([])).contains("'=1+1")
