@@ -406,3 +406,59 @@ test "a short file's row numbers don't hide a contradiction" {
   expect clauses(tab).is_empty() and tab.texts(css(".twins button")) == ["a", "b"]
   expect tab.texts(css(".missed button")) == ["a"]
 }
+
+test "neither of two schools' PC1s takes a mark that was made without a school" {
+  tab = open_with("Name,GPU,Mark\nPC1,Intel,yes\nPC2,Intel,no")
+  paste(tab, """
+    Name,School,GPU,RAM
+    PC1,Gazi,Intel,8
+    PC2,Gazi,Intel,4
+    PC1,Ulus,Intel,4
+    PC2,Ulus,Intel,8
+    """)
+  expect tab.texts(css("dialog .unkept b")) == ["PC1", "PC2"]
+  expect tab.has_text(css("dialog .unkept"), "You'll lose your mark on 2 machines")
+  tab.click("Load")
+  expect figures(tab) == ["0 of 0", "0 of 0", "0 of 4"]
+}
+
+test "rooms only tell two PC1s apart under the heading that they had" {
+  tab = open_with("Name,School,Room,GPU,Mark\nPC1,Gazi,Lab A,Intel,yes\nPC1,Gazi,Lab B,Intel,")
+  rows = "PC1,Gazi,Lab B,Intel\nPC1,Gazi,Lab A,Intel"
+  paste(tab, "Name,School,Sınıf,GPU\n{rows}")
+  expect tab.texts(css("dialog .unkept b")) == ["PC1"]
+  tab.click("Load")
+  expect figures(tab) == ["0 of 0", "0 of 0", "0 of 2"]
+  tab.click("Undo")
+  paste(tab, "Name,School,Room,GPU\n{rows}")
+  expect tab.count(css("dialog .unkept")) == 0
+  tab.click("Load")
+  tab.click("All machines (2)")
+  expect tab.texts(css("tbody tr"))
+    == ["PC1 Needs the fix Gazi Lab A Intel", "PC1 (2) Untested, affected Gazi Lab B Intel"]
+}
+
+test "loading a file again after a rename gives neither machine the other's mark" {
+  file = "Name,School,GPU\nPC1,Gazi,ATI Radeon\nPC1,Gazi,Radeon"
+  tab = open_with(file)
+  mark(tab, "PC1", "Needs the fix")
+  mark(tab, "PC1 (2)", "Works without it")
+  tab.click("Hardware")
+  tab.click("Rename a value of GPU")
+  tab.type("Value of GPU", "ATI Radeon")
+  tab.type("New name", "Radeon")
+  tab.press_in("New name", "enter")
+  tab.click("Done")
+  paste(tab, file)
+  expect tab.texts(css("dialog .unkept b")) == ["PC1", "PC1 (2)"]
+  tab.click("Load")
+  expect figures(tab) == ["0 of 0", "0 of 0", "0 of 2"]
+}
+
+test "one more row that's wholly alike costs no mark" {
+  tab = open_with("School,GPU,Mark\nGazi,Intel,yes\nGazi,Intel,")
+  paste(tab, "School,GPU\nGazi,Intel\nGazi,Intel\nGazi,Intel")
+  expect tab.count(css("dialog .unkept")) == 0
+  tab.click("Load")
+  expect_tiles(tab, ["Machine 1: Needs the fix", "Machine 2: Untested", "Machine 3: Untested"])
+}
