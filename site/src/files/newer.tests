@@ -173,19 +173,23 @@ fn Row.is_namesake_of(self, other: Row) -> Bool {
   @label == other.label and @school == other.school
 }
 
-// Returns the earlier row that's the same machine. Those that nothing tells apart go in order.
-fn earlier_row(before: [Row], after: [Row], at: Int) -> Int? {
+fn Row.is_like(self, other: Row) -> Bool {
+  @is_namesake_of(other) and @is_in_lab == other.is_in_lab and @is_amd == other.is_amd
+}
+
+// Returns the earlier row that's the same machine. Those that nothing tells apart go in order, but
+// if one of them has gone, no row passes for one that was checked.
+fn earlier_row(before: [Row], machines: [Machine], after: [Row], at: Int) -> Int? {
   now = after[at]
   rows = List.filled_by(before.size, row => Int(row)).filter(it => before[it].is_namesake_of(now))
   if now.label != :blank and rows.size == 1 and after.count(it => it.is_namesake_of(now)) == 1 {
     return rows[0]
   }
 
-  alike =
-    rows.filter(it => before[it].is_in_lab == now.is_in_lab and before[it].is_amd == now.is_amd)
-  try alike.get(after[..at].count(it => {
-    it.is_namesake_of(now) and it.is_in_lab == now.is_in_lab and it.is_amd == now.is_amd
-  }))
+  alike = rows.filter(it => before[it].is_like(now))
+  row = try alike.get(after[..at].count(it => it.is_like(now)))
+  has_one_gone = after.count(it => it.is_like(now)) < alike.size
+  if has_one_gone and machines[row].mark != :untested { none } else { row }
 }
 
 test "through any files, a machine is known by its name and school" (files: List<List<Row>>) {
@@ -199,7 +203,7 @@ test "through any files, a machine is known by its name and school" (files: List
     var kept = List<Text>()
     for at, now in work.inventory.machines {
       var expected = after[at].mark
-      if earlier_row(before, after, at) is some(row) {
+      if earlier_row(before, earlier.machines, after, at) is some(row) {
         known = earlier.machines[row]
         expect now.name == known.name
         if known.mark != :untested and before[row].is_amd == after[at].is_amd {
@@ -268,4 +272,74 @@ test "machines that share a name are known by cells that have the same values" {
   update(edit work, "Name,RAM\npc,8.0\npc,4.0")
   expect marked_names(work) == ["pc (2) fine", "pc needy"]
   expect work.inventory.machines.map(each => each.cell("RAM")) == ["8.0", "4.0"]
+}
+
+// A real computer. The district either buys or scraps those that aren't in both of its lists.
+data Desk { is_named: Bool, school: School, is_in_lab: Bool, is_amd: Bool, is_in_both: Bool }
+
+table Rooms | heading: Str {
+  english   | "Room"
+  turkish   | "Sınıf"
+  unlisted  | "Note"
+}
+
+// What one of the lists says of each computer.
+data Layout { has_schools: Bool, rooms: Rooms }
+
+fn Layout.row_for(self, desk: Desk) -> Text {
+  school = if @has_schools { desk.school.name } else { "" }
+  room = if @rooms == :unlisted { "" } else { "{desk.is_in_lab}" }
+  "{if desk.is_named { "PC1" } else { "" }},{school},{room},{if desk.is_amd { "AMD" } else { "Intel" }}"
+}
+
+fn Layout.list_of(self, desks: [Desk]) -> Text {
+  top = "Name,{if @has_schools { "School" } else { "City" }},{@rooms.heading},GPU"
+  "{top}\n{desks.map(desk => @row_for(desk)).join("\n")}"
+}
+
+// Marks one machine and loads the newer list. Returns the row that has the mark, and expects the
+// review to list it as lost just if there's none.
+fn row_with_mark(earlier_list: Str, marked_row: Int, newer_list: Str) -> Int? {
+  var work = started(earlier_list)
+  name = copy work.inventory.machines[marked_row].name
+  work.apply(:mark([name], :needy))
+  earlier = copy work.inventory
+  update(edit work, newer_list)
+
+  row = work.inventory.machines.find_where(machine => machine.mark == :needy)
+  lost = project.unkept_marks(earlier, work.inventory).lost.map(machine => machine.name)
+  expect lost.has(name) == (row is none) and work.inventory.count(:needy) + lost.size == 1
+  row
+}
+
+test "a mark only goes to its computer's own row, or to one that's wholly alike" (
+  drawn: List<Desk>,
+  first: Layout,
+  second: Layout,
+  is_buying: Bool,
+) {
+  desks = drawn.first_items(6)
+  kept = desks.filter(desk => desk.is_in_both)
+  before = if is_buying { kept } else { desks.list() }
+  after = if is_buying { desks.reversed() } else { kept.reversed() }
+  if kept.is_empty() { return }
+
+  for at, mine in before {
+    row = row_with_mark(first.list_of(before), at, second.list_of(after)) else continue
+    expect mine.is_in_both and second.row_for(after[row]) == second.row_for(mine)
+  }
+}
+
+test "loading the same list again keeps every mark where it was" (
+  desks: List<Desk>,
+  layout: Layout,
+) {
+  list = layout.list_of(desks.first_items(6))
+  for at in 0..min(desks.size, 6) { expect row_with_mark(list, at, list) == at }
+}
+
+test "rows that differ only in their marks, or in how a value is written, are wholly alike" {
+  var work = started("Name,GPU,Mark\npc,AMD,yes")
+  update(edit work, "Name,GPU,RAM,Mark\npc,AMD,4,\nPC,amd,4.0,no")
+  expect marked_names(work) == ["pc needy", "PC fine"]
 }
