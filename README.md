@@ -41,6 +41,18 @@ repeats. Otherwise the machines are named by number. The review says which it wa
   that file again loses your marks, as the review warns. To carry them over, export the machines,
   delete the first column, and load that first.
 
+## When two machines could be yours
+
+If a machine's name is blank, or shared within its school, it's known by its cells. Unless both
+inventories have a school column, that goes for any shared name. A newer inventory's row *fits* it if
+they have the same values in every column that both inventories have, so an edited note loses its mark.
+
+- **Its mark is lost if the rows that fit it differ from each other in any column but Mark, or are
+  fewer than the machines that they fit.** The review lists it with the other lost marks, and no row
+  takes it.
+- Otherwise, **rows that are wholly alike keep their marks in order.** The page can't see that such rows
+  have changed places, or that a new one was put above yours, so give those machines names.
+
 ## School by school
 
 - **Where I am.** If the inventory has a school column, the button at the top of Check next holds it
@@ -222,8 +234,7 @@ that it's about isn't proved,** and REVIEWS.md has cases where a mark lands on a
   names them. Without such a column, a name that each file has once is enough, so another school's
   PC1 with the same hardware passes for yours. Either way, names match whatever their case and spaces.
 - A blank or repeated name is numbered, as in "PC1 (2)", and the machine keeps that name wherever its
-  row goes. If its name is blank, or shared within its school, it's known by all of its cells, so an
-  edited note loses its mark. Without schools, that goes for any shared name.
+  row goes. If its mark is lost to doubt, the row gets another number.
 - A file may call a machine by its numbered name, as an export does. In an export, and in work that
   was saved before schools were matched, a name such as "Lab (2)" may be taken for a numbered "Lab".
 - A sheet calls such a "PC1 (2)" PC1 if the page has a PC1 too. Its Mark column is last, unless the

@@ -146,27 +146,52 @@ fn known_names(next: Reading, earlier: Inventory, schools: Schools) -> List<Text
   uses = identities.group_by(identity => identity)
   namesakes = namesakes_of(Set.of(identities), next.is_export, earlier, schools)
   in_use = Set.of(earlier.machines.map(machine => machine.name))
-  columns = next.inventory.columns.filter(column => earlier.has_column(column.name))
 
-  // Machines that match in every cell keep their order, so these are taken from the end.
-  var unclaimed = Map<(Identity, List<Value>), List<Text>>()
-  for identity, group in namesakes {
-    for machine in group.reversed() {
-      unclaimed.get_or_insert((identity, likeness(machine, columns)), []).push(machine.name)
-    }
-  }
-
-  var names = List<Text?>()
+  var names = List<Text?>(), unsettled = Map<Identity, List<Int>>()
   for row, identity in identities {
     given = next.given_names[row]
     is_unique = not given.is_empty() and uses[identity].size == 1
-    names.push(match namesakes.get(identity) else [] {
-      [] if is_unique and not in_use.has(given) => given
+    match namesakes.get(identity) else [] {
+      [] => names.push(if is_unique and not in_use.has(given) { given } else { none })
       // A numbered machine once had a namesake, which only a school can tell it from.
       [only] if is_unique and (schools.are_known() or spelling_key(only.name) == identity.name) =>
-        only.name
-      else => unclaimed.get_or_insert((identity, likeness(machines[row], columns)), []).pop()
-    })
+        names.push(only.name)
+      else => {
+        names.push(none)
+        unsettled.get_or_insert(identity, []).push(row)
+      }
+    }
+  }
+
+  shared = next.inventory.columns.filter(column => earlier.has_column(column.name))
+  for identity, rows in unsettled {
+    for row, name in names_by_cells(next.inventory, rows, namesakes[identity], shared) {
+      names[row] = name
+    }
+  }
+
+  names
+}
+
+// Pairs rows with the namesakes that they fit, which have the same values in the shared columns.
+// Several that fit each other go in order. That's a guess if the rows differ or one is missing, so
+// no row then gets the name of a machine that has been checked.
+fn names_by_cells(
+  next: Inventory,
+  rows: [Int],
+  namesakes: [Machine],
+  shared: [Column],
+) -> Map<Int, Text> {
+  before = namesakes.group_by(machine => likeness(machine, shared))
+  now = rows.group_by(row => likeness(next.machines[row], shared))
+  var names = Map<Int, Text>()
+  for values, fitting in now {
+    machines = before.get(values) else continue
+    kinds = Set.of(fitting.map(row => likeness(next.machines[row], next.columns)))
+    is_in_doubt = kinds.size > 1 or fitting.size < machines.size
+    for at, machine in machines.first_items(fitting.size) {
+      if not is_in_doubt or machine.mark == :untested { names[fitting[at]] = machine.name }
+    }
   }
 
   names
