@@ -343,3 +343,8 @@ test "rows that differ only in their marks, or in how a value is written, are wh
   update(edit work, "Name,GPU,RAM,Mark\npc,AMD,4,\nPC,amd,4.0,no")
   expect marked_names(work) == ["pc needy", "PC fine"]
 }
+
+test "row numbers don't stand in for names when a new row has pushed them along" {
+  earlier = "Sıra No,Okul,GPU\n1,Gazi,Intel\n2,Gazi,Intel"
+  expect row_with_mark(earlier, 1, "Sıra No,Okul,GPU\n1,Gazi,AMD\n2,Gazi,Intel\n3,Gazi,Intel") != 1
+}
