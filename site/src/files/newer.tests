@@ -348,3 +348,35 @@ test "row numbers don't stand in for names when a new row has pushed them along"
   earlier = "Sıra No,Okul,GPU\n1,Gazi,Intel\n2,Gazi,Intel"
   expect row_with_mark(earlier, 1, "Sıra No,Okul,GPU\n1,Gazi,AMD\n2,Gazi,Intel\n3,Gazi,Intel") != 1
 }
+
+fn numbered(list: Str, heading: Str) -> Text {
+  lines = list.lines()
+  List
+    .filled_by(lines.size, at => "{if at == 0 { heading } else { "{at}" }},{lines[at]}")
+    .join("\n")
+}
+
+test "in a numbered list, adding or deleting rows never moves a mark, even to a twin" (
+  drawn: List<Desk>,
+  layout: Layout,
+  is_buying: Bool,
+) {
+  heading = each("Sıra No", "Row")
+  desks = drawn.first_items(6)
+  all = List.filled_by(desks.size, at => Int(at))
+  kept = all.filter(at => desks[at].is_in_both)
+  (before, after) = if is_buying { (kept, all) } else { (all, kept) }
+  if kept.is_empty() { return }
+
+  earlier = numbered(layout.list_of(before.map(at => desks[at])), heading)
+  newer = numbered(layout.list_of(after.map(at => desks[at])), heading)
+  for at, mine in before {
+    if row_with_mark(earlier, at, newer) is some(row) { expect after[row] == mine }
+    expect row_with_mark(earlier, at, earlier) == at
+  }
+}
+
+test "a row that's added below a numbered list costs no mark on machines unlike it" {
+  earlier = "No,GPU\n1,Intel\n2,Intel"
+  expect row_with_mark(earlier, 1, "{earlier}\n3,AMD") == 1
+}
