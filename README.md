@@ -50,6 +50,8 @@ they have the same values in every column that both inventories have, so an edit
 - **Its mark is lost if the rows that fit it differ from each other in any column but Mark, or are
   fewer than the machines that they fit.** The review lists it with the other lost marks, and no row
   takes it.
+- Row numbers, such as Sıra No, are among its cells, but never settle a doubt. If machines differ in
+  nothing else, their marks are lost unless they have just the numbers that they had, and no more.
 - Otherwise, **rows that are wholly alike keep their marks in order.** The page can't see that such rows
   have changed places, or that a new one was put above yours, so give those machines names.
 

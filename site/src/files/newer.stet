@@ -184,11 +184,20 @@ fn names_by_cells(
 ) -> Map<Int, Text> {
   before = namesakes.group_by(machine => likeness(machine, shared))
   now = rows.group_by(row => likeness(next.machines[row], shared))
+
+  // A row number doesn't say which machine is which, once others like it have come, gone or moved.
+  unnumbered = shared.filter(column => not headings.is_row_number(column.name))
+  gone = before.keys().filter(values => not now.has(values)).map(values => before[values][0])
+  added = now.keys().filter(values => not before.has(values)).map(it => next.machines[now[it][0]])
+  renumbered = Set.of((gone + added).map(machine => likeness(machine, unnumbered)))
+
   var names = Map<Int, Text>()
   for values, fitting in now {
     machines = before.get(values) else continue
     kinds = Set.of(fitting.map(row => likeness(next.machines[row], next.columns)))
-    is_in_doubt = kinds.size > 1 or fitting.size < machines.size
+    is_in_doubt = kinds.size > 1
+      or fitting.size < machines.size
+      or renumbered.has(likeness(machines[0], unnumbered))
     for at, machine in machines.first_items(fitting.size) {
       if not is_in_doubt or machine.mark == :untested { names[fitting[at]] = machine.name }
     }
