@@ -159,3 +159,11 @@ test "every unused row can be reached, however many there are" {
   tab.click("Next page")
   expect unused(tab) == ["27|zz|No such machine"]
 }
+
+test "an answer for Ulus doesn't mark a machine in Gazi, though it gives no school code" {
+  tab = open_with("Bilgisayar;Kurum Kodu;Kurum Adı;GPU\nPC1;701;Gazi;Intel\nPC2;702;Ulus;AMD")
+  paste(tab, "Bilgisayar;Kurum Adı;İşaret\nPC1;Ulus;evet\nPC2;ULUS;hayır")
+  expect unused(tab) == ["2|PC1|No such machine"] and counts(tab) == ["0", "1"]
+  tab.click("Load")
+  expect marks(tab) == "PC2 fine"
+}
