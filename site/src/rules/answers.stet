@@ -1,4 +1,5 @@
 // Finds the machine that each row of answers is about, or the reason that the row can't be used.
+import ../files/headings
 import ../files/reading { own_names, spelling_key }
 import ./inventory { Column, Inventory, Machine, Mark }
 import ./measure { Value, value_of }
@@ -31,6 +32,15 @@ spec fn Row.names(self, machine: Machine, inventory: Inventory) -> Bool {
       or (own_names(inventory).get(machine.name) is some(own) and spelling_key(own) == key))
 }
 
+// No column about schools puts the row in one and the machine in another.
+spec fn Row.has_school_of(self, machine: Machine, columns: [Column]) -> Bool {
+  every column in columns {
+    given = spelling_key(@cells.get(column.name) else "")
+    own = spelling_key(machine.cell(column.name))
+    not headings.is_school(column.name) or given == "" or own == "" or given == own
+  }
+}
+
 spec fn Row.has_hardware_of(self, machine: Machine, columns: [Column]) -> Bool {
   every column in columns {
     cell = @cells.get(column.name) else ""
@@ -47,6 +57,7 @@ spec fn Row.is_about(self, name: Text, inventory: Inventory) -> Bool {
   any machine in inventory.machines {
     machine.name == name
       and @names(machine, inventory)
+      and @has_school_of(machine, inventory.columns)
       and @has_hardware_of(machine, inventory.columns)
   }
 }

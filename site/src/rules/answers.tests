@@ -189,3 +189,58 @@ test "an answer on a sheet never lands on another machine" (first: Sketch, rest:
     expect found.marks.keys() == [machine.name] or found.unused.map(row => row.reason) == [:several]
   }
 }
+
+table Town | code: Text | title: Text | shouted: Text {
+  gazi     | "701"      | "Gazi İlk"  | "GAZİİLK"
+  ulus     | "702"      | "Ulus"      | "U LUS"
+}
+
+// The columns about schools that a file of answers may have.
+table Naming | headings: Str {
+  code       | "Kurum Kodu"
+  title      | "KURUM ADI"
+  both       | "Kurum Kodu;Kurum Adı"
+  typed      | "Kurum Türü;Kurum Adı"
+}
+
+test "an answer that names a school marks that school's machine, or none" (
+  first: Town,
+  second: Town?,
+  named: Town,
+  naming: Naming,
+  is_type_first: Bool,
+) {
+  towns: List<Town> = if second is some(other) and other != first {
+    [first, other]
+  } else {
+    [first]
+  }
+
+  var rows: List<List<Text>> = [["Kurum Kodu", "Kurum Adı"]]
+  for town in towns { rows.push([town.code, town.title]) }
+  for at, edit row in rows {
+    row.insert(if is_type_first { 0 } else { 2 }, if at == 0 { "Kurum Türü" } else { "İlkokul" })
+    row.insert(0, if at == 0 { "Bilgisayar" } else { "PC1" })
+  }
+
+  inventory = inventory_in(rows.map(row => row.join(";")).join("\n"))
+  cells = match naming {
+    :code => named.code
+    :title => named.shouted
+    :both => "{named.code};{named.shouted}"
+    :typed => "İlkokul;{named.shouted}"
+  }
+
+  found = answers_in("Bilgisayar;İşaret;{naming.headings}\nPC1;evet;{cells}", inventory)
+  if towns.find(named) is some(at) {
+    expect found.marks.keys() == [inventory.machines[at].name]
+  } else {
+    expect found.marks.is_empty() and found.unused.map(row => row.reason) == [:no_machine]
+  }
+}
+
+test "a blank in a second column about schools fits anything, and one in the first doesn't" {
+  coded = "Name,Okul kodu,Okul adı,GPU\na,7,Gazi,AMD\nb,8,,AMD\nc,9,Ulus,AMD"
+  expect sorted_out("Name,Okul kodu,Okul adı,Mark\na,7,,no\nb,8,Ulus,no\nc,,Ulus,no", of: coded)
+    == "a fine, b fine, 4 no_machine"
+}
