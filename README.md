@@ -77,7 +77,11 @@ they have the same values in every column that both inventories have, so an edit
     out. **The chosen school plays no part,** so without a school column, a row for PC1 isn't used if
     several schools have one and nothing else tells them apart. If just one school has a PC1, the row
     goes to that one, wherever you are.
-  - A row with a blank School cell only finds a machine whose school is blank.
+  - A row fits a machine only if they agree, whatever their case and spaces, in every column that both
+    have filled and whose heading has the word School, Okul, Okulu or Kurum. A row that's left with no
+    machine is listed as "No such machine".
+  - A row with a blank School cell only finds a machine whose school is blank. That's just the
+    inventory's first such column, and a blank in any other fits anything.
   - A row with a blank or untested mark is passed over. One isn't used if its mark isn't understood,
     no machine fits, several do, or a hardware cell differs by its column's present use. Blank cells
     and missing columns aren't compared.
@@ -149,9 +153,11 @@ that it's about isn't proved,** and REVIEWS.md has cases where a mark lands on a
 - **Answers change only marks, and just as the review's lists say.** Your mark is only reversed if
   it's listed as disagreeing and you take the file's.
 - **A machine takes an answer only from a row that fits it.** The row has its own name or the page's,
-  its school if both give one, and no different hardware. A blank cell on either side fits anything.
-  Each row with a mark gives such an answer or is listed as unused. Only tested: that a good row is
-  used, which machine it gets if several fit, that opposite answers are left out, and the reasons given.
+  and no different hardware, where a blank cell on either side fits anything. **An answer that names
+  one school never marks a machine in another:** the two agree in every column about schools that both
+  have filled. Each row with a mark gives such an answer or is listed as unused. Only tested: which
+  headings are about schools and which stand for the same column, that a good row is used, which
+  machine it gets if several fit, that opposite answers are left out, and the reasons given.
 - **In a newer inventory, your mark stays on the same, unchanged machine,** unless you take the
   file's or choose not to keep your marks. Every other machine has the file's mark. *The same* means
   the same name on the page, and the same school if both inventories give one. *Unchanged* means the

@@ -62,6 +62,14 @@ spec fn Row.is_about(self, name: Text, inventory: Inventory) -> Bool {
   }
 }
 
+proof fn Row.is_about_a_match(self, machine: Machine, inventory: Inventory) {
+  require any each in inventory.machines { identical(each, machine) }
+  require @names(machine, inventory)
+  require @has_school_of(machine, inventory.columns)
+  require @has_hardware_of(machine, inventory.columns)
+  claim @is_about(machine.name, inventory)
+}
+
 pub fn sort_out(rows: [Row], inventory: Inventory) -> Answers {
   // No answer is made up, or lands on a machine that its row doesn't name and describe.
   claim every name, mark in result.marks {
@@ -106,34 +114,63 @@ pub fn sort_out(rows: [Row], inventory: Inventory) -> Answers {
   Answers { marks, unused }
 }
 
-// A machine, its two names whatever their case and spaces, and its value in each column. These are
-// worked out once, since hundreds of rows may each be compared with hundreds of PC1s.
-data Entry { machine: Machine, page_key: Text, own_key: Text, values: List<Value> }
+// A machine, its two names and its cells about schools whatever their case and spaces, and its
+// value in each column. These are worked out once, since hundreds of rows may each be compared with
+// hundreds of PC1s.
+data Entry {
+  machine: Machine,
+  page_key: Text,
+  own_key: Text,
+  school_keys: List<Text>,
+  values: List<Value>,
+}
 
-data Directory { columns: List<Column>, entries: List<Entry> }
+data Directory { columns: List<Column>, school_columns: List<Column>, entries: List<Entry> }
 
 spec fn Directory.is_of(self, inventory: Inventory) -> Bool {
-  @columns == inventory.columns and every entry in @entries {
-    (any machine in inventory.machines { identical(machine, entry.machine) })
-      and entry.page_key == spelling_key(entry.machine.name)
-      and (own_names(inventory).get(entry.machine.name) is some(own)
-        and entry.own_key == spelling_key(own))
-      and entry.values == values_in(entry.machine.cells, @columns)
-  }
+  @columns == inventory.columns
+    and (every column in @columns {
+      not headings.is_school(column.name) or @school_columns.has(column)
+    })
+    and every entry in @entries {
+      (any machine in inventory.machines { identical(machine, entry.machine) })
+        and entry.page_key == spelling_key(entry.machine.name)
+        and (own_names(inventory).get(entry.machine.name) is some(own)
+          and entry.own_key == spelling_key(own))
+        and entry.school_keys == keys_in(entry.machine.cells, @school_columns)
+        and entry.values == values_in(entry.machine.cells, @columns)
+    }
 }
 
 fn Directory.new(inventory: Inventory) -> Directory {
   claim result.is_of(inventory)
 
   own = own_names(inventory)
+  school_columns = inventory.columns.filter(column => headings.is_school(column.name))
   entries = inventory.machines.map(machine => Entry {
     machine,
     page_key: spelling_key(machine.name),
     own_key: spelling_key(own[machine.name]),
+    school_keys: keys_in(machine.cells, school_columns),
     values: values_in(machine.cells, inventory.columns),
   })
 
-  Directory { columns: inventory.columns, entries }
+  Directory { columns: inventory.columns, school_columns, entries }
+}
+
+fn keys_in(cells: Map<Text, Text>, columns: [Column]) -> List<Text> {
+  columns.map(column => spelling_key(cells.get(column.name) else ""))
+}
+
+fn agree_where_filled(keys: [Text], others: [Text]) -> Bool {
+  require keys.size == others.size
+  claim result == every at, key in keys { key == "" or others[at] == "" or key == others[at] }
+
+  for at, key in keys {
+    if not key.is_empty() and not others[at].is_empty() and key != others[at] { return false }
+  }
+
+  true
 }
 
 fn values_in(cells: Map<Text, Text>, columns: [Column]) -> List<Value> {
@@ -152,8 +189,11 @@ fn Directory.outcome_of(self, row: Row) -> Outcome {
   if mark == :untested { return :passed_over }
 
   key = spelling_key(row.name)
+  school_keys = keys_in(row.cells, @school_columns)
   namesakes = @entries.filter(entry => {
-    (entry.page_key == key or entry.own_key == key) and is_in(entry.machine, row.school)
+    (entry.page_key == key or entry.own_key == key)
+      and is_in(entry.machine, row.school)
+      and agree_where_filled(school_keys, entry.school_keys)
   })
 
   if namesakes.is_empty() { return :unusable(:no_machine) }
@@ -168,6 +208,12 @@ fn Directory.outcome_of(self, row: Row) -> Outcome {
     if column.is_hardware() and differ(values[at], entry.values[at]) {
       return :unusable(:other_hardware)
     }
+  }
+
+  prove every inventory: Inventory {
+    if @is_of(inventory) { row.is_about(entry.machine.name, inventory) }
+  } by {
+    if @is_of(inventory) { row.is_about_a_match(entry.machine, inventory) }
   }
 
   :usable(entry.machine.name, mark)
