@@ -244,3 +244,11 @@ test "a blank in a second column about schools fits anything, and one in the fir
   expect sorted_out("Name,Okul kodu,Okul adı,Mark\na,7,,no\nb,8,Ulus,no\nc,,Ulus,no", of: coded)
     == "a fine, b fine, 4 no_machine"
 }
+
+test "an answer's Okul Adı is compared with the inventory's Kurum Adı, behind another school column" {
+  typed = "Ad;Kurum Türü;Kurum Adı;GPU\nPC1;İlkokul;Gazi;AMD\nPC2;İlkokul;Ulus;AMD"
+  expect sorted_out(
+    "Ad;Okul Türü;Okul Adı;İşaret\nPC1;İlkokul;Ulus;evet\nPC2;İlkokul;Ulus;hayır",
+    of: typed,
+  ) == "PC2 fine, 2 no_machine"
+}
