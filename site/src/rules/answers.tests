@@ -201,6 +201,9 @@ table Naming | headings: Str {
   title      | "KURUM ADI"
   both       | "Kurum Kodu;Kurum Adı"
   typed      | "Kurum Türü;Kurum Adı"
+  reworded   | "Kurum Türü;Okul Adı"
+  bare       | "Kurum Türü;Okulu"
+  english    | "Kurum Türü;School name"
 }
 
 test "an answer that names a school marks that school's machine, or none" (
@@ -228,11 +231,14 @@ test "an answer that names a school marks that school's machine, or none" (
     :code => named.code
     :title => named.shouted
     :both => "{named.code};{named.shouted}"
-    :typed => "İlkokul;{named.shouted}"
+    :typed | :reworded | :bare | :english => "İlkokul;{named.shouted}"
   }
 
   found = answers_in("Bilgisayar;İşaret;{naming.headings}\nPC1;evet;{cells}", inventory)
-  if towns.find(named) is some(at) {
+
+  // A file that lacks the inventory's first school column has its own first new one taken for that.
+  is_taken_for_code = not is_type_first and naming is :reworded | :bare | :english
+  if towns.find(named) is some(at) and not is_taken_for_code {
     expect found.marks.keys() == [inventory.machines[at].name]
   } else {
     expect found.marks.is_empty() and found.unused.map(row => row.reason) == [:no_machine]
@@ -251,4 +257,9 @@ test "an answer's Okul Adı is compared with the inventory's Kurum Adı, behind 
     "Ad;Okul Türü;Okul Adı;İşaret\nPC1;İlkokul;Ulus;evet\nPC2;İlkokul;Ulus;hayır",
     of: typed,
   ) == "PC2 fine, 2 no_machine"
+}
+
+test "a note about the school isn't taken for its name" {
+  typed = "Ad;Kurum Kodu;Kurum Adı;GPU\nPC1;701;Gazi;AMD"
+  expect sorted_out("Ad;Kurum Kodu;Okul Notu;İşaret\nPC1;701;kapalı;evet", of: typed) == "PC1 needy"
 }
