@@ -248,6 +248,9 @@ that it's about isn't proved,** and REVIEWS.md has cases where a mark lands on a
 - A sheet calls such a "PC1 (2)" PC1 if the page has a PC1 too. Its Mark column is last, unless the
   inventory has a column with a heading like Mark, which it then comes before. Its size lasts until
   the page is reloaded.
+- If answers lack the inventory's first school column, their first new one stands for it. After that,
+  the same goes for a column of the school's name, such as Okul Adı for Kurum Adı. Any other school
+  column that only one side has isn't compared.
 - An answer with a blank name finds no machine. A cell that's blank in the inventory isn't compared
   either, but if that leaves several machines, one that has all of the row's values is taken. If two
   machines in a school share a name and every cell, a sheet's row fits both, and isn't used.

@@ -60,6 +60,12 @@ pub fn is_mark(heading: Str) -> Bool { mark_headings.has(plain(heading)) }
 
 pub fn is_school(heading: Str) -> Bool { mentions(heading, school_words) }
 
+// Okul and Kurum Adı give a school's name, but Kurum Kodu and Okul Notu don't.
+pub fn is_school_name(heading: Str) -> Bool {
+  is_school(heading)
+    and plain(heading).words().list().all(word => school_words.has(word) or word is "name" | "adi")
+}
+
 pub fn are_names(cells: [Text]) -> Bool {
   cells.size >= rows_to_trust_uniqueness and Set.of(cells).size == cells.size
 }

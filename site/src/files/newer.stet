@@ -56,17 +56,13 @@ pub fn fitted(take next: Reading, earlier: Inventory, locked: [Clause]) -> Inven
   Inventory { ..next.inventory, machines }
 }
 
-// The file's school column is the one with the same heading, or else its first that's new.
+// The file's school column is the one with the same heading, or else its first that's new. If the
+// school's name has a column besides that, it's found in the same way.
 pub fn answer_rows(file: Reading, earlier: Inventory) -> List<answers.Row> {
   var next = with_earlier_columns(file, earlier, []).inventory
   heading = schools.heading_in(earlier)
-  if heading is some(wanted) and not next.has_column(wanted) {
-    new_columns =
-      next.columns.map(column => column.name).filter(name => not earlier.has_column(name))
-    if new_columns.first_where(name => headings.is_school(name)) is some(other) {
-      rename_column(edit next, other, wanted)
-    }
-  }
+  adopt_heading(edit next, earlier, name => headings.is_school(name))
+  adopt_heading(edit next, earlier, name => headings.is_school_name(name))
 
   machines = with_earlier_spellings(next, earlier, []).machines
   List.filled_by(machines.size, row => answers.Row {
@@ -80,6 +76,16 @@ pub fn answer_rows(file: Reading, earlier: Inventory) -> List<answers.Row> {
     },
     cells: machines[row].cells,
   })
+}
+
+// If `next` lacks the first earlier heading of a kind, its first new column of that kind takes it.
+fn adopt_heading(edit next: Inventory, earlier: Inventory, is_of_kind: fn(Str) -> Bool) {
+  wanted = earlier.columns.first_where(column => is_of_kind(column.name)) else return
+  if next.has_column(wanted.name) { return }
+
+  headed = next.columns.map(column => column.name)
+  other = headed.first_where(name => is_of_kind(name) and not earlier.has_column(name)) else return
+  rename_column(edit next, other, wanted.name)
 }
 
 // A file that calls a machine by its name on the page says nothing new about its own name.
