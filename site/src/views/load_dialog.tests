@@ -462,3 +462,26 @@ test "one more row that's wholly alike costs no mark" {
   tab.click("Load")
   expect_tiles(tab, ["Machine 1: Needs the fix", "Machine 2: Untested", "Machine 3: Untested"])
 }
+
+const bios_dates =
+  "Name,BIOS date,Mark\na,02.2015,yes\nb,03.2016,yes\nc,09.2021,no\nd,01.2023,\ne,11.2014,"
+
+test "dates that are written month first are used by name, unless I choose an order" {
+  (heading, date) = (each("BIOS date", "Bought"), each("03.2016", "3.2016", "03-2016"))
+  tab = open_with(bios_dates.replace("BIOS date", heading).replace("03.2016", date))
+  expect clauses(tab) == ["{heading} is not 09.2021"]
+  tab.click("Hardware")
+  expect tab.value("Use of {heading}") == "category"
+  tab.type("Use of {heading}", "Hardware, as versions")
+  tab.click("Done")
+  expect clauses(tab) == ["{heading} is at most {date}"]
+}
+
+test "dates that are written year first are still put in order" {
+  tab = open_with(
+    "Name,BIOS date,Mark\na,2015.02,yes\nb,2016.03,yes\nc,2021.09,no\nd,2023.01,\ne,2014.11,"
+  )
+  expect clauses(tab) == ["BIOS date is at most 2016.03"]
+  tab.click("Affected (1)")
+  expect tab.texts(css("tbody .link")) == ["e"]
+}
