@@ -68,3 +68,41 @@ test mark_for {
   "needs? fix"     => none
   "()"             => none
 }
+
+type Year = Int where 1970 <= it <= 2099
+type Month = Int where 1 <= it <= 12
+
+test "the use that's guessed for months never puts a later one before an earlier" (
+  a: (Year, Month),
+  b: (Year, Month),
+  is_padded: Bool,
+  is_year_first: Bool,
+) {
+  (heading, sign) = (each("BIOS date", "Bought"), each(".", ",", "-"))
+  dates = [a, b].map(((year, month)) => {
+    if is_year_first {
+      "{year}{sign}{month.zero_pad(2)}"
+    } else {
+      "{month.zero_pad(if is_padded { 2 } else { 1 })}{sign}{year}"
+    }
+  })
+
+  role = role_for(heading, dates)
+  if role.scale is some(scale) { expect scale.is_at_most(dates[0], dates[1]) == (a <= b) }
+  if not is_year_first { expect role == :category }
+  if is_year_first and heading == "BIOS date" { expect role == :version }
+}
+
+test "one month and year is enough to leave a column without an order, and a near miss isn't" {
+  for date in ["1.1970", "01,1970", "12.2099", "12-2099"] {
+    expect role_for("BIOS", ["1.5", "", date]) == :category
+    expect role_for("Speed", ["1.5", date]) == :category
+  }
+
+  for other in ["0.2016", "13.2016", "1.1969", "12.2100", "003.2016", "3.02016", "3.2016.1"] {
+    expect role_for("BIOS", ["1.5", other]) == :version
+  }
+
+  expect role_for("BIOS", ["v1.5", "v3.2016"]) == :version
+  expect role_for("Speed", ["1.5 GHz", "3.2016 GHz"]) == :number
+}
