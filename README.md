@@ -226,8 +226,12 @@ that it's about isn't proved,** and REVIEWS.md has cases where a mark lands on a
   point are the same. Whether 1.1 and 1.10 are follows the column's present use, even in a locked "is"
   or "is not". Cells keep their text, and the map has a row for each way that a value is written.
 - Values in different units, such as MB and GB, aren't compared. Nor are 1.024 and 512, since the
-  first may have thousands. A date is put in order only if its year comes first, and one with a
-  two-digit year can't be told from a version.
+  first may have thousands. A date with a day is put in order only if its year comes first, and one
+  with a two-digit year can't be told from a version.
+- A column isn't guessed to be numbers or versions if any of its values is just a month from 1 to 12,
+  then a point, comma or hyphen, then a year from 1970 to 2099, as 03.2016 is. That goes for a real
+  version such as 1.2000 too. You can still choose its use, but **such dates are then put in order by
+  their month.** So they are if a column already has an order, since a newer inventory keeps its use.
 - A column isn't guessed to be hardware if it's about a place or a note, has marks, or has a
   different value for each machine. That last takes 20 values, or a heading such as Hostname.
 - Rows at the top with just one filled cell are skipped as titles, but only if the next row has
