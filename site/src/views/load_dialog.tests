@@ -485,3 +485,19 @@ test "dates that are written year first are still put in order" {
   tab.click("Affected (1)")
   expect tab.texts(css("tbody .link")) == ["e"]
 }
+
+// Starts over with the sample, and returns what the page said first.
+fn replace_with_sample(tab: BrowserTab) -> Text {
+  tab.click("Load inventory")
+  tab.click("Start over with the sample")
+  question = tab.texts(css("dialog")).first_where(text => text.contains("Replace your inventory?"))
+  tab.click("Replace")
+  question else panic("it asks first")
+}
+
+test "the question before Replace gives Undo's limits, and suggests exporting" {
+  question = replace_with_sample(open_with("Name,GPU,Mark\na,Intel,yes\nb,AMD,"))
+  for words in ["only the last 50 changes", "leave the page", "another tab", "export"] {
+    expect question.contains(words)
+  }
+}
