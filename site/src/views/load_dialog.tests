@@ -501,3 +501,37 @@ test "the question before Replace gives Undo's limits, and suggests exporting" {
     expect question.contains(words)
   }
 }
+
+type Afterward = fills_undo | overfills_undo | reloads | uses_another_tab
+
+test "Undo brings replaced work back for just as long as the question says" {
+  set_time_limit(180s)
+  tab = open_with("Name,GPU,Mark\na,Intel,yes\nb,AMD,")
+  question = replace_with_sample(tab)
+  afterward = each(Afterward.fills_undo, :overfills_undo, :reloads, :uses_another_tab)
+  kept = question.words().list().filter_map(word => word.to_int()).first() else Int.max_value()
+
+  // Replace was a change too.
+  changes = match afterward {
+    :fills_undo => 49
+    :overfills_undo => 50
+    else => 0
+  }
+
+  if changes > 0 { tab.click("Length") }
+  for at in 0..changes { tab.type(css("input[type=range][max='5']"), "{1 + at % 2}") }
+  if afterward == :reloads { tab.reload() }
+  if afterward == :uses_another_tab { open_tab("/").click("Simulate check") }
+  for _ in 0..=changes {
+    if tab.is_enabled("Undo") { tab.click("Undo") }
+  }
+
+  is_promised = match afterward {
+    :reloads => not question.contains("leave the page")
+    :uses_another_tab => not question.contains("another tab")
+    else => changes < kept
+  }
+
+  expect tab.is_visible("Test school · 2 machines") == is_promised
+  if is_promised { expect_tiles(tab, ["a: Needs the fix", "b: Untested"]) }
+}
