@@ -25,6 +25,9 @@ close in on its fault.
 4. **Export** the rule, or the machines and their marks as a spreadsheet that can be loaded again.
    That isn't a full backup: the locked clauses, the columns' uses and Length are only in the browser.
 
+**Undo keeps only the last 50 changes,** and forgets them when you leave the page or another tab
+changes the work. So export before you replace your inventory.
+
 ## Which column has the names
 
 The first column with one of these headings names the machines, whatever its case, accents and

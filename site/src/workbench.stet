@@ -11,7 +11,7 @@ import ./rules/rule { Rule }
 import ./rules/schools
 import ./rules/visits
 
-const undo_steps = 50
+pub const undo_steps = 50
 
 // Undo would erase another tab's work, so that clears the history.
 live store =

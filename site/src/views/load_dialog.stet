@@ -59,7 +59,10 @@ view Choose(edit pasted: Text, on.read: Reading, on.done) {
 }
 
 fn confirm_replacing() -> Bool {
-  detail = "Its marks and locked clauses go too. Undo can bring them back until you leave the page."
+  detail =
+    "Its marks and locked clauses go too. Undo keeps only the last {workbench.undo_steps} changes, "
+      + "and forgets them when you leave the page or another tab changes the work. "
+      + "To keep a copy of your marks, export them first."
   await dialog.confirm(
     "Replace your inventory?",
     detail: detail,
