@@ -1,5 +1,5 @@
 import test_tabs
-import ../page_helpers { open_with, school }
+import ../page_helpers { clauses, figures, open_with, school }
 
 with test_tabs
 
@@ -23,4 +23,15 @@ test "the spreadsheet has each machine's mark and what the rule says of it" {
     "b,Works without it,Not included,Lab,AMD,16",
     "c,Untested,Included,Lab,Intel,16",
   ]
+}
+
+test "a value that's the word blank doesn't read as an empty cell, on the page or in the note" {
+  (marks, words, affected) =
+    each((("yes", "no"), "GPU is \"blank\"", 0), (("no", "yes"), "GPU is blank", 1))
+  tab = open_with("Name,GPU,Mark\na,blank,{marks.0}\nb,,{marks.1}\nc,AMD,no\nd,,")
+  expect clauses(tab) == [words] and figures(tab) == ["1 of 1", "0 of 2", "{affected} of 1"]
+  expect tab.is_visible("Lock {words}")
+  tab.click("Export")
+  tab.click("Download the rule")
+  expect tab.downloads()[0].text().lines()[2] == words
 }
