@@ -61,3 +61,22 @@ test "each bound names its own order, even if its column has gone" {
   expect Clause { conditions }.text(columns())
     == "Memory is at least 4 (as versions) and Cable is at most 2 (as numbers)"
 }
+
+test "conditions on different values never read alike, in any case" (a: Test, b: Test) {
+  values: List<Text> = ["", "blank", "Blank", "BLANK", "bLaNk", "blanks", "blank 2", "AMD"]
+  for first in values {
+    for second in values.filter(it => it.lower_ascii() != first.lower_ascii()) {
+      words = Condition { column: "Graphics", test: a, value: first }.text(columns())
+      other = Condition { column: "Graphics", test: b, value: second }.text(columns())
+      expect not words.equals_no_case_ascii(other)
+    }
+  }
+}
+
+test show_value {
+  ""        => "blank"
+  "blank"   => "\"blank\""
+  "BLANK"   => "\"BLANK\""
+  "blanks"  => "blanks"
+  "blank 2" => "blank 2"
+}
