@@ -225,6 +225,8 @@ that it's about isn't proved,** and REVIEWS.md has cases where a mark lands on a
   numbers)" or "(as versions)". Saving it from the editor gives it the column's order, if there's one.
 - Up to three clauses of three conditions are grown, which **Length** changes. Of equally simple
   rules, the one that affects the fewest untested machines is proposed.
+- A value that's the word blank, in any case, has quotation marks wherever a rule is shown or exported,
+  as in `GPU is "blank"`. So it has on the map, in a machine's hardware and in a contradiction.
 - A blank cell only meets "is blank". Values that differ only in case, in spaces or in a comma for a
   point are the same. Whether 1.1 and 1.10 are follows the column's present use, even in a locked "is"
   or "is not". Cells keep their text, and the map has a row for each way that a value is written.

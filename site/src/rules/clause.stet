@@ -44,8 +44,12 @@ pub table Test.words(self) -> Str {
   :at_least(_) => "is at least"
 }
 
-pub fn show_value(value: Str) -> Str {
-  if value.is_empty() { "blank" } else { value }
+const blank_word = "blank"
+
+// A value that's the word for an empty cell is quoted, so that it can't be read as one.
+pub fn show_value(value: Str) -> Text {
+  if value.is_empty() { return blank_word }
+  if value.equals_no_case_ascii(blank_word) { "\"{value}\"" } else { value }
 }
 
 // A bound's words end by naming its order, unless that's how its column is used now.
