@@ -54,7 +54,8 @@ they have the same values in every column that both inventories have, so an edit
   fewer than the machines that they fit.** The review lists it with the other lost marks, and no row
   takes it.
 - Row numbers, such as Sıra No, are among its cells, but never settle a doubt. If machines differ in
-  nothing else, their marks are lost unless they have just the numbers that they had, and no more.
+  nothing else, their marks are lost unless the newer inventory has just the same numbers for them. So
+  one more such machine costs those marks, even at the bottom of the list.
 - Otherwise, **rows that are wholly alike keep their marks in order.** The page can't see that such rows
   have changed places, or that a new one was put above yours, so give those machines names.
 
@@ -112,7 +113,8 @@ how many machines have the value, and whether it will join another.
 - **It happens once. A file that's loaded later is read as it's written,** apart from case and spaces.
   So correct your own file too. If a newer inventory has the old name, it comes back and those
   machines lose your marks, as the review warns. An answer that has it isn't used, for different
-  hardware, even on a check sheet that was made before the rename.
+  hardware, even on a check sheet that was made before the rename. But it can go to a machine with the
+  same name whose cell there is blank, since that fits anything.
 
 ## The rules that it keeps
 
@@ -149,7 +151,9 @@ any room that's left.
 ### Marks
 
 These proofs know a machine by its name on the page. **That a file's row is matched to the real machine
-that it's about isn't proved,** and REVIEWS.md has cases where a mark lands on another.
+that it's about isn't proved.** It's only tested that no row takes your mark when a newer inventory
+leaves doubt about which of several different rows is your machine. The limits on that are given
+above, and REVIEWS.md has a few more, such as two districts' schools with one name.
 
 - **A mark lands on just the machines named.** Nothing else changes a mark, apart from Undo, starting
   over, and loading answers or an inventory.
@@ -262,7 +266,8 @@ that it's about isn't proved,** and REVIEWS.md has cases where a mark lands on a
   column that only one side has isn't compared.
 - An answer with a blank name finds no machine. A cell that's blank in the inventory isn't compared
   either, but if that leaves several machines, one that has all of the row's values is taken. If two
-  machines in a school share a name and every cell, a sheet's row fits both, and isn't used.
+  machines in a school share a name and every cell, a sheet's row fits both, and isn't used. A row
+  number is one of those cells, so an answer that has the inventory's Sıra No must keep its numbers.
 - The review of answers counts only the marks that will change. Loading them keeps your skips.
 - A school column's values can be renamed if it's used as hardware. If that school was the chosen
   one, the choice returns to Anywhere.
@@ -279,8 +284,8 @@ that it's about isn't proved,** and REVIEWS.md has cases where a mark lands on a
   fails.
 - In Chromium on a desktop, with 5,000 machines in 200 schools and up to 200 marks, recording a check
   took 0.1 to 0.2 s, with or without a school chosen. A sheet of 20 took up to 0.6 s, and the review
-  of 5,000 answers up to 0.8 s. With 20,000 machines, a rename took 0.4 s, and each change to the
-  typed name up to 0.1 s.
+  of 5,000 answers up to 0.8 s. With 20,000 machines, a rename took 0.4 s, each change to the typed
+  name up to 0.1 s, and the review of a newer inventory up to 0.6 s.
 
 ## The code
 
