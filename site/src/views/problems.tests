@@ -52,7 +52,7 @@ test "machines that are missed for different reasons are all listed, with all th
 
 test "a second name doesn't hide a contradiction" {
   tab = open_with("ID,Hostname,Graphics,Mark\n1,lab-a,Intel,yes\n2,lab-b,Intel,no")
-  expect tab.texts(css(".sides")) == ["Needs the fix: 1. Works without it: 2."]
+  expect tab.texts(css(".sides")) == ["Needs the fix: lab-a. Works without it: lab-b."]
 }
 
 test "a decimal comma doesn't hide a contradiction" {
