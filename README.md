@@ -230,7 +230,7 @@ above, and REVIEWS.md has a few more, such as two districts' schools with one na
 - Up to three clauses of three conditions are grown, which **Length** changes. Of equally simple
   rules, the one that affects the fewest untested machines is proposed.
 - A value that's the word blank, in any case, has quotation marks wherever a rule is shown or exported,
-  as in `GPU is "blank"`. So it has on the map, in a machine's hardware and in a contradiction.
+  as in `GPU is "blank"`. The map, a machine's hardware and a contradiction show it in the same way.
 - A blank cell only meets "is blank". Values that differ only in case, in spaces or in a comma for a
   point are the same. Whether 1.1 and 1.10 are follows the column's present use, even in a locked "is"
   or "is not". Cells keep their text, and the map has a row for each way that a value is written.
@@ -240,7 +240,7 @@ above, and REVIEWS.md has a few more, such as two districts' schools with one na
 - A column isn't guessed to be numbers or versions if any of its values is just a month from 1 to 12,
   then a point, comma or hyphen, then a year from 1970 to 2099, as 03.2016 is. That goes for a real
   version such as 1.2000 too. You can still choose its use, but **such dates are then put in order by
-  their month.** So they are if a column already has an order, since a newer inventory keeps its use.
+  their month.** That also happens if the column had an order before, since a newer inventory keeps it.
 - A column isn't guessed to be hardware if it's about a place or a note, has marks, or has a
   different value for each machine. That last takes 20 values, or a heading such as Hostname.
 - Rows at the top with just one filled cell are skipped as titles, but only if the next row has

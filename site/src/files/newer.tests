@@ -380,3 +380,19 @@ test "a row that's added below a numbered list costs no mark on machines unlike 
   earlier = "No,GPU\n1,Intel\n2,Intel"
   expect row_with_mark(earlier, 1, "{earlier}\n3,AMD") == 1
 }
+
+test "work that was named by its row numbers loses its marks, unless an export carries them over" {
+  // Ad stands in for Sıra No, which used to be taken for the names.
+  var work = started("Ad,Okul,PC Adı,GPU,Mark\n1,Gazi,T1,AMD,\n2,Gazi,T2,AMD,yes")
+  earlier = copy work.inventory
+  is_carried_over = each(false, true)
+  if is_carried_over {
+    lines = writing.spreadsheet(earlier, rule_of([])).lines().map(line => Text(line))
+    update(edit work, lines.filter_map(line => line.cut(',').1.map(rest => Text(rest))).join("\n"))
+  }
+
+  update(edit work, "Sıra No,Okul,PC Adı,GPU\n1,Gazi,YENI,AMD\n2,Gazi,T1,AMD\n3,Gazi,T2,AMD")
+  expect marked_names(work)
+    == ["YENI untested", "T1 untested", if is_carried_over { "T2 needy" } else { "T2 untested" }]
+  expect project.unkept_marks(earlier, work.inventory).lost.map(it => it.name) == ["2"]
+}
