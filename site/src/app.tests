@@ -1,5 +1,5 @@
 import test_tabs { css, open_tab }
-import ./page_helpers { choose_school, clauses, figures, open_with, school }
+import ./page_helpers { choose_school, clauses, figures, open_with, review_answers, school }
 import ./rules/helpers { district }
 
 with test_tabs
@@ -78,12 +78,7 @@ test "schools, sheets and answers fit a phone, however long a school's name is" 
   tab.click("Check sheet")
   expect not tab.overflows_horizontally(css("dialog")) and tab.bounding_box("Download").y < 700.0
   tab.click("Close")
-  tab.click("Load answers")
-  tab.type(
-    "Or paste cells from a spreadsheet",
-    "Name,Mark\nPC2,evet\nf2,no\n{long.replace(" ", "")},no",
-  )
-  tab.click("Continue")
+  review_answers(tab, "Name,Mark\nPC2,evet\nf2,no\n{long.replace(" ", "")},no")
   expect not tab.overflows_horizontally(css("dialog"))
     and not tab.overflows_horizontally(css(".unused"))
 }

@@ -45,3 +45,59 @@ pub fn choose_school(tab: BrowserTab, name: Str) {
   tab.click(css(".place"))
   tab.click(css("dialog button", text: name))
 }
+
+// Each label is the start of one tile's, and the map has no other tile.
+pub fn expect_tiles(tab: BrowserTab, labels: [Text]) {
+  expect tab.count(css("button.tile")) == labels.size
+  for label in labels { expect tab.count(css(".tile[aria-label^='{label}']")) == 1 }
+}
+
+// Pastes cells into whichever dialog is asking for a file, and goes on to its review.
+pub fn paste(tab: BrowserTab, text: Str) {
+  tab.type("Or paste cells from a spreadsheet", text)
+  tab.click("Continue")
+}
+
+pub fn review_inventory(tab: BrowserTab, text: Str) {
+  tab.click("Load inventory")
+  paste(tab, text)
+}
+
+pub fn load_inventory(tab: BrowserTab, text: Str) {
+  review_inventory(tab, text)
+  tab.click("Load")
+}
+
+pub fn review_answers(tab: BrowserTab, text: Str) {
+  tab.click("Load answers")
+  paste(tab, text)
+}
+
+pub fn load_answers(tab: BrowserTab, text: Str) {
+  review_answers(tab, text)
+  tab.click("Load")
+}
+
+pub fn set_use(tab: BrowserTab, column: Str, use: Str) {
+  tab.click("Hardware")
+  tab.type("Use of {column}", use)
+  tab.click("Done")
+}
+
+// Stops where the page says what the rename will do.
+pub fn fill_in_rename(tab: BrowserTab, column: Str, value: Str, name: Str) {
+  tab.click("Hardware")
+  tab.click("Rename a value of {column}")
+  tab.type("Value of {column}", value)
+  tab.type("New name", name)
+}
+
+pub fn confirm_rename(tab: BrowserTab) {
+  tab.click(css(".rename .primary"))
+  tab.click("Done")
+}
+
+pub fn rename_value(tab: BrowserTab, column: Str, value: Str, name: Str) {
+  fill_in_rename(tab, column, value, name)
+  confirm_rename(tab)
+}

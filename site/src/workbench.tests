@@ -2,7 +2,7 @@
 // After each step, all that the page draws is worked out again from the rule's words.
 import random
 import test_tabs { BrowserTab, css }
-import ./page_helpers { clauses, figures, mark, open_with }
+import ./page_helpers { clauses, figures, fill_in_rename, mark, open_with, review_answers }
 
 with test_tabs
 
@@ -96,11 +96,9 @@ fn expect_to_show(tab: BrowserTab, model: Model) {
 }
 
 // Returns the review's two counts.
-fn load_answers(tab: BrowserTab, given: [(Computer, Mark)], takes_the_files: Bool) -> List<Int> {
+fn give_answers(tab: BrowserTab, given: [(Computer, Mark)], takes_the_files: Bool) -> List<Int> {
   rows = given.map(((computer, answer)) => "{computer.name},{answer.title}")
-  tab.click("Load answers")
-  tab.type("Or paste cells from a spreadsheet", "Name,Mark\n{rows.join("\n")}")
-  tab.click("Continue")
+  review_answers(tab, "Name,Mark\n{rows.join("\n")}")
   if takes_the_files and tab.is_visible("Take the file's marks") {
     tab.click("Take the file's marks")
   }
@@ -112,10 +110,7 @@ fn load_answers(tab: BrowserTab, given: [(Computer, Mark)], takes_the_files: Boo
 
 // Returns how many machines the page said have the value.
 fn rename_graphics(tab: BrowserTab, value: Str, name: Str) -> Int {
-  tab.click("Hardware")
-  tab.click("Rename a value of Graphics")
-  tab.type("Value of Graphics", value)
-  tab.type("New name", name)
+  fill_in_rename(tab, "Graphics", value, name)
   count = number(tab.texts(css(".effect b"))[0].cut(' ').0)
   tab.press_in("New name", "enter")
   tab.click("Done")
@@ -152,7 +147,7 @@ fn walk_through(steps: [Step]) {
 
         changes =
           [Mark.needy, :fine].map(to => model.names(to, it => before.marks[Int(it)] != to).size)
-        expect load_answers(tab, given, takes_the_files) == changes
+        expect give_answers(tab, given, takes_the_files) == changes
       }
       :rename(computer, name) => {
         value = before.graphics[Int(computer)]

@@ -1,15 +1,11 @@
 import json
 import test_tabs { BrowserTab, css, open_tab }
-import ../page_helpers { choose_school, clauses, figures, mark, open_with, suggested }
+import ../page_helpers {
+  choose_school, clauses, figures, load_answers, mark, open_with, paste, review_answers, suggested,
+}
 import ../rules/helpers { district }
 
 with test_tabs
-
-fn paste(tab: BrowserTab, text: Str) {
-  tab.click("Load answers")
-  tab.type("Or paste cells from a spreadsheet", text)
-  tab.click("Continue")
-}
 
 fn counts(tab: BrowserTab) -> List<Text> { tab.texts(css(".becoming strong")) }
 
@@ -55,7 +51,7 @@ test "a sheet that's been filled in is loaded, title and all, in one Undo step" 
 
 test "the review gives each unused row's line, name and reason" {
   tab = open_with(district)
-  paste(tab, """
+  review_answers(tab, """
     Name,School,GPU,Mark
     U1,ulus,,evet
     u2,Ulus,VIA,evet
@@ -84,7 +80,7 @@ test "the review gives each unused row's line, name and reason" {
 test "my marks are kept unless I take the file's, and the chosen school plays no part" {
   tab = open_with(district)
   choose_school(tab, "Gazi")
-  paste(tab, "Name,Mark\nPC1,hayır\nPC2,evet\nf2,hayır")
+  review_answers(tab, "Name,Mark\nPC1,hayır\nPC2,evet\nf2,hayır")
   expect unused(tab) == ["2|PC1|Several machines fit"] and tab.texts(css(".unkept b")) == ["PC2"]
   expect counts(tab) == ["0", "1"] and tab.is_checked("Keep my marks")
   takes_the_files = each(false, true)
@@ -100,13 +96,11 @@ test "my marks are kept unless I take the file's, and the chosen school plays no
 
 test "answers that are refused or abandoned change nothing" {
   tab = open_with(district)
-  paste(tab, "Name,GPU\nPC2,Intel")
+  review_answers(tab, "Name,GPU\nPC2,Intel")
   expect tab.has_text(css(".alert.danger"), "There's no mark column here.")
-  tab.type("Or paste cells from a spreadsheet", "GPU,Mark\nIntel,yes")
-  tab.click("Continue")
+  paste(tab, "GPU,Mark\nIntel,yes")
   expect tab.has_text(css(".alert.danger"), "There's no name column here.")
-  tab.type("Or paste cells from a spreadsheet", "Name,Mark\nf2,yes")
-  tab.click("Continue")
+  paste(tab, "Name,Mark\nf2,yes")
   tab.click("Back")
   tab.click("Cancel")
   expect marks(tab) == "PC1 needy, PC2 fine" and tab.is_disabled("Undo")
@@ -115,8 +109,7 @@ test "answers that are refused or abandoned change nothing" {
 test "an answer can contradict a mark and set a locked clause aside, but not rewrite it" {
   tab = open_with(district)
   tab.click("Lock GPU is AMD")
-  paste(tab, "Name,RAM,Mark\nPC3,8.0,hayır")
-  tab.click("Load")
+  load_answers(tab, "Name,RAM,Mark\nPC3,8.0,hayır")
   expect marks(tab) == "PC1 needy, PC2 fine, PC3 fine" and figures(tab)[1] == "0 of 2"
   expect tab.texts(css(".twins button")) == ["PC1", "PC3"]
     and tab.texts(css(".missed button")) == ["PC1"]
@@ -128,23 +121,21 @@ test "two machines with one name are told apart by their cells, whatever the row
   tab = open_with("Name,School,Room,GPU\nPC1,Gazi,1-A,Intel\nPC1,Gazi,1-B,AMD")
   lines = download_sheet(tab)
   expect lines[2..] == ["PC1,Gazi,1-A,Intel,", "PC1,Gazi,1-B,AMD,"]
-  paste(tab, "{lines[0]}\n{lines[1]}\n{lines[3]}hayır\n{lines[2]}evet")
-  tab.click("Load")
+  load_answers(tab, "{lines[0]}\n{lines[1]}\n{lines[3]}hayır\n{lines[2]}evet")
   expect marks(tab) == "PC1 needy, PC1 (2) fine"
 }
 
 test "answers leave the skips alone" {
   tab = open_with(district)
   tab.click("Skip this one")
-  paste(tab, "Name,Mark\nPC3,evet")
-  tab.click("Load")
+  load_answers(tab, "Name,Mark\nPC3,evet")
   expect suggested(tab) == "u2" and tab.is_visible("Bring back 1 skipped machine")
 }
 
 test "the review follows what another tab does meanwhile" {
   tab = open_with(district)
   other = open_tab("/")
-  paste(tab, "Name,Mark\nu1,evet\nf2,evet")
+  review_answers(tab, "Name,Mark\nu1,evet\nf2,evet")
   expect counts(tab) == ["2", "0"]
   mark(other, "u1", "Works without it")
   expect counts(tab) == ["1", "0"] and tab.texts(css(".unkept b")) == ["u1"]
@@ -154,7 +145,7 @@ test "the review follows what another tab does meanwhile" {
 
 test "every unused row can be reached, however many there are" {
   tab = open_with(district)
-  paste(tab, "Name,Mark{"\nzz,evet".repeat(26)}")
+  review_answers(tab, "Name,Mark{"\nzz,evet".repeat(26)}")
   expect tab.is_visible("26 rows won't be used") and unused(tab).size == 25
   tab.click("Next page")
   expect unused(tab) == ["27|zz|No such machine"]
@@ -162,7 +153,7 @@ test "every unused row can be reached, however many there are" {
 
 test "an answer for Ulus doesn't mark a machine in Gazi, though it gives no school code" {
   tab = open_with("Bilgisayar;Kurum Kodu;Kurum Adı;GPU\nPC1;701;Gazi;Intel\nPC2;702;Ulus;AMD")
-  paste(tab, "Bilgisayar;Kurum Adı;İşaret\nPC1;Ulus;evet\nPC2;ULUS;hayır")
+  review_answers(tab, "Bilgisayar;Kurum Adı;İşaret\nPC1;Ulus;evet\nPC2;ULUS;hayır")
   expect unused(tab) == ["2|PC1|No such machine"] and counts(tab) == ["0", "1"]
   tab.click("Load")
   expect marks(tab) == "PC2 fine"

@@ -1,5 +1,5 @@
 import test_tabs { BrowserTab, css }
-import ../page_helpers { clauses, figures, open_with, school }
+import ../page_helpers { clauses, figures, open_with, school, set_use }
 import ../rules/inventory { Role }
 
 with test_tabs
@@ -67,15 +67,9 @@ test "a number that's typed another way is still the machines' value" {
   expect tab.has_text(css(".preview"), "1 needy and 2 untested")
 }
 
-fn use_board_as(tab: BrowserTab, use: Str) {
-  tab.click("Hardware")
-  tab.type("Use of Board", use)
-  tab.click("Done")
-}
-
 fn open_with_bound(relation: Str, use: Str) -> BrowserTab {
   tab = open_with("Name,Board\na,1.2\nb,1.12\nc,1.9")
-  use_board_as(tab, use)
+  set_use(tab, "Board", use)
   tab.click("Add a clause")
   tab.type("Test 1", relation)
   tab.type("Value 1", "1.5")
@@ -96,7 +90,7 @@ fn exported_rule(tab: BrowserTab) -> Text {
 
 test "a bound that was locked as numbers says so, until it's saved as versions" {
   tab = open_with_bound("is at most", "Hardware, as numbers")
-  use_board_as(tab, "Hardware, as versions")
+  set_use(tab, "Board", "Hardware, as versions")
   expect clauses(tab) == ["Board is at most 1.5 (as numbers)"] and affected(tab) == ["a", "b"]
   expect exported_rule(tab) == "Board is at most 1.5 (as numbers)"
   tab.click("Edit Board is at most 1.5 (as numbers)")
@@ -126,7 +120,7 @@ test "wherever a bound is shown, its words say which machines it includes" {
   tab = open_with_bound(each("is at most", "is at least"), each(Role.number, :version).title)
   included = affected(tab)
   for use in Role.all {
-    use_board_as(tab, use.title)
+    set_use(tab, "Board", use.title)
     words = clauses(tab)[0]
     expect meant_by(words, use) == included and affected(tab) == included
     expect exported_rule(tab) == words and tab.is_visible("Unlock {words}")

@@ -1,5 +1,5 @@
 import test_tabs { css }
-import ../page_helpers { clauses, mark, open_with, school }
+import ../page_helpers { clauses, mark, open_with, school, set_use }
 
 with test_tabs
 
@@ -11,9 +11,7 @@ test "a column that's taken out of the rules isn't used, except by a locked clau
   tab.click("Done")
   expect clauses(tab) == ["Memory is at most 4"]
   tab.click("Lock Memory is at most 4")
-  tab.click("Hardware")
-  tab.type("Use of Memory", "Not used in rules")
-  tab.click("Done")
+  set_use(tab, "Memory", "Not used in rules")
   expect clauses(tab) == ["Memory is at most 4 (as numbers)"]
 }
 
@@ -21,9 +19,7 @@ test "bringing in the column that tells twins apart ends their contradiction" {
   tab = open_with(school)
   mark(tab, "d", "Works without it")
   expect tab.count(css(".twins")) == 1
-  tab.click("Hardware")
-  tab.type("Use of Room", "Hardware, by name")
-  tab.click("Done")
+  set_use(tab, "Room", "Hardware, by name")
   expect tab.count(css(".twins")) == 0 and clauses(tab) == ["Room is Lab and Graphics is Intel"]
 }
 

@@ -1,13 +1,10 @@
 import test_tabs { BrowserTab, css, open_tab }
-import ../page_helpers { clauses, figures, mark, open_with, school }
+import ../page_helpers {
+  clauses, expect_tiles, figures, load_inventory, mark, open_with, paste, rename_value,
+  review_inventory, school, set_use,
+}
 
 with test_tabs
-
-fn paste(tab: BrowserTab, text: Str) {
-  tab.click("Load inventory")
-  tab.type("Or paste cells from a spreadsheet", text)
-  tab.click("Continue")
-}
 
 fn drop_file(tab: BrowserTab, name: Str, bytes: [u8]) {
   tab.add_file(name, "text/csv", bytes)
@@ -17,7 +14,7 @@ fn drop_file(tab: BrowserTab, name: Str, bytes: [u8]) {
 test "pasted cells replace the sample, with the roles that were chosen" {
   tab = open_tab("/")
   tab.click("Lock BIOS is 1.7")
-  paste(tab, school.replace(",", "\t").replace("8\t", "8\tmaybe"))
+  review_inventory(tab, school.replace(",", "\t").replace("8\t", "8\tmaybe"))
   expect tab.texts(css(".summary"))
     == ["8 machines, named by the column Name, with 1 marked as needy and 1 as fine."]
   expect tab.has_text(css("dialog .alert"), "1 mark in the file couldn't be understood")
@@ -45,10 +42,9 @@ test "a file from a Turkish Excel is read, after one that isn't text has been re
 
 test "a refused or abandoned inventory changes nothing" {
   tab = open_with(school)
-  paste(tab, "Name,Graphics\na,Intel,4")
+  review_inventory(tab, "Name,Graphics\na,Intel,4")
   expect tab.is_visible("Line 2 has more cells than there are headings.")
-  tab.type("Or paste cells from a spreadsheet", "Name,Graphics\na,Intel")
-  tab.click("Continue")
+  paste(tab, "Name,Graphics\na,Intel")
   tab.click("Back")
   expect tab.value("Or paste cells from a spreadsheet") == "Name,Graphics\na,Intel"
   tab.press("escape")
@@ -59,10 +55,8 @@ test "a newer inventory keeps the marks, the roles and the locked clauses" {
   tab = open_with(school)
   tab.click("Lock Graphics is Intel")
   mark(tab, "f", "Needs the fix")
-  tab.click("Hardware")
-  tab.type("Use of Memory", "Hardware, by name")
-  tab.click("Done")
-  paste(tab, "Name,Memory\nb,16\nf,4\nz,4")
+  set_use(tab, "Memory", "Hardware, by name")
+  review_inventory(tab, "Name,Memory\nb,16\nf,4\nz,4")
   expect tab.has_text(css(".summary"), "1 marked as needy and 1 as fine")
   tab.click("Load")
   expect clauses(tab) == ["Graphics is Intel", "Memory is 4"]
@@ -73,7 +67,7 @@ test "a newer inventory keeps the marks, the roles and the locked clauses" {
 test "earlier work can be left behind, and the sample brought back" {
   tab = open_with(school)
   tab.click("Lock Graphics is Intel")
-  paste(tab, "Name,Graphics\na,Intel")
+  review_inventory(tab, "Name,Graphics\na,Intel")
   tab.click(css("dialog input[type=checkbox]"))
   tab.click("Load")
   expect clauses(tab).is_empty() and figures(tab) == ["0 of 0", "0 of 0", "0 of 1"]
@@ -86,15 +80,14 @@ test "earlier work can be left behind, and the sample brought back" {
 test "skips don't carry over to another inventory" {
   tab = open_with(school)
   tab.click("Skip this one")
-  paste(tab, "Name,Graphics\nc,VIA")
-  tab.click("Load")
+  load_inventory(tab, "Name,Graphics\nc,VIA")
   expect tab.texts(css(".check h3")) == ["c"]
 }
 
 test "a newer inventory that spells its values another way keeps the marks and the locks' meaning" {
   tab = open_with(school)
   tab.click("Lock Graphics is Intel")
-  paste(tab, "Name,Graphics,Memory\na,INTEL,4\nb,amd,16\nc,intel,16")
+  review_inventory(tab, "Name,Graphics,Memory\na,INTEL,4\nb,amd,16\nc,intel,16")
   expect tab.has_text(css(".summary"), "1 marked as needy and 1 as fine")
   tab.click("Load")
   expect clauses(tab) == ["Graphics is Intel"] and figures(tab) == ["1 of 1", "0 of 1", "1 of 1"]
@@ -105,8 +98,7 @@ test "a locked value that only the newer inventory has is matched in any spellin
   tab.click("Add a clause")
   tab.type("Value 1", "VIA")
   tab.click("Save and lock")
-  paste(tab, "Name,Graphics\nz,via")
-  tab.click("Load")
+  load_inventory(tab, "Name,Graphics\nz,via")
   expect clauses(tab) == ["Graphics is VIA"] and figures(tab)[2] == "1 of 1"
 }
 
@@ -121,8 +113,7 @@ test "real work isn't replaced by the sample without a yes" {
 
 test "machines that share a name keep their own marks when the rows move" {
   tab = open_with("Name,School,Graphics,Mark\nPC1,Ata,Intel,yes\nPC1,Ege,Intel,\nPC1,Gazi,AMD,no")
-  paste(tab, "Name,School,Graphics\nPC1,Ege,Intel\nPC1,Gazi,AMD\nPC1,Ata,Intel")
-  tab.click("Load")
+  load_inventory(tab, "Name,School,Graphics\nPC1,Ege,Intel\nPC1,Gazi,AMD\nPC1,Ata,Intel")
   tab.click("All machines (3)")
   expect tab.texts(css("tbody tr")) == [
     "PC1 Needs the fix Ata Intel",
@@ -134,8 +125,7 @@ test "machines that share a name keep their own marks when the rows move" {
 test "a heading in capitals doesn't hide a replaced part, or stop a locked clause" {
   tab = open_with("Name,Graphics,Memory,Mark\na,Intel,4,no\nb,AMD,4,yes")
   tab.click("Lock Graphics is AMD")
-  paste(tab, "Name,GRAPHICS,Memory\na,AMD,4\nb,AMD,4")
-  tab.click("Load")
+  load_inventory(tab, "Name,GRAPHICS,Memory\na,AMD,4\nb,AMD,4")
   expect clauses(tab) == ["Graphics is AMD"] and figures(tab) == ["1 of 1", "0 of 0", "1 of 1"]
 }
 
@@ -143,7 +133,7 @@ test "the review names the marks that a newer inventory would drop or overrule" 
   tab = open_with(school)
   mark(tab, "a", "Works without it")
   mark(tab, "f", "Needs the fix")
-  paste(tab, school.replace("f,Hall", "f2,Hall"))
+  review_inventory(tab, school.replace("f,Hall", "f2,Hall"))
   expect tab.texts(css("dialog .unkept")) == [
     "The file disagrees with your mark on 1 machine: a.",
     "You'll lose your mark on 1 machine that this file lacks or describes differently: f.",
@@ -171,7 +161,7 @@ test "after a load that takes the file's marks, each of mine is still there or w
   tab = open_with("Name,Graphics,Mark\na,AMD,yes\nb,AMD,no\nc,AMD,")
   for a in Edit.all {
     for b in Edit.all {
-      paste(tab, "Name,Graphics,Mark\n{row_after("a", a)}\n{row_after("b", b)}\nz,SiS,")
+      review_inventory(tab, "Name,Graphics,Mark\n{row_after("a", a)}\n{row_after("b", b)}\nz,SiS,")
       named = tab.texts(css("dialog .unkept b"))
       has_choice = tab.is_visible("Keep my marks")
       expect has_choice == (a == :marked_fine or b == :marked_needy)
@@ -188,7 +178,7 @@ test "after a load that takes the file's marks, each of mine is still there or w
 
 test "a long list of lost marks is cut short, with a count of the rest" {
   tab = open_with("Name,Graphics,Mark\n" + List.filled_by(14, n => "{n},AMD,no").join("\n"))
-  paste(tab, "Name,Graphics\nz,AMD")
+  review_inventory(tab, "Name,Graphics\nz,AMD")
   expect tab.has_text(css(".unkept"), "14 machines")
     and tab.has_text(css(".unkept"), "11 and 2 more.")
   tab.click("2 more")
@@ -197,7 +187,7 @@ test "a long list of lost marks is cut short, with a count of the rest" {
 
 test "the review says so when a mark is kept without comparing a part" {
   tab = open_with(school)
-  paste(tab, "Name,GPU,Memory\na,Intel,4\nb,Intel,16")
+  review_inventory(tab, "Name,GPU,Memory\na,Intel,4\nb,Intel,16")
   expect tab.texts(css("dialog .uncompared")) == [
     "This inventory has no hardware column called Graphics. Your marks are kept even where that part has been replaced.",
   ]
@@ -210,7 +200,7 @@ test "a mark outlasts a replaced part only if the review warned of that column" 
   tab = open_with("Name,Board,Disk,Panel,Mark\na,old,old,old,no")
   for (replaced, other) in [("Board", "Disk"), ("Disk", "Board")] {
     for fate in Fate.all {
-      paste(tab, match fate {
+      review_inventory(tab, match fate {
         :stays | :unused => "Name,{replaced},{other},Panel\na,new,old,old"
         :renamed => "Name,New {replaced},{other},Panel\na,new,old,old"
         :dropped => "Name,{other},Panel\na,old,old"
@@ -239,8 +229,7 @@ test "dates that are written day first get no bound, which would go by the day o
 test "4.096 MB in a newer inventory isn't at most 256 MB" {
   tab = open_with("Name,Memory,Mark\na,256 MB,yes\nb,768 MB,no")
   tab.click("Lock Memory is at most 256 MB")
-  paste(tab, "Name;Memory\na;256 MB\nb;768 MB\nc;4.096 MB")
-  tab.click("Load")
+  load_inventory(tab, "Name;Memory\na;256 MB\nb;768 MB\nc;4.096 MB")
   expect figures(tab) == ["1 of 1", "0 of 1", "0 of 1"]
 }
 
@@ -255,8 +244,7 @@ test "a locked \"is not via\" doesn't include a VIA machine" {
   tab = open_with("Name,Graphics\na,AMD")
   add_clause(tab, "is", "VIA")
   add_clause(tab, "is not", "via")
-  paste(tab, "Name,Graphics\nz,via")
-  tab.click("Load")
+  load_inventory(tab, "Name,Graphics\nz,via")
   expect tab.texts(css(".reach"))
     == ["Includes 0 needy and 1 untested", "Includes 0 needy and 0 untested"]
 }
@@ -268,8 +256,7 @@ test "a clause means the same in any spelling, whatever was locked before it" {
   for spelling in ["VIA 2.5", "via2.5", "Via 2,5", "VİA 2.5"] {
     for (relation, included) in [("is", 1), ("is not", 2)] {
       add_clause(tab, relation, spelling)
-      paste(tab, "Name;Graphics\na;AMD\nb;SiS\nz;{spelling}")
-      tab.click("Load")
+      load_inventory(tab, "Name;Graphics\na;AMD\nb;SiS\nz;{spelling}")
       expect tab.texts(css(".reach")).last() == "Includes 0 needy and {included} untested"
       tab.click("Undo")
       if clauses(tab).size > 1 { tab.click("Undo") }
@@ -279,15 +266,10 @@ test "a clause means the same in any spelling, whatever was locked before it" {
 
 const district_sheet = "Name,GPU,Mark\na,Intel,no\nb,AMD,yes\nc,VIA,yes"
 
-fn expect_tiles(tab: BrowserTab, labels: [Text]) {
-  expect tab.count(css("button.tile")) == labels.size
-  for label in labels { expect tab.count(css(".tile[aria-label^='{label}']")) == 1 }
-}
-
 test "an old spreadsheet doesn't undo my correction" {
   tab = open_with(district_sheet)
   mark(tab, "c", "Works without it")
-  paste(tab, "{district_sheet}\nd,SiS,yes")
+  review_inventory(tab, "{district_sheet}\nd,SiS,yes")
   expect tab.texts(css("dialog .unkept b")) == ["c"]
   expect tab.has_text(css(".summary"), "2 marked as needy and 2 as fine")
   tab.click("Load")
@@ -298,7 +280,7 @@ test "an old spreadsheet doesn't undo my correction" {
 test "the file's marks can be taken instead, and the counts follow the choice" {
   tab = open_with(district_sheet)
   mark(tab, "c", "Works without it")
-  paste(tab, "{district_sheet}\nd,SiS,yes")
+  review_inventory(tab, "{district_sheet}\nd,SiS,yes")
   expect tab.is_checked("Keep my marks")
   tab.click("Take the file's marks")
   expect tab.has_text(css(".summary"), "3 marked as needy and 1 as fine")
@@ -313,7 +295,7 @@ test "the file's marks can be taken instead, and the counts follow the choice" {
 test "a machine that has changed loses my mark and takes the file's, with no choice" {
   tab = open_with(district_sheet)
   mark(tab, "c", "Works without it")
-  paste(tab, "{district_sheet.replace("VIA", "Matrox")}\nd,SiS,yes")
+  review_inventory(tab, "{district_sheet.replace("VIA", "Matrox")}\nd,SiS,yes")
   expect tab.texts(css("dialog .unkept"))
     == ["You'll lose your mark on 1 machine that this file lacks or describes differently: c."]
   expect not tab.is_visible("Keep my marks")
@@ -323,7 +305,7 @@ test "a machine that has changed loses my mark and takes the file's, with no cho
 
 test "another school's PC1 doesn't take my mark" {
   tab = open_with("Name,School,GPU,Mark\nPC1,Gazi,Intel,no\nPC2,Gazi,AMD,yes")
-  paste(tab, "Name,School,GPU\nPC1,Fatih,Intel\nPC2,Fatih,AMD")
+  review_inventory(tab, "Name,School,GPU\nPC1,Fatih,Intel\nPC2,Fatih,AMD")
   expect tab.texts(css("dialog .unkept")) == [
     "You'll lose your mark on 2 machines that this file lacks or describes differently: PC1, PC2.",
   ]
@@ -334,7 +316,7 @@ test "another school's PC1 doesn't take my mark" {
 
 test "each school's PC1 keeps its name and its mark at a new address" {
   tab = open_with("Name,School,IP,GPU,Mark\nPC1,Gazi,10.0.0.5,Intel,no\nPC1,Fatih,10.0.0.6,AMD,yes")
-  paste(tab, "Name,School,IP,GPU\npc1,Fatih,10.0.0.8,AMD\npc1,GAZI,10.0.0.9,Intel")
+  review_inventory(tab, "Name,School,IP,GPU\npc1,Fatih,10.0.0.8,AMD\npc1,GAZI,10.0.0.9,Intel")
   expect tab.count(css("dialog .unkept")) == 0
   tab.click("Load")
   tab.click("All machines (2)")
@@ -344,7 +326,7 @@ test "each school's PC1 keeps its name and its mark at a new address" {
 
 test "a title above the headings is skipped, and the review shows it" {
   tab = open_tab("/")
-  paste(
+  review_inventory(
     tab,
     "Gazi İlkokulu envanteri{each("", ";;")}\nBilgisayar;Ekran kartı;İşaret\na;Intel;Evet\nb;AMD;hayır",
   )
@@ -355,7 +337,7 @@ test "a title above the headings is skipped, and the review shows it" {
 
 test "the marks <1 and ≠ evet aren't read as needy" {
   tab = open_tab("/")
-  paste(tab, """
+  review_inventory(tab, """
     Gazi İlkokulu envanteri{each("", ";;")}
     Bilgisayar;Ekran kartı;İşaret
     a;Intel;Evet.
@@ -379,12 +361,12 @@ fn numbered_list(rows: [Text]) -> Text {
 test "a new row at the top of a numbered list moves no mark" {
   rows = List.filled_by(20, at => "T{at + 1};{if at < 10 { "Intel" } else { "AMD" }}")
   tab = open_tab("/")
-  paste(tab, numbered_list(rows))
+  review_inventory(tab, numbered_list(rows))
   expect tab.has_text(css(".summary"), "named by the column PC Adı")
   tab.click("Load")
   mark(tab, "T3", "Needs the fix")
   mark(tab, "T15", "Works without it")
-  paste(tab, numbered_list([Text("YENI;Intel")] + rows))
+  review_inventory(tab, numbered_list([Text("YENI;Intel")] + rows))
   expect tab.count(css("dialog .unkept")) == 0
   tab.click("Load")
   expect tab.is_visible("T3: Needs the fix") and tab.is_visible("T15: Works without it")
@@ -393,14 +375,13 @@ test "a new row at the top of a numbered list moves no mark" {
 
 test "a mark follows the name and not the ID" {
   tab = open_with("ID,Name,GPU,Mark\n1,PC1,Intel,\n2,PC2,Intel,yes")
-  paste(tab, "ID,Name,GPU\n1,NEW,Intel\n2,PC1,Intel\n3,PC2,Intel")
-  tab.click("Load")
+  load_inventory(tab, "ID,Name,GPU\n1,NEW,Intel\n2,PC1,Intel\n3,PC2,Intel")
   expect_tiles(tab, ["NEW: Untested", "PC1: Untested", "PC2: Needs the fix"])
 }
 
 test "a short file's row numbers don't hide a contradiction" {
   tab = open_tab("/")
-  paste(tab, "Sıra No,Name,GPU,Mark\n1,a,Intel,yes\n2,b,Intel,no\n3,c,AMD,")
+  review_inventory(tab, "Sıra No,Name,GPU,Mark\n1,a,Intel,yes\n2,b,Intel,no\n3,c,AMD,")
   expect tab.value("Use of Sıra No") == "label"
   tab.click("Load")
   expect clauses(tab).is_empty() and tab.texts(css(".twins button")) == ["a", "b"]
@@ -409,7 +390,7 @@ test "a short file's row numbers don't hide a contradiction" {
 
 test "neither of two schools' PC1s takes a mark that was made without a school" {
   tab = open_with("Name,GPU,Mark\nPC1,Intel,yes\nPC2,Intel,no")
-  paste(tab, """
+  review_inventory(tab, """
     Name,School,GPU,RAM
     PC1,Gazi,Intel,8
     PC2,Gazi,Intel,4
@@ -425,12 +406,12 @@ test "neither of two schools' PC1s takes a mark that was made without a school" 
 test "rooms only tell two PC1s apart under the heading that they had" {
   tab = open_with("Name,School,Room,GPU,Mark\nPC1,Gazi,Lab A,Intel,yes\nPC1,Gazi,Lab B,Intel,")
   rows = "PC1,Gazi,Lab B,Intel\nPC1,Gazi,Lab A,Intel"
-  paste(tab, "Name,School,Sınıf,GPU\n{rows}")
+  review_inventory(tab, "Name,School,Sınıf,GPU\n{rows}")
   expect tab.texts(css("dialog .unkept b")) == ["PC1"]
   tab.click("Load")
   expect figures(tab) == ["0 of 0", "0 of 0", "0 of 2"]
   tab.click("Undo")
-  paste(tab, "Name,School,Room,GPU\n{rows}")
+  review_inventory(tab, "Name,School,Room,GPU\n{rows}")
   expect tab.count(css("dialog .unkept")) == 0
   tab.click("Load")
   tab.click("All machines (2)")
@@ -443,13 +424,8 @@ test "loading a file again after a rename gives neither machine the other's mark
   tab = open_with(file)
   mark(tab, "PC1", "Needs the fix")
   mark(tab, "PC1 (2)", "Works without it")
-  tab.click("Hardware")
-  tab.click("Rename a value of GPU")
-  tab.type("Value of GPU", "ATI Radeon")
-  tab.type("New name", "Radeon")
-  tab.press_in("New name", "enter")
-  tab.click("Done")
-  paste(tab, file)
+  rename_value(tab, "GPU", "ATI Radeon", "Radeon")
+  review_inventory(tab, file)
   expect tab.texts(css("dialog .unkept b")) == ["PC1", "PC1 (2)"]
   tab.click("Load")
   expect figures(tab) == ["0 of 0", "0 of 0", "0 of 2"]
@@ -457,7 +433,7 @@ test "loading a file again after a rename gives neither machine the other's mark
 
 test "one more row that's wholly alike costs no mark" {
   tab = open_with("School,GPU,Mark\nGazi,Intel,yes\nGazi,Intel,")
-  paste(tab, "School,GPU\nGazi,Intel\nGazi,Intel\nGazi,Intel")
+  review_inventory(tab, "School,GPU\nGazi,Intel\nGazi,Intel\nGazi,Intel")
   expect tab.count(css("dialog .unkept")) == 0
   tab.click("Load")
   expect_tiles(tab, ["Machine 1: Needs the fix", "Machine 2: Untested", "Machine 3: Untested"])

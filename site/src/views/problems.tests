@@ -1,5 +1,5 @@
 import test_tabs { css }
-import ../page_helpers { clauses, figures, mark, open_with, school }
+import ../page_helpers { clauses, figures, mark, open_with, school, set_use }
 
 with test_tabs
 
@@ -74,9 +74,7 @@ test "4 and 4.0, or versions 1.4 and 1.4.0, don't hide a contradiction" {
 test "1.1 and 1.10 are the same as numbers, and are told apart again as versions" {
   tab = open_with("Name,Board,Mark\na,1.1,yes\nb,1.10,no")
   expect tab.texts(css(".sides")) == ["Needs the fix: a. Works without it: b."]
-  tab.click("Hardware")
-  tab.type("Use of Board", "Hardware, as versions")
-  tab.click("Done")
+  set_use(tab, "Board", "Hardware, as versions")
   expect tab.count(css(".twins")) == 0 and figures(tab) == ["1 of 1", "0 of 1", "0 of 0"]
   tab.click("All machines (2)")
   expect tab.texts(css("tbody tr")) == ["a Needs the fix 1.1", "b Works without it 1.10"]

@@ -1,5 +1,8 @@
 import test_tabs { BrowserTab, css, open_tab }
-import ../page_helpers { choose_school, clauses, figures, open_with, suggested }
+import ../page_helpers {
+  choose_school, clauses, confirm_rename, figures, fill_in_rename, open_with, rename_value,
+  review_answers, review_inventory, suggested,
+}
 
 with test_tabs
 
@@ -12,21 +15,9 @@ const fleet = """
   e,Ulus,Intel,8 GB,
   """
 
-fn fill_in(tab: BrowserTab, column: Str, value: Str, name: Str) {
-  tab.click("Hardware")
-  tab.click("Rename a value of {column}")
-  tab.type("Value of {column}", value)
-  tab.type("New name", name)
-}
-
 fn effect(tab: BrowserTab) -> Text { tab.texts(css(".effect p")).join(" ") }
 
 fn is_refused(tab: BrowserTab) -> Bool { tab.is_disabled(css(".rename .primary")) }
-
-fn finish(tab: BrowserTab) {
-  tab.click(css(".rename .primary"))
-  tab.click("Done")
-}
 
 // Returns each machine's row in the export.
 fn exported(tab: BrowserTab) -> List<Text> {
@@ -38,9 +29,9 @@ fn exported(tab: BrowserTab) -> List<Text> {
 test "a value joins another with the spelling that's there, in one Undo step" {
   tab = open_with(fleet)
   before = tab.stored(:local, "project")
-  fill_in(tab, "GPU", "ATI Radeon", "radeon")
+  fill_in_rename(tab, "GPU", "ATI Radeon", "radeon")
   expect effect(tab) == "2 machines have this value. It will join Radeon."
-  finish(tab)
+  confirm_rename(tab)
   expect exported(tab)[2..4]
     == ["c,Untested,Included,Ulus,Radeon,4 GB", "d,Untested,Included,Ulus,Radeon,4096 MB"]
   expect clauses(tab) == ["GPU is Radeon"] and figures(tab)[2] == "2 of 3"
@@ -52,10 +43,10 @@ test "a value joins another with the spelling that's there, in one Undo step" {
 
 test "a new name is saved, and is in the rule and the export" {
   tab = open_with(fleet)
-  fill_in(tab, "GPU", "Radeon", "AMD R5")
+  fill_in_rename(tab, "GPU", "Radeon", "AMD R5")
   expect effect(tab)
     == "1 machine has this value. It will be called AMD R5, and won't join another."
-  finish(tab)
+  confirm_rename(tab)
   expect clauses(tab) == ["GPU is AMD R5"] and figures(tab)[2] == "0 of 3"
   tab.reload()
   expect clauses(tab) == ["GPU is AMD R5"] and figures(tab)[2] == "0 of 3"
@@ -72,8 +63,7 @@ test "a new name is in the map, the tables, the rivals and check sheets, and ski
   tab = open_with(fleet)
   tab.type("Rows", "GPU")
   tab.click("Skip this one")
-  fill_in(tab, "GPU", "Intel", "Iris")
-  finish(tab)
+  rename_value(tab, "GPU", "Intel", "Iris")
   expect tab.texts(css(".shelf b")) == ["ATI Radeon", "Iris", "Radeon"]
   expect tab.texts(css(".rivals .wording")) == ["GPU is Radeon", "GPU is not Iris"]
   expect tab.is_visible("Bring back 1 skipped machine")
@@ -85,27 +75,21 @@ test "a new name is in the map, the tables, the rivals and check sheets, and ski
 
 test "a column keeps its use, and later answers are read as they're written" {
   tab = open_with(fleet)
-  fill_in(tab, "RAM", "4096 MB", "4gb")
-  finish(tab)
+  rename_value(tab, "RAM", "4096 MB", "4gb")
   expect exported(tab)[3] == "d,Untested,Not included,Ulus,ATI Radeon,4 GB"
   tab.click("Hardware")
   expect tab.value("Use of RAM") == "category"
   tab.type("Use of RAM", "Hardware, as numbers")
   expect tab.texts(css(".roles small"))[2] == "4 GB < 8 GB"
   tab.click("Done")
-  tab.click("Load answers")
-  tab.type("Or paste cells from a spreadsheet", "Name,RAM,Mark\nd,4096 MB,evet")
-  tab.click("Continue")
+  review_answers(tab, "Name,RAM,Mark\nd,4096 MB,evet")
   expect tab.texts(css(".unused td")) == ["2", "d", "Different hardware from the inventory's"]
 }
 
 test "a later inventory is read as it's written, and its review offers no renaming" {
   tab = open_with(fleet)
-  fill_in(tab, "GPU", "Radeon", "AMD R5")
-  finish(tab)
-  tab.click("Load inventory")
-  tab.type("Or paste cells from a spreadsheet", fleet.replace("yes", ""))
-  tab.click("Continue")
+  rename_value(tab, "GPU", "Radeon", "AMD R5")
+  review_inventory(tab, fleet.replace("yes", ""))
   expect tab.texts(css(".unkept b")) == ["a"] and not tab.is_visible("Rename a value of GPU")
   tab.click("Load")
   expect exported(tab)[0] == "a,Untested,Not included,Gazi,Radeon,4 GB"
@@ -114,22 +98,20 @@ test "a later inventory is read as it's written, and its review offers no renami
 test "a rename that's refused, canceled or to the same name changes nothing" {
   tab = open_with(fleet)
   before = tab.stored(:local, "project")
-  fill_in(tab, "GPU", "Intel", "   ")
+  fill_in_rename(tab, "GPU", "Intel", "   ")
   expect tab.has_text(css(".effect .danger"), "can't be blank") and is_refused(tab)
   tab.press_in("New name", "enter")
   tab.type("New name", "Iris")
   expect not is_refused(tab)
   if each(true, false) { tab.click("Cancel") } else { tab.press("escape") }
   tab.click("Done")
-  fill_in(tab, "GPU", "Intel", "Intel")
-  finish(tab)
+  rename_value(tab, "GPU", "Intel", "Intel")
   expect tab.stored(:local, "project") == before and tab.is_disabled("Undo")
 }
 
 test "a value's own case can be changed" {
   tab = open_with(fleet)
-  fill_in(tab, "GPU", "Intel", "INTEL")
-  finish(tab)
+  rename_value(tab, "GPU", "Intel", "INTEL")
   expect exported(tab).filter(row => row.contains("INTEL")) == [
     "b,Works without it,Not included,Gazi,INTEL,4 GB",
     "e,Untested,Not included,Ulus,INTEL,8 GB",
@@ -143,16 +125,14 @@ test "a school can't be renamed, unless its column is used as hardware" {
   expect not tab.is_visible("Rename a value of School")
   tab.type("Use of School", "Hardware, by name")
   tab.click("Done")
-  fill_in(tab, "School", "Ulus", "Fatih")
-  finish(tab)
+  rename_value(tab, "School", "Ulus", "Fatih")
   expect tab.texts(css(".shelf b")) == ["Fatih", "Gazi"] and tab.has_text(css(".place"), "Anywhere")
 }
 
 test "joining two values can bring out a contradiction" {
   tab = open_with("Name,GPU,RAM,Mark\na,AMD,4 GB,yes\nb,AMD,4096 MB,no\nc,Intel,8 GB,")
   expect clauses(tab) == ["RAM is 4 GB"]
-  fill_in(tab, "RAM", "4096 MB", "4 GB")
-  finish(tab)
+  rename_value(tab, "RAM", "4096 MB", "4 GB")
   expect tab.texts(css(".sides")) == ["Needs the fix: a. Works without it: b."]
   expect clauses(tab).is_empty()
   expect tab.texts(css(".missed p")) == ["a: an identical machine is marked as fine."]
@@ -160,10 +140,10 @@ test "joining two values can bring out a contradiction" {
 
 test "4.0 goes with 4 in a column of numbers, and blanks and other columns stay" {
   tab = open_with("Name,RAM,Cores,Mark\na,4,4,yes\nb,4.0,2,\nc,8,4,no\nd,,2,")
-  fill_in(tab, "RAM", "4", "6")
+  fill_in_rename(tab, "RAM", "4", "6")
   expect tab.texts(css(".rename option")) == ["4", "8"]
   expect effect(tab) == "2 machines have this value. It will be called 6, and won't join another."
-  finish(tab)
+  confirm_rename(tab)
   expect exported(tab).map(row => row.split(',').list()[3..].join(","))
     == ["6,4", "6,2", "8,4", ",2"]
 }
@@ -171,24 +151,22 @@ test "4.0 goes with 4 in a column of numbers, and blanks and other columns stay"
 test "what the page says follows another tab's changes" {
   first = open_with(fleet)
   second = open_tab("/")
-  fill_in(first, "GPU", "Radeon", "AMD")
-  fill_in(second, "GPU", "ATI Radeon", "Radeon")
-  finish(second)
+  fill_in_rename(first, "GPU", "Radeon", "AMD")
+  rename_value(second, "GPU", "ATI Radeon", "Radeon")
   expect effect(first).starts_with("3 machines have")
-  fill_in(second, "GPU", "Radeon", "R5")
-  finish(second)
+  rename_value(second, "GPU", "Radeon", "R5")
   expect effect(first) == "0 machines have this value. Choose one of the column's values."
   expect is_refused(first) and first.value("Value of GPU") == "Radeon"
   second.click("Undo")
   expect first.value("Value of GPU") == "Radeon"
-  finish(first)
+  confirm_rename(first)
   expect clauses(second) == ["GPU is AMD"] and figures(second)[2] == "2 of 3"
 }
 
 test "a locked clause keeps its words, and the page first says what it will include" {
   tab = open_with(fleet)
   tab.click("Lock GPU is Radeon")
-  fill_in(tab, "GPU", "Intel", "Iris")
+  fill_in_rename(tab, "GPU", "Intel", "Iris")
   expect tab.count(css(".locks")) == 0
   tab.type("New name", "RADEON")
   expect tab.has_text(css(".locks li"), "will include 3. It'll be set aside")
@@ -196,7 +174,7 @@ test "a locked clause keeps its words, and the page first says what it will incl
   expect is_refused(tab) and tab.has_text(css(".effect"), "A locked clause has this value")
   tab.type("New name", "AMD R5")
   expect tab.texts(css(".locks li")) == ["GPU is Radeon includes 1 machine, and will include 0."]
-  finish(tab)
+  confirm_rename(tab)
   expect tab.texts(css(".locked .conditions")) == ["GPU is Radeon"]
   expect clauses(tab) == ["GPU is Radeon", "GPU is AMD R5"]
 }
@@ -207,7 +185,7 @@ test "renaming fits a phone, however long the names are" {
   tab = open_with(fleet.replace(",Radeon", ",{long}"))
   tab.resize(360, 740)
   tab.click("Lock GPU is {long}")
-  fill_in(tab, "GPU", long, "{long}_b")
+  fill_in_rename(tab, "GPU", long, "{long}_b")
   expect tab.count(css(".locks li")) == 1
   expect not tab.overflows_horizontally(css(".rename"))
     and not tab.overflows_horizontally(css(".roles-dialog"))

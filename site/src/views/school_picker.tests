@@ -1,5 +1,5 @@
 import test_tabs { BrowserTab, css, open_tab }
-import ../page_helpers { choose_school, figures, open_with, school, suggested }
+import ../page_helpers { choose_school, figures, load_inventory, open_with, school, suggested }
 import ../rules/helpers { district }
 
 with test_tabs
@@ -12,13 +12,6 @@ fn listed(tab: BrowserTab) -> List<Text> {
   cells = tab.texts(css(".schools td"))
   tab.click("Close")
   cells.chunks(3).map(row => row.join("|"))
-}
-
-fn load(tab: BrowserTab, text: Str) {
-  tab.click("Load inventory")
-  tab.type("Or paste cells from a spreadsheet", text)
-  tab.click("Continue")
-  tab.click("Load")
 }
 
 fn without_fatih() -> Text {
@@ -53,7 +46,7 @@ test "a school with nothing disputed offers the recommended one" {
   expect listed(tab) == ["UlusRecommended|1|0", "FatihYou're here|1|0", "Gazi|0|0"]
   tab.click("Skip this one")
   expect tab.has_text(css(".why"), "that you skipped") and tab.is_visible("Switch to Ulus")
-  load(tab, without_fatih())
+  load_inventory(tab, without_fatih())
   expect place(tab) == "Anywhere"
 }
 
@@ -69,14 +62,14 @@ test "Undo leaves the choice alone, and a school that has gone isn't chosen when
   choose_school(tab, "Ulus")
   tab.click("Undo")
   expect place(tab) == "Ulus"
-  load(tab, district)
+  load_inventory(tab, district)
   choose_school(tab, "Fatih")
   tab.click("Undo")
   expect place(tab) == "Anywhere"
   tab.click("Redo")
   expect place(tab) == "Anywhere"
   choose_school(tab, "Fatih")
-  load(tab, without_fatih())
+  load_inventory(tab, without_fatih())
   tab.click("Undo")
   tab.reload()
   expect place(tab) == "Anywhere"
@@ -86,7 +79,7 @@ test "a school is still chosen when it's spelled another way, and in another tab
   tab = open_with(district)
   other = open_tab("/")
   choose_school(tab, "Fatih")
-  load(other, district.replace("School", "Okul").replace("Fatih", "FATİH"))
+  load_inventory(other, district.replace("School", "Okul").replace("Fatih", "FATİH"))
   expect place(tab) == "FATİH" and place(other) == "FATİH"
 }
 
@@ -95,7 +88,7 @@ test "blank cells are one school, and without a school column there's no choice"
   choose_school(tab, "No school given")
   tab.reload()
   expect place(tab) == "No school given" and suggested(tab) == "PC1 (2)"
-  load(tab, school)
+  load_inventory(tab, school)
   expect tab.count(css(".place")) == 0 and suggested(tab) == "c"
 }
 
