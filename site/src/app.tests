@@ -1,5 +1,5 @@
 import test_tabs { css, open_tab }
-import ./page_helpers { choose_school, clauses, figures, open_with, review_answers, school }
+import ./page_helpers { choose_school, clauses, figures, open_with, review_answers, two_rooms }
 import ./rules/helpers { district }
 
 with test_tabs
@@ -11,20 +11,20 @@ test "the first visit shows a rule for the sample district" {
 }
 
 test "the figures count the machines that the rule includes" {
-  tab = open_with(school)
+  tab = open_with(two_rooms)
   expect clauses(tab) == ["Graphics is Intel"]
   expect tab.texts(css(".reach")) == ["Includes 1 needy and 3 untested"]
   expect figures(tab) == ["1 of 1", "0 of 1", "3 of 6"]
 }
 
 test "with no needy machine, the page says how to begin" {
-  tab = open_with(school.replace("yes", ""))
+  tab = open_with(two_rooms.replace("yes", ""))
   expect tab.has_text(css(".no-rule"), "Mark a machine that needs the fix")
   expect figures(tab) == ["0 of 0", "0 of 1", "0 of 7"]
 }
 
 test "a mark can be undone and redone, and outlasts a reload" {
-  tab = open_with(school)
+  tab = open_with(two_rooms)
   expect tab.is_disabled("Undo")
   tab.click("Works without it")
   tab.click("Undo")
@@ -35,7 +35,7 @@ test "a mark can be undone and redone, and outlasts a reload" {
 }
 
 test "two tabs share the work, and neither can undo the other's" {
-  first = open_with(school)
+  first = open_with(two_rooms)
   second = open_tab("/")
   first.click("Works without it")
   second.click("Needs the fix")
@@ -84,7 +84,7 @@ test "schools, sheets and answers fit a phone, however long a school's name is" 
 }
 
 test "work goes on when the browser can't save it, and the page says so" {
-  tab = open_with(school)
+  tab = open_with(two_rooms)
   tab.set_storage_full(true)
   tab.click("Works without it")
   tab.click("Needs the fix")
@@ -93,7 +93,7 @@ test "work goes on when the browser can't save it, and the page says so" {
 }
 
 test "a damaged save gives way to the sample, with a warning" {
-  tab = open_with(school)
+  tab = open_with(two_rooms)
   tab.store(:local, "project", "\{")
   tab.reload()
   expect tab.is_visible("Sample district · 160 machines")
@@ -102,7 +102,7 @@ test "a damaged save gives way to the sample, with a warning" {
 
 test "whatever is clicked, the page never shows a fine machine as included" {
   set_time_limit(300s)
-  tab = open_with(school)
+  tab = open_with(two_rooms)
   for _ in 0..30 {
     tab.run_random_steps(8)
     expect figures(tab)[1].starts_with("0 of ")

@@ -1,12 +1,12 @@
-// Opens the page on a school that's small enough to work out by hand.
+// What the page tests share: a small inventory, and the steps that someone takes on the page.
 import json
 import test_tabs { BrowserTab, css, open_blank_tab }
 import ./files/reading
 import ./rules/project { Project }
 
 // The marks say that it's Intel graphics, or else 4 GB or less. c and f can tell which, and h
-// whether 8 GB is enough.
-pub const school = """
+// whether 8 GB is enough. It has no school column, unlike `district` in rules/helpers.tests.
+pub const two_rooms = """
   Name,Room,Graphics,Memory,Mark
   a,Lab,Intel,4,yes
   b,Lab,AMD,16,no

@@ -1,10 +1,10 @@
 import ./helpers { columns, inventory_of, machine }
 
 fn resolved(column: Str, relation: Relation, value: Str) -> Condition {
-  Line { id: 0, column, relation, value }.condition(school())
+  Line { id: 0, column, relation, value }.condition(one_machine())
 }
 
-fn school() -> Inventory { inventory_of([machine("a", "Intel HD", "4 GB", :needy)]) }
+fn one_machine() -> Inventory { inventory_of([machine("a", "Intel HD", "4 GB", :needy)]) }
 
 test "a typed value takes the inventory's spelling" {
   expect resolved("Graphics", :different, " intel  hd").text(columns())
@@ -32,9 +32,9 @@ test "a condition that's opened and saved is unchanged, but for its order" (
     else => kind
   }
 
-  expect Line.of(0, condition).condition(school()) == Condition { ..condition, test: saved }
+  expect Line.of(0, condition).condition(one_machine()) == Condition { ..condition, test: saved }
 
-  var unordered = school()
+  var unordered = one_machine()
   unordered.set_role("Memory", :category)
   expect Line.of(0, condition).condition(unordered) == condition
 }

@@ -1,10 +1,10 @@
 import test_tabs { css, open_tab }
-import ../page_helpers { clauses, figures, mark, open_with, school, suggested }
+import ../page_helpers { clauses, figures, mark, open_with, suggested, two_rooms }
 
 with test_tabs
 
 test "the suggested machine is one that the listed rivals disagree on" {
-  tab = open_with(school)
+  tab = open_with(two_rooms)
   expect tab.texts(css(".rivals .wording"))
     == ["Graphics is Intel", "Memory is at most 4", "Memory is at most 8"]
   expect tab.texts(css(".rivals small b")) == ["3", "2", "3"]
@@ -15,7 +15,7 @@ test "the suggested machine is one that the listed rivals disagree on" {
 }
 
 test "each check narrows the rule, until nothing is left to check" {
-  tab = open_with(school)
+  tab = open_with(two_rooms)
   tab.click("Works without it")
   expect tab.texts(css(".outcome"))
     == ["c works without it, so the proposal was wrong. That refuted 1 of 3 rules."]
@@ -26,13 +26,13 @@ test "each check narrows the rule, until nothing is left to check" {
 }
 
 test "a double click marks one machine, and not the next as well" {
-  tab = open_with(school)
+  tab = open_with(two_rooms)
   tab.double_click("Needs the fix")
   expect figures(tab)[0] == "2 of 2"
 }
 
 test "skipped machines are passed over until they're brought back" {
-  tab = open_with(school)
+  tab = open_with(two_rooms)
   var seen = List<Text>()
   while suggested(tab) != "Nothing left to check" {
     seen.push(suggested(tab))
@@ -45,7 +45,7 @@ test "skipped machines are passed over until they're brought back" {
 }
 
 test "only the sample's checks can be simulated" {
-  expect not open_with(school).is_visible("Simulate check")
+  expect not open_with(two_rooms).is_visible("Simulate check")
   tab = open_tab("/", browser: "another")
   for _ in 0..2 { tab.click("Simulate check") }
   expect clauses(tab)

@@ -1,11 +1,11 @@
 import test_tabs { BrowserTab, css }
-import ../page_helpers { clauses, figures, open_with, school, set_use }
+import ../page_helpers { clauses, figures, open_with, set_use, two_rooms }
 import ../rules/inventory { Role }
 
 with test_tabs
 
 test "an edited clause is previewed, and locked when it's saved" {
-  tab = open_with(school)
+  tab = open_with(two_rooms)
   tab.click("Edit Graphics is Intel")
   tab.click("Add a condition")
   expect tab.value("Column 2") == "Memory" and tab.is_disabled("Save and lock")
@@ -25,7 +25,7 @@ test "an edited clause is previewed, and locked when it's saved" {
 }
 
 test "a clause that includes a fine machine gets a warning, and stays out of the rule" {
-  tab = open_with(school)
+  tab = open_with(two_rooms)
   tab.click("Add a clause")
   tab.type("Value 1", "am")
   expect tab.is_visible("No machine has this value.")
@@ -37,7 +37,7 @@ test "a clause that includes a fine machine gets a warning, and stays out of the
 }
 
 test "a mistake can't be saved, and a canceled edit leaves nothing behind" {
-  tab = open_with(school)
+  tab = open_with(two_rooms)
   tab.click("Edit Graphics is Intel")
   tab.type("Test 1", "is at least")
   expect tab.has_text(css(".line"), "has no order") and tab.is_disabled("Save and lock")
@@ -59,7 +59,7 @@ test "a long clause that's opened and saved is locked as it was" {
 }
 
 test "a number that's typed another way is still the machines' value" {
-  tab = open_with(school)
+  tab = open_with(two_rooms)
   tab.click("Add a clause")
   tab.type("Column 1", "Memory")
   tab.type("Value 1", "4.0")

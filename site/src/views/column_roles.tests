@@ -1,10 +1,10 @@
 import test_tabs { css }
-import ../page_helpers { clauses, mark, open_with, school, set_use }
+import ../page_helpers { clauses, mark, open_with, set_use, two_rooms }
 
 with test_tabs
 
 test "a column that's taken out of the rules isn't used, except by a locked clause" {
-  tab = open_with(school)
+  tab = open_with(two_rooms)
   tab.click("Hardware")
   expect tab.texts(css(".roles small")) == ["Hall, Lab", "AMD, Intel", "4 < 8 < 16"]
   tab.type("Use of Graphics", "Not used in rules")
@@ -16,7 +16,7 @@ test "a column that's taken out of the rules isn't used, except by a locked clau
 }
 
 test "bringing in the column that tells twins apart ends their contradiction" {
-  tab = open_with(school)
+  tab = open_with(two_rooms)
   mark(tab, "d", "Works without it")
   expect tab.count(css(".twins")) == 1
   set_use(tab, "Room", "Hardware, by name")

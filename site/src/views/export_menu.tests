@@ -1,10 +1,10 @@
 import test_tabs
-import ../page_helpers { clauses, figures, open_with, school }
+import ../page_helpers { clauses, figures, open_with, two_rooms }
 
 with test_tabs
 
 test "the rule can be copied or downloaded" {
-  tab = open_with(school)
+  tab = open_with(two_rooms)
   for item in ["Copy the rule", "Download the rule"] {
     tab.click("Export")
     tab.click(item)
@@ -15,7 +15,7 @@ test "the rule can be copied or downloaded" {
 }
 
 test "the spreadsheet has each machine's mark and what the rule says of it" {
-  tab = open_with(school)
+  tab = open_with(two_rooms)
   tab.click("Export")
   tab.click("Download the machines and marks")
   expect tab.downloads()[0].text().lines()[1..4] == [

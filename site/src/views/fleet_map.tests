@@ -1,5 +1,5 @@
 import test_tabs { BrowserTab, css, open_tab }
-import ../page_helpers { clauses, mark, open_with, school }
+import ../page_helpers { clauses, mark, open_with, two_rooms }
 
 with test_tabs
 
@@ -10,7 +10,7 @@ fn tiles(tab: BrowserTab, selector: Str) -> Text {
 }
 
 test "each tile and the legend show what the marks and the rules say" {
-  tab = open_with(school)
+  tab = open_with(two_rooms)
   expect Standing.all.map(it => tiles(tab, "[data-standing={it.name}]"))
     == ["a", "", "b", "cdg", "efh"]
   expect tiles(tab, ".disputed") == "cfgh" and tiles(tab, ".next") == "c"
@@ -18,7 +18,7 @@ test "each tile and the legend show what the marks and the rules say" {
 }
 
 test "the rows can follow any column" {
-  tab = open_with(school)
+  tab = open_with(two_rooms)
   expect tab.texts(css(".shelf b")) == ["Hall", "Lab"]
   expect tab.texts(css(".shelf small")) == ["2 of 5 untested affected", "1 of 1 untested affected"]
   tab.type("Rows", "Memory")
@@ -26,7 +26,7 @@ test "the rows can follow any column" {
 }
 
 test "pointing at a rival or a clause picks out its machines" {
-  tab = open_with(school)
+  tab = open_with(two_rooms)
   tab.hover(css(".rivals li", showing: "at most 4"))
   expect tiles(tab, ":not(.dimmed)") == "adf"
   tab.hover(css(".clause"))
@@ -36,7 +36,7 @@ test "pointing at a rival or a clause picks out its machines" {
 }
 
 test "a tile opens its machine, which can be marked and unmarked" {
-  tab = open_with(school)
+  tab = open_with(two_rooms)
   tab.click("g: Untested, affected, disputed")
   expect tab.texts(css(".verdict p"))
     == ["The rule includes it: Graphics is Intel", "A rival rule disagrees."]
@@ -57,7 +57,7 @@ test "a large district's rows are drawn as they come into view" {
 }
 
 test "tabbing to a rival picks out its machines" {
-  tab = open_with(school)
+  tab = open_with(two_rooms)
   tab.focus("Lock rule A")
   tab.press("tab")
   expect tab.is_focused("Lock rule B") and tiles(tab, ":not(.dimmed)") == "adf"
@@ -65,7 +65,7 @@ test "tabbing to a rival picks out its machines" {
 
 test "whatever Tab reaches picks out the same machines as pointing at it" {
   set_time_limit(120s)
-  keys = open_with(school)
+  keys = open_with(two_rooms)
   keys.click("Lock Graphics is Intel")
   mark(keys, "c", "Works without it")
   pointer = open_tab("/")

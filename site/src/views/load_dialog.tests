@@ -1,7 +1,7 @@
 import test_tabs { BrowserTab, css, open_tab }
 import ../page_helpers {
   clauses, expect_tiles, figures, load_inventory, mark, open_with, paste, rename_value,
-  review_inventory, school, set_use,
+  review_inventory, set_use, two_rooms,
 }
 
 with test_tabs
@@ -14,7 +14,7 @@ fn drop_file(tab: BrowserTab, name: Str, bytes: [u8]) {
 test "pasted cells replace the sample, with the roles that were chosen" {
   tab = open_tab("/")
   tab.click("Lock BIOS is 1.7")
-  review_inventory(tab, school.replace(",", "\t").replace("8\t", "8\tmaybe"))
+  review_inventory(tab, two_rooms.replace(",", "\t").replace("8\t", "8\tmaybe"))
   expect tab.texts(css(".summary"))
     == ["8 machines, named by the column Name, with 1 marked as needy and 1 as fine."]
   expect tab.has_text(css("dialog .alert"), "1 mark in the file couldn't be understood")
@@ -41,7 +41,7 @@ test "a file from a Turkish Excel is read, after one that isn't text has been re
 }
 
 test "a refused or abandoned inventory changes nothing" {
-  tab = open_with(school)
+  tab = open_with(two_rooms)
   review_inventory(tab, "Name,Graphics\na,Intel,4")
   expect tab.is_visible("Line 2 has more cells than there are headings.")
   paste(tab, "Name,Graphics\na,Intel")
@@ -52,7 +52,7 @@ test "a refused or abandoned inventory changes nothing" {
 }
 
 test "a newer inventory keeps the marks, the roles and the locked clauses" {
-  tab = open_with(school)
+  tab = open_with(two_rooms)
   tab.click("Lock Graphics is Intel")
   mark(tab, "f", "Needs the fix")
   set_use(tab, "Memory", "Hardware, by name")
@@ -65,7 +65,7 @@ test "a newer inventory keeps the marks, the roles and the locked clauses" {
 }
 
 test "earlier work can be left behind, and the sample brought back" {
-  tab = open_with(school)
+  tab = open_with(two_rooms)
   tab.click("Lock Graphics is Intel")
   review_inventory(tab, "Name,Graphics\na,Intel")
   tab.click(css("dialog input[type=checkbox]"))
@@ -78,14 +78,14 @@ test "earlier work can be left behind, and the sample brought back" {
 }
 
 test "skips don't carry over to another inventory" {
-  tab = open_with(school)
+  tab = open_with(two_rooms)
   tab.click("Skip this one")
   load_inventory(tab, "Name,Graphics\nc,VIA")
   expect tab.texts(css(".check h3")) == ["c"]
 }
 
 test "a newer inventory that spells its values another way keeps the marks and the locks' meaning" {
-  tab = open_with(school)
+  tab = open_with(two_rooms)
   tab.click("Lock Graphics is Intel")
   review_inventory(tab, "Name,Graphics,Memory\na,INTEL,4\nb,amd,16\nc,intel,16")
   expect tab.has_text(css(".summary"), "1 marked as needy and 1 as fine")
@@ -94,7 +94,7 @@ test "a newer inventory that spells its values another way keeps the marks and t
 }
 
 test "a locked value that only the newer inventory has is matched in any spelling" {
-  tab = open_with(school)
+  tab = open_with(two_rooms)
   tab.click("Add a clause")
   tab.type("Value 1", "VIA")
   tab.click("Save and lock")
@@ -103,7 +103,7 @@ test "a locked value that only the newer inventory has is matched in any spellin
 }
 
 test "real work isn't replaced by the sample without a yes" {
-  tab = open_with(school)
+  tab = open_with(two_rooms)
   tab.click("Load inventory")
   tab.click("Start over with the sample")
   expect tab.is_visible("Replace your inventory?")
@@ -130,10 +130,10 @@ test "a heading in capitals doesn't hide a replaced part, or stop a locked claus
 }
 
 test "the review names the marks that a newer inventory would drop or overrule" {
-  tab = open_with(school)
+  tab = open_with(two_rooms)
   mark(tab, "a", "Works without it")
   mark(tab, "f", "Needs the fix")
-  review_inventory(tab, school.replace("f,Hall", "f2,Hall"))
+  review_inventory(tab, two_rooms.replace("f,Hall", "f2,Hall"))
   expect tab.texts(css("dialog .unkept")) == [
     "The file disagrees with your mark on 1 machine: a.",
     "You'll lose your mark on 1 machine that this file lacks or describes differently: f.",
@@ -186,7 +186,7 @@ test "a long list of lost marks is cut short, with a count of the rest" {
 }
 
 test "the review says so when a mark is kept without comparing a part" {
-  tab = open_with(school)
+  tab = open_with(two_rooms)
   review_inventory(tab, "Name,GPU,Memory\na,Intel,4\nb,Intel,16")
   expect tab.texts(css("dialog .uncompared")) == [
     "This inventory has no hardware column called Graphics. Your marks are kept even where that part has been replaced.",

@@ -1,12 +1,12 @@
 import test_tabs { BrowserTab, css }
-import ../page_helpers { clauses, figures, open_with, school }
+import ../page_helpers { clauses, figures, open_with, two_rooms }
 
 with test_tabs
 
 fn names(tab: BrowserTab) -> Text { tab.texts(css("tbody .link")).join("") }
 
 test "the untested machines that the rule affects are listed with their hardware" {
-  tab = open_with(school)
+  tab = open_with(two_rooms)
   tab.click("Affected (3)")
   expect names(tab) == "cdg"
   expect tab.texts(css("tbody tr:first-child td"))[1..] == ["c", "Lab", "Intel", "16"]
@@ -15,7 +15,7 @@ test "the untested machines that the rule affects are listed with their hardware
 }
 
 test "machines can be sorted, searched for and marked together" {
-  tab = open_with(school)
+  tab = open_with(two_rooms)
   tab.click("All machines (8)")
   tab.click(css("th button", text: "Memory"))
   expect names(tab) == "adfhbceg"
@@ -31,7 +31,7 @@ test "machines can be sorted, searched for and marked together" {
 }
 
 test "machines can be filtered by their status" {
-  tab = open_with(school)
+  tab = open_with(two_rooms)
   tab.click("All machines (8)")
   tab.click(css("button:not(th *)", showing: "Status"))
   tab.click(css("[role=option], [role=menuitemcheckbox], label", showing: "Untested, not affected"))
@@ -50,14 +50,14 @@ test "a last page that empties gives way to the one before it" {
 }
 
 test "a second click on a heading reverses the order" {
-  tab = open_with(school)
+  tab = open_with(two_rooms)
   tab.click("Affected (3)")
   for _ in 0..2 { tab.click(css("th button", text: "Memory")) }
   expect names(tab) == "gcd"
 }
 
 test "the selected machines, and no others, get the mark that's chosen" {
-  tab = open_with(school)
+  tab = open_with(two_rooms)
   tab.click("All machines (8)")
   for (selected, chosen) in [("cg", Mark.fine), ("ab", Mark.untested)] {
     for name in selected.chars { tab.click(css("input[aria-label='Select {name}']")) }

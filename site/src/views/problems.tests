@@ -1,10 +1,10 @@
 import test_tabs { css }
-import ../page_helpers { clauses, figures, mark, open_with, school, set_use }
+import ../page_helpers { clauses, figures, mark, open_with, set_use, two_rooms }
 
 with test_tabs
 
 test "opposite marks on identical machines are reported until one is corrected" {
-  tab = open_with(school)
+  tab = open_with(two_rooms)
   mark(tab, "d", "Works without it")
   expect tab.texts(css(".sides")) == ["Needs the fix: a. Works without it: d."]
   expect tab.texts(css(".hardware")) == ["Graphics Intel · Memory 4"]

@@ -1,10 +1,10 @@
 import test_tabs { css }
-import ../page_helpers { clauses, figures, mark, open_with, school }
+import ../page_helpers { clauses, figures, mark, open_with, two_rooms }
 
 with test_tabs
 
 test "the rule grows around a locked clause, and is free again once it's unlocked" {
-  tab = open_with(school)
+  tab = open_with(two_rooms)
   tab.click("Lock Graphics is Intel")
   mark(tab, "f", "Needs the fix")
   expect clauses(tab) == ["Graphics is Intel", "Memory is at most 4"]
@@ -14,7 +14,7 @@ test "the rule grows around a locked clause, and is free again once it's unlocke
 }
 
 test "a locked clause is set aside while it includes a fine machine, and then comes back" {
-  tab = open_with(school)
+  tab = open_with(two_rooms)
   tab.click("Lock Graphics is Intel")
   mark(tab, "c", "Works without it")
   tab.reload()
@@ -39,7 +39,7 @@ test "the length limits the rule" {
 }
 
 test "a rival can be taken up, which locks its clauses" {
-  tab = open_with(school)
+  tab = open_with(two_rooms)
   tab.click("Lock rule C")
   expect clauses(tab) == ["Memory is at most 8"] and tab.is_visible("Unlock Memory is at most 8")
 }

@@ -1,5 +1,5 @@
 import test_tabs { BrowserTab, css, open_tab }
-import ../page_helpers { choose_school, figures, load_inventory, open_with, school, suggested }
+import ../page_helpers { choose_school, figures, load_inventory, open_with, suggested, two_rooms }
 import ../rules/helpers { district }
 
 with test_tabs
@@ -88,7 +88,7 @@ test "blank cells are one school, and without a school column there's no choice"
   choose_school(tab, "No school given")
   tab.reload()
   expect place(tab) == "No school given" and suggested(tab) == "PC1 (2)"
-  load_inventory(tab, school)
+  load_inventory(tab, two_rooms)
   expect tab.count(css(".place")) == 0 and suggested(tab) == "c"
 }
 
