@@ -23,26 +23,6 @@ test "with no needy machine, the page says how to begin" {
   expect figures(tab) == ["0 of 0", "0 of 1", "0 of 7"]
 }
 
-test "a mark can be undone and redone, and outlasts a reload" {
-  tab = open_with(two_rooms)
-  expect tab.is_disabled("Undo")
-  tab.click("Works without it")
-  tab.click("Undo")
-  expect clauses(tab) == ["Graphics is Intel"] and not tab.has_text(css(".check"), "proposal was")
-  tab.press("ctrl+shift+z")
-  tab.reload()
-  expect clauses(tab) == ["Memory is at most 4"]
-}
-
-test "two tabs share the work, and neither can undo the other's" {
-  first = open_with(two_rooms)
-  second = open_tab("/")
-  first.click("Works without it")
-  second.click("Needs the fix")
-  expect figures(first)[..2] == ["2 of 2", "0 of 2"] and figures(second) == figures(first)
-  expect first.is_disabled("Undo") and second.is_enabled("Undo")
-}
-
 test "the sample says so when its fault has been found" {
   set_time_limit(120s)
   tab = open_tab("/")

@@ -1,5 +1,5 @@
-import test_tabs { css }
-import ../page_helpers { clauses, figures, mark, open_with, set_use, two_rooms }
+import test_tabs { css, open_tab }
+import ../page_helpers { clauses, figures, mark, open_with, review_inventory, set_use, two_rooms }
 
 with test_tabs
 
@@ -53,6 +53,15 @@ test "machines that are missed for different reasons are all listed, with all th
 test "a second name doesn't hide a contradiction" {
   tab = open_with("ID,Hostname,Graphics,Mark\n1,lab-a,Intel,yes\n2,lab-b,Intel,no")
   expect tab.texts(css(".sides")) == ["Needs the fix: lab-a. Works without it: lab-b."]
+}
+
+test "a short file's row numbers don't hide a contradiction" {
+  tab = open_tab("/")
+  review_inventory(tab, "Sıra No,Name,GPU,Mark\n1,a,Intel,yes\n2,b,Intel,no\n3,c,AMD,")
+  expect tab.value("Use of Sıra No") == "label"
+  tab.click("Load")
+  expect clauses(tab).is_empty() and tab.texts(css(".twins button")) == ["a", "b"]
+  expect tab.texts(css(".missed button")) == ["a"]
 }
 
 test "a decimal comma doesn't hide a contradiction" {
