@@ -158,3 +158,13 @@ test "an answer for Ulus doesn't mark a machine in Gazi, though it gives no scho
   tab.click("Load")
   expect marks(tab) == "PC2 fine"
 }
+
+test "a row number singles out one of two twins, and without it neither is marked" {
+  tab = open_with("Sıra No,Name,School,GPU\n1,PC1,Gazi,Intel\n2,PC1,Gazi,Intel")
+  load_answers(tab, "Sıra No,Name,Mark\n2,PC1,evet")
+  expect marks(tab) == "PC1 (2) needy"
+  review_answers(tab, "Name,School,Mark\nPC1,Gazi,hayır")
+  expect unused(tab) == ["2|PC1|Several machines fit"] and counts(tab) == ["0", "0"]
+  tab.click("Load")
+  expect marks(tab) == "PC1 (2) needy"
+}

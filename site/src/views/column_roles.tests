@@ -1,5 +1,7 @@
-import test_tabs { css }
-import ../page_helpers { clauses, figures, load_inventory, mark, open_with, set_use, two_rooms }
+import test_tabs { css, open_tab }
+import ../page_helpers {
+  clauses, figures, load_inventory, mark, open_with, review_inventory, set_use, two_rooms,
+}
 
 with test_tabs
 
@@ -54,6 +56,20 @@ test "dates that are written month first are used by name, unless I choose an or
   tab.type("Use of {heading}", "Hardware, as versions")
   tab.click("Done")
   expect clauses(tab) == ["{heading} is at most {date}"]
+}
+
+test "a month and a year are put in order if their column had an order before" {
+  newer = "Name,BIOS\na,1.5\nb,9.1\nc,01.2023"
+  tab = open_with("Name,BIOS,Mark\na,1.5,yes\nb,9.1,no")
+  review_inventory(tab, newer)
+  expect tab.value("Use of BIOS") == "version"
+  expect tab.texts(css(".roles small")) == ["1.5 < 01.2023 < 9.1"]
+  tab.click("Load")
+  expect clauses(tab) == ["BIOS is at most 1.5"] and figures(tab)[2] == "0 of 1"
+
+  fresh = open_tab("/", browser: "another")
+  review_inventory(fresh, newer)
+  expect fresh.value("Use of BIOS") == "category"
 }
 
 test "dates that are written year first are still put in order" {

@@ -1,5 +1,5 @@
-import test_tabs
-import ../page_helpers { clauses, figures, open_with, two_rooms }
+import test_tabs { BrowserTab }
+import ../page_helpers { clauses, expect_tiles, figures, mark, open_with, two_rooms }
 
 with test_tabs
 
@@ -34,4 +34,22 @@ test "a value that's the word blank doesn't read as an empty cell, on the page o
   tab.click("Export")
   tab.click("Download the rule")
   expect tab.downloads()[0].text().lines()[2] == words
+}
+
+fn enabled_items(tab: BrowserTab) -> List<Bool> {
+  tab.click("Export")
+  items: List<Text> = ["Copy the rule", "Download the rule", "Download the machines and marks"]
+  enabled = items.map(item => tab.is_enabled(item))
+  tab.press("escape")
+  enabled
+}
+
+test "the rule can only be exported while there is one" {
+  tab = open_with("Name,School,GPU\na,Gazi,Intel\nb,Gazi,AMD\nc,Ulus,VIA")
+  expect enabled_items(tab) == [false, false, true]
+  mark(tab, "a", "Needs the fix")
+  expect enabled_items(tab) == [true, true, true]
+  tab.press("ctrl+z")
+  expect_tiles(tab, ["a: Untested", "b: Untested", "c: Untested"])
+  expect enabled_items(tab) == [false, false, true]
 }

@@ -1,5 +1,5 @@
 import test_tabs { BrowserTab, css, open_tab }
-import ../page_helpers { clauses, mark, open_with, two_rooms }
+import ../page_helpers { clauses, mark, open_with, suggested, two_rooms }
 
 with test_tabs
 
@@ -82,4 +82,24 @@ test "whatever Tab reaches picks out the same machines as pointing at it" {
 
   // The grown clause has two buttons, the one that's set aside has three, and two rules have one.
   expect stops_that_pick == 7
+}
+
+test "the word blank is quoted on the map, in a contradiction and in a machine's hardware" {
+  tab = open_with("Name,GPU,Mark\na,blank,yes\nb,blank,no\nc,,")
+  expect tab.texts(css(".shelf b")) == ["blank", "\"blank\""]
+  expect tab.texts(css(".hardware")) == ["GPU \"blank\""]
+  expect suggested(tab) == "c" and tab.texts(css(".check dd")) == ["blank"]
+  tab.click(css(".tile[aria-label^='a:']"))
+  expect tab.texts(css("dialog dd")) == ["\"blank\""]
+}
+
+test "each row has its tally, and the choice of rows outlasts a visit to a table" {
+  tab = open_with("Name,School,GPU,Mark\na,Gazi,Intel,yes\nb,Gazi,AMD,no\nc,Ulus,Intel,")
+  tallies: List<Text> = ["All checked", "1 of 1 untested affected"]
+  expect tab.texts(css(".shelf b")) == ["Gazi", "Ulus"]
+  expect tab.texts(css(".shelf small")) == tallies
+  tab.type("Rows", "GPU")
+  for label in ["All machines (3)", "Map"] { tab.click(label) }
+  expect tab.texts(css(".shelf b")) == ["AMD", "Intel"]
+  expect tab.texts(css(".shelf small")) == tallies
 }

@@ -77,6 +77,19 @@ test "one more row that's wholly alike costs no mark" {
   expect_tiles(tab, ["Machine 1: Needs the fix", "Machine 2: Untested", "Machine 3: Untested"])
 }
 
+test "if one of two twins has gone, both lose their marks and the other gets a new number" {
+  tab = open_with("Name,School,GPU,Mark\nPC1,Gazi,Intel,yes\nPC1,Gazi,Intel,no\nPC1,Gazi,AMD,no")
+  review_inventory(tab, "Name,School,GPU\nPC1,Gazi,AMD\nPC1,Gazi,Intel")
+  expect tab.texts(css("dialog .unkept")) == [
+    "You'll lose your mark on 2 machines that this file lacks or describes differently: PC1, PC1 (2).",
+  ]
+
+  tab.click("Load")
+  tab.click("All machines (2)")
+  expect tab.texts(css("tbody tr"))
+    == ["PC1 (3) Works without it Gazi AMD", "PC1 (4) Untested, not affected Gazi Intel"]
+}
+
 test "loading a file again after a rename gives neither machine the other's mark" {
   file = "Name,School,GPU\nPC1,Gazi,ATI Radeon\nPC1,Gazi,Radeon"
   tab = open_with(file)

@@ -92,6 +92,14 @@ test "blank cells are one school, and without a school column there's no choice"
   expect tab.count(css(".place")) == 0 and suggested(tab) == "c"
 }
 
+test "there's a search field from nine schools on" {
+  (schools, fields) = each((8, 0), (9, 1))
+  rows = List.filled_by(schools, at => "pc{at},Okul {at + 1},AMD")
+  tab = open_with("Name,School,GPU\n{rows.join("\n")}")
+  tab.click(css(".place"))
+  expect tab.count(css("dialog input[type=search]")) == fields
+}
+
 test "one of many schools can be found by its name" {
   rows = List.filled_by(30, at => "pc{at},Okul {at + 1},AMD")
   tab = open_with("Name,School,GPU\n{rows.join("\n")}")

@@ -57,3 +57,22 @@ test "a sheet has five machines, or as many as twenty" {
   tab.type("Most machines", "20")
   expect listed(tab) == List.filled_by(20, at => "pc{at}")
 }
+
+test "a sheet is named for its school, and its size and the skips last until a reload" {
+  tab = open_with("Name,School,GPU\na,Gazi,Intel\nb,Gazi,AMD\nc,Ulus,VIA")
+  choose_school(tab, "Gazi")
+  expect suggested(tab) == "a"
+  for label in ["Skip this one", "Check sheet"] { tab.click(label) }
+  expect tab.value("Most machines") == "5"
+  tab.type("Most machines", "2")
+  tab.click("Download")
+  expect tab.downloads()[0].name == "Check sheet for Gazi.csv"
+  expect tab.downloads()[0].text().lines()[2..] == ["b,Gazi,AMD,"]
+  for label in ["Close", "Check sheet"] { tab.click(label) }
+  expect tab.value("Most machines") == "2"
+
+  tab.reload()
+  expect tab.texts(css(".place")) == ["Gazi"] and suggested(tab) == "a"
+  tab.click("Check sheet")
+  expect tab.value("Most machines") == "5"
+}
