@@ -6,7 +6,7 @@ import ./clause { Clause, Condition }
 import ./inventory { Inventory, Machine }
 import ./plain_search
 import ./rule { is_safe }
-import ./spellings { Spellings }
+import ./standard_forms { StandardForms }
 
 pub spec fn is_well_grown(
   inventory: Inventory,
@@ -119,9 +119,8 @@ pub fn completed(
     inventory.machines.filter(machine => is_left_over(machine, inventory, in_force, grown))
   if left_over.is_empty() { return grown }
 
-  spellings = Spellings(inventory)
-  fine =
-    inventory.machines.filter(each => each.mark == :fine).map(each => spellings.respelled(each))
+  forms = StandardForms(inventory)
+  fine = inventory.machines.filter(each => each.mark == :fine).map(each => forms.standardized(each))
 
   // This starts with the fine machines' hardware, so a contradiction costs no search.
   var hopeless = Set.of(fine.map(machine => plain_search.conditions_of(inventory, machine)))
@@ -145,16 +144,16 @@ pub fn completed(
 
     if grown.size == limits.clauses { break }
     if not is_left_over(machine, inventory, in_force, grown) { continue }
-    options = plain_search.conditions_of(inventory, spellings.respelled(machine))
+    options = plain_search.conditions_of(inventory, forms.standardized(machine))
     if not hopeless.has(options)
         and plain_search.clause_from(options, fine, limits.conditions) is some(clause) {
       // The clause always passes, but a proof only knows that these calls return once they've run.
-      proof picks_out(inventory, spellings, machine, clause, limits)
+      proof picks_out(inventory, forms, machine, clause, limits)
       if clause.includes(machine, inventory.columns) and is_safe(clause, inventory) {
         grown.push(clause)
       }
     } else {
-      proof gives_up_fairly(inventory, spellings, machine, options, limits)
+      proof gives_up_fairly(inventory, forms, machine, options, limits)
       hopeless.add(options)
     }
   }
@@ -162,24 +161,24 @@ pub fn completed(
   grown
 }
 
-spec fn respelled_fine(inventory: Inventory, spellings: Spellings) -> [Machine] {
-  inventory.machines.filter(each => each.mark == :fine).map(each => spellings.respelled(each))
+spec fn standardized_fine(inventory: Inventory, forms: StandardForms) -> [Machine] {
+  inventory.machines.filter(each => each.mark == :fine).map(each => forms.standardized(each))
 }
 
 proof fn picks_out(
   inventory: Inventory,
-  spellings: Spellings,
+  forms: StandardForms,
   machine: Machine,
   clause: Clause,
   limits: Limits,
 ) {
-  require spellings.columns == inventory.columns and spellings.knows(machine)
+  require forms.columns == inventory.columns and forms.knows(machine)
   require 1 <= clause.conditions.size <= limits.conditions
   require every each in clause.conditions {
-    plain_search.is_own(inventory, spellings.respelled(machine), each)
+    plain_search.is_own(inventory, forms.standardized(machine), each)
   }
 
-  require not plain_search.includes_any(clause, respelled_fine(inventory, spellings))
+  require not plain_search.includes_any(clause, standardized_fine(inventory, forms))
   claim is_allowed(clause, inventory, limits)
   claim clause.includes(machine, inventory.columns)
   claim is_safe(clause, inventory)
@@ -189,22 +188,22 @@ proof fn picks_out(
   prove every other in inventory.machines {
     every each in clause.conditions {
       each.is_met_by(other, inventory.columns)
-        == plain_search.has_value(spellings.respelled(other), each)
+        == plain_search.has_value(forms.standardized(other), each)
     }
   }
 }
 
 proof fn gives_up_fairly(
   inventory: Inventory,
-  spellings: Spellings,
+  forms: StandardForms,
   machine: Machine,
   options: [Condition],
   limits: Limits,
 ) {
-  spec fine = respelled_fine(inventory, spellings)
-  spec own = spellings.respelled(machine)
+  spec fine = standardized_fine(inventory, forms)
+  spec own = forms.standardized(machine)
 
-  require spellings.columns == inventory.columns and spellings.knows(machine)
+  require forms.columns == inventory.columns and forms.knows(machine)
   require every each: Condition {
     options.has(each) == plain_search.is_own(inventory, own, each)
   }
@@ -220,29 +219,29 @@ proof fn gives_up_fairly(
       not is_safe(clause, inventory)
     }
   } by {
-    respelled = Clause {
+    standard = Clause {
       conditions: clause.conditions.map(each => Condition { ..each, value: own.cell(each.column) }),
     }
 
-    prove plain_search.is_made_of(respelled, options)
-    prove plain_search.includes_any(respelled, fine)
+    prove plain_search.is_made_of(standard, options)
+    prove plain_search.includes_any(standard, fine)
     prove every other in inventory.machines {
       every each in clause.conditions {
         each.is_met_by(other, inventory.columns)
-          == (spellings.respelled(other).cells.get(each.column) == own.cells.get(each.column))
+          == (forms.standardized(other).cells.get(each.column) == own.cells.get(each.column))
       }
     } by {
-      spellings.can_go_by_text(machine, each, other)
+      forms.can_go_by_text(machine, each, other)
     }
 
     prove every other in inventory.machines {
-      if plain_search.has_values(spellings.respelled(other), respelled) {
+      if plain_search.has_values(forms.standardized(other), standard) {
         clause.includes(other, inventory.columns)
       }
     }
 
     prove any other in inventory.machines {
-      other.mark == :fine and plain_search.has_values(spellings.respelled(other), respelled)
+      other.mark == :fine and plain_search.has_values(forms.standardized(other), standard)
     }
   }
 }
