@@ -1,22 +1,23 @@
 // Fits a newer inventory to the one in use, so that the marks and the locked clauses mean the same
 // in both. A file of answers is fitted in the same way.
 import ../rules/answers
-import ../rules/clause { Clause }
+import ../rules/clause { Clause, conditions_in, conditions_on }
 import ../rules/inventory { Column, Inventory, Machine }
 import ../rules/measure { Value }
 import ../rules/schools { Schools }
+import ../rules/spelling { spelled_alike, spelling_among, spelling_key }
 import ./headings
 import ./numbering
-import ./reading { Reading, name_to_keep, nameless, spelled_alike, spelling_key }
+import ./reading { Reading, name_to_keep, nameless }
 
 // A column takes the heading and the role that it had, whatever its case and spaces are now. The
 // technician can still change the roles after this.
 pub fn with_earlier_columns(take next: Reading, earlier: Inventory, locked: [Clause]) -> Reading {
   in_use = earlier.columns.map(column => column.name)
-    + locked.flat_map(clause => clause.conditions).map(condition => condition.column)
+    + conditions_in(locked).map(condition => condition.column)
   for heading in next.inventory.columns.map(column => column.name) {
     if in_use.has(heading) { continue }
-    known = in_use.first_where(each => spelling_key(each) == spelling_key(heading)) else continue
+    known = spelling_among(in_use, heading) else continue
     if not next.inventory.has_column(known) { rename_column(edit next.inventory, heading, known) }
   }
 
@@ -98,15 +99,13 @@ fn given_name_for(next: Reading, row: Int, name: Text, before: read Machine?) ->
   if next.is_export { none } else { name_to_keep(given, name) }
 }
 
-// Marks and locked clauses compare text exactly, so a newer inventory takes the spellings that
-// are already in use. Otherwise "INTEL" would lose its marks, and meet "is not Intel".
+// A value takes the spelling that its column had, or else a locked clause's.
 fn with_earlier_spellings(take next: Inventory, earlier: Inventory, locked: [Clause]) -> Inventory {
-  conditions = locked.flat_map(clause => clause.conditions)
   for name in next.columns.map(column => column.name) {
     in_use = earlier.machines.map(machine => machine.cell(name))
-      + conditions.filter(each => each.column == name).map(each => each.value)
-    cells = spelled_alike(in_use + next.machines.map(machine => machine.cell(name)))
-    for at, edit machine in next.machines { machine.cells[name] = cells[in_use.size + at] }
+      + conditions_on(locked, name).map(condition => condition.value)
+    cells = spelled_alike(next.machines.map(machine => machine.cell(name)), in_use: in_use)
+    for at, edit machine in next.machines { machine.cells[name] = cells[at] }
   }
 
   next

@@ -1,7 +1,7 @@
 // Reads an inventory from a spreadsheet's text, which has headings and then a row for each machine.
 import csv
-import unicode
 import ../rules/inventory { Column, Inventory, Machine, Mark }
+import ../rules/spelling { spelled_alike, tidy }
 import ./headings
 import ./numbering
 
@@ -219,19 +219,4 @@ fn titles_in(text: Str, separator: csv.Separator) -> (List<Text>, Int)? {
 
     titles.extend(filled)
   }
-}
-
-pub fn tidy(cell: Str) -> Text { unicode.words(cell).map(word => "{word}").join(" ") }
-
-// Two values are the same if only their case, spaces and decimal signs differ, by English or by
-// Turkish rules.
-pub fn spelling_key(value: Str) -> Text {
-  unicode.name_key(value.replace("İ", "i").replace("ı", "i")).replace(" ", "").replace(",", ".")
-}
-
-// Without this, "4 GB" and "4gb" would hide a contradiction. The first spelling wins.
-pub fn spelled_alike(cells: [Text]) -> List<Text> {
-  keys = Map.of(Set.of(cells).keys(), cell => (cell, spelling_key(cell)))
-  var spellings = Map<Text, Text>()
-  cells.map(cell => spellings.get_or_insert(keys[cell], cell))
 }

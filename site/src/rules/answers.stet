@@ -1,9 +1,10 @@
 // Finds the machine that each row of answers is about, or the reason that the row can't be used.
 import ../files/headings
-import ../files/reading { own_names, spelling_key }
+import ../files/reading { own_names }
 import ./inventory { Column, Inventory, Machine, Mark }
 import ./measure { Value, value_of }
 import ./schools { School, is_in }
+import ./spelling { spelling_key }
 
 // `mark` is none if it wasn't understood, and `school` if either side has no such column. The
 // school and the cells have the inventory's headings and spellings.

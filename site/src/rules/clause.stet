@@ -37,6 +37,14 @@ pub fn Clause.columns_missing_from(self, inventory: Inventory) -> List<Text> {
   asked_about.filter(name => not inventory.has_column(name))
 }
 
+pub fn conditions_in(clauses: [Clause]) -> List<Condition> {
+  clauses.flat_map(clause => clause.conditions)
+}
+
+pub fn conditions_on(clauses: [Clause], column: Str) -> List<Condition> {
+  conditions_in(clauses).filter(condition => condition.column == column)
+}
+
 pub table Test.words(self) -> Str {
   :equal       => "is"
   :different   => "is not"

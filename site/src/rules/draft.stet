@@ -1,8 +1,8 @@
 // A condition while it's being typed, and what's wrong with it if it can't be used yet.
-import ../files/reading { spelling_key, tidy }
-import ./clause { Clause, Condition, Test }
+import ./clause { Clause, Condition, Test, conditions_on }
 import ./inventory { Column, Inventory, scale_of }
 import ./measure { Scale }
+import ./spelling { spelling_among, tidy }
 
 pub table Relation | words: Str     | needs_value: Bool {
   equal            | "is"           | true
@@ -60,9 +60,8 @@ pub fn Line.condition(self, inventory: Inventory, locked: [Clause] = []) -> Cond
   typed = if @relation.needs_value { tidy(@value) } else { "" }
   if @relation.needs_value and typed.is_empty() { fail Fault.no_value }
 
-  asked = locked.flat_map(clause => clause.conditions).filter(each => each.column == @column)
-  in_use = choices + asked.map(each => each.value)
-  value = in_use.first_where(each => spelling_key(each) == spelling_key(typed)) else typed
+  in_use = choices + conditions_on(locked, @column).map(each => each.value)
+  value = spelling_among(in_use, typed) else typed
   kind: Test = match @relation {
     :equal | :blank => :equal
     :different | :filled => :different

@@ -1,9 +1,9 @@
 // Gives one of a hardware column's values a new name, which may join it to another.
-import ../files/reading { spelling_key, tidy }
-import ./clause { Clause }
+import ./clause { Clause, conditions_on }
 import ./inventory { Column, Inventory, Machine }
 import ./measure { are_same, value_of }
 import ./rule { is_safe }
+import ./spelling { spelling_among, spelling_key, tidy }
 
 // What the technician asks for.
 pub data Rename { column: Text, value: Text, typed: Text }
@@ -107,12 +107,10 @@ pub fn Rename.verdict(self, inventory: Inventory, locked: [Clause]) -> Verdict {
   :allowed(Plan { column, value: @value, name, is_joining: false })
 }
 
+// A bound is passed over, since it reads its value as a measure and doesn't go by the spelling.
 fn values_named_by(clauses: [Clause], column: Str) -> List<Text> {
-  clauses
-    .flat_map(clause => clause.conditions)
-    .filter(
-      it => it.column == column and (it.test is :equal | :different) and not it.value.is_empty()
-    )
+  conditions_on(clauses, column)
+    .filter(it => (it.test is :equal | :different) and not it.value.is_empty())
     .map(it => it.value)
 }
 
@@ -123,11 +121,6 @@ fn other_values(inventory: Inventory, column: Column, value: Str) -> List<Text> 
 
   cells = Set.of(inventory.machines.map(machine => machine.cell(column.name))).keys()
   cells.filter(cell => not cell.is_empty() and not are_same(cell, value, column.role.scale))
-}
-
-fn spelling_among(values: [Text], name: Str) -> Text? {
-  wanted = spelling_key(name)
-  try values.first_where(value => spelling_key(value) == wanted)
 }
 
 // The cells that had the value have the new name. No other cell changes, nor any mark or column.

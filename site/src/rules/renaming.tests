@@ -75,19 +75,20 @@ fn under_lock(kind: Test, bound: Str, value: Str, typed: Str) -> Text {
 }
 
 test under_lock {
-  :equal, "4", "4", "6"                  => "6, 2 to 0"
-  :equal, "4", "4", "4.0"                => "4.0"
-  :equal, "4", "8", "4"                  => "4, 2 to 3, set aside"
-  :equal, "4", "8", "other"              => "other"
-  :different, "8", "8", "9"              => "9, 3 to 4, set aside"
-  :at_most(:number), "5", "4", "3"       => "3"
-  :at_most(:number), "5", "4", "6"       => "6, 2 to 0"
-  :at_most(:number), "4", "4", "3"       => "3, 2 to 2"
-  :equal, "Not Known", "odd", "notknown" => "Not Known, 0 to 1"
-  :equal, "odd", "odd", "odd"            => "odd"
-  :equal, "odd", "odd", "ODD"            => "locked_spelling"
-  :different, "odd", "odd", "ODD"        => "locked_spelling"
-  :equal, "4", "odd", "ODD"              => "ODD"
+  :equal, "4", "4", "6"                   => "6, 2 to 0"
+  :equal, "4", "4", "4.0"                 => "4.0"
+  :equal, "4", "8", "4"                   => "4, 2 to 3, set aside"
+  :equal, "4", "8", "other"               => "other"
+  :different, "8", "8", "9"               => "9, 3 to 4, set aside"
+  :at_most(:number), "5", "4", "3"        => "3"
+  :at_most(:number), "5", "4", "6"        => "6, 2 to 0"
+  :at_most(:number), "4", "4", "3"        => "3, 2 to 2"
+  :at_most(:number), "5 GB", "odd", "5gb" => "5gb, 0 to 1"
+  :equal, "Not Known", "odd", "notknown"  => "Not Known, 0 to 1"
+  :equal, "odd", "odd", "odd"             => "odd"
+  :equal, "odd", "odd", "ODD"             => "locked_spelling"
+  :different, "odd", "odd", "ODD"         => "locked_spelling"
+  :equal, "4", "odd", "ODD"               => "ODD"
 }
 
 // The model is told which of these are alike, and doesn't work it out from their text.

@@ -1,7 +1,7 @@
 // Nearly every school has a PC1, so a name only stands for one machine within its school.
 import ../files/headings
-import ../files/reading { spelling_key }
 import ./inventory { Inventory, Machine }
+import ./spelling { spelling_key }
 
 // The machines that have this name in the school column. An inventory spells each school in just
 // one way, and those whose cell is blank are a school too.
