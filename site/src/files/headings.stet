@@ -1,8 +1,9 @@
 // Guesses what a column is for, from its English or Turkish heading and from its values.
-import text_search
 import unicode
 import ../rules/inventory { Mark, Role }
 import ../rules/measure { Scale }
+import ../rules/plain_words { mentions, plain }
+import ../rules/schools { school_words }
 
 // The headings that an exported file adds.
 pub const mark_heading = "Mark"
@@ -18,8 +19,6 @@ const row_number_headings: List<Text> = ["sira no", "sira", "s no", "no", "row"]
 
 const mark_headings: List<Text> = ["mark", "needs fix", "needs the fix", "isaret", "ayar gerekli"]
 
-const school_words: List<Text> = ["school", "okul", "okulu", "kurum"]
-
 const label_words: List<Text> = school_words + [
   "room", "classroom", "district", "city", "building", "floor", "location", "note",
   "notes", "comment", "serial", "mac", "ip", "sinif", "sinifi", "derslik",
@@ -32,17 +31,6 @@ const version_words: List<Text> = [
 
 // With this many rows, a column in which no value repeats names machines and doesn't describe them.
 const rows_to_trust_uniqueness = 20
-
-// Returns the words in lower case, without accents or punctuation.
-fn plain(text: Str) -> Text {
-  folded = text_search.fold(text).replace("ı", "i")
-  words = unicode.split_where(folded, c => not unicode.is_letter(c) and not c.is_digit())
-  words.filter(word => not word.is_empty()).map(word => "{word}").join(" ")
-}
-
-fn mentions(heading: Str, words: [Text]) -> Bool {
-  plain(heading).words().list().any(word => words.has(word))
-}
 
 pub fn is_name(heading: Str) -> Bool { name_headings.has(plain(heading)) }
 
@@ -57,14 +45,6 @@ pub fn name_heading_beside(columns: [Text]) -> Text {
 }
 
 pub fn is_mark(heading: Str) -> Bool { mark_headings.has(plain(heading)) }
-
-pub fn is_school(heading: Str) -> Bool { mentions(heading, school_words) }
-
-// Okul and Kurum Adı give a school's name, but Kurum Kodu and Okul Notu don't.
-pub fn is_school_name(heading: Str) -> Bool {
-  is_school(heading)
-    and plain(heading).words().list().all(word => school_words.has(word) or word is "name" | "adi")
-}
 
 pub fn are_names(cells: [Text]) -> Bool {
   cells.size >= rows_to_trust_uniqueness and Set.of(cells).size == cells.size

@@ -4,7 +4,7 @@ import ../rules/answers
 import ../rules/clause { Clause, conditions_in, conditions_on }
 import ../rules/inventory { Column, Inventory, Machine }
 import ../rules/measure { Value }
-import ../rules/schools { Schools }
+import ../rules/schools { Schools, is_school_heading, is_school_name_heading }
 import ../rules/spelling { spelled_alike, spelling_among, spelling_key }
 import ./headings
 import ./numbering
@@ -62,8 +62,8 @@ pub fn fitted(take next: Reading, earlier: Inventory, locked: [Clause]) -> Inven
 pub fn answer_rows(file: Reading, earlier: Inventory) -> List<answers.Row> {
   var next = with_earlier_columns(file, earlier, []).inventory
   heading = schools.heading_in(earlier)
-  adopt_heading(edit next, earlier, name => headings.is_school(name))
-  adopt_heading(edit next, earlier, name => headings.is_school_name(name))
+  adopt_heading(edit next, earlier, name => is_school_heading(name))
+  adopt_heading(edit next, earlier, name => is_school_name_heading(name))
 
   machines = with_earlier_spellings(next, earlier, []).machines
   List.filled_by(machines.size, row => answers.Row {

@@ -1,9 +1,8 @@
 // Finds the machine that each row of answers is about, or the reason that the row can't be used.
-import ../files/headings
 import ../files/reading { own_names }
 import ./inventory { Column, Inventory, Machine, Mark }
 import ./measure { Value, value_of }
-import ./schools { School, is_in }
+import ./schools { School, is_in, is_school_heading }
 import ./spelling { spelling_key }
 
 // `mark` is none if it wasn't understood, and `school` if either side has no such column. The
@@ -38,7 +37,7 @@ spec fn Row.has_school_of(self, machine: Machine, columns: [Column]) -> Bool {
   every column in columns {
     given = spelling_key(@cells.get(column.name) else "")
     own = spelling_key(machine.cell(column.name))
-    not headings.is_school(column.name) or given == "" or own == "" or given == own
+    not is_school_heading(column.name) or given == "" or own == "" or given == own
   }
 }
 
@@ -131,7 +130,7 @@ data Directory { columns: List<Column>, school_columns: List<Column>, entries: L
 spec fn Directory.is_of(self, inventory: Inventory) -> Bool {
   @columns == inventory.columns
     and (every column in @columns {
-      not headings.is_school(column.name) or @school_columns.has(column)
+      not is_school_heading(column.name) or @school_columns.has(column)
     })
     and every entry in @entries {
       (any machine in inventory.machines { identical(machine, entry.machine) })
@@ -147,7 +146,7 @@ fn Directory.new(inventory: Inventory) -> Directory {
   claim result.is_of(inventory)
 
   own = own_names(inventory)
-  school_columns = inventory.columns.filter(column => headings.is_school(column.name))
+  school_columns = inventory.columns.filter(column => is_school_heading(column.name))
   entries = inventory.machines.map(machine => Entry {
     machine,
     page_key: spelling_key(machine.name),

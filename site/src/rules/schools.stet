@@ -1,7 +1,9 @@
 // Nearly every school has a PC1, so a name only stands for one machine within its school.
-import ../files/headings
 import ./inventory { Inventory, Machine }
+import ./plain_words { mentions, plain }
 import ./spelling { spelling_key }
+
+pub const school_words: List<Text> = ["school", "okul", "okulu", "kurum"]
 
 // The machines that have this name in the school column. An inventory spells each school in just
 // one way, and those whose cell is blank are a school too.
@@ -16,8 +18,17 @@ pub fn is_in(machine: Machine, school: School?) -> Bool {
   if school is some(it) { machine.cell(it.column) == it.name } else { true }
 }
 
+pub fn is_school_heading(heading: Str) -> Bool { mentions(heading, school_words) }
+
+// Okul and Kurum Adı give a school's name, but Kurum Kodu and Okul Notu don't.
+pub fn is_school_name_heading(heading: Str) -> Bool {
+  is_school_heading(heading)
+    and plain(heading).words().list().all(word => school_words.has(word) or word is "name" | "adi")
+}
+
+// The first column about schools is the one that says which school a machine is in.
 pub fn heading_in(inventory: Inventory) -> Text? {
-  (try inventory.columns.first_where(column => headings.is_school(column.name))).name
+  (try inventory.columns.first_where(column => is_school_heading(column.name))).name
 }
 
 // Finds a school whatever its case and spaces, which may differ from one inventory to the next.
