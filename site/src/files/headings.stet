@@ -10,9 +10,9 @@ pub const mark_heading = "Mark"
 pub const verdict_heading = "Rule says"
 
 const name_headings: List<Text> = [
-  "machine", "machine name", "computer name", "computer", "name", "hostname", "id", "asset",
-  "asset tag", "bilgisayar", "bilgisayar adi", "cihaz", "cihaz adi", "makine", "ad", "demirbas",
-  "demirbas no", "pc adi", "pc name",
+  "machine", "machine name", "computer name", "computer", "name", "hostname", "asset", "asset tag",
+  "bilgisayar", "bilgisayar adi", "cihaz", "cihaz adi", "makine", "ad", "demirbas", "demirbas no",
+  "pc adi", "pc name",
 ]
 
 const row_number_headings: List<Text> = ["sira no", "sira", "s no", "no", "row"]
@@ -34,7 +34,7 @@ const rows_to_trust_uniqueness = 20
 
 pub fn is_name(heading: Str) -> Bool { name_headings.has(plain(heading)) }
 
-// An ID can name machines, but it often just counts the rows.
+// An ID often just counts the rows, so it only names machines if no column is headed as a name.
 pub fn is_id(heading: Str) -> Bool { plain(heading) == "id" }
 
 pub fn is_row_number(heading: Str) -> Bool { row_number_headings.has(plain(heading)) }
@@ -45,6 +45,9 @@ pub fn name_heading_beside(columns: [Text]) -> Text {
 }
 
 pub fn is_mark(heading: Str) -> Bool { mark_headings.has(plain(heading)) }
+
+// A row with one of these is the row of headings, and not a title or a machine.
+pub fn is_known(heading: Str) -> Bool { is_name(heading) or is_id(heading) or is_mark(heading) }
 
 pub fn are_names(cells: [Text]) -> Bool {
   cells.size >= rows_to_trust_uniqueness and Set.of(cells).size == cells.size
@@ -84,13 +87,18 @@ fn is_harmless(c: Char) -> Bool {
 }
 
 // Taken for hardware, row numbers or a second column of names or of marks would hide every
-// contradiction.
-fn names_or_marks(heading: Str, cells: [Text]) -> Bool {
-  if is_row_number(heading) or is_id(heading) { return true }
+// contradiction, as a place or a note might.
+fn is_label(heading: Str, cells: [Text]) -> Bool {
+  mentions(heading, label_words)
+    or is_row_number(heading)
+    or is_id(heading)
+    or is_mark(heading)
+    or is_second_name(heading, cells)
+}
 
+fn is_second_name(heading: Str, cells: [Text]) -> Bool {
   filled = cells.filter(cell => not cell.is_empty())
-  is_second_name = is_name(heading) and Set.of(filled).size == filled.size
-  is_second_name or is_mark(heading) or are_names(cells) or are_names(filled)
+  (is_name(heading) and Set.of(filled).size == filled.size) or are_names(cells) or are_names(filled)
 }
 
 // As a number or a version, 03.2016 would be put in order by its month.
@@ -106,7 +114,7 @@ pub fn role_for(heading: Str, cells: [Text]) -> Role {
   values = Set.of(cells).keys().filter(cell => not cell.is_empty())
   looks_like_versions =
     mentions(heading, version_words) or values.any(it => it.bytes.count(b => b == '.') > 1)
-  if mentions(heading, label_words) or names_or_marks(heading, cells) or values.is_empty() {
+  if is_label(heading, cells) or values.is_empty() {
     :label
   } else if values.any(value => is_month_and_year(value)) {
     :category

@@ -25,7 +25,7 @@ fn contradictions_beside(heading: Str, cells: [Text]) -> Int {
 
 test "a column that names machines or marks them never hides a contradiction" {
   blanks = List.filled(each(0, 1, 2, 30), Text())
-  for heading in name_headings.filter(it => it != "name") {
+  for heading in name_headings.filter(it => it != "name") + [Text("id")] {
     expect contradictions_beside(heading, ["x1", "x2"] + blanks) == 1
   }
 

@@ -131,8 +131,7 @@ pub fn own_names(inventory: Inventory) -> Map<Text, Text> {
 }
 
 fn name_position(fields: [Field]) -> Int? {
-  headed = fields.find_where(it => headings.is_name(it.heading) and not headings.is_id(it.heading))
-  if headed is some(at) { return at }
+  if fields.find_where(it => headings.is_name(it.heading)) is some(at) { return at }
   if fields.find_where(it => headings.is_id(it.heading)) is some(at) { return at }
 
   first = try fields.first()
@@ -213,7 +212,7 @@ fn titles_in(text: Str, separator: csv.Separator) -> (List<Text>, Int)? {
     row = try (next_row(edit reader) catch _ { none })
     filled = row.filter(cell => not cell.is_empty())
     if filled.size > 1 {
-      if not filled.any(cell => headings.is_name(cell) or headings.is_mark(cell)) { return none }
+      if not filled.any(cell => headings.is_known(cell)) { return none }
       return (titles, reader.line)
     }
 

@@ -138,6 +138,11 @@ test "a row isn't a title unless known headings follow it" {
   expect names(read_inventory("", "Disk\nSSD\nName")) == ["Machine 1", "Machine 2"]
 }
 
+test "ID is a known heading, so a title above it is skipped" {
+  reading = read_inventory("", "Gazi\nID,Disk\n7,SSD")
+  expect reading.titles == ["Gazi"] and names(reading) == ["7"]
+}
+
 test "titles are found whatever ends the lines, and however many there are" {
   text = "\u{feff}{"Gazi, Ankara\n".repeat(each(1, 30))}Ad;Disk\na;SSD\n".replace(
     "\n",
