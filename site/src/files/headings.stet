@@ -1,5 +1,6 @@
 // Guesses what a column is for, from its English or Turkish heading and from its values.
 import unicode
+import ../rules/dates
 import ../rules/inventory { Mark, Role }
 import ../rules/measure { Scale }
 import ../rules/plain_words { mentions, plain }
@@ -101,22 +102,13 @@ fn is_second_name(heading: Str, cells: [Text]) -> Bool {
   (is_name(heading) and Set.of(filled).size == filled.size) or are_names(cells) or are_names(filled)
 }
 
-// As a number or a version, 03.2016 would be put in order by its month.
-fn is_month_and_year(value: Str) -> Bool {
-  (month, some(year)) = value.replace(",", ".").replace("-", ".").cut('.') else return false
-  month.size <= 2
-    and year.size == 4
-    and month.parse_digits(10) is some(1..=12)
-    and year.parse_digits(10) is some(1970..=2099)
-}
-
 pub fn role_for(heading: Str, cells: [Text]) -> Role {
   values = Set.of(cells).keys().filter(cell => not cell.is_empty())
   looks_like_versions =
     mentions(heading, version_words) or values.any(it => it.bytes.count(b => b == '.') > 1)
   if is_label(heading, cells) or values.is_empty() {
     :label
-  } else if values.any(value => is_month_and_year(value)) {
+  } else if values.any(value => dates.is_month_and_year(value)) {
     :category
   } else if looks_like_versions and Scale.version.orders(values) {
     :version

@@ -1,5 +1,6 @@
 // Reads a cell such as "4 GB" or "v2.10" as something that can be put in order.
 import unicode
+import ./dates
 
 // The two scales disagree: as a number 1.10 is below 1.9, and as a version it's above.
 pub type Scale = number | version
@@ -54,9 +55,8 @@ fn version_parts(digits: Str) -> List<Int>? {
   spaced = digits.replace("-", " ").replace(",", " ").replace(".", " ")
   var parts = spaced.words().list().filter_map(part => part.to_int())
   if parts.size != spaced.bytes.count(byte => byte == ' ') + 1 { return none }
+  if dates.is_day_month_and_year(parts) { return none }
 
-  // A date that ends with its year would be put in order by its day, or by its month.
-  if parts is [1..=31, 1..=31, 1970..=2099] { return none }
   while parts.last() == 0 { _ = parts.pop() }
   parts
 }
