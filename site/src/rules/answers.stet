@@ -5,8 +5,9 @@ import ./measure { Value, value_of }
 import ./schools { School, is_in, is_school_heading }
 import ./spelling { spelling_key }
 
-// `mark` is none if it wasn't understood, and `school` if either side has no such column. The
-// school and the cells have the inventory's headings and spellings.
+// `mark` is none if it wasn't understood. `school` is the row's cell in the inventory's first
+// column about schools, and is none if either side lacks that. The school and the cells have the
+// inventory's headings and spellings.
 pub data Row { line: Int, name: Text, mark: Mark?, school: School?, cells: Map<Text, Text> }
 
 pub table Reason | text: Str {
@@ -162,6 +163,13 @@ fn keys_in(cells: Map<Text, Text>, columns: [Column]) -> List<Text> {
   columns.map(column => spelling_key(cells.get(column.name) else ""))
 }
 
+// The first column about schools sorts the machines into schools, and its blank cells are a school
+// too, which Where to go lists. So a row's blank there only fits a blank. Any other such column
+// just describes the school, so a blank there is unknown, and fits anything.
+fn Entry.is_in_school(self, school: School?, school_keys: [Text]) -> Bool {
+  is_in(@machine, school) and agree_where_filled(school_keys, @school_keys)
+}
+
 fn agree_where_filled(keys: [Text], others: [Text]) -> Bool {
   require keys.size == others.size
   claim result == every at, key in keys { key == "" or others[at] == "" or key == others[at] }
@@ -191,9 +199,7 @@ fn Directory.outcome_of(self, row: Row) -> Outcome {
   key = spelling_key(row.name)
   school_keys = keys_in(row.cells, @school_columns)
   namesakes = @entries.filter(entry => {
-    (entry.page_key == key or entry.own_key == key)
-      and is_in(entry.machine, row.school)
-      and agree_where_filled(school_keys, entry.school_keys)
+    (entry.page_key == key or entry.own_key == key) and entry.is_in_school(row.school, school_keys)
   })
 
   if namesakes.is_empty() { return :unusable(:no_machine) }
