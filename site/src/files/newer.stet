@@ -4,11 +4,12 @@ import ../rules/answers
 import ../rules/clause { Clause, conditions_in, conditions_on }
 import ../rules/inventory { Column, Inventory, Machine }
 import ../rules/measure { Value }
+import ../rules/names { Identity, aliases, given_name_for, nameless }
+import ../rules/numbering
 import ../rules/schools { Schools, is_school_heading, is_school_name_heading }
 import ../rules/spelling { spelled_alike, spelling_among, spelling_key }
 import ./headings
-import ./numbering
-import ./reading { Reading, name_to_keep, nameless }
+import ./reading { Reading }
 
 // A column takes the heading and the role that it had, whatever its case and spaces are now. The
 // technician can still change the roles after this.
@@ -47,10 +48,10 @@ pub fn fitted(take next: Reading, earlier: Inventory, locked: [Clause]) -> Inven
     ..next.inventory.machines[row],
     name: names[row],
     given_name: given_name_for(
-      next,
-      row,
+      next.given_names[row],
       names[row],
-      if known[row] is some(name) { named.get(name) } else { none },
+      next.is_export,
+      before: if known[row] is some(name) { named.get(name) } else { none },
     ),
   })
 
@@ -89,16 +90,6 @@ fn adopt_heading(edit next: Inventory, earlier: Inventory, is_of_kind: fn(Str) -
   rename_column(edit next, other, wanted.name)
 }
 
-// A file that calls a machine by its name on the page says nothing new about its own name.
-fn given_name_for(next: Reading, row: Int, name: Text, before: read Machine?) -> Text? {
-  given = next.given_names[row]
-  if before is some(known) and spelling_key(known.name) == spelling_key(given) {
-    return known.given_name
-  }
-
-  if next.is_export { none } else { name_to_keep(given, name) }
-}
-
 // A value takes the spelling that its column had, or else a locked clause's.
 fn with_earlier_spellings(take next: Inventory, earlier: Inventory, locked: [Clause]) -> Inventory {
   for name in next.columns.map(column => column.name) {
@@ -130,13 +121,6 @@ fn lasting_names(
     not reserved.has(name)
       and not checked.has((schools.of_next(next.inventory.machines[row]), name))
   })
-}
-
-// A school and a name, whatever their case and spaces.
-data Identity { school: Text?, name: Text }
-
-fn Identity.new(school: Text?, name: Str) -> Identity {
-  Identity { school, name: spelling_key(name) }
 }
 
 // Returns the name that each row's machine had. A new machine has first claim on its own, if that's
@@ -219,23 +203,10 @@ fn namesakes_of(
   earlier: Inventory,
   schools: Schools,
 ) -> Map<Identity, List<Machine>> {
-  owned = earlier.machines.map(it => Identity(schools.of_earlier(it), it.given_name else it.name))
-  owners = owned.group_by(identity => identity)
   var namesakes = Map<Identity, List<Machine>>()
-  for at, machine in earlier.machines {
-    names: List<Text> = if schools.are_known() and machine.given_name is some(own) {
-      if is_export or owners[owned[at]].size > 1 {
-        [machine.name, own]
-      } else {
-        [own, machine.name]
-      }
-    } else {
-      numbering.origins(machine.name, nameless)
-    }
-
-    identity = names.map(name => Identity(owned[at].school, name)).first_where(it => listed.has(it))
-      else continue
-    namesakes.get_or_insert(identity, []).push(machine)
+  for at, identities in aliases(earlier, schools, is_export) {
+    identity = identities.first_where(it => listed.has(it)) else continue
+    namesakes.get_or_insert(identity, []).push(earlier.machines[at])
   }
 
   namesakes

@@ -1,12 +1,10 @@
 // Reads an inventory from a spreadsheet's text, which has headings and then a row for each machine.
 import csv
 import ../rules/inventory { Column, Inventory, Machine, Mark }
+import ../rules/names { given_name_for, nameless }
+import ../rules/numbering
 import ../rules/spelling { spelled_alike, tidy }
 import ./headings
-import ./numbering
-
-// What a machine is called, with its row's number, if the file doesn't name it.
-pub const nameless = "Machine"
 
 const separators: List<csv.Separator> = [',', ';', '\t', '|']
 
@@ -95,7 +93,7 @@ fn read_rows(title: Str, text: Str) -> Reading fails Problem {
     name: names[row],
     cells: Map.of(fields, field => (field.heading, field.cells[row])),
     mark: read_marks[row] else Mark.untested,
-    given_name: if is_export { none } else { name_to_keep(given_names[row], names[row]) },
+    given_name: given_name_for(given_names[row], names[row], is_export),
   })
 
   columns =
@@ -111,23 +109,6 @@ fn read_rows(title: Str, text: Str) -> Reading fails Problem {
     is_export,
     titles,
   }
-}
-
-// Returns the given name, unless the machine's name on the page leaves no doubt of it.
-pub fn name_to_keep(given: Text, name: Text) -> Text? {
-  if numbering.origins(name, nameless) == [given] { none } else { given }
-}
-
-// Returns each machine's own name, by its name on the page, which stands in for a blank one. If its
-// own isn't known, as after an export, "PC1 (2)" is taken for a PC1 so long as there's another.
-pub fn own_names(inventory: Inventory) -> Map<Text, Text> {
-  in_use = Set.of(inventory.machines.map(machine => machine.name))
-  Map.of(inventory.machines, machine => {
-    own = machine.given_name
-      else numbering.origins(machine.name, nameless).last_where(name => in_use.has(name))
-      else panic("its name on the page is in use")
-    (machine.name, if own.is_empty() { machine.name } else { own })
-  })
 }
 
 fn name_position(fields: [Field]) -> Int? {

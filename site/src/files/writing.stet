@@ -2,9 +2,9 @@
 import csv
 import ../rules/findings { Findings }
 import ../rules/inventory { Inventory, Machine }
+import ../rules/names { own_names }
 import ../rules/rule { Rule }
 import ./headings
-import ./reading
 
 // The rule never travels without what it misses.
 pub fn report(inventory: Inventory, found: Findings) -> Text {
@@ -55,7 +55,7 @@ pub const sheet_title: Text =
 // It isn't given the rules, since knowing what they expect could sway whoever fills it in.
 pub fn check_sheet(inventory: Inventory, machines: [Machine]) -> Text {
   columns = inventory.columns.map(column => column.name)
-  names = reading.own_names(inventory)
+  names = own_names(inventory)
 
   // Marks are read from the first column that's headed like one.
   mark_at = columns.find_where(name => headings.is_mark(name)) else columns.size

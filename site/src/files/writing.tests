@@ -1,6 +1,7 @@
 import ../rules/findings
 import ../rules/helpers { district, inventory_in, inventory_of, machine, rule_of }
 import ../search/rivals { Limits }
+import ./reading
 import ./sample
 
 fn read_back(inventory: Inventory) -> Inventory {

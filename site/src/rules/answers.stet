@@ -1,7 +1,7 @@
 // Finds the machine that each row of answers is about, or the reason that the row can't be used.
-import ../files/reading { own_names }
 import ./inventory { Column, Inventory, Machine, Mark }
 import ./measure { Value, value_of }
+import ./names { own_names }
 import ./schools { School, is_in, is_school_heading }
 import ./spelling { spelling_key }
 

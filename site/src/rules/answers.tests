@@ -1,5 +1,6 @@
 import csv
 import ../files/newer
+import ../files/reading
 import ../files/writing
 import ./helpers { district, inventory_in }
 import ./inventory { Role }

@@ -20,8 +20,8 @@ pub table Role | title: Str              | scale: Scale? {
 pub data Column { key name: Text, role: Role }
 
 // `cells` has a value for each of the inventory's columns, which is empty if it's blank.
-// `given_name` is the name that its file gave it. That's only kept if `name` is or looks numbered,
-// as "PC1 (2)" does, and isn't known for a machine from an export or from older saved work.
+// `name` is its name on the page. `given_name` is its own, if `name` leaves doubt of that, and
+// isn't known for a machine from an export or from older saved work. names.stet explains the two.
 pub data Machine {
   key name: Text,
   cells: Map<Text, Text>,

@@ -4,9 +4,9 @@ import fields
 import icons { Icon }
 import extra/data_table
 import widgets/dialog
-import ../files/reading
 import ../files/writing
 import ../rules/inventory { Machine }
+import ../rules/names { own_names }
 import ../rules/next_check { SheetSize, longest_sheet }
 import ../workbench
 
@@ -64,7 +64,7 @@ Row is fields.Fields
 
 // The field of one of the inventory's columns is its position.
 view Listed(machines: List<Machine>) {
-  live names = reading.own_names(workbench.inventory)
+  live names = own_names(workbench.inventory)
   live rows = machines.map(machine => Row {
     id: machine.name,
     name: @names[machine.name],
