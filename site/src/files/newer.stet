@@ -1,40 +1,14 @@
-// Fits a newer inventory to the one in use, so that the marks and the locked clauses mean the same
-// in both. A file of answers is fitted in the same way.
-import ../rules/answers
-import ../rules/clause { Clause, conditions_in, conditions_on }
+// Fits a newer inventory to the one in use.
+import ../rules/clause { Clause }
 import ../rules/inventory { Column, Inventory, Machine }
 import ../rules/measure { Value }
 import ../rules/names { Identity, aliases, given_name_for, nameless }
 import ../rules/numbering
-import ../rules/schools { Schools, is_school_heading, is_school_name_heading }
-import ../rules/spelling { spelled_alike, spelling_among, spelling_key }
+import ../rules/schools { Schools }
+import ../rules/spelling { spelling_key }
 import ./headings
 import ./reading { Reading }
-
-// A column takes the heading and the role that it had, whatever its case and spaces are now. The
-// technician can still change the roles after this.
-pub fn with_earlier_columns(take next: Reading, earlier: Inventory, locked: [Clause]) -> Reading {
-  in_use = earlier.columns.map(column => column.name)
-    + conditions_in(locked).map(condition => condition.column)
-  for heading in next.inventory.columns.map(column => column.name) {
-    if in_use.has(heading) { continue }
-    known = spelling_among(in_use, heading) else continue
-    if not next.inventory.has_column(known) { rename_column(edit next.inventory, heading, known) }
-  }
-
-  for column in earlier.columns { next.inventory.set_role(column.name, column.role) }
-  next
-}
-
-fn rename_column(edit inventory: Inventory, from: Str, to: Str) {
-  for edit column in inventory.columns {
-    if column.name == from { column.name = to }
-  }
-
-  for edit machine in inventory.machines {
-    machine.cells[to] = machine.cells.swap_remove(from) else panic("a machine has every cell")
-  }
-}
+import ./respelling { with_earlier_spellings }
 
 pub fn fitted(take next: Reading, earlier: Inventory, locked: [Clause]) -> Inventory {
   claim result.has_distinct_names()
@@ -56,50 +30,6 @@ pub fn fitted(take next: Reading, earlier: Inventory, locked: [Clause]) -> Inven
   })
 
   Inventory { ..next.inventory, machines }
-}
-
-// The file's school column is the one with the same heading, or else its first that's new. If the
-// school's name has a column besides that, it's found in the same way.
-pub fn answer_rows(file: Reading, earlier: Inventory) -> List<answers.Row> {
-  var next = with_earlier_columns(file, earlier, []).inventory
-  heading = schools.heading_in(earlier)
-  adopt_heading(edit next, earlier, name => is_school_heading(name))
-  adopt_heading(edit next, earlier, name => is_school_name_heading(name))
-
-  machines = with_earlier_spellings(next, earlier, []).machines
-  List.filled_by(machines.size, row => answers.Row {
-    line: file.lines[row],
-    name: file.given_names[row],
-    mark: file.marks[row],
-    school: if heading is some(column) and machines[row].cells.get(column) is some(name) {
-      schools.School { column, name }
-    } else {
-      none
-    },
-    cells: machines[row].cells,
-  })
-}
-
-// If `next` lacks the first earlier heading of a kind, its first new column of that kind takes it.
-fn adopt_heading(edit next: Inventory, earlier: Inventory, is_of_kind: fn(Str) -> Bool) {
-  wanted = earlier.columns.first_where(column => is_of_kind(column.name)) else return
-  if next.has_column(wanted.name) { return }
-
-  headed = next.columns.map(column => column.name)
-  other = headed.first_where(name => is_of_kind(name) and not earlier.has_column(name)) else return
-  rename_column(edit next, other, wanted.name)
-}
-
-// A value takes the spelling that its column had, or else a locked clause's.
-fn with_earlier_spellings(take next: Inventory, earlier: Inventory, locked: [Clause]) -> Inventory {
-  for name in next.columns.map(column => column.name) {
-    in_use = earlier.machines.map(machine => machine.cell(name))
-      + conditions_on(locked, name).map(condition => condition.value)
-    cells = spelled_alike(next.machines.map(machine => machine.cell(name)), in_use: in_use)
-    for at, edit machine in next.machines { machine.cells[name] = cells[at] }
-  }
-
-  next
 }
 
 // A mark follows its machine's name and school, so no machine gets those of another that has been

@@ -1,12 +1,12 @@
 import csv
-import ../files/newer
+import ../files/answer_rows
 import ../files/reading
 import ../files/writing
 import ./helpers { district, inventory_in }
 import ./inventory { Role }
 
 fn answers_in(text: Str, inventory: Inventory) -> Answers {
-  sort_out(newer.answer_rows(reading.read_answers("", text), inventory), inventory)
+  sort_out(answer_rows.rows_in(reading.read_answers("", text), inventory), inventory)
 }
 
 // Returns the marks, and then each unused row's line and reason.

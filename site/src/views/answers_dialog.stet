@@ -2,7 +2,7 @@
 import fields
 import extra/data_table
 import widgets/dialog
-import ../files/newer
+import ../files/answer_rows
 import ../files/reading { Reading }
 import ../rules/answers { Unused }
 import ../rules/inventory { Mark }
@@ -46,7 +46,7 @@ pub view AnswersDialog(on.close) {
 
 view Review(read: Reading, on.back, on.done) {
   var winner = Winner.mine
-  live found = answers.sort_out(newer.answer_rows(read, workbench.inventory), workbench.inventory)
+  live found = answers.sort_out(answer_rows.rows_in(read, workbench.inventory), workbench.inventory)
 
   fn load() {
     workbench.apply(:answer(@found.marks, @winner))

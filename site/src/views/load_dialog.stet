@@ -2,6 +2,7 @@
 import widgets/dialog
 import ../files/newer
 import ../files/reading { Reading }
+import ../files/respelling
 import ../files/sample
 import ../rules/inventory { Inventory }
 import ../rules/project { Winner }
@@ -75,7 +76,7 @@ view Review(read: Reading, on.back, on.done) {
   var next = if workbench.is_sample {
     read
   } else {
-    newer.with_earlier_columns(read, workbench.inventory, workbench.locked)
+    respelling.with_earlier_columns(read, workbench.inventory, workbench.locked)
   }
 
   var keeps_work = not workbench.is_sample
