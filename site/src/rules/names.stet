@@ -52,12 +52,12 @@ pub fn Identity.new(school: Text?, name: Str) -> Identity {
 }
 
 // Returns what a newer inventory may call each of the earlier machines, with the likeliest first.
-pub fn aliases(earlier: Inventory, schools: Schools, is_export: Bool) -> List<List<Identity>> {
-  owned = earlier.machines.map(it => Identity(schools.of_earlier(it), it.given_name else it.name))
+pub fn aliases(earlier: Inventory, school_columns: Schools, is_export: Bool) -> List<List<Identity>> {
+  owned = earlier.machines.map(it => Identity(school_columns.of_earlier(it), it.given_name else it.name))
   owners = owned.group_by(identity => identity)
   List.filled_by(owned.size, at => {
     machine = earlier.machines[at]
-    names: List<Text> = if schools.are_known() and machine.given_name is some(own) {
+    names: List<Text> = if school_columns.are_known() and machine.given_name is some(own) {
       // If its own name is shared within its school, only the page's can single it out.
       is_shared = owners[owned[at]].size > 1
       if is_export or is_shared { [machine.name, own] } else { [own, machine.name] }
