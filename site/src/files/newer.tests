@@ -1,3 +1,4 @@
+import ../rules/carry_over
 import ../rules/helpers { rule_of }
 import ../rules/inventory { Mark }
 import ../rules/project { Project }
@@ -137,7 +138,7 @@ test "through any files, a machine is known by its name and school" (files: List
       expect now.mark == expected
     }
 
-    expect project.unkept_marks(earlier, work.inventory).lost.map(it => it.name)
+    expect carry_over.unkept_marks(earlier, work.inventory).lost.map(it => it.name)
       == earlier.machines
         .filter(it => it.mark != :untested and not kept.has(it.name))
         .map(it => it.name)
@@ -228,7 +229,7 @@ fn row_with_mark(earlier_list: Str, marked_row: Int, newer_list: Str) -> Int? {
   update(edit work, newer_list)
 
   row = work.inventory.machines.find_where(machine => machine.mark == :needy)
-  lost = project.unkept_marks(earlier, work.inventory).lost.map(machine => machine.name)
+  lost = carry_over.unkept_marks(earlier, work.inventory).lost.map(machine => machine.name)
   expect lost.has(name) == (row is none) and work.inventory.count(:needy) + lost.size == 1
   row
 }
@@ -315,5 +316,5 @@ test "work that was named by its row numbers loses its marks, unless an export c
   update(edit work, "Sıra No,Okul,PC Adı,GPU\n1,Gazi,YENI,AMD\n2,Gazi,T1,AMD\n3,Gazi,T2,AMD")
   expect marked_names(work)
     == ["YENI untested", "T1 untested", if is_carried_over { "T2 needy" } else { "T2 untested" }]
-  expect project.unkept_marks(earlier, work.inventory).lost.map(it => it.name) == ["2"]
+  expect carry_over.unkept_marks(earlier, work.inventory).lost.map(it => it.name) == ["2"]
 }

@@ -1,8 +1,8 @@
+import ./carry_over
 import ./clause { Condition, Test }
 import ./helpers { Sketch, drawn, graphics_is, inventory_of, machine, rule_of }
 import ./inventory { Role }
 import ./next_check
-import ./project
 
 test "given room, only a machine with a fine twin is missed" (sketches: List<Sketch>) {
   inventory = drawn(sketches.first_items(12))
@@ -141,5 +141,5 @@ test "zeros at the end of a number or a version change nothing" (
 
   var unmarked = copy padded
   for edit each in unmarked.machines { each.mark = :untested }
-  expect project.with_earlier_marks(unmarked, plain, :mine) == padded
+  expect carry_over.with_earlier_marks(unmarked, plain, :mine) == padded
 }

@@ -8,6 +8,12 @@ pub table Mark | title: Str {
   fine         | "Works without it"
 }
 
+// Whose mark wins where a file disagrees with the technician about the same machine.
+pub table Winner | title: Str {
+  mine           | "Keep my marks"
+  file           | "Take the file's marks"
+}
+
 // A label, such as a room, says where a machine is. Every other kind of column is hardware, which
 // a rule may ask about.
 pub table Role | title: Str              | scale: Scale? {
@@ -51,6 +57,14 @@ pub fn Machine.cell(self, column: Str) -> Text { @cells.get(column) else "" }
 // Marks and skips find a machine by its name.
 pub spec fn Inventory.has_distinct_names(self) -> Bool {
   @machines.all_distinct(machine => machine.name)
+}
+
+pub spec fn differs_only_in_marks(before: Inventory, after: Inventory) -> Bool {
+  identical(after, Inventory { ..before, machines: after.machines })
+    and after.machines.size == before.machines.size
+    and every at, machine in before.machines {
+      identical(after.machines[at], Machine { ..machine, mark: after.machines[at].mark })
+    }
 }
 
 pub spec fn Inventory.is_hardware(self, name: Text) -> Bool {

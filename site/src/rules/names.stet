@@ -52,8 +52,13 @@ pub fn Identity.new(school: Text?, name: Str) -> Identity {
 }
 
 // Returns what a newer inventory may call each of the earlier machines, with the likeliest first.
-pub fn aliases(earlier: Inventory, school_columns: Schools, is_export: Bool) -> List<List<Identity>> {
-  owned = earlier.machines.map(it => Identity(school_columns.of_earlier(it), it.given_name else it.name))
+pub fn aliases(
+  earlier: Inventory,
+  school_columns: Schools,
+  is_export: Bool,
+) -> List<List<Identity>> {
+  owned =
+    earlier.machines.map(it => Identity(school_columns.of_earlier(it), it.given_name else it.name))
   owners = owned.group_by(identity => identity)
   List.filled_by(owned.size, at => {
     machine = earlier.machines[at]

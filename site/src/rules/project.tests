@@ -53,13 +53,6 @@ test "a project reads back as it was saved" (project: Project) {
   expect json.try_decode<Project>(json.encode(project)) == project
 }
 
-test "a mark doesn't carry over on the strength of a name alone" {
-  earlier = inventory_of([machine("pc", "AMD", "4", :fine)])
-  var next = inventory_of([machine("pc", "AMD", "4", :untested)])
-  for name in ["Graphics", "Memory"] { next.set_role(name, :label) }
-  expect with_earlier_marks(next, earlier, :mine).machines[0].mark == :untested
-}
-
 test "answers change just the marks that are counted beforehand" {
   var project = Project.of_sample(inventory_of([
     machine("new", "AMD", "4", :untested),

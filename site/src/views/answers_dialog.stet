@@ -5,8 +5,8 @@ import widgets/dialog
 import ../files/answer_rows
 import ../files/reading { Reading }
 import ../rules/answers { Unused }
-import ../rules/inventory { Mark }
-import ../rules/project { Winner }
+import ../rules/inventory { Mark, Winner }
+import ../rules/project
 import ../workbench
 import ./load_parts { Disagreement, Names, SkippedTitles, Source }
 

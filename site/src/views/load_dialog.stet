@@ -4,8 +4,8 @@ import ../files/newer
 import ../files/reading { Reading }
 import ../files/respelling
 import ../files/sample
-import ../rules/inventory { Inventory }
-import ../rules/project { Winner }
+import ../rules/carry_over
+import ../rules/inventory { Inventory, Winner }
 import ../workbench
 import ./column_roles { ColumnRoles }
 import ./load_parts { Disagreement, Names, SkippedTitles, Source }
@@ -83,7 +83,7 @@ view Review(read: Reading, on.back, on.done) {
   var winner = Winner.mine
   live fitted = newer.fitted(@next, workbench.inventory, workbench.locked)
   live loaded = if @keeps_work {
-    project.with_earlier_marks(@fitted, workbench.inventory, @winner)
+    carry_over.with_earlier_marks(@fitted, workbench.inventory, @winner)
   } else {
     @next.inventory
   }
@@ -128,11 +128,11 @@ view Review(read: Reading, on.back, on.done) {
 
 view MarksAtRisk(next: Inventory, edit winner: Winner) {
   // This lists the marks that the file would overrule, whether or not that's chosen.
-  live unkept = project.unkept_marks(
+  live unkept = carry_over.unkept_marks(
     workbench.inventory,
-    project.with_earlier_marks(next, workbench.inventory, :file),
+    carry_over.with_earlier_marks(next, workbench.inventory, :file),
   )
-  live uncompared = project.uncompared_columns(workbench.inventory, next)
+  live uncompared = carry_over.uncompared_columns(workbench.inventory, next)
   live keeps_some = workbench.machines.count(machine => machine.mark != :untested)
     > @unkept.lost.size + if @winner == :file { @unkept.overruled.size } else { 0 }
 

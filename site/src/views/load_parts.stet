@@ -2,8 +2,7 @@
 import icons { Icon }
 import uploads
 import ../files/encoding
-import ../rules/inventory { Machine }
-import ../rules/project { Winner }
+import ../rules/inventory { Machine, Winner }
 
 const most_names = 12
 
