@@ -4,9 +4,9 @@ import extra/data_table
 import widgets/dialog
 import ../files/answer_rows
 import ../files/reading { Reading }
+import ../rules/answered_marks { becoming, disagreeing }
 import ../rules/answers { Unused }
 import ../rules/inventory { Mark, Winner }
-import ../rules/project
 import ../workbench
 import ./load_parts { Disagreement, Names, SkippedTitles, Source }
 
@@ -56,17 +56,14 @@ view Review(read: Reading, on.back, on.done) {
   <h2 tabindex="-1" autofocus>{read.inventory.title}</h2>
   <ul class="becoming">
     for mark in [Mark.needy, :fine] {
-      machines = project.becoming(mark, workbench.inventory, @found.marks, @winner)
+      machines = becoming(mark, workbench.inventory, @found.marks, @winner)
       <li data-mark={mark}>
         <p><strong>"{machines.size}"</strong> " will become {mark.name}"</p>
         if not machines.is_empty() { <p class="note"><Names machines={machines}/></p> }
       </li>
     }
   </ul>
-  <Disagreement
-    machines={project.disagreeing(workbench.inventory, @found.marks)}
-    winner={edit @winner}
-  />
+  <Disagreement machines={disagreeing(workbench.inventory, @found.marks)} winner={edit @winner}/>
   if not @found.unused.is_empty() { <UnusedRows unused={@found.unused}/> }
   <SkippedTitles titles={read.titles}/>
   <footer>

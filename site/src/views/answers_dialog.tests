@@ -4,6 +4,7 @@ import ../page_helpers {
   choose_school, clauses, figures, load_answers, mark, open_with, paste, review_answers, suggested,
 }
 import ../rules/helpers { district }
+import ../rules/project { Project }
 
 with test_tabs
 
@@ -19,8 +20,8 @@ fn marks(tab: BrowserTab) -> Text {
   marked.map(machine => "{machine.name} {machine.mark.name}").join(", ")
 }
 
-fn saved(tab: BrowserTab) -> project.Project {
-  json.decode<project.Project>(tab.stored(:local, "project") else panic("it's saved"))
+fn saved(tab: BrowserTab) -> Project {
+  json.decode<Project>(tab.stored(:local, "project") else panic("it's saved"))
 }
 
 fn download_sheet(tab: BrowserTab) -> List<Text> {
