@@ -20,10 +20,8 @@ pub const two_rooms = """
 
 pub fn open_with(text: Str) -> BrowserTab {
   inventory = reading.read_inventory("Test school", text).inventory
-  var project = Project.of_sample(inventory)
-  project.apply(:start_over(inventory, false))
   tab = open_blank_tab()
-  tab.store(:local, "project", json.encode(project))
+  tab.store(:local, "project", json.encode(Project(inventory)))
   tab.visit("/")
   tab
 }

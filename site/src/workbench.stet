@@ -14,8 +14,11 @@ import ./rules/visits
 pub const undo_steps = 50
 
 // Undo would erase another tab's work, so that clears the history.
-live store =
-  storage.slot("project", Project.of_sample(sample.district()), on.outside_change: forget_history())
+live store = storage.slot(
+  "project",
+  Project(sample.district(), is_sample: true),
+  on.outside_change: forget_history(),
+)
 
 // Where the technician is. It's saved apart from the project, so that Undo leaves it alone.
 live school_name = storage.slot<Text?>("school", none)

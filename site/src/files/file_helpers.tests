@@ -5,7 +5,7 @@ import ./newer { fitted }
 import ./reading { read_inventory }
 import ./respelling { with_earlier_columns }
 
-pub fn started(text: Str) -> Project { Project.of_sample(read_inventory("", text).inventory) }
+pub fn started(text: Str) -> Project { Project(read_inventory("", text).inventory) }
 
 // Loads a newer inventory as the dialog does.
 pub fn update(edit project: Project, text: Str) {

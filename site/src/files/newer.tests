@@ -184,7 +184,7 @@ test "work that was saved without the given names is matched by school too" {
   var saved =
     started("Name,School,IP,GPU,Mark\n{name},Gazi,1,AMD,no\n{name},Fatih,2,AMD,yes").inventory
   for edit machine in saved.machines { machine.given_name = none }
-  var work = Project.of_sample(saved)
+  var work = Project(saved)
   update(edit work, "Name,School,IP,GPU\n{name},Fatih,3,AMD\n{name},Gazi,4,AMD")
   expect marked_names(work) == ["{name} (2) needy", "{name} fine"]
 }

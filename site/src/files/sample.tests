@@ -61,7 +61,7 @@ test "other faults are found too, starting from no marks at all" {
 test "a simulated check finds the same after a value is renamed" {
   before = district()
   (column, value, typed): (Text, Text, Text) = each(("Panel", "4K", "UHD"), ("BIOS", "2.1", "1.0"))
-  var work = project.Project.of_sample(before)
+  var work = project.Project(before, is_sample: true)
   work.apply(:rename(renaming.Rename { column, value, typed }))
   expect work.inventory != before and work.is_sample
   expect work.inventory.machines.map(true_mark) == before.machines.map(true_mark)

@@ -2,13 +2,14 @@ import ./helpers { inventory_of, machine }
 import ./project { Project }
 
 test "answers change just the marks that are counted beforehand" {
-  var project = Project.of_sample(inventory_of([
+  earlier = inventory_of([
     machine("new", "AMD", "4", :untested),
     machine("agreed", "AMD", "4", :needy),
     machine("opposed", "AMD", "4", :fine),
     machine("unnamed", "AMD", "4", :untested),
-  ]))
+  ])
 
+  var project = Project(earlier, is_sample: true)
   answers = Map.of(["new", "agreed", "opposed", "gone"], name => (Text(name), Mark.needy))
   winner = each(Winner.mine, :file)
   expect disagreeing(project.inventory, answers).map(it => it.name) == ["opposed"]

@@ -30,7 +30,9 @@ pub type Change =
   | update_inventory(Inventory, Winner)
   | start_over(inventory: Inventory, is_sample: Bool)
 
-pub fn Project.of_sample(inventory: Inventory) -> Project { Project { inventory, is_sample: true } }
+pub fn Project.new(inventory: Inventory, is_sample: Bool = false) -> Project {
+  Project { inventory, is_sample }
+}
 
 // Whether the technician is asking for this very clause to go, or for everything to.
 spec fn Change.gives_up(self, clause: Clause) -> Bool {

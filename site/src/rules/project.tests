@@ -4,14 +4,14 @@ fn marks(project: Project) -> List<Mark> { project.inventory.machines.map(each =
 
 test "only the named machines are marked" {
   machines = ["a", "b", "c"].map(name => machine(name, "AMD", "4", :untested))
-  var project = Project.of_sample(inventory_of(machines))
+  var project = Project(inventory_of(machines))
   project.apply(:mark(["a", "c", "gone"], :needy))
   expect marks(project) == [:needy, :untested, :needy]
 }
 
 test "an edited clause keeps its place, and no clause is locked twice" {
   (amd, intel, via) = (graphics_is("AMD"), graphics_is("Intel"), graphics_is("VIA"))
-  var project = Project.of_sample(inventory_of([]))
+  var project = Project(inventory_of([]))
   for clause in [amd, intel, amd] { project.apply(:lock([clause])) }
   project.apply(:edit_clause(amd, via))
   expect project.locked == [via, intel]
@@ -25,12 +25,13 @@ test "an edited clause keeps its place, and no clause is locked twice" {
 }
 
 test "an updated inventory keeps the marks of machines that haven't changed" {
-  var project = Project.of_sample(inventory_of([
+  earlier = inventory_of([
     machine("moved", "AMD", "4", :needy),
     machine("repaired", "AMD", "4", :needy),
     machine("retested", "AMD", "4", :needy),
-  ]))
+  ])
 
+  var project = Project(earlier, is_sample: true)
   winner = each(Winner.mine, :file)
   project.apply(
     :update_inventory(

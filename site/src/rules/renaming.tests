@@ -48,7 +48,7 @@ test "each value is offered once, by its column's use, and the blank isn't" {
 }
 
 test "a locked clause isn't rewritten" {
-  var work = Project.of_sample(inventory_of([machine("a", "Radeon", "4", :needy)]))
+  var work = Project(inventory_of([machine("a", "Radeon", "4", :needy)]))
   work.apply(:lock([graphics_is("Radeon")]))
   work.apply(:rename(Rename { column: "Graphics", value: "Radeon", typed: "AMD" }))
   expect work.inventory == inventory_of([machine("a", "AMD", "4", :needy)])
@@ -128,7 +128,7 @@ test "a rename agrees with a plain model" (
     else typed
   is_allowed = role != :label and value != :blank and typed != :blank
 
-  var work = Project.of_sample(inventory_with(rows, role, word => word))
+  var work = Project(inventory_with(rows, role, word => word))
   expect count_with(work.inventory, work.inventory.columns[2], value.text)
     == rows.count(row => value != :blank and row.0.equals(value, role))
   work.apply(:rename(Rename { column: "Memory", value: value.text, typed: typed.text }))
