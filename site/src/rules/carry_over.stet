@@ -65,6 +65,19 @@ spec fn is_carried(
   (mark == machine.mark or has_a_source) and (loses_none or not earlier.has_distinct_names())
 }
 
+// Whatever a file says, it only undoes a check of the same machine if that was chosen. This follows
+// from `carries_marks`, and is here so that a slip in that rule can't allow such harm.
+pub proof fn undoes_no_check(earlier: Inventory, next: Inventory, loaded: Inventory) {
+  require carries_marks(earlier, next, :mine, loaded) and earlier.has_distinct_names()
+  claim every before in earlier.machines {
+    every at, now in next.machines {
+      if before.mark != :untested and is_same_machine(earlier, before, next, now) {
+        loaded.machines[at].mark == before.mark
+      }
+    }
+  }
+}
+
 // What two inventories both say about a machine.
 data Common { schools: Schools, hardware: List<Column> }
 
@@ -108,17 +121,6 @@ proof fn Common.compares_rightly(
 
 pub fn with_earlier_marks(take next: Inventory, earlier: Inventory, winner: Winner) -> Inventory {
   claim carries_marks(earlier, old next, winner, result)
-
-  // Whatever a file says, it only undoes a check of the same machine if that was chosen.
-  claim if winner == :mine and earlier.has_distinct_names() {
-    every before in earlier.machines {
-      every at, now in old next.machines {
-        if before.mark != :untested and is_same_machine(earlier, before, old next, now) {
-          result.machines[at].mark == before.mark
-        }
-      }
-    }
-  }
 
   common = Common(earlier, next)
   known = Map.of(earlier.machines, machine => (machine.name, machine))
