@@ -216,6 +216,7 @@ fn Directory.outcome_of(self, row: Row) -> Outcome {
     }
   }
 
+  prove entry.is_in_school(row.school, school_keys)
   prove every inventory: Inventory {
     if @is_of(inventory) { row.is_about(entry.machine.name, inventory) }
   } by {
