@@ -8,7 +8,8 @@ import ../rules/answered_marks { becoming, disagreeing }
 import ../rules/answers { Unused }
 import ../rules/inventory { Mark, Winner }
 import ../workbench
-import ./load_parts { Disagreement, Names, SkippedTitles, Source }
+import ./load_parts { Disagreement, SkippedTitles, Source }
+import ./machine_lists { MachineNames }
 
 pub view AnswersDialog(on.close) {
   var pending: Reading? = none
@@ -59,7 +60,7 @@ view Review(read: Reading, on.back, on.done) {
       machines = becoming(mark, workbench.inventory, @found.marks, @winner)
       <li data-mark={mark}>
         <p><strong>"{machines.size}"</strong> " will become {mark.name}"</p>
-        if not machines.is_empty() { <p class="note"><Names machines={machines}/></p> }
+        if not machines.is_empty() { <p class="note"><MachineNames machines={machines}/></p> }
       </li>
     }
   </ul>

@@ -3,7 +3,7 @@ import icons { Icon }
 import ../rules/clause { Clause, show_value }
 import ../workbench
 import ./clause_editor
-import ./machine_links { MachineLinks }
+import ./machine_lists { MachineLinks }
 
 pub view ClauseRow(clause: Clause) {
   live included = workbench.machines.filter(machine => clause.includes(machine, workbench.columns))

@@ -8,7 +8,8 @@ import ../rules/carry_over
 import ../rules/inventory { Inventory, Winner }
 import ../workbench
 import ./column_roles { ColumnRoles }
-import ./load_parts { Disagreement, Names, SkippedTitles, Source }
+import ./load_parts { Disagreement, SkippedTitles, Source }
+import ./machine_lists { MachineNames }
 
 pub view LoadDialog(on.close) {
   var pending: Reading? = none
@@ -142,7 +143,7 @@ view MarksAtRisk(next: Inventory, edit winner: Winner) {
       <p>
         "You'll lose your mark on {@unkept.lost.size.with_noun("machine", "machines")} "
         "that this file lacks or describes differently: "
-        <Names machines={@unkept.lost}/>
+        <MachineNames machines={@unkept.lost}/>
       </p>
     </div>
   }

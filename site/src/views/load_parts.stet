@@ -3,8 +3,7 @@ import icons { Icon }
 import uploads
 import ../files/encoding
 import ../rules/inventory { Machine, Winner }
-
-const most_names = 12
+import ./machine_lists { MachineNames }
 
 // Pasted text has no file name.
 pub data Given { file_name: Text?, text: Text }
@@ -66,7 +65,7 @@ pub view Disagreement(machines: List<Machine>, edit winner: Winner) {
       <div class="stack">
         <p class="unkept">
           "The file disagrees with your mark on {machines.size.with_noun("machine", "machines")}: "
-          <Names machines={machines}/>
+          <MachineNames machines={machines}/>
         </p>
         <div class="row winner" role="radiogroup" aria-label="Whose marks to use">
           for each in Winner.all {
@@ -84,19 +83,4 @@ pub view Disagreement(machines: List<Machine>, edit winner: Winner) {
       </div>
     </div>
   }
-}
-
-pub view Names(machines: List<Machine>) {
-  var shows_all = false
-  live shown = if @shows_all { machines.size } else { min(machines.size, most_names) }
-
-  for at, machine in machines[..@shown] {
-    if at > 0 { ", " }
-    <b>{machine.name}</b>
-  }
-  if @shown < machines.size {
-    " and "
-    <button class="link" on.click={@shows_all = true}>"{machines.size - @shown} more"</button>
-  }
-  "."
 }

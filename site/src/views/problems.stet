@@ -3,7 +3,7 @@ import icons { Icon }
 import ../rules/clause { show_value }
 import ../rules/contradictions { Contradiction }
 import ../workbench
-import ./machine_links { MachineLinks }
+import ./machine_lists { MachineLinks }
 
 pub view Missed() {
   live missed = workbench.found.missed
