@@ -4,6 +4,7 @@ import ../rules/clause { Clause, show_value }
 import ../workbench
 import ./clause_editor
 import ./machine_lists { MachineLinks }
+import ./spotlight { SpotlightRow }
 
 pub view ClauseRow(clause: Clause) {
   live included = workbench.machines.filter(machine => clause.includes(machine, workbench.columns))
@@ -15,15 +16,7 @@ pub view ClauseRow(clause: Clause) {
     workbench.apply(if @is_locked { :unlock(clause) } else { :lock([clause]) })
   }
 
-  <li
-    class="clause"
-    class.locked={@is_locked}
-    class.aside={not @fine.is_empty()}
-    on.pointerenter={workbench.shine_on([clause])}
-    on.pointerleave={workbench.shine_on(none)}
-    on.keyup={if event.key == "Tab" { workbench.shine_on([clause]) }}
-    on.focusout={workbench.shine_on(none)}
-  >
+  <SpotlightRow clauses={[clause]} class="clause" class.locked={@is_locked} class.aside={not @fine.is_empty()}>
     <div class="words">
       <Conditions clause={clause}/>
       if @fine.is_empty() {
@@ -65,7 +58,7 @@ pub view ClauseRow(clause: Clause) {
         if @is_locked { "Unlock" } else { "Lock" }
       </button>
     </div>
-  </li>
+  </SpotlightRow>
 }
 
 view Conditions(clause: Clause) {

@@ -4,9 +4,9 @@
   font-size: 0.8125rem;
   list-style: none;
 
-  li { display: flex; gap: 0.5rem; align-items: start; margin: 0; padding: 0.5rem }
-  li + li { border-top: 1px solid var(--border) }
-  li:hover { background: var(--desk) }
+  .rival { display: flex; gap: 0.5rem; align-items: start; margin: 0; padding: 0.5rem }
+  .rival + .rival { border-top: 1px solid var(--border) }
+  .rival:hover { background: var(--desk) }
   i { color: var(--disputed); font-style: normal; font-weight: 700 }
   small { font-size: 0.75rem; line-height: 1.2; text-align: end }
   small b { display: block; color: var(--foreground); font-size: 0.9375rem }

@@ -2,6 +2,7 @@
 import icons { Icon }
 import ../rules/rule { Rule }
 import ../workbench
+import ./spotlight { SpotlightRow }
 
 pub view RivalsPanel() {
   live rules = workbench.found.rules
@@ -26,12 +27,7 @@ pub view RivalsPanel() {
 }
 
 view Rival(at: Int, rival: Rule) {
-  <li
-    on.pointerenter={workbench.shine_on(rival.clauses())}
-    on.pointerleave={workbench.shine_on(none)}
-    on.keyup={if event.key == "Tab" { workbench.shine_on(rival.clauses()) }}
-    on.focusout={workbench.shine_on(none)}
-  >
+  <SpotlightRow clauses={rival.clauses()} class="rival">
     <Letter at={at}/>
     <div class="wording">
       if not rival.locked.is_empty() { <p class="muted">"Your locked clauses"</p> }
@@ -51,7 +47,7 @@ view Rival(at: Int, rival: Rule) {
     >
       <Icon name={icons.lock_open}/>
     </button>
-  </li>
+  </SpotlightRow>
 }
 
 pub view Letter(at: Int) {
