@@ -8,16 +8,16 @@ import widgets/menus
 import ../rules/inventory { Column, Inventory, Mark }
 import ../rules/standing { Judged, Standing }
 import ../workbench
+import ./cell_fields { cell_columns, cell_in, cells_of, position_of }
 
 data Row { name: Text, status: Standing, cells: List<Text> }
 Row is fields.Fields
 
 fn row_for(judged: Judged, columns: [Column]) -> Row {
-  cells = columns.map(column => judged.machine.cell(column.name))
+  cells = cells_of(judged.machine, columns)
   Row { name: judged.machine.name, status: judged.standing, cells }
 }
 
-// The field of one of the inventory's columns is its position.
 fn table_columns(columns: [Column], shows_status: Bool) -> List<data_table.Column> {
   var shown: List<data_table.Column> = [data_table.column("name", "Machine")]
   options = Standing.all.map(each => FilterOption { value: each.name, label: each.title })
@@ -25,8 +25,7 @@ fn table_columns(columns: [Column], shows_status: Bool) -> List<data_table.Colum
     shown.push(data_table.column("status", "Status", options: options))
   }
 
-  for at, column in columns { shown.push(data_table.column("{at}", column.name)) }
-  shown
+  shown + cell_columns(columns, is_sorted_by_caller: true)
 }
 
 fn matching(rows: [Row], query: Query) -> List<Row> {
@@ -39,7 +38,7 @@ fn matching(rows: [Row], query: Query) -> List<Row> {
 
 fn in_order(take rows: List<Row>, query: Query, inventory: Inventory) -> List<Row> {
   order = query.order("name")
-  if order.field.to_int() is some(at) and inventory.columns.get(at) is some(column) {
+  if position_of(order.field) is some(at) and inventory.columns.get(at) is some(column) {
     var ranks = Map<Text, Int>()
     for rank, value in inventory.values_of(column) { ranks[value] = rank }
     rows.sort_by(row => ranks[row.cells[at]])
@@ -94,6 +93,6 @@ view Cell(row: Row, field: Text) {
   match field {
     "name" => <button class="link" on.click={workbench.open_machine(row.name)}>{row.name}</button>
     "status" => <span class="standing" data-standing={row.status}>{row.status.title}</span>
-    else => if field.to_int() is some(at) { {row.cells.get(at) else ""} }
+    else => "{cell_in(row.cells, field)}"
   }
 }

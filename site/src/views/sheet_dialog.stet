@@ -9,6 +9,7 @@ import ../rules/inventory { Machine }
 import ../rules/names { own_names }
 import ../rules/next_check { SheetSize, longest_sheet }
 import ../workbench
+import ./cell_fields { cell_columns, cell_in, cells_of }
 
 // It's kept here so that it outlasts the dialog.
 var size: SheetSize = 5
@@ -62,25 +63,21 @@ pub view SheetDialog(on.close) {
 data Row { id: Text, name: Text, cells: List<Text> }
 Row is fields.Fields
 
-// The field of one of the inventory's columns is its position.
 view Listed(machines: List<Machine>) {
   live names = own_names(workbench.inventory)
   live rows = machines.map(machine => Row {
     id: machine.name,
     name: @names[machine.name],
-    cells: workbench.columns.map(column => machine.cell(column.name)),
+    cells: cells_of(machine, workbench.columns),
   })
 
-  live columns = [data_table.column("name", "Machine", sortable: false)]
-    + List.filled_by(workbench.columns.size, at => {
-      data_table.column("{at}", workbench.columns[at].name, sortable: false, has_data: false)
-    })
-
+  live columns =
+    [data_table.column("name", "Machine", sortable: false)] + cell_columns(workbench.columns)
   live table = data_table.table(@rows, row => row.id, @columns)
 
   <data_table.Table table={@table} label="Machines to check" class="listed">
     view cell(row, field) {
-      if field.to_int() is some(at) { {row.cells.get(at) else ""} } else { <b>{row.name}</b> }
+      if field == "name" { <b>{row.name}</b> } else { {cell_in(row.cells, field)} }
     }
   </data_table.Table>
 }
