@@ -37,7 +37,7 @@ hgroup { gap: 0; margin-top: -0.5rem; overflow-wrap: anywhere }
   .against { border-color: var(--fine); text-align: end }
 }
 
-.answers {
+.record {
   display: flex;
   flex-wrap: wrap;
   gap: 0.5rem;

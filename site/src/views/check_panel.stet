@@ -61,7 +61,7 @@ view Suggested(suggestion: Suggestion) {
   <Specs machine={@machine}/>
   if suggestion.reason == :disputed { <Votes machine={@machine}/> }
   <p class="note why">{reason_for(suggestion)}</p>
-  <Answers machine={@machine}/>
+  <RecordButtons machine={@machine}/>
 }
 
 fn reason_for(suggestion: Suggestion) -> Text {
@@ -90,8 +90,8 @@ view Votes(machine: Machine) {
 }
 
 // The next machine's buttons appear in the same place, so a double click mustn't mark that one too.
-view Answers(machine: Machine) {
-  <div class="answers">
+view RecordButtons(machine: Machine) {
+  <div class="record">
     <button
       class="needy"
       on.click={if event.click_count < 2 { workbench.record_check(machine, :needy) }}
