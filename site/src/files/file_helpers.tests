@@ -17,6 +17,8 @@ pub fn marked_names(project: Project) -> List<Text> {
   project.inventory.machines.map(each => "{each.name} {each.mark.name}")
 }
 
+pub type School = gazi | fatih
+
 pub type Style = same | capitals | turkish_capitals | small | unspaced | decimal_comma
 
 pub fn styled(text: Str, style: Style) -> Text {
