@@ -92,43 +92,45 @@ table Place | cell: Text {
   blank     | ""
 }
 
-table Memory | cell: Text | size: Int? {
-  four       | "4"        | 4
-  pointed    | "4.0"      | 4
-  eight      | "8"        | 8
-  blank      | ""         | none
+table Ram | cell: Text | size: Int? {
+  four    | "4"        | 4
+  pointed | "4.0"      | 4
+  eight   | "8"        | 8
+  blank   | ""         | none
 }
 
-data Sketch { name: Name, school: Place, room: Place, memory: Memory }
+// What a file says of one machine, in an inventory or in an answer. A Sketch from helpers.tests
+// wouldn't do, since that always has a name of its own and is never read from a file.
+data Cells { name: Name, school: Place, room: Place, ram: Ram }
 
-fn written(rows: [(Sketch, Text)], has_schools: Bool) -> Text {
+fn written(rows: [(Cells, Text)], has_schools: Bool) -> Text {
   var writer = csv.Writer.for_programs(',')
   writer.write_row(["Name", if has_schools { "School" } else { "Other" }, "Room", "RAM", "Mark"])
   for (it, mark) in rows {
     school = if has_schools { it.school.cell } else { "" }
-    writer.write_row([it.name.cell, school, it.room.cell, it.memory.cell, mark])
+    writer.write_row([it.name.cell, school, it.room.cell, it.ram.cell, mark])
   }
 
   writer.take_text()
 }
 
-fn drawn(sketches: [Sketch]) -> Inventory {
-  var drawing = inventory_in(written(sketches.map(it => (it, Text("untested"))), true))
-  drawing.set_role("RAM", :number)
-  drawing
+fn inventory_with(listed: [Cells]) -> Inventory {
+  var inventory = inventory_in(written(listed.map(it => (it, Text("untested"))), true))
+  inventory.set_role("RAM", :number)
+  inventory
 }
 
 fn plainly(name: Str) -> Text { name.lower_ascii().replace(" ", "") }
 
 // Returns the machine's position, or the reason that the row isn't used.
 fn find_plainly(
-  row: Sketch,
+  row: Cells,
   has_schools: Bool,
-  sketches: [Sketch],
+  listed: [Cells],
   machines: [Machine],
 ) -> (Int?, Reason) {
   var fitting = List<Int>()
-  for at, it in sketches {
+  for at, it in listed {
     is_named = [plainly(it.name.cell), plainly(machines[at].name)].has(plainly(row.name.cell))
     if row.name != :blank and is_named and (not has_schools or it.school == row.school) {
       fitting.push(at)
@@ -139,16 +141,16 @@ fn find_plainly(
   for allows_blanks in [true, false] {
     if fitting.size == 1 { break }
     fitting.retain(at => {
-      it = sketches[at]
+      it = listed[at]
       (row.room == :blank or row.room == it.room or (allows_blanks and it.room == :blank))
-        and (row.memory == :blank
-          or row.memory.size == it.memory.size
-          or (allows_blanks and it.memory == :blank))
+        and (row.ram == :blank
+          or row.ram.size == it.ram.size
+          or (allows_blanks and it.ram == :blank))
     })
   }
 
   [at] = fitting else return (none, :several)
-  if row.memory.size is some(a) and sketches[at].memory.size is some(b) and a != b {
+  if row.ram.size is some(a) and listed[at].ram.size is some(b) and a != b {
     return (none, :other_hardware)
   }
 
@@ -156,37 +158,37 @@ fn find_plainly(
 }
 
 test "answers are sorted out as a plain model would" (
-  first: Sketch,
-  rest: List<Sketch>,
-  first_row: (Sketch, Bool),
-  other_rows: List<(Sketch, Bool)>,
+  first: Cells,
+  rest: List<Cells>,
+  first_row: (Cells, Bool),
+  other_rows: List<(Cells, Bool)>,
   has_schools: Bool,
 ) {
-  (sketches, rows) = ([first] + rest, [first_row] + other_rows)
-  drawing = drawn(sketches)
-  findings = rows.map(row => (find_plainly(row.0, has_schools, sketches, drawing.machines), row.1))
+  (listed, rows) = ([first] + rest, [first_row] + other_rows)
+  inventory = inventory_with(listed)
+  findings = rows.map(row => (find_plainly(row.0, has_schools, listed, inventory.machines), row.1))
   var marks = Map<Text, Mark>(), unused = List<Unused>()
   for at, ((found, reason), is_needy) in findings {
     if found is some(place) and not findings.has(((found, reason), not is_needy)) {
-      marks[drawing.machines[place].name] = if is_needy { :needy } else { :fine }
+      marks[inventory.machines[place].name] = if is_needy { :needy } else { :fine }
     } else {
       unused.push(Unused { line: at + 2, name: rows[at].0.name.cell, reason })
     }
   }
 
   text = written(rows.map(row => (row.0, Text(if row.1 { "evet" } else { "hayır" }))), has_schools)
-  expect answers_in(text, drawing) == Answers { marks, unused }
+  expect answers_in(text, inventory) == Answers { marks, unused }
 }
 
-test "an answer on a sheet never lands on another machine" (first: Sketch, rest: List<Sketch>) {
-  drawing = drawn([first] + rest)
+test "an answer on a sheet never lands on another machine" (first: Cells, rest: List<Cells>) {
+  inventory = inventory_with([first] + rest)
   separator: csv.Separator = each(',', ';', '\t')
-  for machine in drawing.machines.first_items(5) {
-    var rows = csv.rows(writing.check_sheet(drawing, [machine]), ',')
+  for machine in inventory.machines.first_items(5) {
+    var rows = csv.rows(writing.check_sheet(inventory, [machine]), ',')
     rows[2][4] = "evet"
     var writer = csv.Writer.for_programs(separator)
     for row in rows { writer.write_row(row) }
-    found = answers_in(writer.take_text(), drawing)
+    found = answers_in(writer.take_text(), inventory)
     expect found.marks.keys() == [machine.name] or found.unused.map(row => row.reason) == [:several]
   }
 }
