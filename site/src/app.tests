@@ -1,5 +1,7 @@
 import test_tabs { css, open_tab }
-import ./page_helpers { choose_school, clauses, figures, open_with, review_answers, two_rooms }
+import ./page_helpers {
+  choose_school, clauses, figures, load_inventory, open_with, review_answers, suggested, two_rooms,
+}
 import ./rules/helpers { district }
 
 with test_tabs
@@ -8,6 +10,27 @@ test "the first visit shows a rule for the sample district" {
   tab = open_tab("/")
   expect tab.is_visible("Sample district · 160 machines")
   expect clauses(tab) == ["Panel is 4K and Memory is at most 4 GB", "BIOS is 1.7"]
+}
+
+test "the example in README.md goes as it says" {
+  tab = open_tab("/")
+  load_inventory(tab, """
+    Name,School,GPU,RAM,Mark
+    PC1,Gazi,Intel,4 GB,yes
+    PC2,Gazi,AMD,8 GB,no
+    PC3,Gazi,Intel,8 GB,
+    PC4,Ulus,AMD,4 GB,
+    PC5,Ulus,Intel,4 GB,
+    """)
+  tab.click("Affected (2)")
+  expect clauses(tab) == ["GPU is Intel"] and tab.texts(css("tbody .link")) == ["PC3", "PC5"]
+  expect tab.texts(css(".rivals .wording")) == ["GPU is Intel", "RAM is at most 4 GB"]
+  expect suggested(tab) == "PC3"
+  tab.click("Works without it")
+  expect clauses(tab) == ["RAM is at most 4 GB"] and suggested(tab) == "PC4"
+  tab.click("Works without it")
+  expect clauses(tab) == ["GPU is Intel and RAM is at most 4 GB"]
+  expect tab.texts(css("tbody .link")) == ["PC5"] and suggested(tab) == "Nothing left to check"
 }
 
 test "the figures count the machines that the rule includes" {
