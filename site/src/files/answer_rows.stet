@@ -27,8 +27,7 @@ pub fn rows_in(file: Reading, inventory: Inventory) -> List<Row> {
   })
 }
 
-// If `given` lacks the inventory's first heading of a kind, its first new column of that kind takes
-// it.
+// If `given` lacks the inventory's first heading of a kind, its first new such column takes it.
 fn adopt_heading(edit given: Inventory, inventory: Inventory, is_of_kind: fn(Str) -> Bool) {
   wanted = inventory.columns.first_where(column => is_of_kind(column.name)) else return
   if given.has_column(wanted.name) { return }

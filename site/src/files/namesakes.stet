@@ -4,8 +4,7 @@ import ../rules/inventory { Column, Inventory, Machine }
 import ../rules/measure { Value }
 import ./headings
 
-// The positions of some of the newer inventory's rows, and of the earlier machines that they could
-// be.
+// The positions of some newer rows, and of the earlier machines that they could be.
 pub data Group { rows: List<Int> = [], machines: List<Int> = [] }
 
 // Of the columns that both inventories have, `row_numbers` are those such as Sıra No, and

@@ -3,8 +3,7 @@
 
 fn is_year(number: Int) -> Bool { 1970 <= number <= 2099 }
 
-// A date such as 20.01.2018 is never read as a version. Its day and month may come either way
-// round.
+// A date such as 20.01.2018 is never read as a version. Its month may come first.
 pub fn is_day_month_and_year(parts: [Int]) -> Bool {
   parts is [1..=31, 1..=31, year] and is_year(year)
 }

@@ -1,4 +1,4 @@
-// A machine has two names, and this is the only file that works out one from the other.
+// Keeps track of a machine's own name, which isn't always its name on the page.
 //
 // Its own name is what its file calls it, which may be blank or shared. Its name on the page is
 // `Machine.name`, which no other machine has, so marks and skips go by that. They're mostly the

@@ -8,13 +8,19 @@ pub fn cells_of(machine: Machine, columns: [Column]) -> List<Text> {
 }
 
 // A table can't read these cells itself, so it can only offer to sort them if its caller does that.
-pub fn cell_columns(columns: [Column], is_sorted_by_caller: Bool = false) -> List<data_table.Column> {
-  List.filled_by(columns.size, at => data_table.column(
-    "{at}",
-    columns[at].name,
-    sortable: is_sorted_by_caller,
-    has_data: is_sorted_by_caller,
-  ))
+pub fn cell_columns(
+  columns: [Column],
+  is_sorted_by_caller: Bool = false,
+) -> List<data_table.Column> {
+  List.filled_by(
+    columns.size,
+    at => data_table.column(
+      "{at}",
+      columns[at].name,
+      sortable: is_sorted_by_caller,
+      has_data: is_sorted_by_caller,
+    ),
+  )
 }
 
 // Returns none for one of the row's own fields, such as its name.

@@ -16,7 +16,12 @@ pub view ClauseRow(clause: Clause) {
     workbench.apply(if @is_locked { :unlock(clause) } else { :lock([clause]) })
   }
 
-  <SpotlightRow clauses={[clause]} class="clause" class.locked={@is_locked} class.aside={not @fine.is_empty()}>
+  <SpotlightRow
+    clauses={[clause]}
+    class="clause"
+    class.locked={@is_locked}
+    class.aside={not @fine.is_empty()}
+  >
     <div class="words">
       <Conditions clause={clause}/>
       if @fine.is_empty() {
