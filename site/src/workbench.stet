@@ -129,7 +129,7 @@ pub fn skip(machine: Machine) { @skipped.add(machine.name) }
 
 pub fn forget_skips() { @skipped.clear() }
 
-pub fn shine_on(clauses: List<Clause>?) { @spotlight = clauses }
+pub fn shine_on(take clauses: List<Clause>?) { @spotlight = clauses }
 
 pub fn open_machine(name: Str) { @opened_name = name }
 
